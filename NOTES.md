@@ -1,0 +1,14 @@
+# Notes
+
+## Open questions
+- **Can a trial be lost?** The trial has to be marked before the firmware starts. If power fails during that one-byte write or just after it, the next boot can't tell that from a crash, so it reverts. We chose "at most one trial" over "at least one".
+- **What if there's nothing to go back to?** If the old firmware is missing or damaged when a revert is due, the unconfirmed one stays, since it's the only complete image.
+- **How bad is "half done"?** We take it that a cut write clears any subset of its bits, that a cut erase leaves anything at all in its sector, and that what's left reads the same every time. Cells that flicker between reads aren't covered.
+
+## Rules that must always hold
+1. Wherever the power fails, even during recovery or a revert, my machine next runs a complete old or new firmware.
+2. I can get the old firmware back until the new one has confirmed itself.
+3. A damaged update is refused before anything moves.
+4. New firmware gets one trial boot. If it doesn't confirm itself it's swapped out, and if it does it stays.
+5. Nothing is written to flash that hasn't been properly erased, and no erase is wasted: a swap costs at most three for each sector that differs, and an ordinary boot costs none.
+6. The installer works in one sector's worth of memory, however large the image is.
