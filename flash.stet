@@ -5,6 +5,9 @@ pub module
 // The unit of erasing, in bytes.
 pub const sector_size = 4096
 
+// The installer's working memory.
+internal type Buffer = [u8; sector_size]
+
 // What every byte of a sector reads as after an erase.
 pub const erased: u8 = 0xff
 
