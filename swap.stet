@@ -1,0 +1,85 @@
+// Exchanges the images in the two slots, a sector at a time.
+//
+// No step overwrites its own source, or the only copy of any part of either image. So a step that
+// was cut short can always be done again from its start.
+
+import ./flash { Buffer, Flash, Interrupted, Layout, SectorCount, scratch_sector, sector_size }
+import ./journal { Direction, Journal, Request, Step }
+
+// Two sectors are compared in pieces of this size, so most that differ are told apart at once.
+const piece_size = 256
+
+// The incoming image goes to the running slot, and the outgoing one to the spare slot.
+pub data Swap { layout: Layout, direction: Direction, incoming: SectorCount, outgoing: SectorCount }
+  where incoming <= layout.slot_sectors and outgoing <= layout.slot_sectors
+
+// Erases the sector `to`, and copies `from` into it.
+pub data Transfer { from: Size, to: Size }
+
+pub fn Swap.new(layout: Layout, direction: Direction, request: Request) -> Swap {
+  Request { new_sectors, old_sectors } = request
+  match direction {
+    :install => Swap { layout, direction, incoming: new_sectors, outgoing: old_sectors }
+    :revert => Swap { layout, direction, incoming: old_sectors, outgoing: new_sectors }
+  }
+}
+
+pub fn Swap.sectors(self) -> SectorCount { max(@incoming, @outgoing) }
+
+// Returns what one step has to copy, if anything.
+pub fn Swap.transfer(self, index: SectorCount, step: Step) -> Transfer? {
+  require index < @sectors()
+
+  running = @layout.sector(:running, index)
+  spare = @layout.sector(:spare, index)
+  if index < @incoming and index < @outgoing {
+    return match step {
+      :save => Transfer { from: running, to: scratch_sector }
+      :load => Transfer { from: spare, to: running }
+      :store => Transfer { from: scratch_sector, to: spare }
+    }
+  }
+
+  // Past the end of the shorter image there's only one sector to keep, so it needs no scratch.
+  match step {
+    :load if index < @incoming => Transfer { from: spare, to: running }
+    :store if index < @outgoing => Transfer { from: running, to: spare }
+    else => none
+  }
+}
+
+// Does every step that the journal doesn't have a mark for, whether or not the swap has begun.
+pub fn Swap.finish(self, journal: Journal, edit buffer: Buffer) fails Interrupted {
+  for index in 0..@sectors() {
+    // Neither slot's sector changes before the first mark, so every boot skips the same ones.
+    has_begun = journal.is_step_done(@direction, index, :save)
+    if not has_begun and slots_agree(@layout, index, edit buffer) { continue }
+
+    for step in Step.all {
+      if journal.is_step_done(@direction, index, step) { continue }
+      if @transfer(index, step) is some(transfer) { transfer.run(edit buffer) }
+      journal.mark_step(@direction, index, step)
+    }
+  }
+}
+
+fn Transfer.run(self, edit buffer: Buffer) fails Interrupted {
+  Flash.read(@from, 0, edit buffer)
+
+  // A sector that looks blank is erased too, since its last erase may have been cut short.
+  Flash.erase(@to)
+  Flash.write(@to, 0, buffer)
+}
+
+fn slots_agree(layout: Layout, index: SectorCount, edit buffer: Buffer) -> Bool fails Interrupted {
+  require index < layout.slot_sectors
+
+  for piece in 0..sector_size / piece_size {
+    offset = piece * piece_size
+    Flash.read(layout.sector(:running, index), offset, edit buffer[..piece_size])
+    Flash.read(layout.sector(:spare, index), offset, edit buffer[piece_size..2 * piece_size])
+    if buffer[..piece_size] != buffer[piece_size..2 * piece_size] { return false }
+  }
+
+  true
+}
