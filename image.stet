@@ -55,11 +55,14 @@ pub fn pack(version: u32, payload: [u8]) -> List<u8> {
   image
 }
 
-// Returns the image in a slot, once it has read all of it and found no damage.
-internal fn check(layout: Layout, slot: Slot, edit buffer: Buffer) -> Image
+// Returns the image in a slot's first `written` bytes, once it has read all of it and found no
+// damage.
+internal fn check(layout: Layout, slot: Slot, written: Size, edit buffer: Buffer) -> Image
     fails Damage | Interrupted {
+  if written < header_size { fail Damage.truncated }
   Flash.read(layout.sector(slot, 0), 0, edit buffer[..header_size])
   image = parse_header(buffer[..header_size], layout)
+  if written < image.size { fail Damage.truncated }
   expected = buffer.load_le64(0)
 
   var checksum: u64 = 0
@@ -74,9 +77,9 @@ internal fn check(layout: Layout, slot: Slot, edit buffer: Buffer) -> Image
   image
 }
 
-// This is `check` for callers that don't need to know what's wrong.
+// Checks a whole slot, for callers that don't need to know what's wrong with it.
 internal fn find(layout: Layout, slot: Slot, edit buffer: Buffer) -> Image? fails Interrupted {
-  check(layout, slot, edit buffer) catch Damage(_) { none }
+  check(layout, slot, layout.slot_size(), edit buffer) catch Damage(_) { none }
 }
 
 fn parse_header(header: [u8], layout: Layout) -> Image fails Damage {
