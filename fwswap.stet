@@ -1,13 +1,16 @@
 // A firmware installer that can lose power at any moment.
 //
-// The running firmware puts an update in the spare slot, with `stage` or a `Download`. Every call
-// reaches the chip through the Flash port, and has to be given the same layout.
+// The running firmware puts an update in the spare slot, with `stage` or a `Download`. The
+// bootloader calls `boot`, which swaps it in, and the new firmware calls `confirm` once it knows
+// that it works. Every call reaches the chip through the Flash port, and has to be given the same
+// layout.
 
 pub module
 
-import ./flash { Flash, Interrupted, Layout, sector_size }
+import ./flash { Buffer, Flash, Interrupted, Layout, sector_size }
 import ./image { Damage, Image }
 import ./journal { Journal, Request }
+import ./swap { Swap }
 
 pub type Status = journal.Status
 
@@ -22,6 +25,79 @@ fn latest_update(layout: Layout) -> Update? fails Interrupted {
 // Returns how far the latest update has got.
 pub fn status(layout: Layout) -> Status fails Interrupted uses Flash {
   latest_update(layout)?.status else :idle
+}
+
+// The firmware that's in the running slot, ready to start. The status is :on_trial if it has to
+// confirm itself, and is never :staged, :installing or :reverting.
+pub data Boot { image: Image, status: Status }
+
+// The running slot has no complete image. A new one can still be staged.
+pub data NoFirmware {}
+
+pub NoFirmware is Shown {
+  fn text(self) -> Text { "the running slot has no complete firmware" }
+}
+
+// Carries out any install or revert that's due or was interrupted, and checks the firmware that's
+// then in the running slot. Call it once at each reset, before any firmware runs.
+pub fn boot(layout: Layout) -> Boot fails NoFirmware | Interrupted uses Flash {
+  var buffer = [u8(0); sector_size], latest = latest_update(layout)
+  if edit latest is some(update) {
+    if update.install(layout, edit buffer) is some(trial) {
+      return Boot { image: trial, status: :on_trial }
+    }
+
+    update.revert(layout, edit buffer)
+  }
+
+  running = image.find(layout, :running, edit buffer) else fail NoFirmware {}
+  Boot { image: running, status: latest?.status else :idle }
+}
+
+// Returns the new firmware if this boot is its trial.
+fn Update.install(edit self, layout: Layout, edit buffer: Buffer) -> Image? fails Interrupted {
+  if @status == :staged {
+    is_intact = spare_holds(layout, @request.new_sectors, edit buffer)
+    @move_to(if is_intact { :installing } else { :refused })
+  }
+
+  if @status != :installing { return none }
+  Swap(layout, :install, @request).finish(@journal, edit buffer)
+  installed = image.find(layout, :running, edit buffer)
+
+  // This comes last, because a cut from here on uses up the trial.
+  @move_to(:on_trial)
+  installed
+}
+
+// Swaps out firmware that has had its trial, or that was damaged on its way in.
+fn Update.revert(edit self, layout: Layout, edit buffer: Buffer) fails Interrupted {
+  if @status == :on_trial {
+    can_go_back = spare_holds(layout, @request.old_sectors, edit buffer)
+    @move_to(if can_go_back { :reverting } else { :stranded })
+  }
+
+  if @status != :reverting { return }
+  Swap(layout, :revert, @request).finish(@journal, edit buffer)
+  @move_to(:reverted)
+}
+
+fn Update.move_to(edit self, next: Status) fails Interrupted {
+  @journal.mark_status(next)
+  @status = next
+}
+
+// A swap moves only as many sectors as the request says, so the image has to be of that size.
+fn spare_holds(layout: Layout, sectors: Size, edit buffer: Buffer) -> Bool fails Interrupted {
+  spare = image.find(layout, :spare, edit buffer) else return false
+  spare.sectors() == sectors
+}
+
+// Keeps the firmware that's on trial. At any other time it does nothing, so firmware can call it
+// whenever it has started properly.
+pub fn confirm(layout: Layout) fails Interrupted uses Flash {
+  update = latest_update(layout) else return
+  if update.status == :on_trial { update.journal.mark_status(:confirmed) }
 }
 
 // Says whether the spare slot holds something that the machine may still have to run.
