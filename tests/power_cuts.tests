@@ -1,0 +1,147 @@
+// Cuts the power at every write and erase of an update, in every way that the chip can tear one.
+
+import ../flash { Flash, Interrupted, sector_size }
+import ../fwswap { boot, confirm, stage }
+import ../image
+import ../simulator { Chip, Cut, Tear }
+import ./helpers { firmware, layout }
+
+type Work = download(List<u8>) | reset | confirmation
+
+fn run(edit chip: Chip, work: Work) {
+  with Flash = edit chip {
+    match work {
+      :download(bytes) => _ = stage(layout, bytes)
+      :reset => _ = boot(layout)
+      :confirmation => confirm(layout)
+    }
+  }
+}
+
+// A chip after a power cut, and whether that was in the work's last operation.
+data Outcome { chip: Chip, was_last: Bool }
+
+fn every_cut(start: Chip, work: Work, tear: Tear) -> List<Outcome> {
+  var whole = copy start, outcomes = List<Outcome>()
+  run(edit whole, work)
+  operations = whole.operations - start.operations
+  for after in 0..operations {
+    var chip = copy start
+    chip.plug_in(Cut { after, tear, seed: u64(start.operations + after) })
+    expect run(edit chip, work) fails Interrupted(_)
+    chip.plug_in()
+    outcomes.push(Outcome { chip, was_last: after == operations - 1 })
+  }
+
+  outcomes
+}
+
+// Boots, and says whether the machine then runs exactly these bytes.
+fn boots_into(edit chip: Chip, bytes: [u8]) -> Bool {
+  started = with Flash = edit chip { boot(layout) }
+  chip.slot(:running)[..started.image.size] == bytes
+}
+
+// Returns a chip that has been through two updates, so that both journals are full of marks.
+fn veteran(running: [u8]) -> Chip {
+  var chip = Chip(layout, firmware(100))
+  history: List<Work> = [:download(firmware(101)), :reset, :reset, :download(copy running), :reset]
+  for work in history + [:confirmation] { run(edit chip, work) }
+  chip
+}
+
+// The new image is longer, shorter, or shares its middle sector with the old one.
+fn each_pair() -> (List<u8>, List<u8>) {
+  three = firmware(1, 3 * sector_size)
+  var patched = copy three[24..]
+  patched[patched.size - 1] ^= 1
+  each(
+    (firmware(1, 100), firmware(2, sector_size + 1)),
+    (firmware(1, 2 * sector_size), firmware(2, sector_size)),
+    (three, image.pack(2, patched)),
+  )
+}
+
+test "a cut download leaves the old firmware, and can be tried again" {
+  (old_image, new_image) = each_pair()
+  var cuts = every_cut(veteran(old_image), :download(new_image), each(Tear.all))
+  for edit cut in cuts {
+    // The request may have been written in full just before the cut, so there may be a trial.
+    if cut.was_last { run(edit cut.chip, :reset) }
+    expect boots_into(edit cut.chip, old_image)
+    run(edit cut.chip, :download(new_image))
+    expect boots_into(edit cut.chip, new_image)
+  }
+}
+
+// Returns what's left by one cut in a boot, and by a second in the boot that recovers from it.
+fn one_or_two_cuts(start: Chip, tear: Tear) -> List<Outcome> {
+  once = every_cut(start, :reset, tear)
+  twice = once.flat_map(first => {
+    every_cut(first.chip, :reset, tear).map(second => {
+      Outcome { chip: second.chip, was_last: first.was_last or second.was_last }
+    })
+  })
+
+  once + twice
+}
+
+test "an install survives a cut, and another during its recovery" {
+  (old_image, new_image) = each_pair()
+  var start = veteran(old_image)
+  run(edit start, :download(new_image))
+  var cuts = one_or_two_cuts(start, each(Tear.all))
+  for edit cut in cuts {
+    // Only a cut in the trial's own mark may cost the new firmware its boot.
+    had_trial = boots_into(edit cut.chip, new_image)
+    expect had_trial or (cut.was_last and cut.chip.slot(:running).starts_with(old_image))
+    expect boots_into(edit cut.chip, old_image)
+  }
+}
+
+test "a revert survives a cut, and another during its recovery" {
+  (old_image, new_image) = each_pair()
+  var start = veteran(old_image)
+  run(edit start, :download(new_image))
+  expect boots_into(edit start, new_image)
+  var cuts = one_or_two_cuts(start, each(Tear.all))
+  for edit cut in cuts { expect boots_into(edit cut.chip, old_image) }
+}
+
+test "a cut confirmation settles on one firmware for good" {
+  (old_image, new_image) = each_pair()
+  var start = veteran(old_image)
+  run(edit start, :download(new_image))
+  run(edit start, :reset)
+  var cuts = every_cut(start, :confirmation, each(Tear.all))
+  for edit cut in cuts {
+    chosen = if boots_into(edit cut.chip, new_image) { new_image } else { old_image }
+    expect cut.chip.slot(:running).starts_with(chosen) and boots_into(edit cut.chip, chosen)
+  }
+}
+
+test "a cut while refusing a damaged update moves nothing" {
+  var start = veteran(firmware(1))
+  run(edit start, :download(firmware(2)))
+  start.damage(layout.sector(:spare, 1), 77)
+  var cuts = every_cut(start, :reset, each(Tear.all))
+  for edit cut in cuts {
+    expect boots_into(edit cut.chip, firmware(1))
+    expect cut.chip.slot(:spare) == start.slot(:spare) and cut.chip.erases() == start.erases()
+  }
+}
+
+// With a single journal sector, this would forget the confirmation or some of the steps.
+test "an erase of the journal that wipes only some of its marks does no harm" {
+  start = veteran(firmware(1))
+  for from in 0..100 {
+    var chip = copy start
+    chip.plug_in(Cut { after: 0, tear: :nothing })
+    expect run(edit chip, :download(firmware(2))) fails Interrupted(_)
+    sector = if chip.erases_of(0) > start.erases_of(0) { 0 } else { 1 }
+    for at in from..sector_size { chip.damage(sector, at, ~chip.sector(sector)[at]) }
+
+    chip.plug_in()
+    expect boots_into(edit chip, firmware(1)) and chip.operations == start.operations + 1
+  }
+}
