@@ -48,6 +48,10 @@ const milestones: [Status; 7] = [
 // How many sectors each image takes. There are no old ones if the running slot had no firmware.
 pub data Request { new_sectors: SectorCount, old_sectors: SectorCount }
 
+pub fn Request.fits(self, layout: Layout) -> Bool {
+  @new_sectors <= layout.slot_sectors and @old_sectors <= layout.slot_sectors
+}
+
 pub type Direction = install | revert
 
 // The steps that exchange one sector, in order.
@@ -85,6 +89,8 @@ pub fn Journal.write_request(self, request: Request) fails Interrupted {
 
 // Returns none if no request was written in full, or if it's for larger slots than this layout's.
 pub fn Journal.request(self, layout: Layout) -> Request? fails Interrupted {
+  claim if succeeds and result is some(request) { request.fits(layout) }
+
   value = Int(try read_record(@sector(), request_at))
   (new_sectors, old_sectors) = (value & 0xffff, value >> 16)
   if max(new_sectors, old_sectors) > layout.slot_sectors { return none }

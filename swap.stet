@@ -17,6 +17,8 @@ pub data Swap { layout: Layout, direction: Direction, incoming: SectorCount, out
 pub data Transfer { from: Size, to: Size }
 
 pub fn Swap.new(layout: Layout, direction: Direction, request: Request) -> Swap {
+  require request.fits(layout)
+
   Request { new_sectors, old_sectors } = request
   match direction {
     :install => Swap { layout, direction, incoming: new_sectors, outgoing: old_sectors }

@@ -22,6 +22,8 @@ fn chip_with(running: Str, spare: Str) -> Chip {
 }
 
 fn run(edit chip: Chip, direction: Direction, old_image: Str, new_image: Str) {
+  require max(old_image.size, new_image.size) <= layout.slot_sectors
+
   var buffer = [u8(0); sector_size]
   request = Request { new_sectors: new_image.size, old_sectors: old_image.size }
   with Flash = edit chip {
@@ -36,6 +38,8 @@ fn holds(chip: Chip, running: Str, spare: Str) -> Bool {
 
 // Returns how many erases an install takes, and then its revert.
 fn erases(old_image: Str, new_image: Str) -> (Int, Int) {
+  require max(old_image.size, new_image.size) <= layout.slot_sectors
+
   var chip = chip_with(old_image, new_image)
   run(edit chip, :install, old_image, new_image)
   expect holds(chip, new_image, old_image)
