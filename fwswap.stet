@@ -7,6 +7,10 @@
 
 pub module
 
+// A bootloader that panics leaves a machine that can't start. `must not panic` would also
+// cover the caller's Flash provider, and the simulated one panics on purpose.
+must only panic explicitly
+
 import ./flash { Buffer, Flash, Interrupted, Layout, sector_size }
 import ./image { Damage, Image }
 import ./journal { Journal, Request }
@@ -15,11 +19,12 @@ import ./swap { Swap }
 pub type Status = journal.Status
 
 // An update that was downloaded in full.
-data Update { journal: Journal, request: Request, status: Status }
+data Update { layout: Layout, journal: Journal, request: Request, status: Status }
+  where request.fits(layout)
 
 fn latest_update(layout: Layout) -> Update? fails Interrupted {
   latest = try Journal.latest()
-  Update { journal: latest, request: try latest.request(layout), status: latest.status() }
+  Update { layout, journal: latest, request: try latest.request(layout), status: latest.status() }
 }
 
 // Returns how far the latest update has got.
@@ -41,13 +46,15 @@ pub NoFirmware is Shown {
 // Carries out any install or revert that's due or was interrupted, and checks the firmware that's
 // then in the running slot. Call it once at each reset, before any firmware runs.
 pub fn boot(layout: Layout) -> Boot fails NoFirmware | Interrupted uses Flash {
+  claim terminates
+
   var buffer = [u8(0); sector_size], latest = latest_update(layout)
   if edit latest is some(update) {
-    if update.install(layout, edit buffer) is some(trial) {
+    if update.install(edit buffer) is some(trial) {
       return Boot { image: trial, status: :on_trial }
     }
 
-    update.revert(layout, edit buffer)
+    update.revert(edit buffer)
   }
 
   running = image.find(layout, :running, edit buffer) else fail NoFirmware {}
@@ -55,15 +62,15 @@ pub fn boot(layout: Layout) -> Boot fails NoFirmware | Interrupted uses Flash {
 }
 
 // Returns the new firmware if this boot is its trial.
-fn Update.install(edit self, layout: Layout, edit buffer: Buffer) -> Image? fails Interrupted {
+fn Update.install(edit self, edit buffer: Buffer) -> Image? fails Interrupted {
   if @status == :staged {
-    is_intact = spare_holds(layout, @request.new_sectors, edit buffer)
+    is_intact = spare_holds(@layout, @request.new_sectors, edit buffer)
     @move_to(if is_intact { :installing } else { :refused })
   }
 
   if @status != :installing { return none }
-  Swap(layout, :install, @request).finish(@journal, edit buffer)
-  installed = image.find(layout, :running, edit buffer)
+  Swap(@layout, :install, @request).finish(@journal, edit buffer)
+  installed = image.find(@layout, :running, edit buffer)
 
   // This comes last, because a cut from here on uses up the trial.
   @move_to(:on_trial)
@@ -71,18 +78,20 @@ fn Update.install(edit self, layout: Layout, edit buffer: Buffer) -> Image? fail
 }
 
 // Swaps out firmware that has had its trial, or that was damaged on its way in.
-fn Update.revert(edit self, layout: Layout, edit buffer: Buffer) fails Interrupted {
+fn Update.revert(edit self, edit buffer: Buffer) fails Interrupted {
   if @status == :on_trial {
-    can_go_back = spare_holds(layout, @request.old_sectors, edit buffer)
+    can_go_back = spare_holds(@layout, @request.old_sectors, edit buffer)
     @move_to(if can_go_back { :reverting } else { :stranded })
   }
 
   if @status != :reverting { return }
-  Swap(layout, :revert, @request).finish(@journal, edit buffer)
+  Swap(@layout, :revert, @request).finish(@journal, edit buffer)
   @move_to(:reverted)
 }
 
 fn Update.move_to(edit self, next: Status) fails Interrupted {
+  require next is not (:idle | :staged)
+
   @journal.mark_status(next)
   @status = next
 }
@@ -170,6 +179,8 @@ fn Download.check_is_live(self) fails DownloadError | Interrupted {
 // Downloads an image that's already in memory.
 pub fn stage(layout: Layout, bytes: [u8]) -> Image fails Damage | DownloadError | Interrupted
     uses Flash {
+  claim terminates
+
   var download = Download.begin(layout)
   download.write(bytes)
   download.finish()
