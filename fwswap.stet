@@ -11,7 +11,7 @@ pub module
 // cover the caller's Flash provider, and the simulated one panics on purpose.
 must only panic explicitly
 
-import ./flash { Buffer, Flash, Interrupted, Layout, sector_size }
+import ./flash { Buffer, Flash, Interrupted, Layout, scratch_sector, sector_size }
 import ./image { Damage, Image }
 import ./journal { Journal, Request }
 import ./swap { Swap }
@@ -47,6 +47,36 @@ pub NoFirmware is Shown {
 // then in the running slot. Call it once at each reset, before any firmware runs.
 pub fn boot(layout: Layout) -> Boot fails NoFirmware | Interrupted uses Flash {
   claim terminates
+  claim if succeeds { result.status is not (:staged | :installing | :reverting) }
+
+  // What's started is an image that passed its check in the running slot, where nothing has
+  // changed since.
+  claim if succeeds {
+    last image.check(_, slot, _, _) returned found and slot == :running and found == result.image
+  }
+
+  claim before Flash.erase(_) { not has_running_passed() }
+  claim before Flash.write(sector, _, _) { sector < scratch_sector or not has_running_passed() }
+
+  // A swap only begins if the image that it brings in has just passed its check.
+  claim before Journal.mark_status(_, next) {
+    if next is :installing | :reverting {
+      last image.check(_, slot, _, _) returned _ and slot == :spare
+    }
+  }
+
+  // Nothing but the journal changes until a swap has begun, in this boot or an earlier one.
+  claim before Flash.erase(_) { has_swap_begun() }
+  claim before Flash.write(sector, _, _) { sector < scratch_sector or has_swap_begun() }
+
+  // A trial is only given by the boot that marks it, and that boot didn't find it marked.
+  claim if succeeds and result.status == :on_trial {
+    Journal.mark_status(status: :on_trial) returned _
+      and (Journal.status returned :staged or Journal.status returned :installing)
+  }
+
+  // A boot never erases a journal.
+  claim before Flash.erase(sector) { scratch_sector <= sector < layout.sector_count() }
 
   var buffer = [u8(0); sector_size], latest = latest_update(layout)
   if edit latest is some(update) {
@@ -59,6 +89,15 @@ pub fn boot(layout: Layout) -> Boot fails NoFirmware | Interrupted uses Flash {
 
   running = image.find(layout, :running, edit buffer) else fail NoFirmware {}
   Boot { image: running, status: latest?.status else :idle }
+}
+
+spec fn has_running_passed() -> Bool { image.check(slot: :running) returned _ }
+
+spec fn has_swap_begun() -> Bool {
+  Journal.status returned :installing
+    or Journal.status returned :reverting
+    or Journal.mark_status(status: :installing) returned _
+    or Journal.mark_status(status: :reverting) returned _
 }
 
 // Returns the new firmware if this boot is its trial.
@@ -105,6 +144,11 @@ fn spare_holds(layout: Layout, sectors: Size, edit buffer: Buffer) -> Bool fails
 // Keeps the firmware that's on trial. At any other time it does nothing, so firmware can call it
 // whenever it has started properly.
 pub fn confirm(layout: Layout) fails Interrupted uses Flash {
+  claim Flash.erase never called
+  claim before Flash.write(sector, _, _) {
+    sector < scratch_sector and Journal.status returned :on_trial
+  }
+
   update = latest_update(layout) else return
   if update.status == :on_trial { update.journal.mark_status(:confirmed) }
 }
@@ -135,13 +179,30 @@ pub unique type Download { layout: Layout, journal: Journal, written: Size, is_t
 
 // Gives up whatever is in the spare slot, including an update that's staged there.
 pub fn Download.begin(layout: Layout) -> Download fails DownloadError | Interrupted uses Flash {
+  claim if succeeds { found_no_unsettled_update() }
+  claim before Flash.erase(sector) { sector < scratch_sector and found_no_unsettled_update() }
+  claim before Flash.write(sector, _, _) { sector < scratch_sector and found_no_unsettled_update() }
+
   if needs_spare_slot(status(layout)) { fail DownloadError.busy }
   Download { layout, journal: Journal.start(Journal.latest()), written: 0, is_torn: false }
+}
+
+spec fn found_no_unsettled_update() -> Bool {
+  latest_update returned _
+    and every Journal.status(_) returned found {
+      found is not (:installing | :on_trial | :reverting)
+    }
 }
 
 // Adds the image's next bytes. A chunk can be any size.
 pub fn Download.write(edit self, chunk: [u8]) fails Damage | DownloadError | Interrupted
     uses Flash {
+  claim terminates
+
+  // Only the spare slot changes, and only while this is the latest download.
+  claim before Flash.erase(sector) { (old self).may_change(sector) }
+  claim before Flash.write(sector, _, _) { (old self).may_change(sector) }
+
   @check_is_live()
   if chunk.size > @layout.slot_size() - @written { fail Damage.too_large }
 
@@ -160,8 +221,19 @@ pub fn Download.write(edit self, chunk: [u8]) fails Damage | DownloadError | Int
   @is_torn = false
 }
 
+spec fn Download.may_change(self, sector: Int) -> Bool {
+  @layout.sector(:spare, 0) <= sector < @layout.sector_count()
+    and last Journal.latest returned latest
+    and latest == @journal
+}
+
 // Checks what was written, and asks the next boot to install it.
 pub fn Download.finish(take self) -> Image fails Damage | DownloadError | Interrupted uses Flash {
+  claim Flash.erase never called
+  claim before Flash.write(sector, _, _) {
+    sector < scratch_sector and image.check(slot: :spare) returned _
+  }
+
   @check_is_live()
 
   var buffer = [u8(0); sector_size]
