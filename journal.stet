@@ -158,6 +158,16 @@ fn unseal(record: [u8; record_size]) -> u32? {
   if record == seal(value) { value } else { none }
 }
 
+// A record that has only gained ones, or never got all its zeros, can't pass for another value.
+pub proof fn a_torn_record_never_misleads(value: u32, torn: [u8; record_size]) {
+  require (torn.load_le32(0) & value) == value
+  require (torn.load_le32(4) & ~value) == ~value
+
+  claim unseal(torn) is none or unseal(torn) == value
+}
+
+pub proof fn a_whole_record_reads_back(value: u32) { claim unseal(seal(value)) == value }
+
 fn read_record(sector: Size, offset: Size) -> u32? fails Interrupted {
   require offset + record_size <= flash.sector_size
 

@@ -52,6 +52,22 @@ pub fn Swap.transfer(self, index: SectorCount, step: Step) -> Transfer? {
 
 // Does every step that the journal doesn't have a mark for, whether or not the swap has begun.
 pub fn Swap.finish(self, journal: Journal, edit buffer: Buffer) fails Interrupted {
+  // The only copies that are made are the plan's, for steps that have no mark.
+  claim before Transfer.run(transfer, _) {
+    last Journal.is_step_done(_, direction, index, step) returned is_done
+      and not is_done
+      and direction == @direction
+      and index < @sectors()
+      and @transfer(index, step) == transfer
+  }
+
+  // A step isn't marked until its copy has finished.
+  claim before Journal.mark_step(_, _, index, step) {
+    index < @sectors()
+      and (@transfer(index, step) is none
+        or (last Transfer.run(transfer, _) returned _ and @transfer(index, step) == transfer))
+  }
+
   for index in 0..@sectors() {
     // Neither slot's sector changes before the first mark, so every boot skips the same ones.
     has_begun = journal.is_step_done(@direction, index, :save)
