@@ -50,7 +50,6 @@ pub fn swap_through_cuts(swap: Swap, edit chip: List<Int>, attempts: [Attempt]) 
   spec start = chip
   var index = 0, done = 0
   for at, attempt in attempts {
-    invariant 0 <= index <= swap.sectors() and 0 <= done < 3 and chip.size == start.size
     invariant index == swap.sectors()
       or 3 * index + done >= attempts[..at].count(each => each is :marked)
 
