@@ -60,10 +60,11 @@ test erases {
   "", "wx"       => (2, 0)
 }
 
-test "a swap carries on after a cut in any operation" {
+test "a swap carries on after a cut in any operation, for one more erase at most" {
   (old_image, new_image) = each(("abc", "xbz"), ("a", "xy"), ("ab", "x"))
   tear = each(Tear.all)
   fresh = chip_with(old_image, new_image)
+  (uncut_erases, _) = erases(old_image, new_image)
   var after = 0
   loop {
     var chip = copy fresh
@@ -74,6 +75,7 @@ test "a swap carries on after a cut in any operation" {
     chip.plug_in()
     run(edit chip, :install, old_image, new_image)
     expect holds(chip, new_image, old_image)
+    expect chip.erases() <= uncut_erases + 1
     after += 1
   }
 
