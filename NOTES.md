@@ -12,3 +12,15 @@
 4. New firmware gets one trial boot. If it doesn't confirm itself it's swapped out, and if it does it stays.
 5. Nothing is written to flash that hasn't been properly erased, and no erase is wasted: a swap costs at most three for each sector that differs, and an ordinary boot costs none.
 6. The installer works in one sector's worth of memory, however large the image is.
+
+## Other rules
+- Beginning a download cancels any update that's staged, and any download that's under way, even if the new one then turns out to be damaged.
+- A download that was interrupted starts again from its first byte.
+- Bytes after the end of an image are ignored, as long as they fit in the slot.
+- Versions are only labels, so an older or equal one installs like any other.
+- An update that's damaged after its download is refused once, at boot, and isn't tried again.
+- An update that's damaged during its swap is reverted without being started.
+- `confirm` does nothing outside a trial. If power fails during it, the update is either kept or reverted, for good.
+- The status describes the latest download, and stays the same until the next one begins.
+- If the running firmware is damaged when no update is under way, `boot` fails with `NoFirmware`, and doesn't fall back on the spare slot. A new image can still be staged.
+- Damage to the current journal from anything but a power cut isn't repaired. `boot` still never returns an image that fails its check.
