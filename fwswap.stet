@@ -8,7 +8,8 @@
 pub module
 
 // A bootloader that panics leaves a machine that can't start. `must not panic` would also
-// cover the caller's Flash provider, and the simulated one panics on purpose.
+// cover the caller's Flash provider, and the simulated one panics on purpose. So the explicit
+// panics that this line allows are ruled out by `make_any_call` in proved.stet.
 must only panic explicitly
 
 import ./flash { Buffer, Flash, Interrupted, Layout, scratch_sector, sector_size }
