@@ -9,7 +9,7 @@
 
 pub module
 
-import crc
+import ./checksum { crc64 }
 import ./flash { Buffer, Flash, Interrupted, Layout, SectorCount, Slot }
 import ./flash { max_slot_sectors, sector_size }
 
@@ -50,7 +50,7 @@ pub fn pack(version: u32, payload: [u8]) -> List<u8> {
   image.put_le64(u64(payload.size))
   image.extend(payload)
 
-  checksum = crc.crc64(0, image[magic_at..])
+  checksum = crc64(0, image[magic_at..])
   image.store_le64(0, checksum)
   image
 }
@@ -70,7 +70,7 @@ internal fn check(layout: Layout, slot: Slot, written: Size, edit buffer: Buffer
     start = if index == 0 { magic_at } else { 0 }
     end = min(image.size - index * sector_size, sector_size)
     Flash.read(layout.sector(slot, index), start, edit buffer[start..end])
-    checksum = crc.crc64(checksum, buffer[start..end])
+    checksum = crc64(checksum, buffer[start..end])
   }
 
   if checksum != expected { fail Damage.wrong_checksum }

@@ -13,7 +13,7 @@
 // Updates take turns with two sectors, since a cut erase could wipe some marks and leave others.
 // With two, the one being erased is already out of date, and nothing reads its marks.
 
-import crc
+import ./checksum { crc64 }
 import ./flash { Flash, Interrupted, Layout, SectorCount, erased, max_slot_sectors }
 
 const record_size = 16
@@ -148,7 +148,7 @@ fn seal(value: u32) -> [u8; record_size] {
   var record = [u8(0); record_size]
   record.store_le32(0, value)
   record.store_le32(4, ~value)
-  checksum = crc.crc64(0, record[..8])
+  checksum = crc64(0, record[..8])
   record.store_le64(8, checksum)
   record
 }

@@ -1,0 +1,14 @@
+// The checksum of images and of the journal's records, which is xz's CRC-64.
+
+import crc
+
+const tables = crc.Crc64.of(0xc96c_5795_d787_0f42)
+
+// Returns the checksum of some earlier bytes followed by `bytes`. That of no bytes is 0.
+//
+// `crc.crc64` gives the same answers, but takes more than a sector of stack for itself.
+pub fn crc64(earlier: u64, bytes: [u8]) -> u64 {
+  claim result == crc.crc64_of(earlier, bytes)
+
+  ~tables.update_raw(~earlier, bytes)
+}
