@@ -50,7 +50,7 @@ pub fn Swap.transfer(self, index: SectorCount, step: Step) -> Transfer? {
   }
 }
 
-// Does every step that the journal doesn't have a mark for, whether or not the swap has begun.
+// Carries on from the journal's last mark, or from the start if there's none.
 pub fn Swap.finish(self, journal: Journal, edit buffer: Buffer) fails Interrupted {
   // The only copies that are made are the plan's, for steps that have no mark.
   claim before Transfer.run(transfer, _) {
@@ -68,8 +68,9 @@ pub fn Swap.finish(self, journal: Journal, edit buffer: Buffer) fails Interrupte
         or (last Transfer.run(transfer, _) returned _ and @transfer(index, step) == transfer))
   }
 
-  for index in 0..@sectors() {
-    // Neither slot's sector changes before the first mark, so every boot skips the same ones.
+  // A sector that was skipped isn't compared again. If it had been damaged since, exchanging it now
+  // would overwrite what a later one has left in the scratch sector.
+  for index in @last_begun(journal)..@sectors() {
     has_begun = journal.is_step_done(@direction, index, :save)
     if not has_begun and slots_agree(@layout, index, edit buffer) { continue }
 
@@ -79,6 +80,15 @@ pub fn Swap.finish(self, journal: Journal, edit buffer: Buffer) fails Interrupte
       journal.mark_step(@direction, index, step)
     }
   }
+}
+
+// Returns the last sector whose exchange has begun, or else the first one.
+fn Swap.last_begun(self, journal: Journal) -> SectorCount fails Interrupted {
+  for index in reverse 0..@sectors() {
+    if journal.is_step_done(@direction, index, :save) { return index }
+  }
+
+  0
 }
 
 fn Transfer.run(self, edit buffer: Buffer) fails Interrupted {

@@ -1,6 +1,6 @@
 // Cuts the power at every write and erase of an update, in every way that the chip can tear one.
 
-import ../flash { Flash, Interrupted, sector_size }
+import ../flash { Flash, Interrupted, scratch_sector, sector_size }
 import ../fwswap { boot, confirm, stage }
 import ../image
 import ../simulator { Chip, Cut, Tear }
@@ -128,6 +128,23 @@ test "a cut while refusing a damaged update moves nothing" {
   for edit cut in cuts {
     expect boots_into(edit cut.chip, firmware(1))
     expect cut.chip.slot(:spare) == start.slot(:spare) and cut.chip.erases() == start.erases()
+  }
+}
+
+// No sector holds part of both images, so one of them is still whole.
+test "a bit that flips anywhere while an install is cut short leaves a complete firmware" {
+  (old_image, new_image) = each_pair()
+  var start = veteran(old_image)
+  run(edit start, :download(new_image))
+  sector = each(scratch_sector..layout.sector_count())
+  var cuts = every_cut(start, :reset, :head)
+  for edit cut in cuts {
+    cut.chip.damage(sector, 77)
+    for _ in 0..3 {
+      started = with Flash = edit cut.chip { boot(layout) }
+      running = cut.chip.slot(:running)[..started.image.size]
+      expect running == old_image or running == new_image
+    }
   }
 }
 
