@@ -30,6 +30,15 @@ test "a flipped bit is caught in the header, at each end of a sector and in the 
   }
 }
 
+test "a flipped bit is caught in a large image, up to the largest" {
+  size = each(80, max_slot_sectors) * sector_size
+  layout = Layout { slot_sectors: max_slot_sectors }
+  var chip = Chip(layout, pack(0xffff_ffff, List.filled(size - header_size, u8(0x5a))))
+  expect check_running(edit chip) == Image { version: 0xffff_ffff, size }
+  chip.damage(layout.sector(:running, 0), each(size / 2, size - 1))
+  expect check_running(edit chip) fails Damage.wrong_checksum
+}
+
 test "what follows an image isn't part of it" {
   var chip = Chip(small, pack(1, "brew") + [1, 2, 3])
   expect check_running(edit chip) == Image { version: 1, size: 28 }

@@ -1,7 +1,7 @@
 // Cuts the power at every write and erase of an update, in every way that the chip can tear one.
 
 import ../flash { Flash, Interrupted, scratch_sector, sector_size }
-import ../fwswap { boot, confirm, stage }
+import ../fwswap { NoFirmware, Status, boot, confirm, stage, status }
 import ../image
 import ../simulator { Chip, Cut, Tear }
 import ./helpers { firmware, layout }
@@ -40,6 +40,10 @@ fn every_cut(start: Chip, work: Work, tear: Tear) -> List<Outcome> {
 fn boots_into(edit chip: Chip, bytes: [u8]) -> Bool {
   started = with Flash = edit chip { boot(layout) }
   chip.slot(:running)[..started.image.size] == bytes
+}
+
+fn status_of(edit chip: Chip) -> Status {
+  with Flash = edit chip { status(layout) }
 }
 
 // Returns a chip that has been through two updates, so that both journals are full of marks.
@@ -106,6 +110,53 @@ test "a revert survives a cut, and another during its recovery" {
   expect boots_into(edit start, new_image)
   var cuts = one_or_two_cuts(start, each(Tear.all))
   for edit cut in cuts { expect boots_into(edit cut.chip, old_image) }
+}
+
+test "a cut in a blank machine's first download starts nothing, and can be tried again" {
+  var cuts = every_cut(Chip(layout), :download(firmware(1)), each(Tear.all))
+  for edit cut in cuts {
+    if not cut.was_last { expect run(edit cut.chip, :reset) fails NoFirmware {} }
+    run(edit cut.chip, :download(firmware(1)))
+    expect boots_into(edit cut.chip, firmware(1))
+  }
+}
+
+test "a first install survives a cut, and another during its recovery" {
+  // The running slot is blank, or holds half an image.
+  var start = Chip(layout, firmware(1)[..each(0, sector_size)])
+  update = firmware(2, 2 * sector_size + 1)
+  run(edit start, :download(update))
+  var cuts = one_or_two_cuts(start, each(Tear.all))
+  for edit cut in cuts {
+    // There's nothing to go back to, so it stays without being confirmed.
+    expect boots_into(edit cut.chip, update) and boots_into(edit cut.chip, update)
+    expect status_of(edit cut.chip) == :stranded
+  }
+}
+
+test "an install over damaged firmware survives a cut, and another during its recovery" {
+  (old_image, new_image) = each_pair()
+  var start = veteran(old_image)
+  run(edit start, :download(new_image))
+  start.damage(layout.sector(:running, 0), 77)
+  var cuts = one_or_two_cuts(start, each(Tear.all))
+  for edit cut in cuts {
+    expect boots_into(edit cut.chip, new_image) and boots_into(edit cut.chip, new_image)
+    expect status_of(edit cut.chip) == :stranded
+  }
+}
+
+test "a cut in a boot that finds the old firmware damaged keeps the new one, and moves nothing" {
+  (old_image, new_image) = each_pair()
+  var start = veteran(old_image)
+  run(edit start, :download(new_image))
+  run(edit start, :reset)
+  start.damage(layout.sector(:spare, 0), each(0, 16, old_image.size - 1))
+  var cuts = one_or_two_cuts(start, each(Tear.all))
+  for edit cut in cuts {
+    expect boots_into(edit cut.chip, new_image) and status_of(edit cut.chip) == :stranded
+    expect cut.chip.erases() == start.erases()
+  }
 }
 
 test "a cut confirmation settles on one firmware for good" {
