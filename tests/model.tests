@@ -2,8 +2,8 @@
 // sectors or marks. A cut may or may not let its call take effect, so the model keeps every state
 // that the machine could be in, and each boot has to fit one of them.
 
-import ../flash { Flash, Interrupted, sector_size }
-import ../fwswap { DownloadError, boot, confirm, stage }
+import ../flash { Flash, Interrupted, Slot, sector_size }
+import ../fwswap { Boot, Download, DownloadError, NoFirmware, boot, confirm, stage }
 import ../image { Damage }
 import ../simulator { Chip, Cut, Tear }
 import ./helpers { layout }
@@ -11,19 +11,26 @@ import ./helpers { layout }
 // An image has a letter for each sector. With so few letters, images often share sectors.
 type Letter = blank | zeros | stripes
 type Letters = List<Letter> where 1 <= it.size <= 4
+type ChunkSize = Int where 0 <= it <= 2 * sector_size
 data Outage { after: Int, tear: Tear, seed: u64 } where 0 <= after <= 40
 
-// One spell of running: the boots that lose power, a boot that doesn't, and what the firmware does.
+// A bit that flips in one of a slot's sectors.
+data Flip { slot: Slot, index: Int } where 0 <= index < 4
+
+// One spell of running: the boots that lose power, a boot that doesn't, what the firmware does, and
+// what then happens to the chip.
 data Spell {
   outages: List<Outage>,
   confirms: Bool,
   update: Letters?,
+  chunk_sizes: List<ChunkSize>,
   is_update_damaged: Bool,
   last_outage: Outage?,
+  flip: Flip?,
 }
 
-// `waiting` gets a trial at the next boot, and `on_trial` is having one.
-data State { trusted: List<u8>, waiting: List<u8>? = none, on_trial: List<u8>? = none }
+// `waiting` gets a trial at the next boot, and `on_trial` is having one. A damaged image is none.
+data State { trusted: List<u8>?, waiting: List<u8>? = none, on_trial: List<u8>? = none }
 
 fn image_of(letters: Letters, version: u32) -> List<u8> {
   fills: [u8; 3] = [0xff, 0, 0x5a]
@@ -35,9 +42,26 @@ fn cut_of(outage: Outage) -> Cut {
   Cut { after: outage.after, tear: outage.tear, seed: outage.seed }
 }
 
-fn after_boot(state: State) -> State { State { trusted: state.trusted, on_trial: state.waiting } }
+fn after_boot(state: State) -> State {
+  State { trusted: state.trusted else state.on_trial, on_trial: state.waiting }
+}
 
-fn running(state: State) -> List<u8> { state.on_trial else state.trusted }
+fn after_flip(state: State, slot: Slot, at: Size) -> State {
+  if state.on_trial is not none and slot == :running {
+    State { ..state, on_trial: unless_hit(state.on_trial, at) }
+  } else if state.on_trial is none and slot == :spare {
+    State { ..state, waiting: unless_hit(state.waiting, at) }
+  } else {
+    State { ..state, trusted: unless_hit(state.trusted, at) }
+  }
+}
+
+fn unless_hit(firmware: List<u8>?, at: Size) -> List<u8>? {
+  bytes = try firmware
+  if at < bytes.size { none } else { bytes }
+}
+
+fn running(state: State) -> List<u8>? { state.on_trial else state.trusted }
 
 // Takes a step that surely happened, or that a cut may have stopped.
 fn advance(edit states: List<State>, is_sure: Bool, step: fn(State) -> State) {
@@ -46,47 +70,84 @@ fn advance(edit states: List<State>, is_sure: Bool, step: fn(State) -> State) {
   states = next
 }
 
-test "every boot runs what the model allows" (first: Letters, spells: List<Spell>)
-    with Flash = Chip(layout, image_of(first, 0)) {
-  var states: List<State> = [State { trusted: image_of(first, 0) }]
+// Sends chunks of these sizes, and then the rest.
+fn send(edit chip: Chip, update: [u8], chunk_sizes: [ChunkSize]) -> image.Image {
+  with Flash = edit chip {
+    if chunk_sizes.is_empty() { return stage(layout, update) }
+    var download = Download.begin(layout), rest = update
+    for size in chunk_sizes {
+      chunk = rest.first_items(size)
+      download.write(chunk)
+      rest = rest[chunk.size..]
+    }
+
+    download.write(rest)
+    download.finish()
+  }
+}
+
+// Boots with no cut, and keeps the states that fit. Returns whether the boot was a trial.
+fn check_boot(edit chip: Chip, edit states: List<State>) -> Bool {
+  chip.plug_in()
+  started: Boot? = with Flash = edit chip { boot(layout) } catch NoFirmware(_) { none }
+  bytes = started.map(each => copy chip.slot(:running)[..each.image.size])
+  is_trial = started?.status == :on_trial
+  advance(edit states, true, state => after_boot(state))
+  states.retain(state => running(state) == bytes and (state.on_trial is not none) == is_trial)
+  expect not states.is_empty()
+  if is_trial {
+    expect states.any(state => chip.slot(:spare).starts_with(state.trusted else []))
+  }
+
+  is_trial
+}
+
+fn check_history(factory_image: List<u8>?, spells: [Spell]) {
+  var chip = Chip(layout, factory_image else [])
+  var states: List<State> = [State { trusted: factory_image }]
   for number, spell in spells {
     for outage in spell.outages {
-      Flash.plug_in(cut_of(outage))
-      _ = boot(layout) catch Interrupted(_) {}
-      advance(edit states, Flash.has_power, state => after_boot(state))
+      chip.plug_in(cut_of(outage))
+      _ = with Flash = edit chip { boot(layout) } catch Interrupted(_) | NoFirmware(_) {}
+      advance(edit states, chip.has_power, state => after_boot(state))
     }
 
-    Flash.plug_in()
-    started = boot(layout)
-    is_trial = started.status == :on_trial
-    advance(edit states, true, state => after_boot(state))
-    states.retain(state => {
-      running(state) == Flash.slot(:running)[..started.image.size]
-        and (state.on_trial is not none) == is_trial
-    })
-
-    expect not states.is_empty()
-    if is_trial {
-      expect states.any(state => Flash.slot(:spare).starts_with(state.trusted))
-    }
-
-    Flash.plug_in(spell.last_outage.map(outage => cut_of(outage)))
+    is_trial = check_boot(edit chip, edit states)
+    chip.plug_in(spell.last_outage.map(outage => cut_of(outage)))
     if spell.confirms {
-      confirm(layout) catch Interrupted(_) {}
-      advance(edit states, Flash.has_power, state => State { trusted: running(state) })
+      with Flash = edit chip { confirm(layout) } catch Interrupted(_) {}
+      advance(edit states, chip.has_power, state => State { trusted: running(state) })
     }
 
-    letters = spell.update else continue
-    if not Flash.has_power { continue }
-    var update = image_of(letters, u32(number + 1))
-    if is_trial and not spell.confirms {
-      expect stage(layout, update) fails DownloadError.busy
-    } else if spell.is_update_damaged {
-      update[update.size - 1] ^= 4
-      expect stage(layout, update) fails Damage.wrong_checksum | Interrupted(_)
-    } else {
-      _ = stage(layout, update) catch Interrupted(_) {}
-      advance(edit states, Flash.has_power, state => State { ..state, waiting: copy update })
+    if chip.has_power and spell.update is some(letters) {
+      var update = image_of(letters, u32(number + 1))
+      if is_trial and not spell.confirms {
+        expect send(edit chip, update, spell.chunk_sizes) fails DownloadError.busy
+      } else if spell.is_update_damaged {
+        update[update.size - 1] ^= 4
+        expect send(edit chip, update, spell.chunk_sizes) fails Damage.wrong_checksum
+          | Interrupted(_)
+      } else {
+        _ = send(edit chip, update, spell.chunk_sizes) catch Interrupted(_) {}
+        advance(edit states, chip.has_power, state => State { ..state, waiting: copy update })
+      }
     }
+
+    // Each spell has a byte of its own, so that one flip can't undo another.
+    flip = spell.flip else continue
+    at = flip.index * sector_size + image.header_size + number
+    chip.damage(layout.sector(flip.slot, 0), at)
+    advance(edit states, true, state => after_flip(state, flip.slot, at))
   }
+}
+
+test "every boot runs what the model allows" (first: Letters, spells: List<Spell>) {
+  check_history(image_of(first, 0), spells.map(spell => Spell { ..spell, flip: none }))
+}
+
+test "so does every boot of a chip that starts blank or has bits flip" (
+  first: Letters?,
+  spells: List<Spell>,
+) {
+  check_history(first.map(letters => image_of(letters, 0)), spells)
 }
