@@ -12,3 +12,13 @@ pub fn crc64(earlier: u64, bytes: [u8]) -> u64 {
 
   ~tables.update_raw(~earlier, bytes)
 }
+
+pub proof fn pieces_add_up(first: [u8], second: [u8]) {
+  decreases second.size
+  claim crc.crc64_of(crc.crc64_of(0, first), second) == crc.crc64_of(0, first + second)
+
+  if second.size > 0 {
+    pieces_add_up(first, second[..second.size - 1])
+    prove (first + second)[..first.size + second.size - 1] == first + second[..second.size - 1]
+  }
+}

@@ -16,6 +16,7 @@ import ./flash { Buffer, Flash, Interrupted, Layout, scratch_sector, sector_size
 import ./image { Damage, Image }
 import ./journal { Journal, Request }
 import ./swap { Swap }
+import ./device { Device }
 
 pub type Status = journal.Status
 
@@ -53,7 +54,7 @@ pub fn boot(layout: Layout) -> Boot fails NoFirmware | Interrupted uses Flash {
   // What's started is an image that passed its check in the running slot, where nothing has
   // changed since.
   claim if succeeds {
-    last image.check(_, slot, _, _) returned found and slot == :running and found == result.image
+    last image.check(_, _, slot, _, _) returned found and slot == :running and found == result.image
   }
 
   claim before Flash.erase(_) { not has_running_passed() }
@@ -62,7 +63,7 @@ pub fn boot(layout: Layout) -> Boot fails NoFirmware | Interrupted uses Flash {
   // A swap only begins if the image that it brings in has just passed its check.
   claim before Journal.mark_status(_, next) {
     if next is :installing | :reverting {
-      last image.check(_, slot, _, _) returned _ and slot == :spare
+      last image.check(_, _, slot, _, _) returned _ and slot == :spare
     }
   }
 
@@ -79,16 +80,16 @@ pub fn boot(layout: Layout) -> Boot fails NoFirmware | Interrupted uses Flash {
   // A boot never erases a journal.
   claim before Flash.erase(sector) { scratch_sector <= sector < layout.sector_count() }
 
-  var buffer = [u8(0); sector_size], latest = latest_update(layout)
+  var device = Device.unknown(), buffer = [u8(0); sector_size], latest = latest_update(layout)
   if edit latest is some(update) {
-    if update.install(edit buffer) is some(trial) {
+    if update.install(edit device, edit buffer) is some(trial) {
       return Boot { image: trial, status: :on_trial }
     }
 
-    update.revert(edit buffer)
+    update.revert(edit device, edit buffer)
   }
 
-  running = image.find(layout, :running, edit buffer) else fail NoFirmware {}
+  running = image.find(edit device, layout, :running, edit buffer) else fail NoFirmware {}
   Boot { image: running, status: latest?.status else :idle }
 }
 
@@ -102,15 +103,15 @@ spec fn has_swap_begun() -> Bool {
 }
 
 // Returns the new firmware if this boot is its trial.
-fn Update.install(edit self, edit buffer: Buffer) -> Image? fails Interrupted {
+fn Update.install(edit self, edit device: Device, edit buffer: Buffer) -> Image? fails Interrupted {
   if @status == :staged {
-    is_intact = spare_holds(@layout, @request.new_sectors, edit buffer)
+    is_intact = spare_holds(edit device, @layout, @request.new_sectors, edit buffer)
     @move_to(if is_intact { :installing } else { :refused })
   }
 
   if @status != :installing { return none }
   Swap(@layout, :install, @request).finish(@journal, edit buffer)
-  installed = image.find(@layout, :running, edit buffer)
+  installed = image.find(edit device, @layout, :running, edit buffer)
 
   // This comes last, because a cut from here on uses up the trial.
   @move_to(:on_trial)
@@ -118,9 +119,9 @@ fn Update.install(edit self, edit buffer: Buffer) -> Image? fails Interrupted {
 }
 
 // Swaps out firmware that has had its trial, or that was damaged on its way in.
-fn Update.revert(edit self, edit buffer: Buffer) fails Interrupted {
+fn Update.revert(edit self, edit device: Device, edit buffer: Buffer) fails Interrupted {
   if @status == :on_trial {
-    can_go_back = spare_holds(@layout, @request.old_sectors, edit buffer)
+    can_go_back = spare_holds(edit device, @layout, @request.old_sectors, edit buffer)
     @move_to(if can_go_back { :reverting } else { :stranded })
   }
 
@@ -137,8 +138,9 @@ fn Update.move_to(edit self, next: Status) fails Interrupted {
 }
 
 // A swap moves only as many sectors as the request says, so the image has to be of that size.
-fn spare_holds(layout: Layout, sectors: Size, edit buffer: Buffer) -> Bool fails Interrupted {
-  spare = image.find(layout, :spare, edit buffer) else return false
+fn spare_holds(edit device: Device, layout: Layout, sectors: Size, edit buffer: Buffer) -> Bool
+    fails Interrupted {
+  spare = image.find(edit device, layout, :spare, edit buffer) else return false
   spare.sectors() == sectors
 }
 
@@ -237,9 +239,9 @@ pub fn Download.finish(take self) -> Image fails Damage | DownloadError | Interr
 
   @check_is_live()
 
-  var buffer = [u8(0); sector_size]
-  update = image.check(@layout, :spare, @written, edit buffer)
-  old_sectors = image.find(@layout, :running, edit buffer)?.sectors() else 0
+  var device = Device.unknown(), buffer = [u8(0); sector_size]
+  update = image.check(edit device, @layout, :spare, @written, edit buffer)
+  old_sectors = image.find(edit device, @layout, :running, edit buffer)?.sectors() else 0
   @journal.write_request(Request { new_sectors: update.sectors(), old_sectors })
   update
 }

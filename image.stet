@@ -9,9 +9,11 @@
 
 pub module
 
-import ./checksum { crc64 }
-import ./flash { Buffer, Flash, Interrupted, Layout, SectorCount, Slot }
+import crc
+import ./checksum { crc64, pieces_add_up }
+import ./flash { Buffer, Interrupted, Layout, SectorCount, Slot }
 import ./flash { max_slot_sectors, sector_size }
+import ./device { Device, slot_bytes }
 
 pub const header_size = 24
 
@@ -42,8 +44,23 @@ pub Damage is Shown {
   }
 }
 
+// The image that these bytes start with, if it's complete. This is the table above, in its numbers.
+internal spec fn image_in(bytes: [u8]) -> Image? {
+  if bytes.size < 24 or bytes[8..12] != "FWS1" { return none }
+  size = 24 + Int(bytes.load_le64(16))
+  if size > min(bytes.size, max_slot_sectors * sector_size) { return none }
+  if bytes.load_le64(0) != crc.crc64_of(0, bytes[8..size]) { return none }
+  Image { version: bytes.load_le32(12), size }
+}
+
 // Builds the image to send to a machine.
 pub fn pack(version: u32, payload: [u8]) -> List<u8> {
+  claim if result.size <= max_slot_sectors * sector_size {
+    image_in(result) is some(packed) and packed.version == version and packed.size == result.size
+  }
+
+  claim result.size >= header_size and result[header_size..] == payload
+
   var image = List.filled(magic_at, u8(0))
   image.extend(magic)
   image.put_le32(version)
@@ -57,29 +74,91 @@ pub fn pack(version: u32, payload: [u8]) -> List<u8> {
 
 // Returns the image in a slot's first `written` bytes, once it has read all of it and found no
 // damage.
-internal fn check(layout: Layout, slot: Slot, written: Size, edit buffer: Buffer) -> Image
-    fails Damage | Interrupted {
+internal fn check(
+  edit device: Device,
+  layout: Layout,
+  slot: Slot,
+  written: Size,
+  edit buffer: Buffer,
+) -> Image fails Damage | Interrupted {
+  spec bytes = slot_bytes(old device.contents, layout, slot)
+
+  require written <= layout.slot_size()
+
+  claim if device.is_accurate { old device.is_accurate }
+
+  // It accepts every complete image, and nothing else.
+  claim if device.is_accurate and succeeds { image_in(bytes[..written]) == result }
+  claim if device.is_accurate and fails Damage(_) { image_in(bytes[..written]) is none }
+
   if written < header_size { fail Damage.truncated }
-  Flash.read(layout.sector(slot, 0), 0, edit buffer[..header_size])
+  device.read(layout.sector(slot, 0), 0, edit buffer[..header_size])
+  prove if device.is_accurate { buffer[..header_size] == bytes[..header_size] }
+  prove if device.is_accurate {
+    buffer[..header_size][8..12] == bytes[..written][8..12]
+      and buffer.load_le64(0) == bytes[..written].load_le64(0)
+      and buffer[..header_size].load_le32(12) == bytes[..written].load_le32(12)
+      and buffer[..header_size].load_le64(16) == bytes[..written].load_le64(16)
+  }
+
   image = parse_header(buffer[..header_size], layout)
   if written < image.size { fail Damage.truncated }
   expected = buffer.load_le64(0)
 
+  spec is_header_accurate = device.is_accurate
   var checksum: u64 = 0
   for index in 0..image.sectors() {
+    invariant if device.is_accurate {
+      is_header_accurate
+        and checksum == crc.crc64_of(0, bytes[8..(index * sector_size).clamp(8, image.size)])
+    }
+
     start = if index == 0 { magic_at } else { 0 }
     end = min(image.size - index * sector_size, sector_size)
-    Flash.read(layout.sector(slot, index), start, edit buffer[start..end])
+    device.read(layout.sector(slot, index), start, edit buffer[start..end])
+    spec from = index * sector_size + start
+    spec to = index * sector_size + end
+    prove if device.is_accurate { buffer[start..end] == bytes[from..to] }
+    proof pieces_add_up(bytes[8..from], bytes[from..to])
     checksum = crc64(checksum, buffer[start..end])
   }
 
+  prove bytes[..written][8..image.size] == bytes[8..image.size]
+  prove if device.is_accurate { checksum == crc.crc64_of(0, bytes[8..image.size]) }
   if checksum != expected { fail Damage.wrong_checksum }
   image
 }
 
 // Checks a whole slot, for callers that don't need to know what's wrong with it.
-internal fn find(layout: Layout, slot: Slot, edit buffer: Buffer) -> Image? fails Interrupted {
-  check(layout, slot, layout.slot_size(), edit buffer) catch Damage(_) { none }
+internal fn find(edit device: Device, layout: Layout, slot: Slot, edit buffer: Buffer) -> Image?
+    fails Interrupted {
+  claim if device.is_accurate { old device.is_accurate }
+  claim if device.is_accurate and succeeds {
+    result == image_in(slot_bytes(device.contents, layout, slot))
+  }
+
+  check(edit device, layout, slot, layout.slot_size(), edit buffer) catch Damage(_) { none }
+}
+
+// Changing one byte of an image always fails its check. A change to the size is left out, since the
+// checksum then covers other bytes, and only the odds are against a match.
+internal proof fn a_changed_byte_is_caught(bytes: [u8], at: Int, byte: u8) {
+  require image_in(bytes) is some(image) and 0 <= at < image.size
+  require not (16 <= at < 24) and byte != bytes[at]
+
+  claim image_in(bytes.with_item_at(at, byte)) is none
+
+  changed = bytes.with_item_at(at, byte)
+  size = 24 + Int(bytes.load_le64(16))
+  prove changed.load_le64(16) == bytes.load_le64(16)
+  if at < 8 {
+    prove changed[8..size] == bytes[8..size]
+    prove changed.load_le64(0) != bytes.load_le64(0)
+  } else {
+    prove changed.load_le64(0) == bytes.load_le64(0)
+    prove changed[8..size] == bytes[8..size].with_item_at(at - 8, byte)
+    crc.crc64_shows_change(0, bytes[8..size], at - 8, byte)
+  }
 }
 
 fn parse_header(header: [u8], layout: Layout) -> Image fails Damage {

@@ -1,13 +1,16 @@
 import codec
 import random
+import ./flash { Flash }
 import ./simulator { Chip }
 
 const small = Layout { slot_sectors: 2 }
 
 fn check_running(edit chip: Chip) -> Image {
-  var buffer = [u8(0); sector_size]
+  var device = Device.unknown(), buffer = [u8(0); sector_size]
   layout = chip.layout
-  with Flash = edit chip { check(layout, :running, layout.slot_size(), edit buffer) }
+  with Flash = edit chip {
+    check(edit device, layout, :running, layout.slot_size(), edit buffer)
+  }
 }
 
 // The checksum here was worked out by another program.
