@@ -39,12 +39,79 @@ pub fn Device.read(edit self, sector: Size, offset: Size, edit out: [u8]) fails 
   require offset + out.size <= sector_size
   proved require sector < max_sectors
 
-  claim if @is_accurate { old @is_accurate }
-  claim if @is_accurate and succeeds { out == @contents[sector].bytes[offset..offset + out.size] }
+  claim fails == Flash.read failed _
+  claim @is_accurate
+    == (old @is_accurate and (fails or out == @contents[sector].bytes[offset..offset + out.size]))
 
   Flash.read(sector, offset, edit out)
   spec expected = @contents[sector].bytes[offset..offset + out.size]
   @is_accurate = proof_only(@is_accurate and out == expected)
+}
+
+pub fn Device.write(edit self, sector: Size, offset: Size, bytes: [u8]) fails Interrupted {
+  require offset + bytes.size <= sector_size
+  proved require sector < max_sectors
+
+  // Nothing is written to flash that hasn't been properly erased.
+  proved require if @is_accurate { @contents[sector].is_writable(offset, offset + bytes.size) }
+
+  claim Flash.write.calls.size == 1 and Flash.write(sector, offset, bytes) called
+  claim fails == Flash.write failed _
+  claim @contents == (old @contents).with_item_at(
+    sector,
+    (old @contents)[sector].with_bytes(offset, if succeeds { bytes } else { torn(bytes, @debris) }),
+  )
+
+  spec was = @contents
+  @contents =
+    proof_only(was.with_item_at(sector, was[sector].with_bytes(offset, torn(bytes, @debris))))
+  Flash.write(sector, offset, bytes)
+  @contents = proof_only(was.with_item_at(sector, was[sector].with_bytes(offset, bytes)))
+}
+
+pub fn Device.erase(edit self, sector: Size) fails Interrupted {
+  spec half_erased = Sector { bytes: (old @debris).erase_leaves, is_half_erased: true }
+
+  proved require sector < max_sectors
+
+  claim Flash.erase.calls.size == 1 and Flash.erase(sector) called
+  claim fails == Flash.erase failed _
+  claim @contents
+    == (old @contents).with_item_at(sector, if succeeds { blank_sector() } else { half_erased })
+
+  spec was = @contents
+  @contents = proof_only(was.with_item_at(sector, half_erased))
+  Flash.erase(sector)
+  @contents = proof_only(was.with_item_at(sector, blank_sector()))
+}
+
+// What's left of a write that's cut short.
+pub spec fn torn(bytes: [u8], debris: Debris) -> [u8] {
+  require bytes.size <= sector_size
+
+  range_list(0, bytes.size).map(at => bytes[at] | debris.write_misses[at])
+}
+
+pub spec fn Sector.is_writable(self, from: Int, to: Int) -> Bool {
+  require 0 <= from <= to <= sector_size
+
+  not @is_half_erased and every at in from..to { @bytes[at] == erased }
+}
+
+pub spec fn Sector.with_bytes(self, offset: Int, bytes: [u8]) -> Sector {
+  require 0 <= offset and offset + bytes.size <= sector_size
+
+  claim result.is_half_erased == @is_half_erased
+  claim every at in 0..sector_size {
+    result.bytes[at]
+      == if offset <= at < offset + bytes.size { bytes[at - offset] } else { @bytes[at] }
+  }
+
+  Sector { ..self, bytes: @bytes[..offset] + bytes + @bytes[offset + bytes.size..] }
+}
+
+pub spec fn changes_only(sector: Int, was: Contents, now: Contents) -> Bool {
+  every other in 0..max_sectors { other == sector or now[other] == was[other] }
 }
 
 pub spec fn blank_sector() -> Sector {

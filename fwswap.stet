@@ -24,14 +24,20 @@ pub type Status = journal.Status
 data Update { layout: Layout, journal: Journal, request: Request, status: Status }
   where request.fits(layout)
 
-fn latest_update(layout: Layout) -> Update? fails Interrupted {
-  latest = try Journal.latest()
-  Update { layout, journal: latest, request: try latest.request(layout), status: latest.status() }
+fn latest_update(edit device: Device, layout: Layout) -> Update? fails Interrupted {
+  latest = try Journal.latest(edit device)
+  Update {
+    layout,
+    journal: latest,
+    request: try latest.request(edit device, layout),
+    status: latest.status(edit device),
+  }
 }
 
 // Returns how far the latest update has got.
 pub fn status(layout: Layout) -> Status fails Interrupted uses Flash {
-  latest_update(layout)?.status else :idle
+  var device = Device.unknown()
+  latest_update(edit device, layout)?.status else :idle
 }
 
 // The firmware that's in the running slot, ready to start. The status is :on_trial if it has to
@@ -61,7 +67,7 @@ pub fn boot(layout: Layout) -> Boot fails NoFirmware | Interrupted uses Flash {
   claim before Flash.write(sector, _, _) { sector < scratch_sector or not has_running_passed() }
 
   // A swap only begins if the image that it brings in has just passed its check.
-  claim before Journal.mark_status(_, next) {
+  claim before Journal.mark_status(_, _, next) {
     if next is :installing | :reverting {
       last image.check(_, _, slot, _, _) returned _ and slot == :spare
     }
@@ -80,7 +86,9 @@ pub fn boot(layout: Layout) -> Boot fails NoFirmware | Interrupted uses Flash {
   // A boot never erases a journal.
   claim before Flash.erase(sector) { scratch_sector <= sector < layout.sector_count() }
 
-  var device = Device.unknown(), buffer = [u8(0); sector_size], latest = latest_update(layout)
+  var device = Device.unknown()
+  var buffer = [u8(0); sector_size]
+  var latest = latest_update(edit device, layout)
   if edit latest is some(update) {
     if update.install(edit device, edit buffer) is some(trial) {
       return Boot { image: trial, status: :on_trial }
@@ -104,36 +112,43 @@ spec fn has_swap_begun() -> Bool {
 
 // Returns the new firmware if this boot is its trial.
 fn Update.install(edit self, edit device: Device, edit buffer: Buffer) -> Image? fails Interrupted {
+  proved require not device.is_accurate
+
+  claim not device.is_accurate
+
   if @status == :staged {
     is_intact = spare_holds(edit device, @layout, @request.new_sectors, edit buffer)
-    @move_to(if is_intact { :installing } else { :refused })
+    @move_to(edit device, if is_intact { :installing } else { :refused })
   }
 
   if @status != :installing { return none }
-  Swap(@layout, :install, @request).finish(@journal, edit buffer)
+  Swap(@layout, :install, @request).finish(edit device, @journal, edit buffer)
   installed = image.find(edit device, @layout, :running, edit buffer)
 
   // This comes last, because a cut from here on uses up the trial.
-  @move_to(:on_trial)
+  @move_to(edit device, :on_trial)
   installed
 }
 
 // Swaps out firmware that has had its trial, or that was damaged on its way in.
 fn Update.revert(edit self, edit device: Device, edit buffer: Buffer) fails Interrupted {
+  proved require not device.is_accurate
+
   if @status == :on_trial {
     can_go_back = spare_holds(edit device, @layout, @request.old_sectors, edit buffer)
-    @move_to(if can_go_back { :reverting } else { :stranded })
+    @move_to(edit device, if can_go_back { :reverting } else { :stranded })
   }
 
   if @status != :reverting { return }
-  Swap(@layout, :revert, @request).finish(@journal, edit buffer)
-  @move_to(:reverted)
+  Swap(@layout, :revert, @request).finish(edit device, @journal, edit buffer)
+  @move_to(edit device, :reverted)
 }
 
-fn Update.move_to(edit self, next: Status) fails Interrupted {
+fn Update.move_to(edit self, edit device: Device, next: Status) fails Interrupted {
   require next is not (:idle | :staged)
+  proved require not device.is_accurate
 
-  @journal.mark_status(next)
+  @journal.mark_status(edit device, next)
   @status = next
 }
 
@@ -152,8 +167,9 @@ pub fn confirm(layout: Layout) fails Interrupted uses Flash {
     sector < scratch_sector and Journal.status returned :on_trial
   }
 
-  update = latest_update(layout) else return
-  if update.status == :on_trial { update.journal.mark_status(:confirmed) }
+  var device = Device.unknown()
+  update = latest_update(edit device, layout) else return
+  if update.status == :on_trial { update.journal.mark_status(edit device, :confirmed) }
 }
 
 // Says whether the spare slot holds something that the machine may still have to run.
@@ -186,13 +202,15 @@ pub fn Download.begin(layout: Layout) -> Download fails DownloadError | Interrup
   claim before Flash.erase(sector) { sector < scratch_sector and found_no_unsettled_update() }
   claim before Flash.write(sector, _, _) { sector < scratch_sector and found_no_unsettled_update() }
 
+  var device = Device.unknown()
   if needs_spare_slot(status(layout)) { fail DownloadError.busy }
-  Download { layout, journal: Journal.start(Journal.latest()), written: 0, is_torn: false }
+  latest = Journal.latest(edit device)
+  Download { layout, journal: Journal.start(edit device, latest), written: 0, is_torn: false }
 }
 
 spec fn found_no_unsettled_update() -> Bool {
   latest_update returned _
-    and every Journal.status(_) returned found {
+    and every Journal.status(_, _) returned found {
       found is not (:installing | :on_trial | :reverting)
     }
 }
@@ -242,13 +260,14 @@ pub fn Download.finish(take self) -> Image fails Damage | DownloadError | Interr
   var device = Device.unknown(), buffer = [u8(0); sector_size]
   update = image.check(edit device, @layout, :spare, @written, edit buffer)
   old_sectors = image.find(edit device, @layout, :running, edit buffer)?.sectors() else 0
-  @journal.write_request(Request { new_sectors: update.sectors(), old_sectors })
+  @journal.write_request(edit device, Request { new_sectors: update.sectors(), old_sectors })
   update
 }
 
 // Once another download has begun, the spare slot may hold its image or the old firmware.
 fn Download.check_is_live(self) fails DownloadError | Interrupted {
-  if @is_torn or Journal.latest() != @journal { fail DownloadError.abandoned }
+  var device = Device.unknown()
+  if @is_torn or Journal.latest(edit device) != @journal { fail DownloadError.abandoned }
 }
 
 // Downloads an image that's already in memory.

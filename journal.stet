@@ -13,8 +13,11 @@
 // Updates take turns with two sectors, since a cut erase could wipe some marks and leave others.
 // With two, the one being erased is already out of date, and nothing reads its marks.
 
+part proofs/journal
+
 import ./checksum { crc64 }
-import ./flash { Flash, Interrupted, Layout, SectorCount, erased, max_slot_sectors }
+import ./device { Contents, Debris, Device, Sector, blank_sector, changes_only, torn }
+import ./flash { Interrupted, Layout, SectorCount, erased, max_slot_sectors }
 
 const record_size = 16
 const generation_at = 0
@@ -59,10 +62,37 @@ pub type Step = save | load | store
 
 pub data Journal { generation: u32 }
 
+// What a journal sector says.
+pub spec data Entries {
+  generation: u32?,
+  request: Request?,
+  status: Status,
+  // How many of each sector's steps are marked, or -1 if its marks are out of order.
+  install_steps: List<Int>,
+  revert_steps: List<Int>,
+  is_half_erased: Bool,
+}
+
+pub spec fn Journal.entries(self, contents: Contents) -> Entries { entries_in(contents[@sector()]) }
+
+pub spec fn Entries.steps(self, direction: Direction) -> [Int] {
+  if direction == :install { @install_steps } else { @revert_steps }
+}
+
+pub spec fn Entries.with_steps(self, direction: Direction, steps: [Int]) -> Entries {
+  match direction {
+    :install => Entries { ..self, install_steps: steps }
+    :revert => Entries { ..self, revert_steps: steps }
+  }
+}
+
 // Returns the journal of the latest update, if there's been one.
-pub fn Journal.latest() -> Journal? fails Interrupted {
-  even = read_record(0, generation_at)
-  odd = read_record(1, generation_at)
+pub fn Journal.latest(edit device: Device) -> Journal? fails Interrupted {
+  claim if device.is_accurate { old device.is_accurate }
+  claim if device.is_accurate and succeeds { result == latest_in(device.contents) }
+
+  even = read_record(edit device, 0, generation_at)
+  odd = read_record(edit device, 1, generation_at)
   generation = match (even, odd) {
     // Generations wrap around, and these two are always one apart.
     (some(a), some(b)) => if b == a +% 1 { b } else { a }
@@ -73,34 +103,80 @@ pub fn Journal.latest() -> Journal? fails Interrupted {
 }
 
 // Begins the journal of a new update, which replaces `latest` once this has finished.
-pub fn Journal.start(latest: Journal?) -> Journal fails Interrupted {
+pub fn Journal.start(edit device: Device, latest: Journal?) -> Journal fails Interrupted {
+  spec next = successor(latest)
+
+  proved require if device.is_accurate {
+    journals_take_turns(device.contents)
+      and latest == latest_in(device.contents)
+      and not forges_a_journal(device.debris, device.contents)
+  }
+
+  claim changes_only(next.sector(), old device.contents, device.contents)
+  claim if succeeds { result == next }
+
+  // Either the latest journal still counts, or a new one with nothing in it does.
+  claim if device.is_accurate {
+    journals_take_turns(device.contents)
+      and ((fails and latest_in(device.contents) == latest)
+        or (latest_in(device.contents) == next and next.is_fresh(device.contents)))
+  }
+
   journal = Journal { generation: if latest is some(last) { last.generation +% 1 } else { 0 } }
-  Flash.erase(journal.sector())
-  Flash.write(journal.sector(), generation_at, seal(journal.generation))
+  proof writing_a_record(blank_sector(), generation_at, journal.generation, device.debris)
+  proof blank_has_no_record(blank_sector(), generation_at)
+  device.erase(journal.sector())
+  device.write(journal.sector(), generation_at, seal(journal.generation))
   journal
 }
 
 pub fn Journal.sector(self) -> Size { Int(@generation % 2) }
 
-pub fn Journal.write_request(self, request: Request) fails Interrupted {
+pub fn Journal.write_request(self, edit device: Device, request: Request) fails Interrupted {
+  spec was = @entries(old device.contents)
+
+  proved require if device.is_accurate { @is_fresh(device.contents) }
+
+  claim changes_only(@sector(), old device.contents, device.contents)
+  claim if device.is_accurate {
+    @entries(device.contents) == Entries { ..was, request }
+      or (fails and @entries(device.contents) == was)
+  }
+
   value = u32(request.new_sectors + (request.old_sectors << 16))
-  Flash.write(@sector(), request_at, seal(value))
+  proof if device.is_accurate {
+    writing_a_request(device.contents[@sector()], request, value, device.debris)
+  }
+
+  device.write(@sector(), request_at, seal(value))
 }
 
 // Returns none if no request was written in full, or if it's for larger slots than this layout's.
-pub fn Journal.request(self, layout: Layout) -> Request? fails Interrupted {
+pub fn Journal.request(self, edit device: Device, layout: Layout) -> Request? fails Interrupted {
   claim if succeeds and result is some(request) { request.fits(layout) }
+  claim if device.is_accurate { old device.is_accurate }
+  claim if device.is_accurate and succeeds {
+    result
+      == if @entries(device.contents).request is some(request) and request.fits(layout) {
+        some(request)
+      } else {
+        none
+      }
+  }
 
-  value = Int(try read_record(@sector(), request_at))
+  value = Int(try read_record(edit device, @sector(), request_at))
   (new_sectors, old_sectors) = (value & 0xffff, value >> 16)
   if max(new_sectors, old_sectors) > layout.slot_sectors { return none }
   Request { new_sectors, old_sectors }
 }
 
 // Returns the status of an update whose request has been written.
-pub fn Journal.status(self) -> Status fails Interrupted {
+pub fn Journal.status(self, edit device: Device) -> Status fails Interrupted {
+  claim if device.is_accurate { old device.is_accurate }
+  claim if device.is_accurate and succeeds { result == @entries(device.contents).status }
+
   var marks = [erased; 7], status = Status.staged
-  Flash.read(@sector(), milestones_at, edit marks)
+  device.read(@sector(), milestones_at, edit marks)
   for at, mark in marks {
     if mark != erased { status = milestones[at] }
   }
@@ -108,34 +184,86 @@ pub fn Journal.status(self) -> Status fails Interrupted {
   status
 }
 
-pub fn Journal.mark_status(self, status: Status) fails Interrupted {
-  require status is not (:idle | :staged)
+pub fn Journal.mark_status(self, edit device: Device, status: Status) fails Interrupted {
+  spec was = @entries(old device.contents)
 
-  for at, milestone in milestones {
-    if milestone == status { @mark(milestones_at + at) }
+  require status is not (:idle | :staged)
+  proved require if device.is_accurate { Int(was.status) < Int(status) and not was.is_half_erased }
+
+  claim changes_only(@sector(), old device.contents, device.contents)
+  claim if device.is_accurate {
+    @entries(device.contents) == Entries { ..was, status }
+      or (fails and @entries(device.contents) == was)
   }
+
+  at = milestones.find(status) else never
+  spec before = device.contents[@sector()]
+  prove at == Int(status) - 2
+  proof if device.is_accurate { marking_a_status(before, status) }
+  @mark(edit device, milestones_at + at)
 }
 
-pub fn Journal.is_step_done(self, direction: Direction, index: SectorCount, step: Step) -> Bool
-    fails Interrupted {
+pub fn Journal.is_step_done(
+  self,
+  edit device: Device,
+  direction: Direction,
+  index: SectorCount,
+  step: Step,
+) -> Bool fails Interrupted {
+  spec steps = @entries(old device.contents).steps(direction)
+
   require index < max_slot_sectors
 
+  claim if device.is_accurate { old device.is_accurate }
+  claim if device.is_accurate and succeeds and steps[index] >= 0 {
+    result == (Int(step) < steps[index])
+  }
+
   var mark = [erased]
-  Flash.read(@sector(), step_offset(direction, index, step), edit mark)
+  device.read(@sector(), step_offset(direction, index, step), edit mark)
   mark[0] != erased
 }
 
-pub fn Journal.mark_step(self, direction: Direction, index: SectorCount, step: Step)
-    fails Interrupted {
-  require index < max_slot_sectors
+pub fn Journal.mark_step(
+  self,
+  edit device: Device,
+  direction: Direction,
+  index: SectorCount,
+  step: Step,
+) fails Interrupted {
+  spec was = @entries(old device.contents)
 
-  @mark(step_offset(direction, index, step))
+  require index < max_slot_sectors
+  proved require if device.is_accurate {
+    was.steps(direction)[index] == Int(step) and not was.is_half_erased
+  }
+
+  claim changes_only(@sector(), old device.contents, device.contents)
+  claim if device.is_accurate {
+    @entries(device.contents)
+        == was.with_steps(direction, was.steps(direction).with_item_at(index, Int(step) + 1))
+      or (fails and @entries(device.contents) == was)
+  }
+
+  proof if device.is_accurate {
+    marking_a_step(device.contents[@sector()], direction, index, step)
+  }
+
+  @mark(edit device, step_offset(direction, index, step))
 }
 
-fn Journal.mark(self, offset: Size) fails Interrupted {
-  require offset < flash.sector_size
+fn Journal.mark(self, edit device: Device, offset: Size) fails Interrupted {
+  spec was = (old device.contents)[@sector()]
 
-  Flash.write(@sector(), offset, [u8(0)])
+  require offset < flash.sector_size
+  proved require if device.is_accurate { was.is_writable(offset, offset + 1) }
+
+  claim changes_only(@sector(), old device.contents, device.contents)
+  claim device.contents[@sector()]
+    == marked(was, offset, if succeeds { 0 } else { device.debris.write_misses[0] })
+
+  prove torn([0], device.debris) == [device.debris.write_misses[0]]
+  device.write(@sector(), offset, [u8(0)])
 }
 
 fn step_offset(direction: Direction, index: SectorCount, step: Step) -> Size {
@@ -168,10 +296,16 @@ pub proof fn a_torn_record_never_misleads(value: u32, torn: [u8; record_size]) {
 
 pub proof fn a_whole_record_reads_back(value: u32) { claim unseal(seal(value)) == value }
 
-fn read_record(sector: Size, offset: Size) -> u32? fails Interrupted {
+fn read_record(edit device: Device, sector: Size, offset: Size) -> u32? fails Interrupted {
   require offset + record_size <= flash.sector_size
+  proved require sector < flash.scratch_sector
+
+  claim if device.is_accurate { old device.is_accurate }
+  claim if device.is_accurate and succeeds {
+    result == record_in(device.contents[sector].bytes, offset)
+  }
 
   var record = [erased; record_size]
-  Flash.read(sector, offset, edit record)
+  device.read(sector, offset, edit record)
   unseal(record)
 }

@@ -3,7 +3,8 @@
 // No step overwrites its own source, or the only copy of any part of either image. So a step that
 // was cut short can always be done again from its start.
 
-import ./flash { Buffer, Flash, Interrupted, Layout, SectorCount, scratch_sector, sector_size }
+import ./device { Device }
+import ./flash { Buffer, Interrupted, Layout, SectorCount, scratch_sector, sector_size }
 import ./journal { Direction, Journal, Request, Step }
 
 // Two sectors are compared in pieces of this size, so most that differ are told apart at once.
@@ -51,10 +52,15 @@ pub fn Swap.transfer(self, index: SectorCount, step: Step) -> Transfer? {
 }
 
 // Carries on from the journal's last mark, or from the start if there's none.
-pub fn Swap.finish(self, journal: Journal, edit buffer: Buffer) fails Interrupted {
+pub fn Swap.finish(self, edit device: Device, journal: Journal, edit buffer: Buffer)
+    fails Interrupted {
+  proved require not device.is_accurate
+
+  claim not device.is_accurate
+
   // The only copies that are made are the plan's, for steps that have no mark.
-  claim before Transfer.run(transfer, _) {
-    last Journal.is_step_done(_, direction, index, step) returned is_done
+  claim before Transfer.run(transfer, _, _) {
+    last Journal.is_step_done(_, _, direction, index, step) returned is_done
       and not is_done
       and direction == @direction
       and index < @sectors()
@@ -62,50 +68,57 @@ pub fn Swap.finish(self, journal: Journal, edit buffer: Buffer) fails Interrupte
   }
 
   // A step isn't marked until its copy has finished.
-  claim before Journal.mark_step(_, _, index, step) {
+  claim before Journal.mark_step(_, _, _, index, step) {
     index < @sectors()
       and (@transfer(index, step) is none
-        or (last Transfer.run(transfer, _) returned _ and @transfer(index, step) == transfer))
+        or (last Transfer.run(transfer, _, _) returned _ and @transfer(index, step) == transfer))
   }
 
   // A sector that was skipped isn't compared again. If it had been damaged since, exchanging it now
   // would overwrite what a later one has left in the scratch sector.
-  for index in @last_begun(journal)..@sectors() {
-    has_begun = journal.is_step_done(@direction, index, :save)
-    if not has_begun and slots_agree(@layout, index, edit buffer) { continue }
+  for index in @last_begun(edit device, journal)..@sectors() {
+    invariant not device.is_accurate
+
+    has_begun = journal.is_step_done(edit device, @direction, index, :save)
+    if not has_begun and slots_agree(edit device, @layout, index, edit buffer) { continue }
 
     for step in Step.all {
-      if journal.is_step_done(@direction, index, step) { continue }
-      if @transfer(index, step) is some(transfer) { transfer.run(edit buffer) }
-      journal.mark_step(@direction, index, step)
+      invariant not device.is_accurate
+
+      if journal.is_step_done(edit device, @direction, index, step) { continue }
+      if @transfer(index, step) is some(transfer) { transfer.run(edit device, edit buffer) }
+      journal.mark_step(edit device, @direction, index, step)
     }
   }
 }
 
 // Returns the last sector whose exchange has begun, or else the first one.
-fn Swap.last_begun(self, journal: Journal) -> SectorCount fails Interrupted {
+fn Swap.last_begun(self, edit device: Device, journal: Journal) -> SectorCount fails Interrupted {
   for index in reverse 0..@sectors() {
-    if journal.is_step_done(@direction, index, :save) { return index }
+    if journal.is_step_done(edit device, @direction, index, :save) { return index }
   }
 
   0
 }
 
-fn Transfer.run(self, edit buffer: Buffer) fails Interrupted {
-  Flash.read(@from, 0, edit buffer)
+fn Transfer.run(self, edit device: Device, edit buffer: Buffer) fails Interrupted {
+  proved require @from < device.contents.size and @to < device.contents.size
+
+  device.read(@from, 0, edit buffer)
 
   // A sector that looks blank is erased too, since its last erase may have been cut short.
-  Flash.erase(@to)
-  Flash.write(@to, 0, buffer)
+  device.erase(@to)
+  device.write(@to, 0, buffer)
 }
 
-fn slots_agree(layout: Layout, index: SectorCount, edit buffer: Buffer) -> Bool fails Interrupted {
+fn slots_agree(edit device: Device, layout: Layout, index: SectorCount, edit buffer: Buffer) -> Bool
+    fails Interrupted {
   require index < layout.slot_sectors
 
   for piece in 0..sector_size / piece_size {
     offset = piece * piece_size
-    Flash.read(layout.sector(:running, index), offset, edit buffer[..piece_size])
-    Flash.read(layout.sector(:spare, index), offset, edit buffer[piece_size..2 * piece_size])
+    device.read(layout.sector(:running, index), offset, edit buffer[..piece_size])
+    device.read(layout.sector(:spare, index), offset, edit buffer[piece_size..2 * piece_size])
     if buffer[..piece_size] != buffer[piece_size..2 * piece_size] { return false }
   }
 

@@ -1,4 +1,4 @@
-import ./flash { Slot }
+import ./flash { Flash }
 import ./simulator { Chip, Cut, Tear }
 
 const layout = Layout { slot_sectors: 4 }
@@ -24,10 +24,10 @@ fn chip_with(running: Str, spare: Str) -> Chip {
 fn run(edit chip: Chip, direction: Direction, old_image: Str, new_image: Str) {
   require max(old_image.size, new_image.size) <= layout.slot_sectors
 
-  var buffer = [u8(0); sector_size]
+  var device = Device.unknown(), buffer = [u8(0); sector_size]
   request = Request { new_sectors: new_image.size, old_sectors: old_image.size }
   with Flash = edit chip {
-    Swap(layout, direction, request).finish(first_journal, edit buffer)
+    Swap(layout, direction, request).finish(edit device, first_journal, edit buffer)
   }
 }
 

@@ -1,0 +1,234 @@
+// What a journal's bytes mean, and the lemmas on how each write changes that.
+
+part of journal
+
+// This follows the table at the top of journal.stet.
+pub spec fn entries_in(sector: Sector) -> Entries {
+  opaque
+
+  claim result.install_steps.size == max_slot_sectors
+    and result.revert_steps.size == max_slot_sectors
+  claim result.status != :idle
+
+  Entries {
+    generation: record_in(sector.bytes, 0),
+    request: request_in(sector.bytes),
+    status: status_in(sector.bytes),
+    install_steps: steps_in(sector.bytes, 64),
+    revert_steps: steps_in(sector.bytes, 64 + 3 * max_slot_sectors),
+    is_half_erased: sector.is_half_erased,
+  }
+}
+
+spec fn record_in(bytes: flash.Buffer, at: Int) -> u32? {
+  opaque
+
+  require 0 <= at <= flash.sector_size - record_size
+
+  unseal(bytes[at..at + record_size])
+}
+
+spec fn request_in(bytes: flash.Buffer) -> Request? {
+  value = Int(try record_in(bytes, 16))
+  (new_sectors, old_sectors) = (value % 0x1_0000, value / 0x1_0000)
+  if max(new_sectors, old_sectors) > max_slot_sectors { return none }
+  Request { new_sectors, old_sectors }
+}
+
+spec fn status_in(bytes: flash.Buffer) -> Status {
+  if bytes[38] != erased { return :stranded }
+  if bytes[37] != erased { return :reverted }
+  if bytes[36] != erased { return :confirmed }
+  if bytes[35] != erased { return :refused }
+  if bytes[34] != erased { return :reverting }
+  if bytes[33] != erased { return :on_trial }
+  if bytes[32] != erased { :installing } else { :staged }
+}
+
+spec fn steps_in(bytes: flash.Buffer, from: Int) -> [Int] {
+  opaque
+
+  require 0 <= from <= flash.sector_size - 3 * max_slot_sectors
+
+  claim result.size == max_slot_sectors
+  claim every i in 0..max_slot_sectors {
+    result[i] == count_marks(bytes[from + 3 * i], bytes[from + 3 * i + 1], bytes[from + 3 * i + 2])
+  }
+
+  range_list(0, max_slot_sectors)
+    .map(i => count_marks(bytes[from + 3 * i], bytes[from + 3 * i + 1], bytes[from + 3 * i + 2]))
+}
+
+spec fn count_marks(save: u8, load: u8, store: u8) -> Int {
+  match (save != erased, load != erased, store != erased) {
+    (false, false, false) => 0
+    (true, false, false) => 1
+    (true, true, false) => 2
+    (true, true, true) => 3
+    else => -1
+  }
+}
+
+// The journal that counts, which is one that the other doesn't follow.
+pub spec fn latest_in(contents: Contents) -> Journal? {
+  (even, odd) = (entries_in(contents[0]).generation, entries_in(contents[1]).generation)
+  if even is some(generation) and odd != generation +% 1 { return Journal { generation } }
+  Journal { generation: try odd }
+}
+
+pub spec fn successor(latest: Journal?) -> Journal {
+  Journal { generation: if latest is some(last) { last.generation +% 1 } else { 0 } }
+}
+
+// Each journal is in its own sector, and if there are two, one follows the other.
+pub spec fn journals_take_turns(contents: Contents) -> Bool {
+  match (entries_in(contents[0]).generation, entries_in(contents[1]).generation) {
+    (some(even), some(odd)) => even % 2 == 0 and (odd == even +% 1 or even == odd +% 1)
+    (some(even), none) => even % 2 == 0
+    (none, some(odd)) => odd % 2 == 1
+    (none, none) => true
+  }
+}
+
+// A cut erase of the out-of-date journal would leave a valid record that wasn't there before. The
+// proofs assume that it doesn't. For random bytes, the odds are 1 in 2^96.
+pub spec fn forges_a_journal(debris: Debris, contents: Contents) -> Bool {
+  record_in(debris.erase_leaves, 0) is some(generation)
+    and successor(latest_in(contents)).entries(contents).generation != generation
+}
+
+// It has nothing but its generation.
+pub spec fn Journal.is_fresh(self, contents: Contents) -> Bool {
+  contents[@sector()].is_writable(request_at, flash.sector_size)
+}
+
+pub spec fn has_no_marks(steps: [Int]) -> Bool {
+  every count in steps { count == 0 }
+}
+
+pub proof fn a_fresh_journal_is_empty(journal: Journal, contents: Contents) {
+  spec entries = journal.entries(contents)
+
+  require journal.is_fresh(contents)
+
+  claim entries.request is none and entries.status == :staged and not entries.is_half_erased
+  claim has_no_marks(entries.install_steps) and has_no_marks(entries.revert_steps)
+
+  blank_has_no_record(contents[journal.sector()], request_at)
+}
+
+proof fn blank_has_no_record(sector: Sector, at: Int) {
+  require 0 <= at <= request_at and sector.is_writable(at, at + record_size)
+
+  claim record_in(sector.bytes, at) is none
+
+  record = sector.bytes[at..at + record_size]
+  prove record.load_le32(0) == 0xffff_ffff and record.load_le32(4) == 0xffff_ffff
+  prove seal(0xffff_ffff).load_le32(4) == 0
+}
+
+proof fn writing_a_record(sector: Sector, at: Int, value: u32, debris: Debris) {
+  spec whole = sector.with_bytes(at, seal(value))
+  spec cut = sector.with_bytes(at, torn(seal(value), debris))
+
+  require 0 <= at <= request_at
+
+  claim record_in(whole.bytes, at) == value
+  claim record_in(cut.bytes, at) is none or record_in(cut.bytes, at) == value
+
+  left = torn(seal(value), debris)
+  prove whole.bytes[at..at + record_size] == seal(value)
+  prove cut.bytes[at..at + record_size] == left
+  a_whole_record_reads_back(value)
+  prove seal(value).load_le32(0) == value and seal(value).load_le32(4) == ~value
+  tearing_keeps_ones(seal(value), debris, 0)
+  tearing_keeps_ones(seal(value), debris, 4)
+  a_torn_record_never_misleads(value, left)
+}
+
+proof fn tearing_keeps_ones(record: [u8; record_size], debris: Debris, at: Int) {
+  require 0 <= at <= 4
+
+  claim (torn(record, debris).load_le32(at) & record.load_le32(at)) == record.load_le32(at)
+
+  misses = debris.write_misses
+  prove torn(record, debris).load_le32(at) == (record.load_le32(at) | misses.load_le32(at))
+}
+
+proof fn writing_a_request(sector: Sector, request: Request, value: u32, debris: Debris) {
+  spec was = entries_in(sector)
+  spec whole = sector.with_bytes(request_at, seal(value))
+  spec cut = sector.with_bytes(request_at, torn(seal(value), debris))
+
+  require sector.is_writable(request_at, flash.sector_size)
+  require value == request.new_sectors + request.old_sectors * 0x1_0000
+
+  claim entries_in(whole) == Entries { ..was, request }
+  claim entries_in(cut) == Entries { ..was, request } or entries_in(cut) == was
+
+  writing_a_record(sector, request_at, value, debris)
+  blank_has_no_record(sector, request_at)
+  other_entries_stay(sector, request_at, seal(value))
+  other_entries_stay(sector, request_at, torn(seal(value), debris))
+}
+
+spec fn marked(sector: Sector, at: Int, mark: u8) -> Sector {
+  require 0 <= at < flash.sector_size
+
+  sector.with_bytes(at, [mark])
+}
+
+proof fn marking_a_status(sector: Sector, status: Status) {
+  spec was = entries_in(sector)
+  spec at = milestones_at + Int(status) - 2
+
+  require Int(was.status) < Int(status)
+
+  claim sector.bytes[at] == erased
+  claim every mark: u8 {
+    entries_in(marked(sector, at, mark))
+      == if mark == erased { was } else { Entries { ..was, status } }
+  } by {
+    other_entries_stay(sector, at, [mark])
+  }
+}
+
+proof fn marking_a_step(sector: Sector, direction: Direction, index: SectorCount, step: Step) {
+  spec was = entries_in(sector)
+  spec at = step_offset(direction, index, step)
+
+  require index < max_slot_sectors and was.steps(direction)[index] == Int(step)
+
+  claim sector.bytes[at] == erased
+  claim every mark: u8 {
+    entries_in(marked(sector, at, mark))
+      == if mark == erased {
+        was
+      } else {
+        was.with_steps(direction, was.steps(direction).with_item_at(index, Int(step) + 1))
+      }
+  } by {
+    other_entries_stay(sector, at, [mark])
+    from = step_offset(direction, 0, :save)
+    steps = steps_in(sector.bytes, from)
+    prove steps_in(marked(sector, at, mark).bytes, from)
+      == if mark == erased { steps } else { steps.with_item_at(index, Int(step) + 1) }
+  }
+}
+
+// A write only changes the entries that it overlaps.
+proof fn other_entries_stay(sector: Sector, at: Int, bytes: [u8]) {
+  spec (was, now, end) = (sector.bytes, sector.with_bytes(at, bytes).bytes, at + bytes.size)
+  spec revert_at = steps_at + 3 * max_slot_sectors
+
+  require request_at <= at and at + bytes.size <= flash.sector_size
+
+  claim record_in(now, 0) == record_in(was, 0) by { prove now[0..16] == was[0..16] }
+  claim if at >= 32 { record_in(now, 16) == record_in(was, 16) } by {
+    prove now[16..32] == was[16..32]
+  }
+
+  claim if end <= 32 or at >= steps_at { status_in(now) == status_in(was) }
+  claim if end <= steps_at or at >= revert_at { steps_in(now, steps_at) == steps_in(was, steps_at) }
+  claim if end <= revert_at { steps_in(now, revert_at) == steps_in(was, revert_at) }
+}
