@@ -12,11 +12,15 @@ pub module
 // panics that this line allows are ruled out by `make_any_call` in proved.stet.
 must only panic explicitly
 
-import ./flash { Buffer, Flash, Interrupted, Layout, scratch_sector, sector_size }
-import ./image { Damage, Image }
-import ./journal { Journal, Request }
+part proofs/update
+
+import ./flash {
+  Buffer, Flash, Interrupted, Layout, SectorCount, Slot, scratch_sector, sector_size,
+}
+import ./image { Damage, Image, firmware_in, image_in }
+import ./journal { Direction, Journal, Request, latest_in }
 import ./swap { Swap }
-import ./device { Device }
+import ./device { Contents, Device, changes_only, joined, slot_bytes, slot_sectors }
 
 pub type Status = journal.Status
 
@@ -25,6 +29,9 @@ data Update { layout: Layout, journal: Journal, request: Request, status: Status
   where request.fits(layout)
 
 fn latest_update(edit device: Device, layout: Layout) -> Update? fails Interrupted {
+  claim if device.is_accurate { old device.is_accurate }
+  claim if device.is_accurate and succeeds { result == update_in(device.contents, layout) }
+
   latest = try Journal.latest(edit device)
   Update {
     layout,
@@ -67,11 +74,7 @@ pub fn boot(layout: Layout) -> Boot fails NoFirmware | Interrupted uses Flash {
   claim before Flash.write(sector, _, _) { sector < scratch_sector or not has_running_passed() }
 
   // A swap only begins if the image that it brings in has just passed its check.
-  claim before Journal.mark_status(_, _, next) {
-    if next is :installing | :reverting {
-      last image.check(_, _, slot, _, _) returned _ and slot == :spare
-    }
-  }
+  claim before Journal.mark_status(_, _, next) { may_mark(next) }
 
   // Nothing but the journal changes until a swap has begun, in this boot or an earlier one.
   claim before Flash.erase(_) { has_swap_begun() }
@@ -87,21 +90,68 @@ pub fn boot(layout: Layout) -> Boot fails NoFirmware | Interrupted uses Flash {
   claim before Flash.erase(sector) { scratch_sector <= sector < layout.sector_count() }
 
   var device = Device.unknown()
-  var buffer = [u8(0); sector_size]
-  var latest = latest_update(edit device, layout)
+  boot_on(edit device, layout)
+}
+
+internal fn boot_on(edit device: Device, layout: Layout) -> Boot fails NoFirmware | Interrupted {
+  spec was = state_of(old device.contents, layout)
+
+  proved require if device.is_accurate { is_sound(device.contents, layout) }
+
+  claim if device.is_accurate { old device.is_accurate and is_sound(device.contents, layout) }
+
+  // Wherever the power fails, neither firmware is lost, and the status only moves forward.
+  claim if device.is_accurate { was.may_boot_to(state_of(device.contents, layout)) }
+
+  // If the power stays on, the running slot ends up with exactly the firmware that's due.
+  claim if device.is_accurate and not fails Interrupted(_) and was.due() is some(firmware) {
+    succeeds and firmware_in(slot_bytes(device.contents, layout, :running)) == firmware
+  }
+
+  claim if device.is_accurate and succeeds {
+    image_in(slot_bytes(device.contents, layout, :running)) == result.image
+      and result.status == was.status_after_boot()
+      and result.status == state_of(device.contents, layout).status
+  }
+
+  // A damaged update is refused before anything moves.
+  claim if device.is_accurate and was.status == :staged and was.new_firmware is none {
+    device.contents[scratch_sector..] == (old device.contents)[scratch_sector..]
+  }
+
+  // An ordinary boot changes nothing.
+  claim if device.is_accurate and was.status == was.status_after_boot() { has_only_read() }
+
+  var buffer = [u8(0); sector_size], latest = latest_update(edit device, layout)
   if edit latest is some(update) {
     if update.install(edit device, edit buffer) is some(trial) {
+      proof the_slots_hold_the_firmware(device.contents, layout)
       return Boot { image: trial, status: :on_trial }
     }
 
     update.revert(edit device, edit buffer)
   }
 
+  proof the_slots_hold_the_firmware(device.contents, layout)
   running = image.find(edit device, layout, :running, edit buffer) else fail NoFirmware {}
   Boot { image: running, status: latest?.status else :idle }
 }
 
-spec fn has_running_passed() -> Bool { image.check(slot: :running) returned _ }
+spec fn has_only_read() -> Bool { not Flash.erase called and not Flash.write called }
+
+spec fn has_running_passed() -> Bool {
+  find_sized(slot: :running) returned some(_) or image.find(slot: :running) returned _
+}
+
+spec fn may_mark(next: Status) -> Bool {
+  next is not (:installing | :reverting)
+    or (last image.check(_, _, slot, _, _) returned _ and slot == :spare)
+}
+
+spec fn may_swap(found: Status, swapping: Status) -> Bool {
+  not has_running_passed()
+    and (found == swapping or Journal.mark_status(status: swapping) returned _)
+}
 
 spec fn has_swap_begun() -> Bool {
   Journal.status returned :installing
@@ -112,51 +162,162 @@ spec fn has_swap_begun() -> Bool {
 
 // Returns the new firmware if this boot is its trial.
 fn Update.install(edit self, edit device: Device, edit buffer: Buffer) -> Image? fails Interrupted {
-  proved require not device.is_accurate
+  spec was = state_of(old device.contents, old @layout)
 
-  claim not device.is_accurate
+  proved require if device.is_accurate { @is_on(device.contents) }
+
+  claim if device.is_accurate {
+    old device.is_accurate and is_sound(device.contents, @layout)
+  }
+
+  claim if device.is_accurate { was.may_boot_to(state_of(device.contents, @layout)) }
+  claim if device.is_accurate and succeeds {
+    @is_on(device.contents)
+      and @status == was.status_after_install()
+      and (result is not none) == (was.status_after_boot() == :on_trial)
+      and (result is none or result == image_in(slot_bytes(device.contents, @layout, :running)))
+  }
+
+  claim if device.is_accurate and was.status == :staged and was.new_firmware is none {
+    changes_only(@journal.sector(), old device.contents, device.contents)
+  }
+
+  claim if old @status is not (:staged | :installing) { @status == old @status and has_only_read() }
+
+  // Without these, the rules on `boot` take minutes to prove.
+  claim before Journal.mark_status(_, _, next) { may_mark(next) }
+  claim before Flash.erase(_) { may_swap(old @status, :installing) }
+  claim before Flash.write(sector, _, _) {
+    sector < scratch_sector or may_swap(old @status, :installing)
+  }
+
+  claim if succeeds and result is none { not has_running_passed() }
 
   if @status == :staged {
-    is_intact = spare_holds(edit device, @layout, @request.new_sectors, edit buffer)
-    @move_to(edit device, if is_intact { :installing } else { :refused })
+    staged = find_sized(edit device, @layout, :spare, @request.new_sectors, edit buffer)
+    @move_to(edit device, if staged is none { :refused } else { :installing })
   }
 
   if @status != :installing { return none }
-  Swap(@layout, :install, @request).finish(edit device, @journal, edit buffer)
-  installed = image.find(edit device, @layout, :running, edit buffer)
+  @finish_swap(edit device, :install, edit buffer)
+  installed = find_sized(edit device, @layout, :running, @request.new_sectors, edit buffer)
 
   // This comes last, because a cut from here on uses up the trial.
+  spec swapped = device.contents
   @move_to(edit device, :on_trial)
+  proof journals_are_in_no_slot(@layout, @journal.sector(), swapped, device.contents)
   installed
 }
 
 // Swaps out firmware that has had its trial, or that was damaged on its way in.
 fn Update.revert(edit self, edit device: Device, edit buffer: Buffer) fails Interrupted {
-  proved require not device.is_accurate
+  spec was = state_of(old device.contents, old @layout)
+
+  proved require if device.is_accurate {
+    @is_on(device.contents) and @status is not (:staged | :installing)
+  }
+
+  claim if device.is_accurate {
+    old device.is_accurate and is_sound(device.contents, @layout)
+  }
+
+  claim if device.is_accurate { was.may_boot_to(state_of(device.contents, @layout)) }
+  claim if device.is_accurate and succeeds {
+    @is_on(device.contents) and @status == was.status_after_boot()
+  }
+
+  claim if old @status is not (:on_trial | :reverting) {
+    device.contents == old device.contents and has_only_read()
+  }
+
+  // Without these, the rules on `boot` take minutes to prove.
+  claim before Journal.mark_status(_, _, next) { may_mark(next) }
+  claim before Flash.erase(_) { may_swap(old @status, :reverting) }
+  claim before Flash.write(sector, _, _) {
+    sector < scratch_sector or may_swap(old @status, :reverting)
+  }
 
   if @status == :on_trial {
-    can_go_back = spare_holds(edit device, @layout, @request.old_sectors, edit buffer)
-    @move_to(edit device, if can_go_back { :reverting } else { :stranded })
+    way_back = find_sized(edit device, @layout, :spare, @request.old_sectors, edit buffer)
+    @move_to(edit device, if way_back is none { :stranded } else { :reverting })
   }
 
   if @status != :reverting { return }
-  Swap(@layout, :revert, @request).finish(edit device, @journal, edit buffer)
+  @finish_swap(edit device, :revert, edit buffer)
   @move_to(edit device, :reverted)
 }
 
+fn Update.finish_swap(self, edit device: Device, direction: Direction, edit buffer: Buffer)
+    fails Interrupted {
+  proved require @status == if direction == :install { Status.installing } else { Status.reverting }
+  proved require if device.is_accurate { @is_on(device.contents) }
+
+  claim if device.is_accurate {
+    old device.is_accurate
+      and @is_on(device.contents)
+      and @state(device.contents) == @state(old device.contents)
+  }
+
+  claim if device.is_accurate and succeeds {
+    @swap(direction).is_finished(@journal, device.contents)
+  }
+
+  Swap(@layout, direction, @request).finish(edit device, @journal, edit buffer)
+}
+
 fn Update.move_to(edit self, edit device: Device, next: Status) fails Interrupted {
+  spec was = state_of(old device.contents, old @layout)
+
   require next is not (:idle | :staged)
-  proved require not device.is_accurate
+  proved require if device.is_accurate {
+    @is_on(device.contents) and @may_move_to(next, device.contents)
+  }
+
+  claim changes_only(@journal.sector(), old device.contents, device.contents)
+  claim before Journal.mark_status(_, _, marked) { marked == next }
+  claim if succeeds {
+    @status == next and Journal.mark_status(status: next) returned _
+  }
+
+  claim if device.is_accurate and succeeds { @is_on(device.contents) }
+  claim if device.is_accurate {
+    now = state_of(device.contents, @layout)
+    is_sound(device.contents, @layout)
+      and (now == State { ..was, status: next } or (fails and now == was))
+  }
+
+  proof if device.is_accurate {
+    a_status_mark_moves_no_firmware(self, device.contents, next)
+    a_status_mark_moves_no_firmware(self, device.contents, @status)
+  }
 
   @journal.mark_status(edit device, next)
   @status = next
 }
 
 // A swap moves only as many sectors as the request says, so the image has to be of that size.
-fn spare_holds(edit device: Device, layout: Layout, sectors: Size, edit buffer: Buffer) -> Bool
-    fails Interrupted {
-  spare = image.find(edit device, layout, :spare, edit buffer) else return false
-  spare.sectors() == sectors
+fn find_sized(
+  edit device: Device,
+  layout: Layout,
+  slot: Slot,
+  sectors: SectorCount,
+  edit buffer: Buffer,
+) -> Image? fails Interrupted {
+  proved require sectors <= layout.slot_sectors
+
+  claim if device.is_accurate { old device.is_accurate }
+  claim if device.is_accurate and succeeds {
+    (result is none)
+        == (firmware_filling(slot_sectors(device.contents, layout, slot, sectors)) is none)
+      and (result is none or result == image_in(slot_bytes(device.contents, layout, slot)))
+  }
+
+  proof only_its_own_sectors_matter(device.contents, layout, slot, sectors)
+  found = image.check(edit device, layout, slot, layout.slot_size(), edit buffer) catch Damage(_) {
+    return none
+  }
+
+  if found.sectors() == sectors { found } else { none }
 }
 
 // Keeps the firmware that's on trial. At any other time it does nothing, so firmware can call it
@@ -168,8 +329,23 @@ pub fn confirm(layout: Layout) fails Interrupted uses Flash {
   }
 
   var device = Device.unknown()
-  update = latest_update(edit device, layout) else return
-  if update.status == :on_trial { update.journal.mark_status(edit device, :confirmed) }
+  confirm_on(edit device, layout)
+}
+
+internal fn confirm_on(edit device: Device, layout: Layout) fails Interrupted {
+  spec was = state_of(old device.contents, layout)
+  spec done = if was.status == :on_trial { State { ..was, status: :confirmed } } else { was }
+
+  proved require if device.is_accurate { is_sound(device.contents, layout) }
+
+  claim if device.is_accurate { old device.is_accurate and is_sound(device.contents, layout) }
+  claim if device.is_accurate {
+    now = state_of(device.contents, layout)
+    now == done or (fails and now == was)
+  }
+
+  var update = latest_update(edit device, layout) else return
+  if update.status == :on_trial { update.move_to(edit device, :confirmed) }
 }
 
 // Says whether the spare slot holds something that the machine may still have to run.

@@ -46,12 +46,19 @@ pub Damage is Shown {
 
 // The image that these bytes start with, if it's complete. This is the table above, in its numbers.
 internal spec fn image_in(bytes: [u8]) -> Image? {
+  opaque
+
+  claim if result is some(image) { image.size <= bytes.size }
+
   if bytes.size < 24 or bytes[8..12] != "FWS1" { return none }
   size = 24 + Int(bytes.load_le64(16))
   if size > min(bytes.size, max_slot_sectors * sector_size) { return none }
   if bytes.load_le64(0) != crc.crc64_of(0, bytes[8..size]) { return none }
   Image { version: bytes.load_le32(12), size }
 }
+
+// The bytes of the complete image that these start with.
+internal spec fn firmware_in(bytes: [u8]) -> [u8]? { bytes[..(try image_in(bytes)).size] }
 
 // Builds the image to send to a machine.
 pub fn pack(version: u32, payload: [u8]) -> List<u8> {
@@ -168,4 +175,24 @@ fn parse_header(header: [u8], layout: Layout) -> Image fails Damage {
   payload_size = header.load_le64(payload_size_at)
   if payload_size > u64(layout.slot_size() - header_size) { fail :too_large }
   Image { version: header.load_le32(version_at), size: header_size + Int(payload_size) }
+}
+
+// Cutting off the end of some bytes makes no difference, unless it cuts into their image.
+internal proof fn what_follows_is_ignored(bytes: [u8], size: Int) {
+  spec fits = image_in(bytes) is some(image) and image.size <= size
+
+  require 0 <= size <= bytes.size
+
+  claim image_in(bytes[..size]) == if fits { image_in(bytes) } else { none }
+  claim firmware_in(bytes[..size]) == if fits { firmware_in(bytes) } else { none }
+
+  start = bytes[..size]
+  if size >= header_size {
+    prove start[8..12] == bytes[8..12] and start.load_le32(12) == bytes.load_le32(12)
+    prove start.load_le64(0) == bytes.load_le64(0) and start.load_le64(16) == bytes.load_le64(16)
+    end = header_size + Int(bytes.load_le64(16))
+    if end <= size {
+      prove start[8..end] == bytes[8..end] and start[..end] == bytes[..end]
+    }
+  }
 }

@@ -185,3 +185,14 @@ proof fn reaching_the_end_finishes(swap: Swap, journal: Journal, contents: Conte
 
   claim swap.is_finished(journal, contents)
 }
+
+pub proof fn nothing_moves_before_a_mark(swap: Swap, marks: [Int], contents: Contents) {
+  require marks.size >= swap.sectors()
+
+  claim if journal.has_no_marks(marks) {
+    swap.incoming_sectors(marks, contents)
+        == slot_sectors(contents, swap.layout, :spare, swap.incoming)
+      and swap.outgoing_sectors(marks, contents)
+        == slot_sectors(contents, swap.layout, :running, swap.outgoing)
+  }
+}

@@ -1,0 +1,209 @@
+// What the chip's contents mean to the machine's owner, and what a boot should make of them.
+
+part of fwswap
+
+// Each firmware is a whole image's bytes, wherever a swap has left them. One that's missing or
+// damaged is none.
+internal spec data State { status: Status, old_firmware: List<u8>?, new_firmware: List<u8>? }
+
+// What the next boot has to start.
+internal spec fn State.due(self) -> [u8]? {
+  match @status {
+    :staged | :installing => @new_firmware else @old_firmware
+    :on_trial => @old_firmware else @new_firmware
+    :confirmed | :stranded => @new_firmware
+    :idle | :refused | :reverting | :reverted => @old_firmware
+  }
+}
+
+internal spec fn State.status_after_boot(self) -> Status {
+  match @status {
+    :staged | :installing if @new_firmware is not none => :on_trial
+    :staged => :refused
+    :installing | :on_trial if @old_firmware is none => :stranded
+    :installing | :on_trial | :reverting => :reverted
+    else => @status
+  }
+}
+
+spec fn State.status_after_install(self) -> Status {
+  match @status {
+    :staged if @new_firmware is none => :refused
+    :staged | :installing => :on_trial
+    else => @status
+  }
+}
+
+// A boot keeps both firmwares, and takes the status some or all of the way.
+internal spec fn State.may_boot_to(self, now: State) -> Bool {
+  goal = @status_after_boot()
+  is_on_the_way = match now.status {
+    :installing => goal == :on_trial
+    :on_trial => @status == :installing
+    :reverting => goal == :reverted
+    else => false
+  }
+
+  now == State { ..self, status: now.status }
+    and (now.status == @status or is_on_the_way or now.status == goal)
+}
+
+internal spec fn state_of(contents: Contents, layout: Layout) -> State {
+  if update_in(contents, layout) is some(update) { return update.state(contents) }
+  State {
+    status: :idle,
+    old_firmware: firmware_in(slot_bytes(contents, layout, :running)),
+    new_firmware: none,
+  }
+}
+
+spec fn update_in(contents: Contents, layout: Layout) -> Update? {
+  latest = try latest_in(contents)
+  request = try latest.entries(contents).request
+  if not request.fits(layout) { return none }
+  Update { layout, journal: latest, request, status: latest.entries(contents).status }
+}
+
+spec fn Update.state(self, contents: Contents) -> State {
+  State {
+    status: @status,
+    old_firmware: firmware_filling(@old_sectors(contents)),
+    new_firmware: firmware_filling(@new_sectors(contents)),
+  }
+}
+
+spec fn Update.old_sectors(self, contents: Contents) -> [Buffer] {
+  entries = @journal.entries(contents)
+  match @status {
+    :installing => @swap(:install).outgoing_sectors(entries.install_steps, contents)
+    :reverting => @swap(:revert).incoming_sectors(entries.revert_steps, contents)
+    :on_trial | :confirmed | :stranded =>
+      slot_sectors(contents, @layout, :spare, @request.old_sectors)
+    else => slot_sectors(contents, @layout, :running, @request.old_sectors)
+  }
+}
+
+spec fn Update.new_sectors(self, contents: Contents) -> [Buffer] {
+  entries = @journal.entries(contents)
+  match @status {
+    :installing => @swap(:install).incoming_sectors(entries.install_steps, contents)
+    :reverting => @swap(:revert).outgoing_sectors(entries.revert_steps, contents)
+    :on_trial | :confirmed | :stranded =>
+      slot_sectors(contents, @layout, :running, @request.new_sectors)
+    else => slot_sectors(contents, @layout, :spare, @request.new_sectors)
+  }
+}
+
+spec fn Update.swap(self, direction: Direction) -> Swap { Swap(@layout, direction, @request) }
+
+// The complete image that takes just these sectors.
+spec fn firmware_filling(sectors: [Buffer]) -> [u8]? {
+  opaque
+
+  found = try image_in(joined(sectors))
+  if found.sectors() == sectors.size { firmware_in(joined(sectors)) } else { none }
+}
+
+// The journals are as the installer and power cuts could have left them. Blank ones are, and every
+// call keeps them so. The other sectors may hold anything.
+internal spec fn is_sound(contents: Contents, layout: Layout) -> Bool {
+  if not journal.journals_take_turns(contents) { return false }
+  update = update_in(contents, layout) else return true
+  entries = update.journal.entries(contents)
+  not entries.is_half_erased and match update.status {
+    :staged =>
+      journal.has_no_marks(entries.install_steps) and journal.has_no_marks(entries.revert_steps)
+    :installing => update.swap(:install).can_resume(update.journal, contents)
+      and journal.has_no_marks(entries.revert_steps)
+    :on_trial => journal.has_no_marks(entries.revert_steps)
+    :reverting => update.swap(:revert).can_resume(update.journal, contents)
+    else => true
+  }
+}
+
+spec fn Update.is_on(self, contents: Contents) -> Bool {
+  is_sound(contents, @layout) and update_in(contents, @layout) == self
+}
+
+// A swap has to have finished before its trial or its revert is marked.
+spec fn Update.may_move_to(self, next: Status, contents: Contents) -> Bool {
+  match (@status, next) {
+    (:staged, :installing | :refused) | (:on_trial, :confirmed | :reverting | :stranded) => true
+    (:installing, :on_trial) => @swap(:install).is_finished(@journal, contents)
+    (:reverting, :reverted) => @swap(:revert).is_finished(@journal, contents)
+    else => false
+  }
+}
+
+proof fn a_status_mark_moves_no_firmware(update: Update, was: Contents, status: Status) {
+  spec moved = Update { ..update, status }
+  spec entries = update.journal.entries(was)
+
+  require update.is_on(was) and (status == update.status or update.may_move_to(status, was))
+
+  claim every now: Contents {
+    if changes_only(update.journal.sector(), was, now)
+        and update.journal.entries(now) == journal.Entries { ..entries, status } {
+      moved.is_on(now) and moved.state(now) == State { ..update.state(was), status }
+    }
+  } by {
+    sector = update.journal.sector()
+    prove now[1 - sector] == was[1 - sector]
+    journals_are_in_no_slot(update.layout, sector, was, now)
+    swap.journals_hold_no_image(update.swap(:install), entries.install_steps, sector, was, now)
+    swap.journals_hold_no_image(update.swap(:revert), entries.revert_steps, sector, was, now)
+    swap.nothing_moves_before_a_mark(update.swap(:install), entries.install_steps, was)
+    swap.nothing_moves_before_a_mark(update.swap(:revert), entries.revert_steps, was)
+    prove moved.is_on(now)
+    prove moved.old_sectors(now) == update.old_sectors(was)
+    prove moved.new_sectors(now) == update.new_sectors(was)
+  }
+}
+
+proof fn journals_are_in_no_slot(layout: Layout, sector: Int, was: Contents, now: Contents) {
+  require sector < scratch_sector and changes_only(sector, was, now)
+
+  claim every slot: Slot {
+    every count: SectorCount {
+      slot_sectors(now, layout, slot, count) == slot_sectors(was, layout, slot, count)
+    }
+  }
+}
+
+// Outside a swap, the firmware that the status puts in the running slot is the one to be found
+// there.
+internal proof fn the_slots_hold_the_firmware(contents: Contents, layout: Layout) {
+  spec state = state_of(contents, layout)
+  spec running = firmware_in(slot_bytes(contents, layout, :running))
+
+  claim if state.status is :idle | :staged | :refused | :reverted {
+    state.old_firmware is none or state.old_firmware == running
+  }
+
+  claim if state.status is :on_trial | :confirmed | :stranded {
+    state.new_firmware is none or state.new_firmware == running
+  }
+
+  if update_in(contents, layout) is some(update) {
+    only_its_own_sectors_matter(contents, layout, :running, update.request.old_sectors)
+    only_its_own_sectors_matter(contents, layout, :running, update.request.new_sectors)
+  }
+}
+
+proof fn only_its_own_sectors_matter(
+  contents: Contents,
+  layout: Layout,
+  slot: Slot,
+  count: SectorCount,
+) {
+  spec whole = slot_bytes(contents, layout, slot)
+  spec sectors = slot_sectors(contents, layout, slot, count)
+
+  require count <= layout.slot_sectors
+
+  claim firmware_filling(sectors)
+    == if image_in(whole)?.sectors() == count { firmware_in(whole) } else { none }
+
+  prove joined(sectors) == whole[..count * sector_size]
+  image.what_follows_is_ignored(whole, count * sector_size)
+}
