@@ -1,0 +1,180 @@
+// Takes a downloaded update from one status to the next.
+
+part of fwswap
+
+// An update that was downloaded in full.
+data Update { layout: Layout, journal: Journal, request: Request, status: Status }
+  where request.fits(layout)
+
+fn latest_update(edit device: Device, layout: Layout) -> Update? fails Interrupted {
+  claim if device.is_accurate { old device.is_accurate }
+  claim if device.is_accurate and succeeds { result == update_in(device.contents, layout) }
+
+  latest = try Journal.latest(edit device)
+  Update {
+    layout,
+    journal: latest,
+    request: try latest.request(edit device, layout),
+    status: latest.status(edit device),
+  }
+}
+
+// Returns the new firmware if this boot is its trial.
+fn Update.install(edit self, edit device: Device, edit buffer: Buffer) -> Image? fails Interrupted {
+  spec was = state_of(old device.contents, old @layout)
+
+  proved require if device.is_accurate { @is_on(device.contents) }
+
+  claim if device.is_accurate {
+    old device.is_accurate and is_sound(device.contents, @layout)
+  }
+
+  claim if device.is_accurate { was.may_boot_to(state_of(device.contents, @layout)) }
+  claim if device.is_accurate and succeeds {
+    @is_on(device.contents)
+      and @status == was.status_after_install()
+      and (result is not none) == (was.status_after_boot() == :on_trial)
+      and (result is none or result == image_in(slot_bytes(device.contents, @layout, :running)))
+  }
+
+  claim if device.is_accurate and was.status == :staged and was.new_firmware is none {
+    changes_only(@journal.sector(), old device.contents, device.contents)
+  }
+
+  claim if old @status is not (:staged | :installing) { @status == old @status and has_only_read() }
+
+  // Without these, the rules on `boot` take minutes to prove.
+  claim before Journal.mark_status(_, _, next) { may_mark(next) }
+  claim before Flash.erase(_) { may_swap(old @status, :installing) }
+  claim before Flash.write(sector, _, _) {
+    sector < scratch_sector or may_swap(old @status, :installing)
+  }
+
+  claim if succeeds and result is none { not has_running_passed() }
+
+  if @status == :staged {
+    staged = find_sized(edit device, @layout, :spare, @request.new_sectors, edit buffer)
+    @move_to(edit device, if staged is none { :refused } else { :installing })
+  }
+
+  if @status != :installing { return none }
+  @finish_swap(edit device, :install, edit buffer)
+  installed = find_sized(edit device, @layout, :running, @request.new_sectors, edit buffer)
+
+  // This comes last, because a cut from here on uses up the trial.
+  spec swapped = device.contents
+  @move_to(edit device, :on_trial)
+  proof journals_are_in_no_slot(@layout, @journal.sector(), swapped, device.contents)
+  installed
+}
+
+// Swaps out firmware that has had its trial, or that was damaged on its way in.
+fn Update.revert(edit self, edit device: Device, edit buffer: Buffer) fails Interrupted {
+  spec was = state_of(old device.contents, old @layout)
+
+  proved require if device.is_accurate {
+    @is_on(device.contents) and @status is not (:staged | :installing)
+  }
+
+  claim if device.is_accurate {
+    old device.is_accurate and is_sound(device.contents, @layout)
+  }
+
+  claim if device.is_accurate { was.may_boot_to(state_of(device.contents, @layout)) }
+  claim if device.is_accurate and succeeds {
+    @is_on(device.contents) and @status == was.status_after_boot()
+  }
+
+  claim if old @status is not (:on_trial | :reverting) {
+    device.contents == old device.contents and has_only_read()
+  }
+
+  // Without these, the rules on `boot` take minutes to prove.
+  claim before Journal.mark_status(_, _, next) { may_mark(next) }
+  claim before Flash.erase(_) { may_swap(old @status, :reverting) }
+  claim before Flash.write(sector, _, _) {
+    sector < scratch_sector or may_swap(old @status, :reverting)
+  }
+
+  if @status == :on_trial {
+    way_back = find_sized(edit device, @layout, :spare, @request.old_sectors, edit buffer)
+    @move_to(edit device, if way_back is none { :stranded } else { :reverting })
+  }
+
+  if @status != :reverting { return }
+  @finish_swap(edit device, :revert, edit buffer)
+  @move_to(edit device, :reverted)
+}
+
+fn Update.finish_swap(self, edit device: Device, direction: Direction, edit buffer: Buffer)
+    fails Interrupted {
+  proved require @status == if direction == :install { Status.installing } else { Status.reverting }
+  proved require if device.is_accurate { @is_on(device.contents) }
+
+  claim if device.is_accurate {
+    old device.is_accurate
+      and @is_on(device.contents)
+      and @state(device.contents) == @state(old device.contents)
+  }
+
+  claim if device.is_accurate and succeeds {
+    @swap(direction).is_finished(@journal, device.contents)
+  }
+
+  Swap(@layout, direction, @request).finish(edit device, @journal, edit buffer)
+}
+
+fn Update.move_to(edit self, edit device: Device, next: Status) fails Interrupted {
+  spec was = state_of(old device.contents, old @layout)
+
+  require next is not (:idle | :staged)
+  proved require if device.is_accurate {
+    @is_on(device.contents) and @may_move_to(next, device.contents)
+  }
+
+  claim changes_only(@journal.sector(), old device.contents, device.contents)
+  claim before Journal.mark_status(_, _, marked) { marked == next }
+  claim if succeeds {
+    @status == next and Journal.mark_status(status: next) returned _
+  }
+
+  claim if device.is_accurate and succeeds { @is_on(device.contents) }
+  claim if device.is_accurate {
+    now = state_of(device.contents, @layout)
+    is_sound(device.contents, @layout)
+      and (now == State { ..was, status: next } or (fails and now == was))
+  }
+
+  proof if device.is_accurate {
+    a_status_mark_moves_no_firmware(self, device.contents, next)
+    a_status_mark_moves_no_firmware(self, device.contents, @status)
+  }
+
+  @journal.mark_status(edit device, next)
+  @status = next
+}
+
+// A swap moves only as many sectors as the request says, so the image has to be of that size.
+fn find_sized(
+  edit device: Device,
+  layout: Layout,
+  slot: Slot,
+  sectors: SectorCount,
+  edit buffer: Buffer,
+) -> Image? fails Interrupted {
+  proved require sectors <= layout.slot_sectors
+
+  claim if device.is_accurate { old device.is_accurate }
+  claim if device.is_accurate and succeeds {
+    (result is none)
+        == (firmware_filling(slot_sectors(device.contents, layout, slot, sectors)) is none)
+      and (result is none or result == image_in(slot_bytes(device.contents, layout, slot)))
+  }
+
+  proof only_its_own_sectors_matter(device.contents, layout, slot, sectors)
+  found = image.check(edit device, layout, slot, layout.slot_size(), edit buffer) catch Damage(_) {
+    return none
+  }
+
+  if found.sectors() == sectors { found } else { none }
+}
