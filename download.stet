@@ -23,8 +23,12 @@ pub DownloadError is Shown {
 }
 
 // An update that's being written to the spare slot as it arrives. Dropping it cancels the update.
-pub unique type Download { layout: Layout, journal: Journal, written: Size, is_torn: Bool }
-  where written <= layout.slot_size()
+pub unique type Download {
+  internal readonly layout: Layout,
+  journal: Journal,
+  written: Size,
+  internal readonly is_torn: Bool,
+} where written <= layout.slot_size()
 
 // Gives up whatever is in the spare slot, including an update that's staged there.
 pub fn Download.begin(layout: Layout) -> Download fails DownloadError | Interrupted uses Flash {
@@ -33,8 +37,39 @@ pub fn Download.begin(layout: Layout) -> Download fails DownloadError | Interrup
   claim before Flash.write(sector, _, _) { sector < scratch_sector and found_no_unsettled_update() }
 
   var device = Device.unknown()
-  if needs_spare_slot(status(layout)) { fail DownloadError.busy }
+  Download.begin_on(edit device, layout)
+}
+
+internal fn Download.begin_on(edit device: Device, layout: Layout) -> Download
+    fails DownloadError | Interrupted {
+  spec was = state_of(old device.contents, layout)
+  spec is_busy = was.status is :installing | :on_trial | :reverting
+
+  proved require if device.is_accurate {
+    is_sound(device.contents, layout)
+      and not journal.forges_a_journal(device.debris, device.contents)
+  }
+
+  claim if device.is_accurate { old device.is_accurate and is_sound(device.contents, layout) }
+  claim if device.is_accurate and not fails Interrupted(_) { fails == is_busy }
+  claim if succeeds {
+    result.layout == layout and result.written == 0 and not result.is_torn
+  }
+
+  claim if device.is_accurate and succeeds { result.is_open(device.contents) }
+
+  // Either nothing has changed, or the running firmware is all that the machine has.
+  claim if device.is_accurate {
+    now = state_of(device.contents, layout)
+    (fails and now == was) or (not is_busy and now == idle_state(old device.contents, layout))
+  }
+
+  if needs_spare_slot(latest_update(edit device, layout)?.status else :idle) {
+    fail DownloadError.busy
+  }
+
   latest = Journal.latest(edit device)
+  proof if device.is_accurate { a_new_journal_moves_no_firmware(layout, device.contents) }
   Download { layout, journal: Journal.start(edit device, latest), written: 0, is_torn: false }
 }
 
@@ -54,22 +89,65 @@ pub fn Download.write(edit self, chunk: [u8]) fails Damage | DownloadError | Int
   claim before Flash.erase(sector) { (old self).may_change(sector) }
   claim before Flash.write(sector, _, _) { (old self).may_change(sector) }
 
-  @check_is_live()
+  var device = Device.unknown()
+  @write_on(edit device, chunk)
+}
+
+internal fn Download.write_on(edit self, edit device: Device, chunk: [u8])
+    fails Damage | DownloadError | Interrupted {
+  spec earlier = (old self).received(old device.contents)
+
+  proved require if device.is_accurate { @is_open(device.contents) }
+
+  claim if device.is_accurate { old device.is_accurate and @is_open(device.contents) }
+  claim changes_only_the_spare_slot(@layout, old device.contents, device.contents)
+  claim if succeeds { @received(device.contents) == earlier + chunk }
+  claim if device.is_accurate and not fails Interrupted(_) {
+    succeeds == (not old @is_torn and earlier.size + chunk.size <= @layout.slot_size())
+  }
+
+  claim if succeeds {
+    not @is_torn
+  } else {
+    @is_torn or (@received(device.contents) == earlier and not old @is_torn)
+  }
+
+  @check_is_live(edit device)
   if chunk.size > @layout.slot_size() - @written { fail Damage.too_large }
 
   @is_torn = true  // This stays set if the chip fails.
   var rest = chunk
   while not rest.is_empty() {
-    sector = @layout.sector(:spare, @written / sector_size)
-    offset = @written % sector_size
-    size = min(rest.size, sector_size - offset)
-    if offset == 0 { Flash.erase(sector) }
-    Flash.write(sector, offset, rest[..size])
-    @written += size
+    invariant changes_only_the_spare_slot(@layout, old device.contents, device.contents)
+    invariant @written + rest.size <= @layout.slot_size()
+    invariant @received(device.contents) + rest == earlier + chunk
+    invariant if device.is_accurate { @has_room(device.contents) }
+
+    size = min(rest.size, sector_size - @written % sector_size)
+    @write_in_one_sector(edit device, rest[..size])
     rest = rest[size..]
   }
 
   @is_torn = false
+}
+
+fn Download.write_in_one_sector(edit self, edit device: Device, piece: [u8]) fails Interrupted {
+  require 0 < piece.size <= sector_size - @written % sector_size
+  require @written + piece.size <= @layout.slot_size()
+  proved require if device.is_accurate { @has_room(device.contents) }
+
+  claim changes_only_the_spare_slot(@layout, old device.contents, device.contents)
+  claim if device.is_accurate and succeeds { @has_room(device.contents) }
+  claim if succeeds { @written == old @written + piece.size }
+  claim if succeeds {
+    @received(device.contents) == (old self).received(old device.contents) + piece
+  }
+
+  sector = @layout.sector(:spare, @written / sector_size)
+  offset = @written % sector_size
+  if offset == 0 { device.erase(sector) }
+  device.write(sector, offset, piece)
+  @written += piece.size
 }
 
 spec fn Download.may_change(self, sector: Int) -> Bool {
@@ -85,18 +163,48 @@ pub fn Download.finish(take self) -> Image fails Damage | DownloadError | Interr
     sector < scratch_sector and image.check(slot: :spare) returned _
   }
 
-  @check_is_live()
+  var device = Device.unknown()
+  @finish_on(edit device)
+}
 
-  var device = Device.unknown(), buffer = [u8(0); sector_size]
+internal fn Download.finish_on(self, edit device: Device) -> Image
+    fails Damage | DownloadError | Interrupted {
+  spec was = state_of(old device.contents, @layout)
+  spec received = @received(old device.contents)
+  spec is_complete = not @is_torn and image_in(received) is not none
+
+  proved require if device.is_accurate { @is_open(device.contents) }
+
+  claim if device.is_accurate {
+    old device.is_accurate and is_sound(device.contents, @layout)
+  }
+
+  // It stages every complete image, and nothing else.
+  claim if device.is_accurate and not fails Interrupted(_) { succeeds == is_complete }
+  claim if device.is_accurate and succeeds { image_in(received) == result }
+  claim if device.is_accurate {
+    now = state_of(device.contents, @layout)
+    (fails and now == was)
+      or (is_complete
+        and now == State { ..was, status: :staged, new_firmware: firmware_in(received) })
+  }
+
+  @check_is_live(edit device)
+
+  var buffer = [u8(0); sector_size]
   update = image.check(edit device, @layout, :spare, @written, edit buffer)
   old_sectors = image.find(edit device, @layout, :running, edit buffer)?.sectors() else 0
-  @journal.write_request(edit device, Request { new_sectors: update.sectors(), old_sectors })
+  request = Request { new_sectors: update.sectors(), old_sectors }
+  proof if device.is_accurate {
+    a_request_stages_what_was_received(self, device.contents, request)
+  }
+
+  @journal.write_request(edit device, request)
   update
 }
 
 // Once another download has begun, the spare slot may hold its image or the old firmware.
-fn Download.check_is_live(self) fails DownloadError | Interrupted {
-  var device = Device.unknown()
+fn Download.check_is_live(self, edit device: Device) fails DownloadError | Interrupted {
   if @is_torn or Journal.latest(edit device) != @journal { fail DownloadError.abandoned }
 }
 

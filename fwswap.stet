@@ -12,7 +12,7 @@ pub module
 // panics that this line allows are ruled out by `make_any_call` in proved.stet.
 must only panic explicitly
 
-part download, update, proofs/update
+part download, update, proofs/download, proofs/update
 
 import ./flash {
   Buffer, Flash, Interrupted, Layout, SectorCount, Slot, scratch_sector, sector_size,

@@ -50,6 +50,10 @@ internal spec fn State.may_boot_to(self, now: State) -> Bool {
 
 internal spec fn state_of(contents: Contents, layout: Layout) -> State {
   if update_in(contents, layout) is some(update) { return update.state(contents) }
+  idle_state(contents, layout)
+}
+
+internal spec fn idle_state(contents: Contents, layout: Layout) -> State {
   State {
     status: :idle,
     old_firmware: firmware_in(slot_bytes(contents, layout, :running)),
