@@ -25,14 +25,19 @@ pub type Device {
   pub readonly is_accurate: ProofOnly<Bool>,
 }
 
+pub fn Device.new(
+  contents: ProofOnly<Contents>,
+  debris: ProofOnly<Debris>,
+  is_accurate: ProofOnly<Bool>,
+) -> Device {
+  Device { contents, debris, is_accurate }
+}
+
 pub fn Device.unknown() -> Device {
   claim not result.is_accurate
 
-  Device {
-    contents: proof_only([blank_sector(); max_sectors]),
-    debris: proof_only(Debris { erase_leaves: [0; sector_size], write_misses: [0; sector_size] }),
-    is_accurate: proof_only(false),
-  }
+  spec debris = Debris { erase_leaves: [0; sector_size], write_misses: [0; sector_size] }
+  Device(proof_only([blank_sector(); max_sectors]), proof_only(debris), proof_only(false))
 }
 
 pub fn Device.read(edit self, sector: Size, offset: Size, edit out: [u8]) fails Interrupted {

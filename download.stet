@@ -32,6 +32,8 @@ pub unique type Download {
 
 // Gives up whatever is in the spare slot, including an update that's staged there.
 pub fn Download.begin(layout: Layout) -> Download fails DownloadError | Interrupted uses Flash {
+  claim never uses Flash except [Download.begin_on]
+  claim Download.begin_on.calls.size == 1
   claim if succeeds { found_no_unsettled_update() }
   claim before Flash.erase(sector) { sector < scratch_sector and found_no_unsettled_update() }
   claim before Flash.write(sector, _, _) { sector < scratch_sector and found_no_unsettled_update() }
@@ -50,6 +52,7 @@ internal fn Download.begin_on(edit device: Device, layout: Layout) -> Download
       and not journal.forges_a_journal(device.debris, device.contents)
   }
 
+  claim never uses Device.new
   claim if device.is_accurate { old device.is_accurate and is_sound(device.contents, layout) }
   claim if device.is_accurate and not fails Interrupted(_) { fails == is_busy }
   claim if succeeds {
@@ -83,6 +86,8 @@ spec fn found_no_unsettled_update() -> Bool {
 // Adds the image's next bytes. A chunk can be any size.
 pub fn Download.write(edit self, chunk: [u8]) fails Damage | DownloadError | Interrupted
     uses Flash {
+  claim never uses Flash except [Download.write_on]
+  claim Download.write_on.calls.size == 1
   claim terminates
 
   // Only the spare slot changes, and only while this is the latest download.
@@ -99,6 +104,7 @@ internal fn Download.write_on(edit self, edit device: Device, chunk: [u8])
 
   proved require if device.is_accurate { @is_open(device.contents) }
 
+  claim never uses Device.new
   claim if device.is_accurate { old device.is_accurate and @is_open(device.contents) }
   claim changes_only_the_spare_slot(@layout, old device.contents, device.contents)
   claim if succeeds { @received(device.contents) == earlier + chunk }
@@ -158,6 +164,8 @@ spec fn Download.may_change(self, sector: Int) -> Bool {
 
 // Checks what was written, and asks the next boot to install it.
 pub fn Download.finish(take self) -> Image fails Damage | DownloadError | Interrupted uses Flash {
+  claim never uses Flash except [Download.finish_on]
+  claim Download.finish_on.calls.size == 1
   claim Flash.erase never called
   claim before Flash.write(sector, _, _) {
     sector < scratch_sector and image.check(slot: :spare) returned _
@@ -175,6 +183,7 @@ internal fn Download.finish_on(self, edit device: Device) -> Image
 
   proved require if device.is_accurate { @is_open(device.contents) }
 
+  claim never uses Device.new
   claim if device.is_accurate {
     old device.is_accurate and is_sound(device.contents, @layout)
   }

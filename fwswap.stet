@@ -22,6 +22,10 @@ import ./journal { Direction, Journal, Request, latest_in }
 import ./swap { Swap }
 import ./device { Contents, Device, changes_only, joined, slot_bytes, slot_sectors }
 
+// Each call that changes the chip does all its work in one call of an `_on` function, whose claims
+// say what becomes of the chip. That goes through the Device that it's given, and makes no other.
+claim never uses Flash except [Device.read, Device.write, Device.erase]
+
 pub type Status = journal.Status
 
 // Returns how far the latest update has got.
@@ -44,6 +48,8 @@ pub NoFirmware is Shown {
 // Carries out any install or revert that's due or was interrupted, and checks the firmware that's
 // then in the running slot. Call it once at each reset, before any firmware runs.
 pub fn boot(layout: Layout) -> Boot fails NoFirmware | Interrupted uses Flash {
+  claim never uses Flash except [boot_on]
+  claim boot_on.calls.size == 1
   claim terminates
   claim if succeeds { result.status is not (:staged | :installing | :reverting) }
 
@@ -81,6 +87,7 @@ internal fn boot_on(edit device: Device, layout: Layout) -> Boot fails NoFirmwar
 
   proved require if device.is_accurate { is_sound(device.contents, layout) }
 
+  claim never uses Device.new
   claim if device.is_accurate { old device.is_accurate and is_sound(device.contents, layout) }
 
   // Wherever the power fails, neither firmware is lost, and the status only moves forward.
@@ -146,6 +153,8 @@ spec fn has_swap_begun() -> Bool {
 // Keeps the firmware that's on trial. At any other time it does nothing, so firmware can call it
 // whenever it has started properly.
 pub fn confirm(layout: Layout) fails Interrupted uses Flash {
+  claim never uses Flash except [confirm_on]
+  claim confirm_on.calls.size == 1
   claim Flash.erase never called
   claim before Flash.write(sector, _, _) {
     sector < scratch_sector and Journal.status returned :on_trial
@@ -161,11 +170,14 @@ internal fn confirm_on(edit device: Device, layout: Layout) fails Interrupted {
 
   proved require if device.is_accurate { is_sound(device.contents, layout) }
 
+  claim never uses Device.new
   claim if device.is_accurate { old device.is_accurate and is_sound(device.contents, layout) }
   claim if device.is_accurate {
     now = state_of(device.contents, layout)
     now == done or (fails and now == was)
   }
+
+  claim if device.is_accurate and was.status != :on_trial { device.contents == old device.contents }
 
   var update = latest_update(edit device, layout) else return
   if update.status == :on_trial { update.move_to(edit device, :confirmed) }

@@ -1,8 +1,142 @@
 // This file is only here for its proofs.
 
-import ./flash { Flash, Layout }
-import ./fwswap { Download }
+import ./device { Contents, Debris, Device, blank_sector, slot_bytes }
+import ./flash { Flash, Interrupted, Layout }
+import ./fwswap { Boot, Download, NoFirmware, is_sound, state_of }
+import ./image { firmware_in }
+import ./journal
 import ./simulator { Chip }
+
+// A machine that leaves the factory with complete firmware, and then makes the installer's real
+// calls in any order. Its chip may fail at any operation, any number of times. Every method keeps
+// the claims below, so those of `Machine.boot` hold after any history.
+pub type Machine {
+  layout: Layout,
+  device: Device,
+  download: Download? = none,
+  trial: Trial = :not_yet,
+  // The factory's firmware, or else the last to be confirmed.
+  trusted: ProofOnly<List<u8>>,
+  // The chunks that the latest download accepted.
+  sent: ProofOnly<List<u8>> = proof_only([]),
+}
+  claim if @device.is_accurate { is_sound(@device.contents, @layout) }
+  // The trusted firmware is always on the chip, and so is an update until its trial is over.
+  claim if @device.is_accurate {
+    state = state_of(@device.contents, @layout)
+    match state.status {
+      :staged | :installing | :on_trial => state.old_firmware == @trusted
+        and state.new_firmware is some(update)
+        and firmware_in(@sent) == update
+      :idle | :reverting | :reverted => state.old_firmware == @trusted
+      :confirmed => state.new_firmware == @trusted
+      :refused | :stranded => false
+    }
+  }
+  claim if @device.is_accurate {
+    status = state_of(@device.contents, @layout).status
+    match @trial {
+      :not_yet => true
+      :running => status == :on_trial and @download is none
+      :over => status is not (:staged | :installing) and @download is none
+    }
+  }
+  claim if @device.is_accurate and @download is some(download) {
+    download.layout == @layout
+      and download.is_open(@device.contents)
+      and (download.is_torn or download.received(@device.contents) == @sent)
+  }
+  claim every method except [confirm] { @trusted == old @trusted }
+
+// Whether a boot has started the latest download.
+type Trial = not_yet | running | over
+
+// Only the journals have to be blank.
+pub fn Machine.new(
+  layout: Layout,
+  contents: ProofOnly<Contents>,
+  firmware: ProofOnly<List<u8>>,
+  debris: ProofOnly<Debris>,
+) -> Machine {
+  proved require contents[0] == blank_sector() and contents[1] == blank_sector()
+  proved require firmware_in(slot_bytes(contents, layout, :running)) == firmware
+
+  claim result.device.is_accurate and result.trusted == firmware
+
+  proof journal.blank_has_no_record(blank_sector(), 0)
+  Machine { layout, device: Device(contents, debris, proof_only(true)), trusted: firmware }
+}
+
+// Each cut can leave something different.
+pub fn Machine.plan_cut(edit self, debris: ProofOnly<Debris>) {
+  @device = Device(@device.contents, debris, @device.is_accurate)
+}
+
+pub fn Machine.boot(edit self) -> Boot {
+  // Whatever cuts there have been, the machine runs every byte of the trusted firmware, or of an
+  // update that hasn't been started before.
+  claim if @device.is_accurate { never fails NoFirmware(_) }
+  claim if @device.is_accurate and succeeds {
+    running = slot_bytes(@device.contents, @layout, :running)[..result.image.size]
+    if result.status == :on_trial {
+      firmware_in(@sent) == running and old @trial == :not_yet and @trial == :running
+    } else {
+      running == @trusted
+    }
+  }
+
+  @download = none  // A reset loses what was in memory.
+  if @trial == :running { @trial = :over }
+  started = fwswap.boot_on(edit @device, @layout)
+  if started.status == :on_trial { @trial = :running }
+  started
+}
+
+// Returns false if the power failed.
+pub fn Machine.confirm(edit self) -> Bool {
+  // The update is trusted from now on if it confirmed itself. Nothing else ever is.
+  claim if @device.is_accurate and result and old @trial == :running {
+    firmware_in(@sent) == @trusted
+  }
+
+  claim if @device.is_accurate and @trusted != old @trusted {
+    firmware_in(@sent) == @trusted and state_of(old @device.contents, @layout).status == :on_trial
+  }
+
+  proof if @device.is_accurate and @download is some(download) {
+    fwswap.an_open_download_is_idle(download, @device.contents)
+  }
+
+  var has_power = true
+  if @trial == :running { @trial = :over }
+  fwswap.confirm_on(edit @device, @layout) catch Interrupted(_) { has_power = false }
+  spec state = state_of(@device.contents, @layout)
+  @trusted =
+    proof_only(if state.status == :confirmed { state.new_firmware else [] } else { @trusted })
+  has_power
+}
+
+pub fn Machine.begin(edit self) {
+  proved require not journal.forges_a_journal(@device.debris, @device.contents)
+
+  proof fwswap.the_slots_hold_the_firmware(@device.contents, @layout)
+  @download = none
+  @download = Download.begin_on(edit @device, @layout)
+  (@trial, @sent) = (:not_yet, proof_only([]))
+}
+
+pub fn Machine.write(edit self, chunk: [u8]) {
+  edit download = @download else return
+  proof if @device.is_accurate { fwswap.an_open_download_is_idle(download, @device.contents) }
+  download.write_on(edit @device, chunk)
+  @sent = proof_only(@sent + chunk)
+}
+
+pub fn Machine.finish(edit self) {
+  download = @download.take() else return
+  proof if @device.is_accurate { fwswap.an_open_download_is_idle(download, @device.contents) }
+  _ = download.finish_on(edit @device)
+}
 
 pub type Call = boot | confirm | status | stage | begin | write | finish
 
@@ -11,6 +145,9 @@ pub type Call = boot | confirm | status | stage | begin | write | finish
 pub fn make_any_call(call: Call, layout: Layout, bytes: [u8], take download: Download) {
   claim never panics
   claim terminates
+  claim if fails Interrupted(_) {
+    Flash.read failed _ or Flash.write failed _ or Flash.erase failed _
+  }
 
   match call {
     :boot => _ = fwswap.boot(layout)

@@ -117,7 +117,7 @@ pub proof fn a_fresh_journal_is_empty(journal: Journal, contents: Contents) {
   blank_has_no_record(contents[journal.sector()], request_at)
 }
 
-proof fn blank_has_no_record(sector: Sector, at: Int) {
+pub proof fn blank_has_no_record(sector: Sector, at: Int) {
   require 0 <= at <= request_at and sector.is_writable(at, at + record_size)
 
   claim record_in(sector.bytes, at) is none
