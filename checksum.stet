@@ -17,8 +17,5 @@ pub proof fn pieces_add_up(first: [u8], second: [u8]) {
   decreases second.size
   claim crc.crc64_of(crc.crc64_of(0, first), second) == crc.crc64_of(0, first + second)
 
-  if second.size > 0 {
-    pieces_add_up(first, second[..second.size - 1])
-    prove (first + second)[..first.size + second.size - 1] == first + second[..second.size - 1]
-  }
+  if second.size > 0 { pieces_add_up(first, second[..second.size - 1]) }
 }

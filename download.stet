@@ -125,9 +125,7 @@ internal fn Download.write_on(edit self, edit device: Device, chunk: [u8])
   var rest = chunk
   while not rest.is_empty() {
     invariant changes_only_the_spare_slot(@layout, old device.contents, device.contents)
-    invariant @written + rest.size <= @layout.slot_size()
     invariant @received(device.contents) + rest == earlier + chunk
-    invariant if device.is_accurate { @has_room(device.contents) }
 
     size = min(rest.size, sector_size - @written % sector_size)
     @write_in_one_sector(edit device, rest[..size])

@@ -101,12 +101,6 @@ internal fn check(
   if written < header_size { fail Damage.truncated }
   device.read(layout.sector(slot, 0), 0, edit buffer[..header_size])
   prove if device.is_accurate { buffer[..header_size] == bytes[..header_size] }
-  prove if device.is_accurate {
-    buffer[..header_size][8..12] == bytes[..written][8..12]
-      and buffer.load_le64(0) == bytes[..written].load_le64(0)
-      and buffer[..header_size].load_le32(12) == bytes[..written].load_le32(12)
-      and buffer[..header_size].load_le64(16) == bytes[..written].load_le64(16)
-  }
 
   image = parse_header(buffer[..header_size], layout)
   if written < image.size { fail Damage.truncated }
@@ -126,12 +120,12 @@ internal fn check(
     spec from = index * sector_size + start
     spec to = index * sector_size + end
     prove if device.is_accurate { buffer[start..end] == bytes[from..to] }
+
+    // Checksumming a sector at a time comes to the same as all at once.
     proof pieces_add_up(bytes[8..from], bytes[from..to])
     checksum = crc64(checksum, buffer[start..end])
   }
 
-  prove bytes[..written][8..image.size] == bytes[8..image.size]
-  prove if device.is_accurate { checksum == crc.crc64_of(0, bytes[8..image.size]) }
   if checksum != expected { fail Damage.wrong_checksum }
   image
 }
@@ -155,17 +149,8 @@ internal proof fn a_changed_byte_is_caught(bytes: [u8], at: Int, byte: u8) {
 
   claim image_in(bytes.with_item_at(at, byte)) is none
 
-  changed = bytes.with_item_at(at, byte)
   size = 24 + Int(bytes.load_le64(16))
-  prove changed.load_le64(16) == bytes.load_le64(16)
-  if at < 8 {
-    prove changed[8..size] == bytes[8..size]
-    prove changed.load_le64(0) != bytes.load_le64(0)
-  } else {
-    prove changed.load_le64(0) == bytes.load_le64(0)
-    prove changed[8..size] == bytes[8..size].with_item_at(at - 8, byte)
-    crc.crc64_shows_change(0, bytes[8..size], at - 8, byte)
-  }
+  if at >= 8 { crc.crc64_shows_change(0, bytes[8..size], at - 8, byte) }
 }
 
 fn parse_header(header: [u8], layout: Layout) -> Image fails Damage {
@@ -185,14 +170,4 @@ internal proof fn what_follows_is_ignored(bytes: [u8], size: Int) {
 
   claim image_in(bytes[..size]) == if fits { image_in(bytes) } else { none }
   claim firmware_in(bytes[..size]) == if fits { firmware_in(bytes) } else { none }
-
-  start = bytes[..size]
-  if size >= header_size {
-    prove start[8..12] == bytes[8..12] and start.load_le32(12) == bytes.load_le32(12)
-    prove start.load_le64(0) == bytes.load_le64(0) and start.load_le64(16) == bytes.load_le64(16)
-    end = header_size + Int(bytes.load_le64(16))
-    if end <= size {
-      prove start[8..end] == bytes[8..end] and start[..end] == bytes[..end]
-    }
-  }
 }

@@ -124,7 +124,6 @@ pub fn Journal.start(edit device: Device, latest: Journal?) -> Journal fails Int
 
   journal = Journal { generation: if latest is some(last) { last.generation +% 1 } else { 0 } }
   proof writing_a_record(blank_sector(), generation_at, journal.generation, device.debris)
-  proof blank_has_no_record(blank_sector(), generation_at)
   device.erase(journal.sector())
   device.write(journal.sector(), generation_at, seal(journal.generation))
   journal
@@ -262,7 +261,6 @@ fn Journal.mark(self, edit device: Device, offset: Size) fails Interrupted {
   claim device.contents[@sector()]
     == marked(was, offset, if succeeds { 0 } else { device.debris.write_misses[0] })
 
-  prove torn([0], device.debris) == [device.debris.write_misses[0]]
   device.write(@sector(), offset, [u8(0)])
 }
 

@@ -103,10 +103,6 @@ pub fn Machine.confirm(edit self) -> Bool {
     firmware_in(@sent) == @trusted and state_of(old @device.contents, @layout).status == :on_trial
   }
 
-  proof if @device.is_accurate and @download is some(download) {
-    fwswap.an_open_download_is_idle(download, @device.contents)
-  }
-
   var has_power = true
   if @trial == :running { @trial = :over }
   fwswap.confirm_on(edit @device, @layout) catch Interrupted(_) { has_power = false }

@@ -36,11 +36,7 @@ internal proof fn an_open_download_is_idle(download: Download, was: Contents) {
         and state_of(now, download.layout) == idle_state(was, download.layout)
     }
   } by {
-    layout = download.layout
-    prove now[0] == was[0] and now[1] == was[1]
     journal.a_fresh_journal_is_empty(download.journal, now)
-    prove slot_sectors(now, layout, :running, layout.slot_sectors)
-      == slot_sectors(was, layout, :running, layout.slot_sectors)
   }
 }
 
@@ -84,8 +80,6 @@ proof fn a_request_stages_what_was_received(download: Download, was: Contents, r
     }
   } by {
     sector = download.journal.sector()
-    prove now[1 - sector] == was[1 - sector]
-    prove request.fits(layout)
     journals_are_in_no_slot(layout, sector, was, now)
     journal.a_fresh_journal_is_empty(download.journal, was)
     image.what_follows_is_ignored(slot_bytes(was, layout, :spare), download.written)

@@ -113,18 +113,12 @@ pub proof fn a_fresh_journal_is_empty(journal: Journal, contents: Contents) {
 
   claim entries.request is none and entries.status == :staged and not entries.is_half_erased
   claim has_no_marks(entries.install_steps) and has_no_marks(entries.revert_steps)
-
-  blank_has_no_record(contents[journal.sector()], request_at)
 }
 
 pub proof fn blank_has_no_record(sector: Sector, at: Int) {
   require 0 <= at <= request_at and sector.is_writable(at, at + record_size)
 
   claim record_in(sector.bytes, at) is none
-
-  record = sector.bytes[at..at + record_size]
-  prove record.load_le32(0) == 0xffff_ffff and record.load_le32(4) == 0xffff_ffff
-  prove seal(0xffff_ffff).load_le32(4) == 0
 }
 
 proof fn writing_a_record(sector: Sector, at: Int, value: u32, debris: Debris) {
@@ -137,12 +131,11 @@ proof fn writing_a_record(sector: Sector, at: Int, value: u32, debris: Debris) {
   claim record_in(cut.bytes, at) is none or record_in(cut.bytes, at) == value
 
   left = torn(seal(value), debris)
-  prove whole.bytes[at..at + record_size] == seal(value)
-  prove cut.bytes[at..at + record_size] == left
   a_whole_record_reads_back(value)
-  prove seal(value).load_le32(0) == value and seal(value).load_le32(4) == ~value
+
+  // A cut write loses no ones, in the value or in its complement.
   tearing_keeps_ones(seal(value), debris, 0)
-  tearing_keeps_ones(seal(value), debris, 4)
+  tearing_keeps_ones(seal(value), debris, 4)  // The complement.
   a_torn_record_never_misleads(value, left)
 }
 
@@ -150,9 +143,6 @@ proof fn tearing_keeps_ones(record: [u8; record_size], debris: Debris, at: Int) 
   require 0 <= at <= 4
 
   claim (torn(record, debris).load_le32(at) & record.load_le32(at)) == record.load_le32(at)
-
-  misses = debris.write_misses
-  prove torn(record, debris).load_le32(at) == (record.load_le32(at) | misses.load_le32(at))
 }
 
 proof fn writing_a_request(sector: Sector, request: Request, value: u32, debris: Debris) {
@@ -188,8 +178,6 @@ proof fn marking_a_status(sector: Sector, status: Status) {
   claim every mark: u8 {
     entries_in(marked(sector, at, mark))
       == if mark == erased { was } else { Entries { ..was, status } }
-  } by {
-    other_entries_stay(sector, at, [mark])
   }
 }
 
@@ -208,7 +196,6 @@ proof fn marking_a_step(sector: Sector, direction: Direction, index: SectorCount
         was.with_steps(direction, was.steps(direction).with_item_at(index, Int(step) + 1))
       }
   } by {
-    other_entries_stay(sector, at, [mark])
     from = step_offset(direction, 0, :save)
     steps = steps_in(sector.bytes, from)
     prove steps_in(marked(sector, at, mark).bytes, from)
@@ -223,10 +210,8 @@ proof fn other_entries_stay(sector: Sector, at: Int, bytes: [u8]) {
 
   require request_at <= at and at + bytes.size <= flash.sector_size
 
-  claim record_in(now, 0) == record_in(was, 0) by { prove now[0..16] == was[0..16] }
-  claim if at >= 32 { record_in(now, 16) == record_in(was, 16) } by {
-    prove now[16..32] == was[16..32]
-  }
+  claim record_in(now, 0) == record_in(was, 0)
+  claim if at >= 32 { record_in(now, 16) == record_in(was, 16) }
 
   claim if end <= 32 or at >= steps_at { status_in(now) == status_in(was) }
   claim if end <= steps_at or at >= revert_at { steps_in(now, steps_at) == steps_in(was, steps_at) }

@@ -119,11 +119,6 @@ proof fn a_step_overwrites_nothing_needed(
     if changes_only(transfer.to, was, now) {
       swap.loses_nothing(journal, was, now) and swap.is_next(journal, now, index, step)
     }
-  } by {
-    marks = swap.marks(journal, was)
-    prove now[journal.sector()] == was[journal.sector()]
-    prove swap.incoming_sectors(marks, now) == swap.incoming_sectors(marks, was)
-    prove swap.outgoing_sectors(marks, now) == swap.outgoing_sectors(marks, was)
   }
 }
 
@@ -147,8 +142,6 @@ proof fn a_copied_step_can_be_marked(
     if changes_only(journal.sector(), was, now) and journal.entries(now) == journal.entries(was) {
       swap.loses_nothing(journal, was, now)
     }
-  } by {
-    journals_hold_no_image(swap, marks, journal.sector(), was, now)
   }
 
   claim every now: Contents {
@@ -158,10 +151,8 @@ proof fn a_copied_step_can_be_marked(
     }
   } by {
     prove swap.marks(journal, now) == more
-    prove more[index] != 0
     prove last_marked(more, swap.sectors()) == index
     prove swap.incoming_sectors(more, now) == swap.incoming_sectors(marks, was)
-    prove swap.outgoing_sectors(more, now) == swap.outgoing_sectors(marks, was)
   }
 }
 

@@ -159,7 +159,6 @@ proof fn a_status_mark_moves_no_firmware(update: Update, was: Contents, status: 
     swap.nothing_moves_before_a_mark(update.swap(:install), entries.install_steps, was)
     swap.nothing_moves_before_a_mark(update.swap(:revert), entries.revert_steps, was)
     prove moved.is_on(now)
-    prove moved.old_sectors(now) == update.old_sectors(was)
     prove moved.new_sectors(now) == update.new_sectors(was)
   }
 }
@@ -209,5 +208,4 @@ proof fn only_its_own_sectors_matter(
     == if image_in(whole)?.sectors() == count { firmware_in(whole) } else { none }
 
   prove joined(sectors) == whole[..count * sector_size]
-  image.what_follows_is_ignored(whole, count * sector_size)
 }
