@@ -1,8 +1,8 @@
 // The installer's way to the Flash port, with a picture of the chip for claims to talk about.
 //
-// This file is all that the proofs assume of the chip. The picture is proof-only, so it takes no
-// memory, and code can't read it. So what's proved for a picture that starts out true holds of a
-// real call too, which starts with none.
+// This file and `journal.forges_a_journal` are all that the proofs assume of the chip. The picture
+// is proof-only: it takes no memory, and code can't read it. So what's proved for a picture that
+// starts out true holds of a real call too, which starts with none.
 
 import ./flash { Buffer, Flash, Interrupted, Layout, SectorCount, Slot }
 import ./flash { erased, max_slot_sectors, scratch_sector, sector_size }
@@ -44,6 +44,7 @@ pub fn Device.read(edit self, sector: Size, offset: Size, edit out: [u8]) fails 
   require offset + out.size <= sector_size
   proved require sector < max_sectors
 
+  claim Flash.read.calls.size == 1 and Flash.read(sector, offset, _) called
   claim fails == Flash.read failed _
   claim @is_accurate
     == (old @is_accurate and (fails or out == @contents[sector].bytes[offset..offset + out.size]))

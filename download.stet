@@ -33,7 +33,7 @@ pub unique type Download {
 // Gives up whatever is in the spare slot, including an update that's staged there.
 pub fn Download.begin(layout: Layout) -> Download fails DownloadError | Interrupted uses Flash {
   claim never uses Flash except [Download.begin_on]
-  claim Download.begin_on.calls.size == 1
+  claim Download.begin_on.calls.size == 1 and Download.begin_on(_, layout) called
   claim if succeeds { found_no_unsettled_update() }
   claim before Flash.erase(sector) { sector < scratch_sector and found_no_unsettled_update() }
   claim before Flash.write(sector, _, _) { sector < scratch_sector and found_no_unsettled_update() }
@@ -87,7 +87,7 @@ spec fn found_no_unsettled_update() -> Bool {
 pub fn Download.write(edit self, chunk: [u8]) fails Damage | DownloadError | Interrupted
     uses Flash {
   claim never uses Flash except [Download.write_on]
-  claim Download.write_on.calls.size == 1
+  claim Download.write_on.calls.size == 1 and Download.write_on(_, _, chunk) called
   claim terminates
 
   // Only the spare slot changes, and only while this is the latest download.

@@ -14,13 +14,13 @@ must only panic explicitly
 
 part download, update, proofs/download, proofs/update
 
+import ./device { Contents, Device, changes_only, joined, slot_bytes, slot_sectors }
 import ./flash {
   Buffer, Flash, Interrupted, Layout, SectorCount, Slot, scratch_sector, sector_size,
 }
 import ./image { Damage, Image, firmware_in, image_in }
 import ./journal { Direction, Journal, Request, latest_in }
 import ./swap { Swap }
-import ./device { Contents, Device, changes_only, joined, slot_bytes, slot_sectors }
 
 // Each call that changes the chip does all its work in one call of an `_on` function, whose claims
 // say what becomes of the chip. That goes through the Device that it's given, and makes no other.
@@ -30,6 +30,8 @@ pub type Status = journal.Status
 
 // Returns how far the latest update has got.
 pub fn status(layout: Layout) -> Status fails Interrupted uses Flash {
+  claim has_only_read()
+
   var device = Device.unknown()
   latest_update(edit device, layout)?.status else :idle
 }
@@ -49,7 +51,7 @@ pub NoFirmware is Shown {
 // then in the running slot. Call it once at each reset, before any firmware runs.
 pub fn boot(layout: Layout) -> Boot fails NoFirmware | Interrupted uses Flash {
   claim never uses Flash except [boot_on]
-  claim boot_on.calls.size == 1
+  claim boot_on.calls.size == 1 and boot_on(_, layout) called
   claim terminates
   claim if succeeds { result.status is not (:staged | :installing | :reverting) }
 
@@ -154,7 +156,7 @@ spec fn has_swap_begun() -> Bool {
 // whenever it has started properly.
 pub fn confirm(layout: Layout) fails Interrupted uses Flash {
   claim never uses Flash except [confirm_on]
-  claim confirm_on.calls.size == 1
+  claim confirm_on.calls.size == 1 and confirm_on(_, layout) called
   claim Flash.erase never called
   claim before Flash.write(sector, _, _) {
     sector < scratch_sector and Journal.status returned :on_trial
