@@ -53,18 +53,36 @@ A download erases one journal, and each sector that it fills. A swap takes three
 test/soak.stet runs 3,000 updates of 256 to 384 KiB through about 18,000 power cuts, in half a second when it's built.
 
 ## What's proved
-- `boot` only returns an image that has just passed its check in the running slot.
-- A swap only begins once the image that it brings in has passed its check. Until then, `boot` changes nothing but the journal.
-- `boot` only gives a trial if the journal shows none yet, and it marks the trial first.
-- A download never writes to the running slot or the scratch sector, and can't begin while the journal shows a swap or a trial. `confirm` only writes to the journal, and only during a trial.
-- On a model of the chip, the swap's plan keeps every sector of the outgoing image through any series of cuts, and ends with each image whole in the other's slot (proved.stet). The real swap makes only that plan's copies, and marks a step only after its copy.
-- A journal record that's left with ones where it should have zeros can't be read as another value.
-- The installer can't panic, whatever the chip holds. `boot` and a download's writes always end, if the chip's operations do. On the simulated chip, it never uses the heap.
+The proofs are of the installer's real code, for every layout and image, and for a power cut in any operation.
+
+**The whole promise** (`Machine` in proved.stet). Take a machine that leaves the factory with complete firmware and blank journals, and put it through any series of downloads, boots, confirmations and cuts.
+- Every boot that keeps its power starts a complete image. Byte for byte, that's the last confirmed firmware (at first the factory's), or else the latest download, on trial.
+- The last confirmed firmware stays whole on the chip until another is confirmed.
+- A download gets one trial at most. If it confirms itself it stays, and otherwise the next boot brings the old firmware back.
+- Nothing is written over bytes that aren't erased, or into a sector whose erase was cut short.
+
+**Each call,** even if the slots or the scratch sector were damaged before it:
+- The image check accepts just the images whose header is right, whose bytes are all there, and whose CRC-64 matches. All that `pack` builds passes if it fits. A change to any one byte fails, unless it's in the size field, where that's a matter of odds.
+- A download stages exactly the image that it was sent if that's complete, and otherwise nothing. It's only refused as busy during a swap or a trial.
+- A boot that keeps its power gives a complete staged update its trial. It refuses a damaged one, and changes nothing but the journal.
+- A cut boot loses neither image. If one of them is damaged during an install or a trial, the machine ends up running the other.
+- An ordinary boot neither writes nor erases.
+
+**Whatever the chip answers,** even with a damaged journal:
+- No call panics or runs forever unless the `Flash` provider does, and none fails with `Interrupted` unless an operation did.
+- `boot` only returns an image that has just passed its check in the running slot, and only begins a swap for one that has passed it in the spare slot.
+- A download never writes to the running slot or the scratch sector, or after another has begun. `confirm` only writes to the journal, and only if that shows a trial.
+
+## Where the proofs stop
+- They assume that the chip behaves as device.stet says. A cut write clears any subset of its bits, a cut erase leaves any bytes in its own sector, and a read returns what was left. So they don't cover a bit that flips during a call, or two calls at the same time.
+- They assume that a cut erase of a journal doesn't leave a new valid record by chance (NOTES.md).
+- "Complete" means that the checksum matches. That it catches damage to several bytes is a matter of odds.
+- They rely on std's proof of its CRC.
 
 ## What's only tested
-- The promise as a whole: that after any cuts the machine runs exactly the old or the new image, that a confirmed update stays, and that an unconfirmed one goes. The tests cut every operation of small updates in six ways, cut every operation of each recovery too, and compare generated histories with a model.
-- That the journal reads back the marks that were written, and that a swap resumes at the right step.
-- That the check catches damage, which for any checksum is a matter of odds.
-- The numbers of erases.
+- The numbers of erases in a download and a swap, and the speed.
+- That `stage` passes its bytes to a download, what `status` returns, and which kind of `Damage` is reported.
+- Working memory. test/stack.sh builds every call with no heap, and fails if the compiler's figure for its stack is over 5.5 KiB. On x86-64, `boot` needs the most, at 5.3 KiB: one 4 KiB buffer, and call frames that are mostly the checksum's. Your `Flash` provider's frames come on top, and the checksum's tables are constants.
+- The simulated chip. It checks at run time that each write is to properly erased bytes.
 
-The simulated chip checks on every write that the bytes were properly erased. Nothing measures the stack, where each call keeps one 4 KiB buffer and a few small values. NOTES.md says what's assumed of a power cut.
+The tests also try the whole promise on that chip. They cut every operation of small updates and first installs in six ways, and every operation of each recovery too. They flip a bit in each sector of the slots and the scratch at each point of an install. And they compare generated histories of cuts, chunked downloads and flipped bits with a model.
