@@ -61,17 +61,17 @@ The proofs are of the installer's real code, for every layout and image, and for
 - A download gets one trial at most. If it confirms itself it stays, and otherwise the next boot brings the old firmware back.
 - Nothing is written over bytes that aren't erased, or into a sector whose erase was cut short.
 
-**Each call,** even if the slots or the scratch sector were damaged before it:
+**Each boot or download,** even if the slots or the scratch sector were damaged before it:
 - The image check accepts just the images whose header is right, whose bytes are all there, and whose CRC-64 matches. All that `pack` builds passes if it fits. A change to any one byte fails, unless it's in the size field, where that's a matter of odds.
-- A download stages exactly the image that it was sent if that's complete, and otherwise nothing. It's only refused as busy during a swap or a trial.
+- A download stages exactly the image that it was sent if that's complete and fits, and otherwise nothing. It's only refused as busy during a swap or a trial.
 - A boot that keeps its power gives a complete staged update its trial. It refuses a damaged one, and changes nothing but the journal.
-- A cut boot loses neither image. If one of them is damaged during an install or a trial, the machine ends up running the other.
+- A cut boot loses neither image. A boot that finds one of them damaged, partway through an install or after an unconfirmed trial, starts the other.
 - An ordinary boot neither writes nor erases.
 
 **Whatever the chip answers,** even with a damaged journal:
 - No call panics or runs forever unless the `Flash` provider does, and none fails with `Interrupted` unless an operation did.
 - `boot` only returns an image that has just passed its check in the running slot, and only begins a swap for one that has passed it in the spare slot.
-- A download never writes to the running slot or the scratch sector, or after another has begun. `confirm` only writes to the journal, and only if that shows a trial.
+- A download never writes to the running slot or the scratch sector, and writes nothing once the journal shows a later one. `confirm` only writes to the journal, and only if that shows a trial.
 
 ## Where the proofs stop
 - They assume that the chip behaves as device.stet says. A cut write clears any subset of its bits, a cut erase leaves any bytes in its own sector, and a read returns what was left. So they don't cover a bit that flips during a call, or two calls at the same time.

@@ -155,9 +155,11 @@ fn Download.write_in_one_sector(edit self, edit device: Device, piece: [u8]) fai
 }
 
 spec fn Download.may_change(self, sector: Int) -> Bool {
-  @layout.sector(:spare, 0) <= sector < @layout.sector_count()
-    and last Journal.latest returned latest
-    and latest == @journal
+  @layout.sector(:spare, 0) <= sector < @layout.sector_count() and @found_itself_latest()
+}
+
+spec fn Download.found_itself_latest(self) -> Bool {
+  last Journal.latest returned latest and latest == @journal
 }
 
 // Checks what was written, and asks the next boot to install it.
@@ -166,7 +168,9 @@ pub fn Download.finish(take self) -> Image fails Damage | DownloadError | Interr
   claim Download.finish_on.calls.size == 1
   claim Flash.erase never called
   claim before Flash.write(sector, _, _) {
-    sector < scratch_sector and image.check(slot: :spare) returned _
+    sector < scratch_sector
+      and image.check(slot: :spare) returned _
+      and (old self).found_itself_latest()
   }
 
   var device = Device.unknown()
