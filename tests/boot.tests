@@ -86,6 +86,22 @@ test "old firmware that's damaged during its revert isn't started, and can be re
   expect booted() == (3, :on_trial)
 }
 
+test "the unconfirmed firmware comes back if the old one is damaged during its revert" {
+  _ = stage(layout, firmware(2))
+  expect booted() == (2, :on_trial)
+  Flash.plug_in(Cut { after: 2, tear: :head })
+  expect boot(layout) fails Interrupted {}
+  Flash.damage(layout.sector(:spare, 1), 9)
+  Flash.plug_in()
+  expect booted() == (2, :stranded) and Flash.slot(:running).starts_with(firmware(2))
+
+  operations = Flash.operations
+  expect booted() == (2, :stranded) and Flash.operations == operations
+  _ = stage(layout, firmware(3))
+  expect booted() == (3, :on_trial)
+  expect booted() == (2, :reverted)
+}
+
 test "nothing can overwrite the old firmware during a trial" {
   var earlier = Download.begin(layout)
   _ = stage(layout, firmware(2))
