@@ -106,6 +106,12 @@ internal fn boot_on(edit device: Device, layout: Layout) -> Boot fails NoFirmwar
       and result.status == state_of(device.contents, layout).status
   }
 
+  // Until an update is settled, a boot only gives up if neither firmware is whole.
+  claim if device.is_accurate and fails NoFirmware(_) {
+    was.status is :idle | :refused | :confirmed | :reverted | :stranded
+      or (was.old_firmware is none and was.new_firmware is none)
+  }
+
   // A damaged update is refused before anything moves.
   claim if device.is_accurate and was.status == :staged and was.new_firmware is none {
     device.contents[scratch_sector..] == (old device.contents)[scratch_sector..]

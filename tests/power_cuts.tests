@@ -183,10 +183,12 @@ test "a cut while refusing a damaged update moves nothing" {
 }
 
 // No sector holds part of both images, so one of them is still whole.
-test "a bit that flips anywhere while an install is cut short leaves a complete firmware" {
+test "a bit that flips in a slot or the scratch during a cut swap leaves a complete firmware" {
   (old_image, new_image) = each_pair()
   var start = veteran(old_image)
   run(edit start, :download(new_image))
+  is_revert = each(false, true)
+  if is_revert { run(edit start, :reset) }
   sector = each(scratch_sector..layout.sector_count())
   var cuts = every_cut(start, :reset, :head)
   for edit cut in cuts {
