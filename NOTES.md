@@ -2,9 +2,8 @@
 
 ## Open questions
 - **Can a trial be lost?** The trial has to be marked before the firmware starts. If power fails during that one-byte write or just after it, the next boot can't tell that from a crash, so it reverts. We chose "at most one trial" over "at least one".
-- **What if there's nothing to go back to?** If the old firmware is missing or damaged when a revert is due, the unconfirmed one stays, since it's the only complete image.
+- **What if there's nothing to go back to?** If the old firmware is missing or damaged when a revert is due, or is damaged during it, the unconfirmed one stays, since it's the only complete image.
 - **How bad is "half done"?** We take it that a cut write clears any subset of its bits, that a cut erase leaves anything at all in its sector, and that what's left reads the same every time. Cells that flicker between reads aren't covered. Nor is a cut erase of a journal that leaves a valid record which wasn't there before. The odds of that are 1 in 2^96 for random bytes, and an erase that only sets bits can't turn one record into another.
-- **What if the old firmware is damaged during its revert?** It's checked before the revert begins, and a revert can't be undone. So `boot` then fails with `NoFirmware`, though the unconfirmed image may be whole in the spare slot. A new image can still be staged.
 - **Do call frames count toward "a sector's worth" of memory?** We take it to mean one sector's buffer, and allow 1.5 KiB of stack beside it.
 
 ## Rules that must always hold

@@ -48,6 +48,8 @@ Sectors are 4 KiB, and a slot can have up to 672 of them (2.6 MiB).
 
 Each pair of sectors is exchanged in three steps: running to scratch, spare to running, and scratch to spare. A one-byte mark in the journal follows each step, and no step overwrites its own source, so a boot just repeats the first one that has no mark. Updates take turns with the two journals, so that a half-finished erase can't spoil the one that counts.
 
+If the old firmware is found damaged at the end of its revert, the update is copied back from the spare slot. The status is `restoring` meanwhile, and then `stranded`. That takes one erase for each sector that differs.
+
 A download erases one journal, and each sector that it fills. A swap takes three erases for a sector that differs, one for a sector that only one image reaches, and none for a sector that's the same in both slots. A cut in a swap costs at most one more. The scratch sector takes a third of a swap's erases, so it wears first.
 
 test/soak.stet runs 3,000 updates of 256 to 384 KiB through about 18,000 power cuts, in half a second when it's built.
@@ -63,9 +65,9 @@ The proofs are of the installer's real code, for every layout and image, and for
 
 **Each boot or download,** even if the slots or the scratch sector were damaged before it:
 - The image check accepts just the images whose header is right, whose bytes are all there, and whose CRC-64 matches. All that `pack` builds passes if it fits. A change to any one byte fails, unless it's in the size field, where that's a matter of odds.
-- A download stages exactly the image that it was sent if that's complete and fits, and otherwise nothing. It's only refused as busy during a swap or a trial.
+- A download stages exactly the image that it was sent if that's complete and fits, and otherwise nothing. It's only refused as busy during an install, a trial, a revert or a restore.
 - A boot that keeps its power gives a complete staged update its trial. It refuses a damaged one, and changes nothing but the journal.
-- A cut boot loses neither image. A boot that finds one of them damaged, partway through an install or after an unconfirmed trial, starts the other.
+- A cut boot loses neither image. From the end of a download until its update is confirmed or reverted, a boot that finds one of them damaged starts the other.
 - An ordinary boot neither writes nor erases.
 
 **Whatever the chip answers,** even with a damaged journal:
@@ -85,4 +87,4 @@ The proofs are of the installer's real code, for every layout and image, and for
 - Working memory. test/stack.sh builds every call with no heap, and fails if the compiler's figure for its stack is over 5.5 KiB. On x86-64, `boot` needs the most, at 5.3 KiB: one 4 KiB buffer, and call frames that are mostly the checksum's. Your `Flash` provider's frames come on top, and the checksum's tables are constants.
 - The simulated chip. It checks at run time that each write is to properly erased bytes.
 
-The tests also try the whole promise on that chip. They cut every operation of small updates and first installs in six ways, and every operation of each recovery too. They flip a bit in each sector of the slots and the scratch at each point of an install. And they compare generated histories of cuts, chunked downloads and flipped bits with a model.
+The tests also try the whole promise on that chip. They cut every operation of small updates and first installs in six ways, and every operation of each recovery too. They flip a bit in each sector of the slots and the scratch at each point of an install and of a revert. And they compare generated histories of cuts, chunked downloads and flipped bits with a model.

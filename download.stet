@@ -4,7 +4,7 @@ part of fwswap
 
 // Says whether the spare slot holds something that the machine may still have to run.
 table needs_spare_slot(status: Status) -> Bool {
-  :installing or :on_trial or :reverting                               => true
+  :installing or :on_trial or :reverting or :restoring                 => true
   :idle or :staged or :refused or :confirmed or :reverted or :stranded => false
 }
 
@@ -45,7 +45,7 @@ pub fn Download.begin(layout: Layout) -> Download fails DownloadError | Interrup
 internal fn Download.begin_on(edit device: Device, layout: Layout) -> Download
     fails DownloadError | Interrupted {
   spec was = state_of(old device.contents, layout)
-  spec is_busy = was.status is :installing | :on_trial | :reverting
+  spec is_busy = was.status is :installing | :on_trial | :reverting | :restoring
 
   proved require if device.is_accurate {
     is_sound(device.contents, layout)
@@ -79,7 +79,7 @@ internal fn Download.begin_on(edit device: Device, layout: Layout) -> Download
 spec fn found_no_unsettled_update() -> Bool {
   latest_update returned _
     and every Journal.status(_, _) returned found {
-      found is not (:installing | :on_trial | :reverting)
+      found is not (:installing | :on_trial | :reverting | :restoring)
     }
 }
 

@@ -37,7 +37,7 @@ pub fn status(layout: Layout) -> Status fails Interrupted uses Flash {
 }
 
 // The firmware that's in the running slot, ready to start. The status is :on_trial if it has to
-// confirm itself, and is never :staged, :installing or :reverting.
+// confirm itself, and is never :staged, :installing, :reverting or :restoring.
 pub data Boot { image: Image, status: Status }
 
 // The running slot has no complete image. A new one can still be staged.
@@ -53,7 +53,9 @@ pub fn boot(layout: Layout) -> Boot fails NoFirmware | Interrupted uses Flash {
   claim never uses Flash except [boot_on]
   claim boot_on.calls.size == 1 and boot_on(_, layout) called
   claim terminates
-  claim if succeeds { result.status is not (:staged | :installing | :reverting) }
+  claim if succeeds {
+    result.status is not (:staged | :installing | :reverting | :restoring)
+  }
 
   // What's started is an image that passed its check in the running slot, where nothing has
   // changed since.
@@ -142,7 +144,7 @@ spec fn has_running_passed() -> Bool {
 }
 
 spec fn may_mark(next: Status) -> Bool {
-  next is not (:installing | :reverting)
+  next is not (:installing | :reverting | :restoring)
     or (last image.check(_, _, slot, _, _) returned _ and slot == :spare)
 }
 
@@ -154,6 +156,7 @@ spec fn may_swap(found: Status, swapping: Status) -> Bool {
 spec fn has_swap_begun() -> Bool {
   Journal.status returned :installing
     or Journal.status returned :reverting
+    or Journal.status returned :restoring
     or Journal.mark_status(status: :installing) returned _
     or Journal.mark_status(status: :reverting) returned _
 }

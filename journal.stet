@@ -25,20 +25,22 @@ const request_at = 16
 const milestones_at = 32
 const steps_at = 64
 
-// How far the latest update has got.
+// How far the latest update has got. An update reaches its statuses in this order.
 pub type Status =
   | idle    // There's been no update, or the latest download wasn't completed.
   | staged  // The next boot will check it and install it.
   | installing
   | on_trial  // It has had its one boot, and the next will revert it unless it's confirmed.
   | reverting
-  | refused  // It was damaged when boot checked it, and nothing moved.
+  | restoring  // The old firmware was damaged during the revert, so the update is coming back.
+  | refused    // It was damaged when boot checked it, and nothing moved.
   | confirmed
   | reverted
   | stranded  // It wasn't confirmed, but it stays, as there was no old firmware to go back to.
 
-// The statuses that have marks. An update reaches its own in this order, so the last mark wins.
-const milestones: [Status; 7] = [
+// The statuses that have marks, in their order on the chip. A machine's bootloader may be older
+// than its firmware, so no mark can move.
+const milestones: [Status; 8] = [
   :installing,
   :on_trial,
   :reverting,
@@ -46,6 +48,7 @@ const milestones: [Status; 7] = [
   :confirmed,
   :reverted,
   :stranded,
+  :restoring,
 ]
 
 // How many sectors each image takes. There are no old ones if the running slot had no firmware.
@@ -174,10 +177,10 @@ pub fn Journal.status(self, edit device: Device) -> Status fails Interrupted {
   claim if device.is_accurate { old device.is_accurate }
   claim if device.is_accurate and succeeds { result == @entries(device.contents).status }
 
-  var marks = [erased; 7], status = Status.staged
+  var marks = [erased; 8], status = Status.staged
   device.read(@sector(), milestones_at, edit marks)
   for at, mark in marks {
-    if mark != erased { status = milestones[at] }
+    if mark != erased and Int(milestones[at]) > Int(status) { status = milestones[at] }
   }
 
   status
@@ -197,7 +200,7 @@ pub fn Journal.mark_status(self, edit device: Device, status: Status) fails Inte
 
   at = milestones.find(status) else never
   spec before = device.contents[@sector()]
-  prove at == Int(status) - 2
+  prove milestones_at + at == place_of(status)
   proof if device.is_accurate { marking_a_status(before, status) }
   @mark(edit device, milestones_at + at)
 }

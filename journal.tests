@@ -44,6 +44,7 @@ test "the status is the last one that was marked" with Flash = Chip(small) {
     [:installing, :on_trial, :confirmed],
     [:installing, :on_trial, :stranded],
     [:installing, :on_trial, :reverting, :reverted],
+    [:installing, :on_trial, :reverting, :restoring, :stranded],
   ]
 
   for path in paths {

@@ -30,7 +30,7 @@ pub type Machine {
         and firmware_in(@sent) == update
       :idle | :reverting | :reverted => state.old_firmware == @trusted
       :confirmed => state.new_firmware == @trusted
-      :refused | :stranded => false
+      :restoring | :refused | :stranded => false
     }
   }
   claim if @device.is_accurate {

@@ -192,6 +192,38 @@ fn Swap.take_step(
   journal.mark_step(edit device, @direction, index, step)
 }
 
+// Copies the spare slot's first sectors to the running slot. Its source never changes, so it needs
+// no marks, and after a cut it skips the sectors that are already right.
+pub fn copy_to_running(
+  edit device: Device,
+  layout: Layout,
+  sectors: SectorCount,
+  edit buffer: Buffer,
+) fails Interrupted {
+  require sectors <= layout.slot_sectors
+
+  claim if device.is_accurate { old device.is_accurate }
+  claim changes_only_the_running_slot(layout, old device.contents, device.contents)
+  claim if device.is_accurate and succeeds {
+    slot_sectors(device.contents, layout, :running, sectors)
+      == slot_sectors(device.contents, layout, :spare, sectors)
+  }
+
+  for index in 0..sectors {
+    invariant changes_only_the_running_slot(layout, old device.contents, device.contents)
+    invariant if device.is_accurate {
+      old device.is_accurate and every done in 0..index {
+        device.contents[layout.sector(:running, done)].bytes
+          == device.contents[layout.sector(:spare, done)].bytes
+      }
+    }
+
+    if slots_agree(edit device, layout, index, edit buffer) { continue }
+    transfer = Transfer { from: layout.sector(:spare, index), to: layout.sector(:running, index) }
+    transfer.run(edit device, edit buffer)
+  }
+}
+
 fn Transfer.run(self, edit device: Device, edit buffer: Buffer) fails Interrupted {
   proved require @from < device.contents.size and @to < device.contents.size
 

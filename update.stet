@@ -85,15 +85,20 @@ fn Update.revert(edit self, edit device: Device, edit buffer: Buffer) fails Inte
     @is_on(device.contents) and @status == was.status_after_boot()
   }
 
-  claim if old @status is not (:on_trial | :reverting) {
+  claim if old @status is not (:on_trial | :reverting | :restoring) {
     device.contents == old device.contents and has_only_read()
   }
 
   // Without these, the rules on `boot` take minutes to prove.
   claim before Journal.mark_status(_, _, next) { may_mark(next) }
-  claim before Flash.erase(_) { may_swap(old @status, :reverting) }
+  claim before Flash.erase(_) {
+    may_swap(old @status, :reverting) or may_swap(old @status, :restoring)
+  }
+
   claim before Flash.write(sector, _, _) {
-    sector < scratch_sector or may_swap(old @status, :reverting)
+    sector < scratch_sector
+      or may_swap(old @status, :reverting)
+      or may_swap(old @status, :restoring)
   }
 
   if @status == :on_trial {
@@ -101,9 +106,37 @@ fn Update.revert(edit self, edit device: Device, edit buffer: Buffer) fails Inte
     @move_to(edit device, if way_back is none { :stranded } else { :reverting })
   }
 
-  if @status != :reverting { return }
-  @finish_swap(edit device, :revert, edit buffer)
-  @move_to(edit device, :reverted)
+  if @status == :reverting {
+    @finish_swap(edit device, :revert, edit buffer)
+    brought_back = find_sized(edit device, @layout, :running, @request.old_sectors, edit buffer)
+    needs_restoring = brought_back is none
+      and find_sized(edit device, @layout, :spare, @request.new_sectors, edit buffer) is not none
+    @move_to(edit device, if needs_restoring { :restoring } else { :reverted })
+  }
+
+  if @status == :restoring { @restore(edit device, edit buffer) }
+}
+
+// Brings the update back from the spare slot, over old firmware that was damaged on its way in.
+fn Update.restore(edit self, edit device: Device, edit buffer: Buffer) fails Interrupted {
+  spec was = state_of(old device.contents, old @layout)
+
+  proved require @status == :restoring
+  proved require if device.is_accurate { @is_on(device.contents) }
+
+  claim if device.is_accurate {
+    old device.is_accurate and is_sound(device.contents, @layout)
+  }
+
+  claim if device.is_accurate { was.may_boot_to(state_of(device.contents, @layout)) }
+  claim if device.is_accurate and succeeds { @is_on(device.contents) and @status == :stranded }
+
+  proof if device.is_accurate {
+    restoring_needs_nothing_in_the_running_slot(self, device.contents)
+  }
+
+  swap.copy_to_running(edit device, @layout, @request.new_sectors, edit buffer)
+  @move_to(edit device, :stranded)
 }
 
 fn Update.finish_swap(self, edit device: Device, direction: Direction, edit buffer: Buffer)
@@ -146,8 +179,8 @@ fn Update.move_to(edit self, edit device: Device, next: Status) fails Interrupte
   }
 
   proof if device.is_accurate {
-    a_status_mark_moves_no_firmware(self, device.contents, next)
     a_status_mark_moves_no_firmware(self, device.contents, @status)
+    a_status_mark_moves_no_firmware(self, device.contents, next)
   }
 
   @journal.mark_status(edit device, next)

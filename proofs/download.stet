@@ -43,7 +43,8 @@ internal proof fn an_open_download_is_idle(download: Download, was: Contents) {
 proof fn a_new_journal_moves_no_firmware(layout: Layout, was: Contents) {
   spec next = journal.successor(latest_in(was))
 
-  require is_sound(was, layout) and state_of(was, layout).status is not (:installing | :reverting)
+  require is_sound(was, layout)
+    and state_of(was, layout).status is not (:installing | :reverting | :restoring)
 
   claim every now: Contents {
     if changes_only(next.sector(), was, now) and journal.journals_take_turns(now) {

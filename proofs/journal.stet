@@ -40,9 +40,23 @@ spec fn status_in(bytes: flash.Buffer) -> Status {
   if bytes[37] != erased { return :reverted }
   if bytes[36] != erased { return :confirmed }
   if bytes[35] != erased { return :refused }
+  if bytes[39] != erased { return :restoring }
   if bytes[34] != erased { return :reverting }
   if bytes[33] != erased { return :on_trial }
   if bytes[32] != erased { :installing } else { :staged }
+}
+
+spec fn place_of(status: Status) -> Int {
+  match status {
+    :idle | :staged | :installing => 32
+    :on_trial => 33
+    :reverting => 34
+    :refused => 35
+    :confirmed => 36
+    :reverted => 37
+    :stranded => 38
+    :restoring => 39
+  }
 }
 
 spec fn steps_in(bytes: flash.Buffer, from: Int) -> [Int] {
@@ -170,7 +184,7 @@ spec fn marked(sector: Sector, at: Int, mark: u8) -> Sector {
 
 proof fn marking_a_status(sector: Sector, status: Status) {
   spec was = entries_in(sector)
-  spec at = milestones_at + Int(status) - 2
+  spec at = place_of(status)
 
   require Int(was.status) < Int(status)
 

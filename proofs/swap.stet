@@ -23,6 +23,12 @@ pub spec fn Swap.is_finished(self, journal: Journal, contents: Contents) -> Bool
     and @outgoing_sectors(marks, contents) == slot_sectors(contents, @layout, :spare, @outgoing)
 }
 
+pub spec fn changes_only_the_running_slot(layout: Layout, was: Contents, now: Contents) -> Bool {
+  every sector in 0..was.size {
+    layout.sector(:running, 0) <= sector < layout.sector(:spare, 0) or now[sector] == was[sector]
+  }
+}
+
 // How many marks each sector has.
 pub spec fn Swap.marks(self, journal: Journal, contents: Contents) -> [Int] {
   journal.entries(contents).steps(@direction)

@@ -10,9 +10,9 @@ internal spec data State { status: Status, old_firmware: List<u8>?, new_firmware
 internal spec fn State.due(self) -> [u8]? {
   match @status {
     :staged | :installing => @new_firmware else @old_firmware
-    :on_trial => @old_firmware else @new_firmware
-    :confirmed | :stranded => @new_firmware
-    :idle | :refused | :reverting | :reverted => @old_firmware
+    :on_trial | :reverting => @old_firmware else @new_firmware
+    :restoring | :confirmed | :stranded => @new_firmware
+    :idle | :refused | :reverted => @old_firmware
   }
 }
 
@@ -21,7 +21,9 @@ internal spec fn State.status_after_boot(self) -> Status {
     :staged | :installing if @new_firmware is not none => :on_trial
     :staged => :refused
     :installing | :on_trial if @old_firmware is none => :stranded
+    :reverting if @old_firmware is none and @new_firmware is not none => :stranded
     :installing | :on_trial | :reverting => :reverted
+    :restoring => :stranded
     else => @status
   }
 }
@@ -41,6 +43,7 @@ internal spec fn State.may_boot_to(self, now: State) -> Bool {
     :installing => goal == :on_trial
     :on_trial => @status == :installing
     :reverting => goal == :reverted
+    :restoring => @status == :reverting and goal == :stranded
     else => false
   }
 
@@ -69,9 +72,10 @@ spec fn update_in(contents: Contents, layout: Layout) -> Update? {
 }
 
 spec fn Update.state(self, contents: Contents) -> State {
+  is_old_lost = @status is :restoring | :stranded
   State {
     status: @status,
-    old_firmware: firmware_filling(@old_sectors(contents)),
+    old_firmware: if is_old_lost { none } else { firmware_filling(@old_sectors(contents)) },
     new_firmware: firmware_filling(@new_sectors(contents)),
   }
 }
@@ -81,8 +85,7 @@ spec fn Update.old_sectors(self, contents: Contents) -> [Buffer] {
   match @status {
     :installing => @swap(:install).outgoing_sectors(entries.install_steps, contents)
     :reverting => @swap(:revert).incoming_sectors(entries.revert_steps, contents)
-    :on_trial | :confirmed | :stranded =>
-      slot_sectors(contents, @layout, :spare, @request.old_sectors)
+    :on_trial | :confirmed => slot_sectors(contents, @layout, :spare, @request.old_sectors)
     else => slot_sectors(contents, @layout, :running, @request.old_sectors)
   }
 }
@@ -129,12 +132,18 @@ spec fn Update.is_on(self, contents: Contents) -> Bool {
   is_sound(contents, @layout) and update_in(contents, @layout) == self
 }
 
-// A swap has to have finished before its trial or its revert is marked.
+// A swap or a copy has to have finished before what follows it is marked, and the old firmware is
+// only given up if it's damaged.
 spec fn Update.may_move_to(self, next: Status, contents: Contents) -> Bool {
+  is_old_damaged = @state(contents).old_firmware is none
   match (@status, next) {
-    (:staged, :installing | :refused) | (:on_trial, :confirmed | :reverting | :stranded) => true
+    (:staged, :installing | :refused) | (:on_trial, :confirmed | :reverting) => true
+    (:on_trial, :stranded) => is_old_damaged
     (:installing, :on_trial) => @swap(:install).is_finished(@journal, contents)
     (:reverting, :reverted) => @swap(:revert).is_finished(@journal, contents)
+    (:reverting, :restoring) => @swap(:revert).is_finished(@journal, contents) and is_old_damaged
+    (:restoring, :stranded) =>
+      slot_sectors(contents, @layout, :running, @request.new_sectors) == @new_sectors(contents)
     else => false
   }
 }
@@ -160,6 +169,19 @@ proof fn a_status_mark_moves_no_firmware(update: Update, was: Contents, status: 
     swap.nothing_moves_before_a_mark(update.swap(:revert), entries.revert_steps, was)
     prove moved.is_on(now)
     prove moved.new_sectors(now) == update.new_sectors(was)
+  }
+}
+
+proof fn restoring_needs_nothing_in_the_running_slot(update: Update, was: Contents) {
+  require update.is_on(was) and update.status == :restoring
+
+  claim every now: Contents {
+    if swap.changes_only_the_running_slot(update.layout, was, now) {
+      update.is_on(now) and update.state(now) == update.state(was)
+    }
+  } by {
+    prove now[0] == was[0] and now[1] == was[1]
+    prove update.new_sectors(now) == update.new_sectors(was)
   }
 }
 

@@ -74,12 +74,13 @@ test "an update that's damaged during the swap is reverted without being started
   expect booted() == (1, :reverted)
 }
 
-test "old firmware that's damaged during its revert isn't started, and can be replaced" {
+test "if both images are damaged during a revert, neither is started, and they can be replaced" {
   _ = stage(layout, firmware(2))
   expect booted() == (2, :on_trial)
   Flash.plug_in(Cut { after: 2, tear: :head })
   expect boot(layout) fails Interrupted {}
   Flash.damage(layout.sector(:spare, 1), 9)
+  Flash.damage(layout.sector(:running, 1), 9)
   Flash.plug_in()
   expect boot(layout) fails NoFirmware {}
   _ = stage(layout, firmware(3))

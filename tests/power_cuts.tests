@@ -1,7 +1,7 @@
 // Cuts the power at every write and erase of an update, in every way that the chip can tear one.
 
 import ../flash { Flash, Interrupted, scratch_sector, sector_size }
-import ../fwswap { NoFirmware, Status, boot, confirm, stage, status }
+import ../fwswap { DownloadError, NoFirmware, Status, boot, confirm, stage, status }
 import ../image
 import ../simulator { Chip, Cut, Tear }
 import ./helpers { firmware, layout }
@@ -159,6 +159,34 @@ test "a cut in a boot that finds the old firmware damaged keeps the new one, and
   }
 }
 
+test "restoring an update survives a cut, and another during its recovery" {
+  (old_image, new_image) = each_pair()
+  var start = veteran(old_image)
+  run(edit start, :download(new_image))
+  run(edit start, :reset)
+
+  // The old firmware is damaged once its revert has begun.
+  start.plug_in(Cut { after: 1, tear: :nothing })
+  expect run(edit start, :reset) fails Interrupted(_)
+  start.plug_in()
+  start.damage(layout.sector(:spare, 0), each(0, old_image.size - 1))
+  var uncut = copy start
+  run(edit uncut, :reset)
+
+  var cuts = one_or_two_cuts(start, each(Tear.all)), restoring = 0
+  for edit cut in cuts {
+    if status_of(edit cut.chip) == :restoring {
+      restoring += 1
+      expect run(edit cut.chip, :download(firmware(3))) fails DownloadError.busy
+    }
+
+    expect boots_into(edit cut.chip, new_image) and status_of(edit cut.chip) == :stranded
+    expect cut.chip.erases() <= uncut.erases() + 2
+  }
+
+  expect restoring > 0
+}
+
 test "a cut confirmation settles on one firmware for good" {
   (old_image, new_image) = each_pair()
   var start = veteran(old_image)
@@ -193,6 +221,16 @@ test "a bit that flips in a slot or the scratch during a cut swap leaves a compl
   var cuts = every_cut(start, :reset, :head)
   for edit cut in cuts {
     cut.chip.damage(sector, 77)
+
+    // If the cut was in a revert's last mark, the update may be settled, and then there's no
+    // falling back on the spare slot.
+    if status_of(edit cut.chip) == :reverted
+        and not cut.chip.slot(:running).starts_with(old_image) {
+      expect cut.was_last
+      expect run(edit cut.chip, :reset) fails NoFirmware {}
+      continue
+    }
+
     for _ in 0..3 {
       started = with Flash = edit cut.chip { boot(layout) }
       running = cut.chip.slot(:running)[..started.image.size]
