@@ -38,6 +38,14 @@ test "a damaged download isn't staged" {
   expect status(layout) == :idle
 }
 
+test "staging a damaged image leaves the update that was staged" {
+  _ = stage(layout, firmware(2))
+  var damaged = firmware(3)
+  damaged[5000] ^= 0x10
+  expect stage(layout, damaged) fails Damage.wrong_checksum
+  expect status(layout) == :staged and Flash.slot(:spare).starts_with(firmware(2))
+}
+
 test "a short download is refused, even if the rest is still there from an earlier one" {
   update = firmware(2)
   _ = stage(layout, update)
