@@ -222,7 +222,19 @@ fn Download.check_is_live(self, edit device: Device) fails DownloadError | Inter
 // Downloads an image that's already in memory.
 pub fn stage(layout: Layout, bytes: [u8]) -> Image fails Damage | DownloadError | Interrupted
     uses Flash {
+  spec is_acceptable = image_in(bytes) is not none and bytes.size <= layout.slot_size()
+
   claim terminates
+
+  // Nothing on the chip is given up for bytes that could never be installed.
+  claim if not is_acceptable { fails Damage(_) and has_only_read() }
+
+  // Any others are downloaded just as they are.
+  claim if is_acceptable { Download.begin(layout) called }
+  claim before Download.write(_, chunk) { chunk == bytes and not Download.write called }
+  claim if succeeds {
+    Download.write returned _ and Download.finish returned result
+  }
 
   var download = Download.begin(layout)
   download.write(bytes)
