@@ -15,7 +15,7 @@
 6. The installer works in one sector's worth of memory, however large the image is.
 
 ## Other rules
-- Beginning a download cancels any update that's staged, and any download that's under way, even if the new one then turns out to be damaged.
+- Beginning a download cancels any update that's staged, and any download that's under way, even if the new one then turns out to be damaged. `stage` only begins one for a complete image that fits, so it reports damage before it reports being busy.
 - A download that was interrupted starts again from its first byte.
 - Bytes after the end of an image are ignored, as long as they fit in the slot.
 - Versions are only labels, so an older or equal one installs like any other.

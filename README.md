@@ -34,7 +34,7 @@ demo/main.stet tells a longer story, on an espresso machine. Build it with `stet
 |-|-|-|
 | `image.pack(version, payload)` | Your build | Adds a 24-byte header with a CRC-64. |
 | `Download.begin(layout)`, `write(chunk)`, `finish()` | The firmware | Streams an update into the spare slot, checks it, and asks the next boot to install it. It's refused during a trial. |
-| `stage(layout, bytes)` | The firmware | The same, for an image that's in memory. |
+| `stage(layout, bytes)` | The firmware | The same, for an image that's in memory. It checks that first, so a damaged one changes nothing. |
 | `boot(layout)` | The bootloader, once at each reset | Finishes any install or revert, and returns the checked image that's in the running slot. |
 | `confirm(layout)` | The firmware, once it knows that it works | Ends a trial, and keeps the firmware. |
 | `status(layout)` | Anyone | Says how far the latest update has got. |
@@ -73,6 +73,7 @@ The proofs are of the installer's real code, for every layout and image, and for
 **Whatever the chip answers,** even with a damaged journal:
 - No call panics or runs forever unless the `Flash` provider does, and none fails with `Interrupted` unless an operation did.
 - `boot` only returns an image that has just passed its check in the running slot, and only begins a swap for one that has passed it in the spare slot.
+- `stage` neither writes nor erases unless its image is complete and fits, and then it passes just those bytes to a download.
 - A download never writes to the running slot or the scratch sector, and writes nothing once the journal shows a later one. `confirm` only writes to the journal, and only if that shows a trial.
 
 ## Where the proofs stop
@@ -83,7 +84,7 @@ The proofs are of the installer's real code, for every layout and image, and for
 
 ## What's only tested
 - The numbers of erases in a download and a swap, and the speed.
-- That `stage` passes its bytes to a download, what `status` returns, and which kind of `Damage` is reported.
+- What `status` returns, and which kind of `Damage` is reported.
 - Working memory. test/stack.sh builds every call with no heap, and fails if the compiler's figure for its stack is over 5.5 KiB. On x86-64, `boot` needs the most, at 5.3 KiB: one 4 KiB buffer, and call frames that are mostly the checksum's. Your `Flash` provider's frames come on top, and the checksum's tables are constants.
 - The simulated chip. It checks at run time that each write is to properly erased bytes.
 

@@ -219,7 +219,7 @@ fn Download.check_is_live(self, edit device: Device) fails DownloadError | Inter
   if @is_torn or Journal.latest(edit device) != @journal { fail DownloadError.abandoned }
 }
 
-// Downloads an image that's already in memory.
+// Downloads an image that's already in memory. If it's damaged, nothing on the chip changes.
 pub fn stage(layout: Layout, bytes: [u8]) -> Image fails Damage | DownloadError | Interrupted
     uses Flash {
   spec is_acceptable = image_in(bytes) is not none and bytes.size <= layout.slot_size()
@@ -236,6 +236,7 @@ pub fn stage(layout: Layout, bytes: [u8]) -> Image fails Damage | DownloadError 
     Download.write returned _ and Download.finish returned result
   }
 
+  image.check_bytes(bytes, layout)
   var download = Download.begin(layout)
   download.write(bytes)
   download.finish()

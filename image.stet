@@ -130,6 +130,17 @@ internal fn check(
   image
 }
 
+// The same check for bytes in memory, all of which have to fit in a slot.
+internal fn check_bytes(bytes: [u8], layout: Layout) fails Damage {
+  claim succeeds == (image_in(bytes) is not none and bytes.size <= layout.slot_size())
+
+  if bytes.size > layout.slot_size() { fail Damage.too_large }
+  if bytes.size < header_size { fail Damage.truncated }
+  image = parse_header(bytes[..header_size], layout)
+  if bytes.size < image.size { fail Damage.truncated }
+  if crc64(0, bytes[magic_at..image.size]) != bytes.load_le64(0) { fail Damage.wrong_checksum }
+}
+
 // Checks a whole slot, for callers that don't need to know what's wrong with it.
 internal fn find(edit device: Device, layout: Layout, slot: Slot, edit buffer: Buffer) -> Image?
     fails Interrupted {

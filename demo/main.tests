@@ -7,7 +7,7 @@ test "the machine keeps the good update, and ends the week running it" {
 
   story = stdout.out.utf8_lossy()
   expect story.lines().filter_map(line => line.strip_prefix("  Booted "))
-    == ["v1 (idle).", "v2 (on_trial).", "v2 (idle).", "v4 (on_trial).", "v2 (reverted)."]
+    == ["v1 (idle).", "v2 (on_trial).", "v2 (confirmed).", "v4 (on_trial).", "v2 (reverted)."]
   expect story.count("Unplugged while installing") == 2
   expect story.count("Unplugged while reverting") == 1
   expect story.contains("refused: the image doesn't match its checksum")

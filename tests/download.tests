@@ -6,6 +6,17 @@ import ./helpers { firmware, layout }
 
 with Flash = Chip(layout, firmware(1))
 
+fn stream(bytes: [u8]) -> Image {
+  var download = Download.begin(layout)
+  download.write(bytes)
+  download.finish()
+}
+
+// `stage` checks the bytes in memory, and a Download checks them on the chip. This tries both.
+fn stage_or_stream(bytes: [u8]) -> Image {
+  if each(true, false) { stage(layout, bytes) } else { stream(bytes) }
+}
+
 test "chunks of any size end up in the spare slot, with one erase for each sector" {
   update = firmware(2, 2 * sector_size + 100)
   var download = Download.begin(layout)
@@ -22,19 +33,19 @@ test "chunks of any size end up in the spare slot, with one erase for each secto
 }
 
 test "an image may fill the slot, but not overflow it" {
-  expect stage(layout, firmware(2, layout.slot_size())) succeeds
-  expect stage(layout, firmware(3, layout.slot_size() + 1)) fails Damage.too_large
+  expect stage_or_stream(firmware(2, layout.slot_size())) succeeds
+  expect stage_or_stream(firmware(3, layout.slot_size() + 1)) fails Damage.too_large
 }
 
 test "padding after an image is ignored" {
-  expect stage(layout, firmware(2, 100) + List.filled(5000, u8(0x1a))).size == 100
+  expect stage_or_stream(firmware(2, 100) + List.filled(5000, u8(0x1a))).size == 100
 }
 
 test "a damaged download isn't staged" {
   var update = firmware(2)
   update[5000] ^= 0x10
-  expect stage(layout, update) fails Damage.wrong_checksum
-  expect stage(layout, "<html><body>404 Not Found</body></html>") fails Damage.not_an_image
+  expect stage_or_stream(update) fails Damage.wrong_checksum
+  expect stage_or_stream("<html><body>404 Not Found</body></html>") fails Damage.not_an_image
   expect status(layout) == :idle
 }
 
@@ -51,6 +62,8 @@ test "a short download is refused, even if the rest is still there from an earli
   _ = stage(layout, update)
   size = each(0, 23, 24, sector_size, update.size - 1)
   expect stage(layout, update[..size]) fails Damage.truncated
+  expect status(layout) == :staged
+  expect stream(update[..size]) fails Damage.truncated
   expect status(layout) == :idle
 }
 
