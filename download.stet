@@ -34,6 +34,8 @@ pub unique type Download {
 pub fn Download.begin(layout: Layout) -> Download fails DownloadError | Interrupted uses Flash {
   claim never uses Flash except [Download.begin_on]
   claim Download.begin_on.calls.size == 1 and Download.begin_on(_, layout) called
+  claim fails == Download.begin_on failed _
+  claim if succeeds { Download.begin_on returned result }
   claim if succeeds { found_no_unsettled_update() }
   claim before Flash.erase(sector) { sector < scratch_sector and found_no_unsettled_update() }
   claim before Flash.write(sector, _, _) { sector < scratch_sector and found_no_unsettled_update() }
@@ -88,6 +90,10 @@ pub fn Download.write(edit self, chunk: [u8]) fails Damage | DownloadError | Int
     uses Flash {
   claim never uses Flash except [Download.write_on]
   claim Download.write_on.calls.size == 1 and Download.write_on(_, _, chunk) called
+  claim fails == Download.write_on failed _
+  claim before Download.write_on(download, _, _) { download == old self }
+  claim every Download.write_on(download, _, _) returned _ { download == self }
+  claim every Download.write_on(download, _, _) failed _ { download == self }
   claim terminates
 
   // Only the spare slot changes, and only while this is the latest download.
@@ -165,7 +171,9 @@ spec fn Download.found_itself_latest(self) -> Bool {
 // Checks what was written, and asks the next boot to install it.
 pub fn Download.finish(take self) -> Image fails Damage | DownloadError | Interrupted uses Flash {
   claim never uses Flash except [Download.finish_on]
-  claim Download.finish_on.calls.size == 1
+  claim Download.finish_on.calls.size == 1 and Download.finish_on(old self, _) called
+  claim fails == Download.finish_on failed _
+  claim if succeeds { Download.finish_on returned result }
   claim Flash.erase never called
   claim before Flash.write(sector, _, _) {
     sector < scratch_sector
@@ -234,6 +242,10 @@ pub fn stage(layout: Layout, bytes: [u8]) -> Image fails Damage | DownloadError 
   claim before Download.write(_, chunk) { chunk == bytes and not Download.write called }
   claim if succeeds {
     Download.write returned _ and Download.finish returned result
+  }
+
+  claim if is_acceptable and fails {
+    Download.begin failed _ or Download.write failed _ or Download.finish failed _
   }
 
   image.check_bytes(bytes, layout)

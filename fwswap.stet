@@ -23,7 +23,8 @@ import ./journal { Direction, Journal, Request, latest_in }
 import ./swap { Swap }
 
 // Each call that changes the chip does all its work in one call of an `_on` function, whose claims
-// say what becomes of the chip. That goes through the Device that it's given, and makes no other.
+// say what becomes of the chip, and ends just as that does. The `_on` function goes through the
+// Device that it's given, and makes no other.
 claim never uses Flash except [Device.read, Device.write, Device.erase]
 
 pub type Status = journal.Status
@@ -52,6 +53,9 @@ pub NoFirmware is Shown {
 pub fn boot(layout: Layout) -> Boot fails NoFirmware | Interrupted uses Flash {
   claim never uses Flash except [boot_on]
   claim boot_on.calls.size == 1 and boot_on(_, layout) called
+  claim fails == boot_on failed _
+  claim if succeeds { boot_on returned result }
+  claim if fails NoFirmware(_) { boot_on failed NoFirmware(_) }
   claim terminates
   claim if succeeds {
     result.status is not (:staged | :installing | :reverting | :restoring)
@@ -166,6 +170,7 @@ spec fn has_swap_begun() -> Bool {
 pub fn confirm(layout: Layout) fails Interrupted uses Flash {
   claim never uses Flash except [confirm_on]
   claim confirm_on.calls.size == 1 and confirm_on(_, layout) called
+  claim fails == confirm_on failed _
   claim Flash.erase never called
   claim before Flash.write(sector, _, _) {
     sector < scratch_sector and Journal.status returned :on_trial
