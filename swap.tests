@@ -60,6 +60,12 @@ test erases {
   "", "wx"       => (2, 0)
 }
 
+test "a copy erases only the sectors that differ, and leaves its source alone" {
+  var chip = chip_with("abcd", "xbzw"), device = Device.unknown(), buffer = [u8(0); sector_size]
+  with Flash = edit chip { copy_to_running(edit device, layout, 3, edit buffer) }
+  expect holds(chip, "xbzd", "xbzw") and chip.erases() == 2
+}
+
 test "a swap carries on after a cut in any operation, for one more erase at most" {
   (old_image, new_image) = each(("abc", "xbz"), ("a", "xy"), ("ab", "x"))
   tear = each(Tear.all)
