@@ -1,10 +1,12 @@
 # Notes
 
 ## Open questions
+- **Should an update survive a flipped bit in its journal?** It doesn't, since the spec only has power cuts, and a stray zero looks just like a mark that was cut short. From the end of a download until its update is settled, one can cancel the update, keep it without a confirmation, or destroy both images. Once it's settled, one almost always changes only the status. To survive that, each mark and record would need a second copy, which means a new format and slots of half the size at most.
+- **Should damaged firmware fall back on the spare slot?** Once an update is settled it doesn't, so `boot` fails with `NoFirmware` even if the spare slot has a whole image. That image may be one that failed its trial, or that was replaced for a good reason. But the machine then stays down unless its bootloader can stage a new one.
 - **Can a trial be lost?** The trial has to be marked before the firmware starts. If power fails during that one-byte write or just after it, the next boot can't tell that from a crash, so it reverts. We chose "at most one trial" over "at least one".
 - **What if there's nothing to go back to?** If the old firmware is missing or damaged when a revert is due, or is damaged during it, the unconfirmed one stays, since it's the only complete image.
-- **How bad is "half done"?** We take it that a cut write clears any subset of its bits, that a cut erase leaves anything at all in its sector, and that what's left reads the same every time. Cells that flicker between reads aren't covered. Nor is a cut erase of a journal that leaves a valid record which wasn't there before. The odds of that are 1 in 2^96 for random bytes, and an erase that only sets bits can't turn one record into another.
-- **Do call frames count toward "a sector's worth" of memory?** We take it to mean one sector's buffer, and allow 1.5 KiB of stack beside it.
+- **How bad is "half done"?** We take it that a cut write clears any subset of its bits, that a cut erase leaves anything at all in its sector, and that what's left reads the same every time. Cells that flicker between reads aren't covered, and a cut mark that reads as written at one boot and blank at a later one can destroy both images. Nor is a cut erase of a journal that leaves a valid record which wasn't there before. The odds of that are 1 in 2^96 for random bytes, and an erase that only sets bits can't turn one record into another.
+- **Do call frames count toward "a sector's worth" of memory?** We take it to mean one sector's buffer, and allow 1.5 KiB of stack beside it. A buffer of half a sector would bring it all under 4 KiB, for twice as many writes in a swap.
 
 ## Rules that must always hold
 1. Wherever the power fails, even during recovery or a revert, my machine next runs a complete old or new firmware.
@@ -23,5 +25,4 @@
 - An update that's damaged during its swap is reverted without being started.
 - `confirm` does nothing outside a trial. If power fails during it, the update is either kept or reverted, for good.
 - The status describes the latest download, and stays the same until the next one begins.
-- If the running firmware is damaged when no update is under way, `boot` fails with `NoFirmware`, and doesn't fall back on the spare slot. A new image can still be staged.
-- Damage to the current journal from anything but a power cut isn't repaired. `boot` still never returns an image that fails its check.
+- After `boot` has failed with `NoFirmware`, a new image can still be staged.

@@ -39,7 +39,7 @@ demo/main.stet tells a longer story, on an espresso machine. Build it with `stet
 | `confirm(layout)` | The firmware, once it knows that it works | Ends a trial, and keeps the firmware. |
 | `status(layout)` | Anyone | Says how far the latest update has got. |
 
-To use another chip, provide the `Flash` port in flash.stet. The checksum catches accidents, and isn't a signature.
+Make one call at a time, since calls that overlap can write over each other. To use another chip, provide the `Flash` port in flash.stet. The checksum catches accidents, and isn't a signature.
 
 ## On the chip
 Sectors are 4 KiB, and a slot can have up to 672 of them (2.6 MiB).
@@ -48,7 +48,7 @@ Sectors are 4 KiB, and a slot can have up to 672 of them (2.6 MiB).
 
 Each pair of sectors is exchanged in three steps: running to scratch, spare to running, and scratch to spare. A one-byte mark in the journal follows each step, and no step overwrites its own source, so a boot just repeats the first one that has no mark. Updates take turns with the two journals, so that a half-finished erase can't spoil the one that counts.
 
-If the old firmware is found damaged at the end of its revert, the update is copied back from the spare slot. The status is `restoring` meanwhile, and then `stranded`. That takes one erase for each sector that differs.
+If the old firmware is found damaged at the end of its revert, the update is copied back from the spare slot. The status is `restoring` meanwhile, and then `stranded`. That takes one erase for each sector that differs. An update is *settled* once it's `refused`, `confirmed`, `reverted` or `stranded`.
 
 A download erases one journal, and each sector that it fills. A swap takes three erases for a sector that differs, one for a sector that only one image reaches, and none for a sector that's the same in both slots. A cut in a swap costs at most one more. The scratch sector takes a third of a swap's erases, so it wears first.
 
@@ -67,23 +67,24 @@ The proofs are of the installer's real code, for every layout and image, and for
 - The image check accepts just the images whose header is right, whose bytes are all there, and whose CRC-64 matches. All that `pack` builds passes if it fits. A change to any one byte fails, unless it's in the size field, where that's a matter of odds.
 - A download stages exactly the image that it was sent if that's complete and fits, and otherwise nothing. It's only refused as busy during an install, a trial, a revert or a restore.
 - A boot that keeps its power gives a complete staged update its trial. It refuses a damaged one, and changes nothing but the journal.
-- A cut boot loses neither image. From the end of a download until its update is confirmed or reverted, a boot that finds one of them damaged starts the other.
+- A cut boot loses neither image. From the end of a download until its update is settled, a boot that finds one of them damaged starts the other. After that, there's no such fallback.
 - An ordinary boot neither writes nor erases.
 
 **Whatever the chip answers,** even with a damaged journal:
 - No call panics or runs forever unless the `Flash` provider does, and none fails with `Interrupted` unless an operation did.
-- `boot` only returns an image that has just passed its check in the running slot, and only begins a swap for one that has passed it in the spare slot.
+- `boot` only returns an image that has just passed its check in the running slot. It only marks a swap as begun for one that has passed it in the spare slot, but it carries on with any swap that the journal shows.
 - `stage` neither writes nor erases unless its image is complete and fits, and then it passes just those bytes to a download.
 - A download never writes to the running slot or the scratch sector, and writes nothing once the journal shows a later one. `confirm` only writes to the journal, and only if that shows a trial.
 
 ## Where the proofs stop
 - They assume that the chip behaves as device.stet says. A cut write clears any subset of its bits, a cut erase leaves any bytes in its own sector, and a read returns what was left. So they don't cover a bit that flips during a call, or two calls at the same time.
+- They assume that nothing but a power cut damages the journal. One flipped bit there during an update can destroy both images, or keep an update that was never confirmed (NOTES.md).
 - They assume that a cut erase of a journal doesn't leave a new valid record by chance (NOTES.md).
 - "Complete" means that the checksum matches. That it catches damage to several bytes is a matter of odds.
 - They rely on std's proof of its CRC.
 
 ## What's only tested
-- The numbers of erases in a download and a swap, and the speed.
+- The numbers of erases in a download, a swap and a restore, and the speed.
 - What `status` returns, and which kind of `Damage` is reported.
 - Working memory. test/stack.sh builds every call with no heap, and fails if the compiler's figure for its stack is over 5.5 KiB. On x86-64, `boot` needs the most, at 5.3 KiB: one 4 KiB buffer, and call frames that are mostly the checksum's. Your `Flash` provider's frames come on top, and the checksum's tables are constants.
 - The simulated chip. It checks at run time that each write is to properly erased bytes.
