@@ -18,7 +18,8 @@ pub type Contents = [Sector; max_sectors]
 // fails to clear. Claims hold for every such value.
 pub data Debris { erase_leaves: Buffer, write_misses: Buffer }
 
-pub type Device {
+// It can't be copied, since the picture would miss whatever was written or erased through the copy.
+pub unique type Device {
   pub readonly contents: ProofOnly<Contents>,
   pub readonly debris: ProofOnly<Debris>,
   // This turns false for good if a read disagrees with `contents`, as when a bit flips by itself.
