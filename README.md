@@ -68,7 +68,7 @@ The proofs are of the installer's real code, for every layout and image, and for
 - A download stages exactly the image that it was sent if that's complete and fits, and otherwise nothing. It's only refused as busy during an install, a trial, a revert or a restore.
 - A boot that keeps its power gives a complete staged update its trial. It refuses a damaged one, and changes nothing but the journal.
 - A cut boot loses neither image. From the end of a download until its update is settled, a boot that finds one of them damaged starts the other. After that, there's no such fallback.
-- An ordinary boot neither writes nor erases.
+- An ordinary boot neither writes nor erases. Nor does `status`, which returns the same status that a boot would find.
 
 **Whatever the chip answers,** even with a damaged journal:
 - No call panics or runs forever unless the `Flash` provider does, and none fails with `Interrupted` unless an operation did.
@@ -85,7 +85,7 @@ The proofs are of the installer's real code, for every layout and image, and for
 
 ## What's only tested
 - The numbers of erases in a download, a swap and a restore, and the speed.
-- What `status` returns, and which kind of `Damage` is reported.
+- Which kind of `Damage` or `DownloadError` is reported.
 - Working memory. test/stack.sh builds every call with no heap, and fails if the compiler's figure for its stack is over 5.5 KiB. On x86-64, `boot` needs the most, at 5.3 KiB: one 4 KiB buffer, and call frames that are mostly the checksum's. Your `Flash` provider's frames come on top, and the checksum's tables are constants.
 - The simulated chip. It checks at run time that each write is to properly erased bytes.
 

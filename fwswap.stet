@@ -32,6 +32,11 @@ pub type Status = journal.Status
 // Returns how far the latest update has got.
 pub fn status(layout: Layout) -> Status fails Interrupted uses Flash {
   claim has_only_read()
+  claim if succeeds {
+    last latest_update(_, read_with) returned latest
+      and read_with == layout
+      and result == (latest?.status else :idle)
+  }
 
   var device = Device.unknown()
   latest_update(edit device, layout)?.status else :idle
