@@ -55,7 +55,6 @@ proof fn a_new_journal_moves_no_firmware(layout: Layout, was: Contents) {
       }
     }
   } by {
-    prove now[1 - next.sector()] == was[1 - next.sector()]
     prove if latest_in(was) is some(latest) { latest.sector() == 1 - next.sector() }
     journals_are_in_no_slot(layout, next.sector(), was, now)
     if next.is_fresh(now) { journal.a_fresh_journal_is_empty(next, now) }

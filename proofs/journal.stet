@@ -209,11 +209,6 @@ proof fn marking_a_step(sector: Sector, direction: Direction, index: SectorCount
       } else {
         was.with_steps(direction, was.steps(direction).with_item_at(index, Int(step) + 1))
       }
-  } by {
-    from = step_offset(direction, 0, :save)
-    steps = steps_in(sector.bytes, from)
-    prove steps_in(marked(sector, at, mark).bytes, from)
-      == if mark == erased { steps } else { steps.with_item_at(index, Int(step) + 1) }
   }
 }
 

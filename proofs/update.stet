@@ -180,7 +180,7 @@ proof fn restoring_needs_nothing_in_the_running_slot(update: Update, was: Conten
       update.is_on(now) and update.state(now) == update.state(was)
     }
   } by {
-    prove now[0] == was[0] and now[1] == was[1]
+    // The update is in the spare slot, and the old firmware already counts as lost.
     prove update.new_sectors(now) == update.new_sectors(was)
   }
 }
