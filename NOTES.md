@@ -1,8 +1,8 @@
 # Notes
 
 ## Open questions
-- **Should an update survive a flipped bit in its journal?** It doesn't, since the spec only has power cuts, and a stray zero looks just like a mark that was cut short. From the end of a download until its update is settled, one can cancel the update, keep it without a confirmation, or destroy both images. Once it's settled, one almost always changes only the status. To survive that, each mark and record would need a second copy, which means a new format and slots of half the size at most.
-- **Should damaged firmware fall back on the spare slot?** Once an update is settled it doesn't, so `boot` fails with `NoFirmware` even if the spare slot has a whole image. That image may be one that failed its trial, or that was replaced for a good reason. But the machine then stays down unless its bootloader can stage a new one.
+- **Should an update survive a flipped bit in its journal?** It doesn't, since the spec only has power cuts, and a stray zero looks just like a mark that was cut short. From the end of a download until its update is settled, one can cancel the update, keep it without a confirmation, or destroy both images. Once it's settled, one usually changes only the status. But it can revive the previous journal, and if that one's update was canceled while staged, the spare slot's image may get a trial that nobody asked for. To survive that, each mark and record would need a second copy, which means a new format and slots of half the size at most.
+- **Should damaged firmware fall back on the spare slot?** Once an update is settled it doesn't, so `boot` fails with `NoFirmware` even if the spare slot has a whole image. That image may be one that failed its trial, or that was replaced for a good reason. But the machine then stays down unless its bootloader can stage a new one. That goes for firmware that's damaged during its trial and then confirms itself too, since `confirm` doesn't check the image again.
 - **Can a trial be lost?** The trial has to be marked before the firmware starts. If power fails during that one-byte write or just after it, the next boot can't tell that from a crash, so it reverts. We chose "at most one trial" over "at least one".
 - **What if there's nothing to go back to?** If the old firmware is missing or damaged when a revert is due, or is damaged during it, the unconfirmed one stays, since it's the only complete image.
 - **How bad is "half done"?** We take it that a cut write clears any subset of its bits, that a cut erase leaves anything at all in its sector, and that what's left reads the same every time. Cells that flicker between reads aren't covered, and a cut mark that reads as written at one boot and blank at a later one can destroy both images. Nor is a cut erase of a journal that leaves a valid record which wasn't there before. The odds of that are 1 in 2^96 for random bytes, and an erase that only sets bits can't turn one record into another.
