@@ -1,7 +1,7 @@
 import ../flash { Flash, Interrupted, sector_size }
 import ../fwswap { Download, DownloadError, NoFirmware, Status, boot, confirm, stage, status }
 import ../simulator { Chip, Cut }
-import ./helpers { firmware, layout }
+import ./helpers { firmware, layout, plain_firmware }
 
 with Flash = Chip(layout, firmware(1))
 
@@ -135,4 +135,41 @@ test "beginning a download cancels the update that was staged" {
   _ = stage(layout, firmware(2))
   _ = Download.begin(layout)
   expect status(layout) == :idle and booted() == (1, :idle)
+}
+
+test "damaged firmware can't confirm itself" with Flash = Chip(layout, plain_firmware(1)) {
+  _ = stage(layout, plain_firmware(2))
+  expect booted() == (2, :on_trial)
+  Flash.damage(layout.sector(:running, 0), 4096)
+
+  operations = Flash.operations
+  expect confirm(layout) fails _
+  expect Flash.operations == operations and status(layout) == :on_trial
+  expect booted() == (1, :reverted)
+}
+
+test "nor can it if the old firmware is damaged too" with Flash = Chip(layout, plain_firmware(1)) {
+  _ = stage(layout, plain_firmware(2))
+  expect booted() == (2, :on_trial)
+  Flash.damage(layout.sector(:running, 0), 4096)
+  Flash.damage(layout.sector(:spare, 0), 4096)
+
+  operations = Flash.operations
+  expect confirm(layout) fails _
+  expect Flash.operations == operations and status(layout) == :on_trial
+  expect boot(layout) fails NoFirmware {}
+  _ = stage(layout, plain_firmware(3))
+  expect booted() == (3, :on_trial)
+}
+
+test "outside a trial, confirm ignores damage" with Flash = Chip(layout, plain_firmware(1)) {
+  _ = stage(layout, plain_firmware(2))
+  expect booted() == (2, :on_trial)
+  confirm(layout)
+  Flash.damage(layout.sector(:running, 0), 4096)
+
+  operations = Flash.operations
+  confirm(layout)
+  expect Flash.operations == operations
+  expect boot(layout) fails NoFirmware {}
 }
