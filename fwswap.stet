@@ -200,6 +200,12 @@ internal fn confirm_on(edit device: Device, layout: Layout) fails Interrupted {
 
   claim if device.is_accurate and was.status != :on_trial { device.contents == old device.contents }
 
+  // The old firmware is never given up for an image that's damaged.
+  claim if device.is_accurate and was.status == :on_trial {
+    state_of(device.contents, layout) == was
+      or image_in(slot_bytes(device.contents, layout, :running)) is not none
+  }
+
   var update = latest_update(edit device, layout) else return
   if update.status == :on_trial { update.move_to(edit device, :confirmed) }
 }
