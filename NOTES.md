@@ -10,6 +10,7 @@
 4. New firmware gets one trial boot at most. If it doesn't confirm itself it's swapped out, and if it does it stays.
 5. Nothing is written to flash that hasn't been properly erased, and no erase is wasted: a swap costs at most three for each sector that differs, and an ordinary boot costs none.
 6. The installer works in one sector's worth of memory, however large the image is. That's one sector's buffer, and 1.5 KiB of call frames.
+7. `confirm` never gives up my old firmware for an image that's damaged.
 
 ## Other rules
 - Beginning a download cancels any update that's staged, and any download that's under way, even if the new one then turns out to be damaged. `stage` only begins one for a complete image that fits, so it reports damage before it reports being busy.
@@ -18,7 +19,7 @@
 - Versions are only labels, so an older or equal one installs like any other.
 - An update that's damaged after its download is refused once, at boot, and isn't tried again.
 - An update that's damaged during its swap is reverted without being started.
-- `confirm` does nothing outside a trial. If power fails during it, the update is either kept or reverted, for good.
+- `confirm` succeeds and does nothing outside a trial, whatever the slots hold. If power fails during it, the update is either kept or reverted, for good.
 - The status describes the latest download, and stays the same until the next one begins.
 - After `boot` has failed with `NoFirmware`, a new image can still be staged.
 - Once an update is settled, damaged firmware gives `NoFirmware`, even if the spare slot has a whole image.

@@ -36,7 +36,7 @@ demo/main.stet tells a longer story, on an espresso machine. Build it with `stet
 | `Download.begin(layout)`, `write(chunk)`, `finish()` | The firmware | Streams an update into the spare slot, checks it, and asks the next boot to install it. It's refused during a trial. |
 | `stage(layout, bytes)` | The firmware | The same, for an image that's in memory. It checks that first, so a damaged one changes nothing. |
 | `boot(layout)` | The bootloader, once at each reset | Finishes any install or revert, and returns the checked image that's in the running slot. |
-| `confirm(layout)` | The firmware, once it knows that it works | Ends a trial, and keeps the firmware. |
+| `confirm(layout)` | The firmware, once it knows that it works | Ends a trial, and keeps the firmware. If its image has been damaged, it fails with the `Damage` and changes nothing, so the next boot reverts. |
 | `status(layout)` | Anyone | Says how far the latest update has got. |
 
 Make one call at a time, since calls that overlap can write over each other. To use another chip, provide the `Flash` port in flash.stet. The checksum catches accidents, and isn't a signature.
@@ -63,18 +63,19 @@ The proofs are of the installer's real code, for every layout and image, and for
 - A download gets one trial at most. If it confirms itself it stays, and otherwise the next boot brings the old firmware back.
 - Nothing is written over bytes that aren't erased, or into a sector whose erase was cut short.
 
-**Each boot or download,** even if the slots or the scratch sector were damaged before it:
+**Each boot, download or confirmation,** even if the slots or the scratch sector were damaged before it:
 - The image check accepts just the images whose header is right, whose bytes are all there, and whose CRC-64 matches. All that `pack` builds passes if it fits. A change to any one byte fails, unless it's in the size field, where that's a matter of odds.
 - A download stages exactly the image that it was sent if that's complete and fits, and otherwise nothing. It's only refused as busy during an install, a trial, a revert or a restore.
 - A boot that keeps its power gives a complete staged update its trial. It refuses a damaged one, and changes nothing but the journal.
 - A cut boot loses neither image. From the end of a download until its update is settled, a boot that finds one of them damaged starts the other. After that, there's no such fallback.
+- A `confirm` that keeps its power during a trial keeps the firmware if the running slot holds a complete image. Otherwise it fails with a `Damage`, and neither writes nor erases. Nor does one that's cut keep a damaged image.
 - An ordinary boot neither writes nor erases. Nor does `status`, which returns the same status that a boot would find.
 
 **Whatever the chip answers,** even with a damaged journal:
 - No call panics or runs forever unless the `Flash` provider does, and none fails with `Interrupted` unless an operation did.
 - `boot` only returns an image that has just passed its check in the running slot. It only marks a swap as begun for one that has passed it in the spare slot, but it carries on with any swap that the journal shows.
 - `stage` neither writes nor erases unless its image is complete and fits, and then it passes just those bytes to a download.
-- A download never writes to the running slot or the scratch sector, and writes nothing once the journal shows a later one. `confirm` only writes to the journal, and only if that shows a trial.
+- A download never writes to the running slot or the scratch sector, and writes nothing once the journal shows a later one. `confirm` only writes to the journal, and only if that shows a trial and the running image has passed its check.
 
 ## Where the proofs stop
 - They assume that the chip behaves as device.stet says. A cut write clears any subset of its bits, a cut erase leaves any bytes in its own sector, and a read returns what was left. So they don't cover a bit that flips during a call, or two calls at the same time.

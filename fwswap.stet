@@ -170,24 +170,29 @@ spec fn has_swap_begun() -> Bool {
     or Journal.mark_status(status: :reverting) returned _
 }
 
-// Keeps the firmware that's on trial. At any other time it does nothing, so firmware can call it
-// whenever it has started properly.
-pub fn confirm(layout: Layout) fails Interrupted uses Flash {
+// Keeps the firmware that's on trial, unless its image has been damaged. At any other time it does
+// nothing, so firmware can call it whenever it has started properly.
+pub fn confirm(layout: Layout) fails Damage | Interrupted uses Flash {
   claim never uses Flash except [confirm_on]
   claim confirm_on.calls.size == 1 and confirm_on(_, layout) called
   claim fails == confirm_on failed _
+  claim if fails Damage(_) { confirm_on failed Damage(_) and has_only_read() }
   claim Flash.erase never called
   claim before Flash.write(sector, _, _) {
-    sector < scratch_sector and Journal.status returned :on_trial
+    sector < scratch_sector
+      and Journal.status returned :on_trial
+      and image.check(slot: :running) returned _
   }
 
   var device = Device.unknown()
   confirm_on(edit device, layout)
 }
 
-internal fn confirm_on(edit device: Device, layout: Layout) fails Interrupted {
+internal fn confirm_on(edit device: Device, layout: Layout) fails Damage | Interrupted {
   spec was = state_of(old device.contents, layout)
-  spec done = if was.status == :on_trial { State { ..was, status: :confirmed } } else { was }
+  spec is_complete = image_in(slot_bytes(old device.contents, layout, :running)) is not none
+  spec is_kept = was.status == :on_trial and is_complete
+  spec done = if is_kept { State { ..was, status: :confirmed } } else { was }
 
   proved require if device.is_accurate { is_sound(device.contents, layout) }
 
@@ -198,7 +203,10 @@ internal fn confirm_on(edit device: Device, layout: Layout) fails Interrupted {
     now == done or (fails and now == was)
   }
 
-  claim if device.is_accurate and was.status != :on_trial { device.contents == old device.contents }
+  claim if device.is_accurate and not is_kept { device.contents == old device.contents }
+  claim if device.is_accurate and not fails Interrupted(_) {
+    fails == (was.status == :on_trial and not is_complete)
+  }
 
   // The old firmware is never given up for an image that's damaged.
   claim if device.is_accurate and was.status == :on_trial {
@@ -207,5 +215,9 @@ internal fn confirm_on(edit device: Device, layout: Layout) fails Interrupted {
   }
 
   var update = latest_update(edit device, layout) else return
-  if update.status == :on_trial { update.move_to(edit device, :confirmed) }
+  if update.status != :on_trial { return }
+
+  var buffer = [u8(0); sector_size]
+  _ = image.check(edit device, layout, :running, layout.slot_size(), edit buffer)
+  update.move_to(edit device, :confirmed)
 }

@@ -94,8 +94,10 @@ pub fn Machine.boot(edit self) -> Boot {
 
 // Returns false if the power failed.
 pub fn Machine.confirm(edit self) -> Bool {
+  claim if @device.is_accurate { succeeds }
+
   // The update is trusted from now on if it confirmed itself. Nothing else ever is.
-  claim if @device.is_accurate and result and old @trial == :running {
+  claim if @device.is_accurate and succeeds and result and old @trial == :running {
     firmware_in(@sent) == @trusted
   }
 
@@ -103,6 +105,7 @@ pub fn Machine.confirm(edit self) -> Bool {
     firmware_in(@sent) == @trusted and state_of(old @device.contents, @layout).status == :on_trial
   }
 
+  proof fwswap.the_slots_hold_the_firmware(@device.contents, @layout)
   var has_power = true
   if @trial == :running { @trial = :over }
   fwswap.confirm_on(edit @device, @layout) catch Interrupted(_) { has_power = false }

@@ -1,5 +1,6 @@
 import ../flash { Flash, Interrupted, sector_size }
 import ../fwswap { Download, DownloadError, NoFirmware, Status, boot, confirm, stage, status }
+import ../image { Damage }
 import ../simulator { Chip, Cut }
 import ./helpers { firmware, layout, plain_firmware }
 
@@ -143,7 +144,7 @@ test "damaged firmware can't confirm itself" with Flash = Chip(layout, plain_fir
   Flash.damage(layout.sector(:running, 0), 4096)
 
   operations = Flash.operations
-  expect confirm(layout) fails _
+  expect confirm(layout) fails Damage.wrong_checksum
   expect Flash.operations == operations and status(layout) == :on_trial
   expect booted() == (1, :reverted)
 }
@@ -155,7 +156,7 @@ test "nor can it if the old firmware is damaged too" with Flash = Chip(layout, p
   Flash.damage(layout.sector(:spare, 0), 4096)
 
   operations = Flash.operations
-  expect confirm(layout) fails _
+  expect confirm(layout) fails Damage.wrong_checksum
   expect Flash.operations == operations and status(layout) == :on_trial
   expect boot(layout) fails NoFirmware {}
   _ = stage(layout, plain_firmware(3))
@@ -172,4 +173,13 @@ test "outside a trial, confirm ignores damage" with Flash = Chip(layout, plain_f
   confirm(layout)
   expect Flash.operations == operations
   expect boot(layout) fails NoFirmware {}
+}
+
+test "confirm says which damage it found" {
+  _ = stage(layout, firmware(2))
+  expect booted() == (2, :on_trial)
+  Flash.damage(layout.sector(:running, 0), 20)
+  expect confirm(layout) fails Damage.too_large
+  Flash.damage(layout.sector(:running, 0), 8)
+  expect confirm(layout) fails Damage.not_an_image
 }

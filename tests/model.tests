@@ -18,7 +18,7 @@ data Outage { after: Int, tear: Tear, seed: u64 } where 0 <= after <= 40
 data Flip { slot: Slot, index: Int } where 0 <= index < 4
 
 // One spell of running: the boots that lose power, a boot that doesn't, what the firmware does, and
-// what then happens to the chip.
+// what happens to the chip before or after that.
 data Spell {
   outages: List<Outage>,
   confirms: Bool,
@@ -27,6 +27,7 @@ data Spell {
   is_update_damaged: Bool,
   last_outage: Outage?,
   flip: Flip?,
+  is_flip_early: Bool,
 }
 
 // `waiting` gets a trial at the next boot, and `on_trial` is having one. A damaged image is none.
@@ -102,6 +103,13 @@ fn check_boot(edit chip: Chip, edit states: List<State>) -> Bool {
   is_trial
 }
 
+// Each spell has a byte of its own, so that one flip can't undo another.
+fn hit(edit chip: Chip, edit states: List<State>, flip: Flip, spell_number: Size) {
+  at = flip.index * sector_size + image.header_size + spell_number
+  chip.damage(layout.sector(flip.slot, 0), at)
+  advance(edit states, true, state => after_flip(state, flip.slot, at))
+}
+
 fn check_history(factory_image: List<u8>?, spells: [Spell]) {
   var chip = Chip(layout, factory_image else [])
   var states: List<State> = [State { trusted: factory_image }]
@@ -113,15 +121,22 @@ fn check_history(factory_image: List<u8>?, spells: [Spell]) {
     }
 
     is_trial = check_boot(edit chip, edit states)
+    if spell.is_flip_early and spell.flip is some(flip) {
+      hit(edit chip, edit states, flip, number)
+    }
+
     chip.plug_in(spell.last_outage.map(outage => cut_of(outage)))
-    if spell.confirms {
+    is_trial_damaged = is_trial and states.all(state => state.on_trial is none)
+    if spell.confirms and is_trial_damaged {
+      with Flash = edit chip { expect confirm(layout) fails Damage.wrong_checksum }
+    } else if spell.confirms {
       with Flash = edit chip { confirm(layout) } catch Interrupted(_) {}
       advance(edit states, chip.has_power, state => State { trusted: running(state) })
     }
 
     if chip.has_power and spell.update is some(letters) {
       var update = image_of(letters, u32(number + 1))
-      if is_trial and not spell.confirms {
+      if is_trial_damaged or (is_trial and not spell.confirms) {
         expect send(edit chip, update, spell.chunk_sizes) fails DownloadError.busy
       } else if spell.is_update_damaged {
         update[update.size - 1] ^= 4
@@ -133,11 +148,9 @@ fn check_history(factory_image: List<u8>?, spells: [Spell]) {
       }
     }
 
-    // Each spell has a byte of its own, so that one flip can't undo another.
-    flip = spell.flip else continue
-    at = flip.index * sector_size + image.header_size + number
-    chip.damage(layout.sector(flip.slot, 0), at)
-    advance(edit states, true, state => after_flip(state, flip.slot, at))
+    if not spell.is_flip_early and spell.flip is some(flip) {
+      hit(edit chip, edit states, flip, number)
+    }
   }
 }
 

@@ -6,7 +6,7 @@ import fwswap/image { Damage, Image }
 
 export fn boot(layout: Layout) -> Boot fails NoFirmware | Interrupted { fwswap.boot(layout) }
 
-export fn confirm(layout: Layout) fails Interrupted { fwswap.confirm(layout) }
+export fn confirm(layout: Layout) fails Damage | Interrupted { fwswap.confirm(layout) }
 
 export fn status(layout: Layout) -> Status fails Interrupted { fwswap.status(layout) }
 
