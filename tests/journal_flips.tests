@@ -1,0 +1,84 @@
+// What a machine does after a bit flips in one of its journals.
+
+import ../flash { Flash, Interrupted, scratch_sector }
+import ../fwswap { Status, boot, confirm, stage, status }
+import ../simulator { Chip, Cut }
+import ./helpers { layout, plain_firmware }
+
+fn booted() -> (u32, Status) {
+  started = boot(layout)
+  (started.image.version, started.status)
+}
+
+// Returns a chip that runs v1, and has v2 staged.
+fn staged() -> Chip {
+  var chip = Chip(layout, plain_firmware(1))
+  _ = with Flash = edit chip { stage(layout, plain_firmware(2)) }
+  chip
+}
+
+// Flips a bit in each byte in turn, of those at the start of a journal where a small install is
+// kept.
+fn with_each_flip(start: Chip, check: fn(edit Chip)) {
+  for sector in 0..scratch_sector {
+    for at in 0..140 {
+      var chip = copy start
+      chip.damage(sector, at)
+      check(edit chip)
+    }
+  }
+}
+
+test "a staged update gets its trial" {
+  with_each_flip(staged(), (edit chip) => with Flash = edit chip {
+    expect booted() == (2, :on_trial)
+    expect booted() == (1, :reverted)
+  })
+}
+
+test "a cut swap carries on" {
+  var start = staged()
+  start.plug_in(Cut { after: 8, tear: :head })
+  with Flash = edit start { expect boot(layout) fails Interrupted {} }
+  start.plug_in()
+  with_each_flip(start, (edit chip) => with Flash = edit chip {
+    expect booted() == (2, :on_trial)
+    expect booted() == (1, :reverted)
+  })
+}
+
+test "an update that wasn't confirmed is reverted" {
+  var start = staged()
+  _ = with Flash = edit start { boot(layout) }
+  with_each_flip(start, (edit chip) => with Flash = edit chip {
+    expect status(layout) == :on_trial
+    expect booted() == (1, :reverted)
+  })
+}
+
+test "a canceled update doesn't come back" {
+  var start = staged()
+  with Flash = edit start {
+    _ = stage(layout, plain_firmware(3))
+    _ = boot(layout)
+    confirm(layout)
+  }
+
+  with_each_flip(start, (edit chip) => {
+    with Flash = edit chip { expect booted() == (3, :confirmed) }
+    expect chip.operations == start.operations
+  })
+}
+
+test "a machine that has never been updated can be, and then again" {
+  (second, third) = (plain_firmware(2), plain_firmware(3))
+  with_each_flip(Chip(layout, plain_firmware(1)), (edit chip) => with Flash = edit chip {
+    expect booted() == (1, :idle)
+    expect stage(layout, second) succeeds
+    expect booted() == (2, :on_trial)
+    expect confirm(layout) succeeds
+    expect stage(layout, third) succeeds
+    expect booted() == (3, :on_trial)
+    expect booted() == (2, :reverted)
+  })
+}
