@@ -9,8 +9,19 @@ import ./flash { erased, max_slot_sectors, scratch_sector, sector_size }
 
 pub const max_sectors = scratch_sector + 1 + 2 * max_slot_sectors
 
-// A sector whose last erase was cut short can't be written to, even if it looks blank.
-pub data Sector { bytes: Buffer, is_half_erased: Bool }
+pub data Sector {
+  bytes: Buffer,
+  // A sector whose last erase was cut short can't be written to, even if it looks blank.
+  is_half_erased: Bool,
+  // Whether each byte's last write was cut short.
+  was_cut: [Bool; sector_size],
+  // The bit that has flipped since it was last erased or written, if any has.
+  wrong_bit: Bit?,
+}
+
+// One bit of a sector.
+pub data Bit { at: Int, mask: u8 }
+  where 0 <= at < sector_size and mask is 1 | 2 | 4 | 8 | 16 | 32 | 64 | 128
 
 pub type Contents = [Sector; max_sectors]
 
@@ -66,18 +77,27 @@ pub fn Device.write(edit self, sector: Size, offset: Size, bytes: [u8]) fails In
   claim fails == Flash.write failed _
   claim @contents == (old @contents).with_item_at(
     sector,
-    (old @contents)[sector].with_bytes(offset, if succeeds { bytes } else { torn(bytes, @debris) }),
+    (old @contents)[sector].with_bytes(
+      offset,
+      if succeeds { bytes } else { torn(bytes, @debris) },
+      is_cut: fails,
+    ),
   )
 
   spec was = @contents
-  @contents =
-    proof_only(was.with_item_at(sector, was[sector].with_bytes(offset, torn(bytes, @debris))))
+  spec cut = was[sector].with_bytes(offset, torn(bytes, @debris), is_cut: true)
+  @contents = proof_only(was.with_item_at(sector, cut))
   Flash.write(sector, offset, bytes)
-  @contents = proof_only(was.with_item_at(sector, was[sector].with_bytes(offset, bytes)))
+  @contents =
+    proof_only(was.with_item_at(sector, was[sector].with_bytes(offset, bytes, is_cut: false)))
 }
 
 pub fn Device.erase(edit self, sector: Size) fails Interrupted {
-  spec half_erased = Sector { bytes: (old @debris).erase_leaves, is_half_erased: true }
+  spec half_erased = Sector {
+    ..blank_sector(),
+    bytes: (old @debris).erase_leaves,
+    is_half_erased: true,
+  }
 
   proved require sector < max_sectors
 
@@ -105,7 +125,7 @@ pub spec fn Sector.is_writable(self, from: Int, to: Int) -> Bool {
   not @is_half_erased and every at in from..to { @bytes[at] == erased }
 }
 
-pub spec fn Sector.with_bytes(self, offset: Int, bytes: [u8]) -> Sector {
+pub spec fn Sector.with_bytes(self, offset: Int, bytes: [u8], is_cut: Bool) -> Sector {
   require 0 <= offset and offset + bytes.size <= sector_size
 
   claim result.is_half_erased == @is_half_erased
@@ -114,7 +134,33 @@ pub spec fn Sector.with_bytes(self, offset: Int, bytes: [u8]) -> Sector {
       == if offset <= at < offset + bytes.size { bytes[at - offset] } else { @bytes[at] }
   }
 
-  Sector { ..self, bytes: @bytes[..offset] + bytes + @bytes[offset + bytes.size..] }
+  claim every at in 0..sector_size {
+    result.was_cut[at] == if offset <= at < offset + bytes.size { is_cut } else { @was_cut[at] }
+  }
+
+  end = offset + bytes.size
+  Sector {
+    ..self,
+    bytes: @bytes[..offset] + bytes + @bytes[end..],
+    was_cut: @was_cut[..offset] + bytes.map(_ => is_cut) + @was_cut[end..],
+    wrong_bit: if @wrong_bit is some(bit) and offset <= bit.at < end { none } else { @wrong_bit },
+  }
+}
+
+// The flips that the proofs cover in a journal: one bit goes wrong, or the wrong one comes right.
+// It can't be in a byte whose write was cut, and nor can it flip back next to one.
+pub spec fn Sector.may_flip(self, bit: Bit) -> Bool {
+  if @was_cut[bit.at] { return false }
+  wrong = @wrong_bit else return true
+  bit == wrong and @was_cut.get(bit.at - 1) != true and @was_cut.get(bit.at + 1) != true
+}
+
+pub spec fn Sector.flipped(self, bit: Bit) -> Sector {
+  Sector {
+    ..self,
+    bytes: @bytes.with_item_at(bit.at, @bytes[bit.at] ^ bit.mask),
+    wrong_bit: if @wrong_bit == bit { none } else { bit },
+  }
 }
 
 pub spec fn changes_only(sector: Int, was: Contents, now: Contents) -> Bool {
@@ -122,7 +168,12 @@ pub spec fn changes_only(sector: Int, was: Contents, now: Contents) -> Bool {
 }
 
 pub spec fn blank_sector() -> Sector {
-  Sector { bytes: [erased; sector_size], is_half_erased: false }
+  Sector {
+    bytes: [erased; sector_size],
+    is_half_erased: false,
+    was_cut: [false; sector_size],
+    wrong_bit: none,
+  }
 }
 
 // What's in a slot's first `count` sectors.

@@ -262,7 +262,7 @@ fn Journal.mark(self, edit device: Device, offset: Size) fails Interrupted {
 
   claim changes_only(@sector(), old device.contents, device.contents)
   claim device.contents[@sector()]
-    == marked(was, offset, if succeeds { 0 } else { device.debris.write_misses[0] })
+    == marked(was, offset, if succeeds { 0 } else { device.debris.write_misses[0] }, fails)
 
   device.write(@sector(), offset, [u8(0)])
 }

@@ -1,15 +1,16 @@
 // This file is only here for its proofs.
 
-import ./device { Contents, Debris, Device, blank_sector, slot_bytes }
-import ./flash { Flash, Interrupted, Layout }
+import ./device { Bit, Contents, Debris, Device, blank_sector, slot_bytes }
+import ./flash { Flash, Interrupted, Layout, scratch_sector }
 import ./fwswap { Boot, Download, NoFirmware, is_sound, state_of }
 import ./image { firmware_in }
 import ./journal
 import ./simulator { Chip }
 
 // A machine that leaves the factory with complete firmware, and then makes the installer's real
-// calls in any order. Its chip may fail at any operation, any number of times. Every method keeps
-// the claims below, so those of `Machine.boot` hold after any history.
+// calls in any order. Its chip may fail at any operation, any number of times, and a bit of a
+// journal may flip between any two calls. Every method keeps the claims below, so those of
+// `Machine.boot` hold after any history.
 pub type Machine {
   layout: Layout,
   device: Device,
@@ -70,6 +71,22 @@ pub fn Machine.new(
 // Each cut can leave something different.
 pub fn Machine.plan_cut(edit self, debris: ProofOnly<Debris>) {
   @device = Device(@device.contents, debris, @device.is_accurate)
+}
+
+pub fn Machine.flip(edit self, sector: Size, bit: Bit) {
+  proved require sector < scratch_sector and @device.contents[sector].may_flip(bit)
+  proved require not journal.completes_a_forgery(
+    @device.contents[sector].flipped(bit),
+    @device.contents,
+  )
+
+  // The status and both firmwares stay as they were, and each call's claims go by those.
+  claim if @device.is_accurate {
+    state_of(@device.contents, @layout) == state_of(old @device.contents, @layout)
+  }
+
+  spec now = @device.contents.with_item_at(sector, @device.contents[sector].flipped(bit))
+  @device = Device(proof_only(now), @device.debris, @device.is_accurate)
 }
 
 pub fn Machine.boot(edit self) -> Boot {

@@ -21,6 +21,9 @@ pub type Tear =
 // the bytes or bits.
 pub data Cut { after: Size, tear: Tear, seed: u64 = 0 }
 
+// Some bytes of one sector.
+pub data Span { sector: Size, offset: Size, size: Size }
+
 type Wear { erases: Size = 0, is_half_erased: Bool = false }
 
 pub type Chip {
@@ -28,6 +31,8 @@ pub type Chip {
   // How many writes and erases have been started.
   pub readonly operations: Size = 0,
   pub readonly has_power: Bool = true,
+  // Where the write was that the cut interrupted, if it was a write, until the power is back.
+  pub readonly torn_write: Span? = none,
   bytes: List<u8>,
   wear: List<Wear>,
   cut: Cut? = none,
@@ -46,6 +51,7 @@ pub fn Chip.new(layout: Layout, image: [u8] = []) -> Chip {
 // Restores the power until `cut`, or for good. After a cut, every operation fails until this call.
 pub fn Chip.plug_in(edit self, cut: Cut? = none) {
   @has_power = true
+  @torn_write = none
   @cut = cut
 }
 
@@ -84,6 +90,7 @@ pub Chip is Flash {
     edit cells = @bytes[start..start + bytes.size]
     if not is_erased(cells) { panic("wrote over bytes that weren't erased") }
     if cut is some(now) {
+      @torn_write = Span { sector, offset, size: bytes.size }
       tear(edit cells, bytes, if now.tear == :noise { :bits } else { now.tear }, now.seed)
       fail Interrupted {}
     }

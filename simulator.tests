@@ -34,7 +34,9 @@ test "nothing works between a cut and plugging in again" {
     expect Flash.read(0, 0, edit out) fails Interrupted {}
   }
 
+  expect chip.torn_write == Span { sector: 0, offset: 1, size: 1 }
   chip.plug_in()
+  expect chip.torn_write is none
   with Flash = edit chip { Flash.read(0, 0, edit out) }
   expect out == [1, 0xff, 0xff]
 }

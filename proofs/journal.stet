@@ -111,6 +111,13 @@ pub spec fn forges_a_journal(debris: Debris, contents: Contents) -> Bool {
     and successor(latest_in(contents)).entries(contents).generation != generation
 }
 
+// The same goes for a flip in what such an erase has left, which is `now` after the flip.
+pub spec fn completes_a_forgery(now: Sector, contents: Contents) -> Bool {
+  now.is_half_erased
+    and entries_in(now).generation is some(generation)
+    and latest_in(contents) != successor(Journal { generation })
+}
+
 // It has nothing but its generation.
 pub spec fn Journal.is_fresh(self, contents: Contents) -> Bool {
   contents[@sector()].is_writable(request_at, flash.sector_size)
@@ -136,8 +143,8 @@ pub proof fn blank_has_no_record(sector: Sector, at: Int) {
 }
 
 proof fn writing_a_record(sector: Sector, at: Int, value: u32, debris: Debris) {
-  spec whole = sector.with_bytes(at, seal(value))
-  spec cut = sector.with_bytes(at, torn(seal(value), debris))
+  spec whole = sector.with_bytes(at, seal(value), is_cut: false)
+  spec cut = sector.with_bytes(at, torn(seal(value), debris), is_cut: true)
 
   require 0 <= at <= request_at
 
@@ -161,8 +168,8 @@ proof fn tearing_keeps_ones(record: [u8; record_size], debris: Debris, at: Int) 
 
 proof fn writing_a_request(sector: Sector, request: Request, value: u32, debris: Debris) {
   spec was = entries_in(sector)
-  spec whole = sector.with_bytes(request_at, seal(value))
-  spec cut = sector.with_bytes(request_at, torn(seal(value), debris))
+  spec whole = sector.with_bytes(request_at, seal(value), is_cut: false)
+  spec cut = sector.with_bytes(request_at, torn(seal(value), debris), is_cut: true)
 
   require sector.is_writable(request_at, flash.sector_size)
   require value == request.new_sectors + request.old_sectors * 0x1_0000
@@ -176,10 +183,10 @@ proof fn writing_a_request(sector: Sector, request: Request, value: u32, debris:
   other_entries_stay(sector, request_at, torn(seal(value), debris))
 }
 
-spec fn marked(sector: Sector, at: Int, mark: u8) -> Sector {
+spec fn marked(sector: Sector, at: Int, mark: u8, is_cut: Bool) -> Sector {
   require 0 <= at < flash.sector_size
 
-  sector.with_bytes(at, [mark])
+  sector.with_bytes(at, [mark], is_cut)
 }
 
 proof fn marking_a_status(sector: Sector, status: Status) {
@@ -189,8 +196,8 @@ proof fn marking_a_status(sector: Sector, status: Status) {
   require Int(was.status) < Int(status)
 
   claim sector.bytes[at] == erased
-  claim every mark: u8 {
-    entries_in(marked(sector, at, mark))
+  claim every mark: u8, is_cut: Bool {
+    entries_in(marked(sector, at, mark, is_cut))
       == if mark == erased { was } else { Entries { ..was, status } }
   }
 }
@@ -202,8 +209,8 @@ proof fn marking_a_step(sector: Sector, direction: Direction, index: SectorCount
   require index < max_slot_sectors and was.steps(direction)[index] == Int(step)
 
   claim sector.bytes[at] == erased
-  claim every mark: u8 {
-    entries_in(marked(sector, at, mark))
+  claim every mark: u8, is_cut: Bool {
+    entries_in(marked(sector, at, mark, is_cut))
       == if mark == erased {
         was
       } else {
@@ -214,7 +221,7 @@ proof fn marking_a_step(sector: Sector, direction: Direction, index: SectorCount
 
 // A write only changes the entries that it overlaps.
 proof fn other_entries_stay(sector: Sector, at: Int, bytes: [u8]) {
-  spec (was, now, end) = (sector.bytes, sector.with_bytes(at, bytes).bytes, at + bytes.size)
+  spec (was, now, end) = (sector.bytes, sector.with_bytes(at, bytes, false).bytes, at + bytes.size)
   spec revert_at = steps_at + 3 * max_slot_sectors
 
   require request_at <= at and at + bytes.size <= flash.sector_size

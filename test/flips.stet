@@ -1,0 +1,206 @@
+// Flips bits in a machine's journals, and fails unless it then does all that it could have done
+// without them. It knows nothing of the journal's format.
+
+import fwswap { Download }
+import random
+import fwswap/flash { Flash, Interrupted, Layout, erased, scratch_sector, sector_size }
+import fwswap/image
+import fwswap/simulator { Chip, Cut, Span, Tear }
+
+const layout = Layout { slot_sectors: 4 }
+const journal_bytes = scratch_sector * sector_size
+const images = List.filled_by(4, n => image.pack(u32(n), List.filled(10_000, u8(n))))
+
+// `finish` sends a whole image to the download that was begun, if there is one.
+type Call = boot | confirm | stage(Size) | begin | finish(Size)
+
+// `flip` is a bit of the journals that goes wrong before the call, as any earlier one comes right.
+data Step { call: Call, flip: Size? = none, outage: Outage? = none }
+
+// With no tear, a cut write to a journal clears just one bit, so that it looks like a flip.
+data Outage { after: Size, tear: Tear?, seed: u64 = 0 }
+
+// All that can be seen of a call.
+data Answer { said: Text, status: fwswap.Status, slots: List<u8>, operations: Size, erases: Int }
+
+// A chip, what has happened to its journals, and the download that was begun on it.
+data Machine {
+  chip: Chip,
+  wrong_bit: Size? = none,
+  was_cut: List<Bool> = List.filled(journal_bytes, false),
+  download: Download? = none,
+}
+
+fn Machine.new() -> Machine { Machine { chip: Chip(layout, images[1]) } }
+
+// Does nothing if that would be a flickering cell, which README.md leaves out of the promise.
+fn Machine.flip(edit self, bit: Size) {
+  if @was_cut[bit / 8] { return }
+  if @wrong_bit is some(earlier) {
+    at = earlier / 8
+    if @was_cut.get(at - 1) == true or @was_cut.get(at + 1) == true { return }
+    @chip.damage(0, at, u8(1 << (earlier % 8)))
+  }
+
+  @chip.damage(0, bit / 8, u8(1 << (bit % 8)))
+  @wrong_bit = bit
+}
+
+fn make(call: Call, edit download: Download?) -> Text {
+  match call {
+    :boot => return "{fwswap.boot(layout)}"
+    :confirm => fwswap.confirm(layout)
+    :stage(version) => return "{fwswap.stage(layout, images[version])}"
+    :begin => download = Download.begin(layout)
+    :finish(version) => {
+      var begun = download.take() else return "no download"
+      begun.write(images[version])
+      return "{begun.finish()}"
+    }
+  }
+
+  "done"
+}
+
+fn Machine.take_step(edit self, step: Step) -> Answer {
+  if step.flip is some(bit) { @flip(bit) }
+  @chip.plug_in(step.outage.map(outage => {
+    Cut { after: outage.after, tear: outage.tear else :nothing, seed: outage.seed }
+  }))
+
+  erases = [@chip.erases_of(0), @chip.erases_of(1)]
+  said = with Flash = edit @chip { make(step.call, edit @download) } catch e { "{e}" }
+  for sector, earlier in erases {
+    if @chip.erases_of(sector) > earlier { @note_erase(sector) }
+  }
+
+  if step.outage is some(outage) and @chip.torn_write is some(span) { @note_cut(span, outage) }
+
+  @chip.plug_in()
+  status = with Flash = edit @chip { fwswap.status(layout) }
+  slots = @chip.slot(:running) + @chip.slot(:spare)
+  Answer { said, status, slots, operations: @chip.operations, erases: @chip.erases() }
+}
+
+fn Machine.note_erase(edit self, sector: Size) {
+  @was_cut[sector * sector_size..(sector + 1) * sector_size].fill(false)
+  if @wrong_bit is some(bit) and bit / 8 / sector_size == sector { @wrong_bit = none }
+}
+
+fn Machine.note_cut(edit self, span: Span, outage: Outage) {
+  if span.sector >= scratch_sector { return }
+  start = span.sector * sector_size + span.offset
+  @was_cut[start..start + span.size].fill(true)
+  if outage.tear is none { @chip.damage(0, start + Int(outage.seed % u64(span.size))) }
+}
+
+fn run(history: [Step]) -> List<Answer> {
+  var machine = Machine(), answers = List<Answer>()
+  for step in history { answers.push(machine.take_step(step)) }
+  answers
+}
+
+// A history with no flips, and each way that it can go. A flip may decide whether a cut write
+// counts.
+data Trial { history: List<Step>, allowed: List<List<Answer>> }
+
+fn Trial.new(history: [Step]) -> Trial {
+  var versions: List<List<Step>> = [copy history]
+  for at, step in history {
+    outage = step.outage else continue
+    tears: [Tear?; 3] = [outage.tear, :nothing, :everything]
+    versions = versions.flat_map(version => tears.map(tear => {
+      var torn = copy version
+      torn[at].outage = Outage { ..outage, tear }
+      torn
+    }))
+  }
+
+  Trial { history, allowed: versions.map(version => run(version)) }
+}
+
+// Each flip is the position of a step, and a bit.
+fn Trial.check(self, flips: [(Size, Size)]) {
+  var flipped = copy @history
+  for (at, bit) in flips { flipped[at].flip = bit }
+  if @allowed.has(run(flipped)) { return }
+  for step in flipped { Console.print("{step}") }
+  panic("a flip made a difference to that history")
+}
+
+fn uncut(calls: [Call]) -> List<Step> { calls.map(call => Step { call }) }
+
+fn flip_every_bit(before: [Step], after: [Call]) {
+  trial = Trial(before + uncut(after))
+  for bit in 0..8 * journal_bytes { trial.check([(before.size, bit)]) }
+}
+
+// The histories of tests/journal_flips.tests, which says what their answers are.
+fn flip_every_bit_in_five_histories() {
+  cut_boot = Step { call: :boot, outage: Outage { after: 8, tear: :head } }
+  flip_every_bit(uncut([:stage(2)]), [:boot, :boot])
+  flip_every_bit(uncut([:stage(2)]) + [cut_boot], [:boot, :boot])
+  flip_every_bit(uncut([:stage(2), :boot]), [:boot])
+  flip_every_bit(uncut([:stage(2), :stage(3), :boot, :confirm]), [:boot])
+  flip_every_bit([], [:boot, :stage(2), :boot, :confirm, :stage(3), :boot, :boot])
+}
+
+// Returns the bytes of the journals that an update and its revert write, and those that follow
+// them.
+fn bytes_in_use() -> List<Size> {
+  var machine = Machine()
+  for step in uncut([:stage(2), :boot, :boot, :stage(3), :boot, :boot]) {
+    _ = machine.take_step(step)
+  }
+
+  journals = machine.chip.sector(0) + machine.chip.sector(1)
+  List
+    .filled_by(journal_bytes, at => Size(at))
+    .filter(at => journals[..at + 1].last_items(33).any(byte => byte != erased))
+}
+
+fn flip_around_every_cut(bytes: [Size], edit rng: random.Rng) {
+  life = uncut([:begin, :finish(2), :boot, :boot, :stage(3), :boot, :confirm, :begin])
+  answers = run(life)
+  for at, step in life {
+    operations = answers[at].operations - (answers.get(at - 1)?.operations else 0)
+    for after in 0..operations {
+      for tear in [none, some(Tear.all[rng.below(Tear.all.size)])] {
+        cut = Step { ..step, outage: Outage { after, tear, seed: rng.next() } }
+        trial = Trial(life[..at] + [cut] + uncut([:boot, :boot]))
+        for byte in bytes {
+          for flip_at in at..at + 3 { trial.check([(flip_at, 8 * byte + rng.below(8))]) }
+        }
+      }
+    }
+  }
+}
+
+// Calls come in any order, cuts often tear the same mark again, and the wrong bit moves.
+fn flip_in_a_random_history(bytes: [Size], edit rng: random.Rng) {
+  calls: [Call; 8] = [:boot, :boot, :boot, :boot, :confirm, :stage(2), :begin, :finish(3)]
+  var history = uncut([:stage(0)])
+  for _ in 0..9 { history.push(Step { call: calls[rng.below(calls.size)] }) }
+  first_cut = rng.below(history.size - 3)
+  for edit step in history[first_cut..first_cut + 3] {
+    after = rng.below(if rng.below(2) == 0 { 3 } else { 30 })
+    tear = if rng.below(2) == 0 { none } else { some(Tear.all[rng.below(Tear.all.size)]) }
+    step.outage = Outage { after, tear, seed: rng.next() }
+  }
+
+  trial = Trial(history)
+  for _ in 0..100 {
+    trial.check(List.filled_by(3, _ => {
+      byte = bytes[rng.below(bytes.size)]
+      (rng.below(history.size), 8 * byte + rng.below(8))
+    }))
+  }
+}
+
+fn main() {
+  var rng = random.new(1)
+  flip_every_bit_in_five_histories()
+  bytes = bytes_in_use()
+  flip_around_every_cut(bytes, edit rng)
+  for _ in 0..500 { flip_in_a_random_history(bytes, edit rng) }
+}
