@@ -31,7 +31,7 @@ pub port Flash {
 }
 
 // The progress marks of a swap and of its revert have to fit in one journal sector.
-pub const max_slot_sectors = 672
+pub const max_slot_sectors = 332
 
 pub type SlotSectors = Int where 1 <= it <= max_slot_sectors
 

@@ -7,8 +7,9 @@
 //     32  a mark for each status that the update has reached
 //     64  a mark for each finished step of the install, and then the same for the revert
 //
-// A mark is one byte, and it's only written once what it says is true. So a torn mark is as good as
-// a whole one, and any cleared bit counts.
+// A mark is two bytes, and counts if at least two of its bits are zero. One flipped bit can neither
+// make a mark nor undo one, and a mark that doesn't count always has an erased byte left to write.
+// It's only written once what it says is true, so a torn one is right whether it counts or not.
 //
 // Updates take turns with two sectors, since a cut erase could wipe some marks and leave others.
 // With two, the one being erased is already out of date, and nothing reads its marks.
@@ -19,6 +20,7 @@ import ./checksum { crc64 }
 import ./device { Contents, Debris, Device, Sector, blank_sector, changes_only, torn }
 import ./flash { Interrupted, Layout, SectorCount, erased, max_slot_sectors }
 
+const mark_size = 2
 const record_size = 16
 const generation_at = 0
 const request_at = 16
@@ -44,11 +46,11 @@ const milestones: [Status; 8] = [
   :installing,
   :on_trial,
   :reverting,
+  :restoring,
   :refused,
   :confirmed,
   :reverted,
   :stranded,
-  :restoring,
 ]
 
 // How many sectors each image takes. There are no old ones if the running slot had no firmware.
@@ -177,13 +179,11 @@ pub fn Journal.status(self, edit device: Device) -> Status fails Interrupted {
   claim if device.is_accurate { old device.is_accurate }
   claim if device.is_accurate and succeeds { result == @entries(device.contents).status }
 
-  var marks = [erased; 8], status = Status.staged
-  device.read(@sector(), milestones_at, edit marks)
-  for at, mark in marks {
-    if mark != erased and Int(milestones[at]) > Int(status) { status = milestones[at] }
+  for at, status in reverse milestones {
+    if @is_marked(edit device, milestones_at + mark_size * at) { return status }
   }
 
-  status
+  :staged
 }
 
 pub fn Journal.mark_status(self, edit device: Device, status: Status) fails Interrupted {
@@ -198,11 +198,10 @@ pub fn Journal.mark_status(self, edit device: Device, status: Status) fails Inte
       or (fails and @entries(device.contents) == was)
   }
 
-  at = milestones.find(status) else never
-  spec before = device.contents[@sector()]
-  prove milestones_at + at == place_of(status)
-  proof if device.is_accurate { marking_a_status(before, status) }
-  @mark(edit device, milestones_at + at)
+  offset = milestones_at + mark_size * (milestones.find(status) else never)
+  prove offset == place_of(status)
+  proof if device.is_accurate { marking_a_status(device.contents[@sector()], status) }
+  @mark(edit device, offset)
 }
 
 pub fn Journal.is_step_done(
@@ -221,9 +220,7 @@ pub fn Journal.is_step_done(
     result == (Int(step) < steps[index])
   }
 
-  var mark = [erased]
-  device.read(@sector(), step_offset(direction, index, step), edit mark)
-  mark[0] != erased
+  @is_marked(edit device, step_offset(direction, index, step))
 }
 
 pub fn Journal.mark_step(
@@ -254,21 +251,44 @@ pub fn Journal.mark_step(
   @mark(edit device, step_offset(direction, index, step))
 }
 
+fn Journal.is_marked(self, edit device: Device, offset: Size) -> Bool fails Interrupted {
+  require offset + mark_size <= flash.sector_size
+
+  claim if device.is_accurate { old device.is_accurate }
+  claim if device.is_accurate and succeeds {
+    result == has_mark(device.contents[@sector()].bytes, offset)
+  }
+
+  var mark = [erased; mark_size]
+  device.read(@sector(), offset, edit mark)
+  (~mark[0]).count_ones() + (~mark[1]).count_ones() >= 2
+}
+
 fn Journal.mark(self, edit device: Device, offset: Size) fails Interrupted {
   spec was = (old device.contents)[@sector()]
 
-  require offset < flash.sector_size
-  proved require if device.is_accurate { was.is_writable(offset, offset + 1) }
+  require offset + mark_size <= flash.sector_size
+  proved require if device.is_accurate {
+    not was.is_half_erased and not has_mark(was.bytes, offset)
+  }
 
   claim changes_only(@sector(), old device.contents, device.contents)
-  claim device.contents[@sector()]
-    == marked(was, offset, if succeeds { 0 } else { device.debris.write_misses[0] }, fails)
+  claim if device.is_accurate {
+    old device.is_accurate and is_marking(was, device.contents[@sector()], offset)
+  }
 
-  device.write(@sector(), offset, [u8(0)])
+  claim if device.is_accurate and succeeds { has_mark(device.contents[@sector()].bytes, offset) }
+
+  // A flip or an earlier cut may have cleared one bit, and that byte can't be written again.
+  var mark = [erased; mark_size]
+  device.read(@sector(), offset, edit mark)
+  from = if mark[0] == erased { 0 } else { 1 }
+  to = if mark[1] == erased { 2 } else { 1 }
+  device.write(@sector(), offset + from, [u8(0); mark_size][from..to])
 }
 
 fn step_offset(direction: Direction, index: SectorCount, step: Step) -> Size {
-  steps_at + 3 * (Int(direction) * max_slot_sectors + index) + Int(step)
+  steps_at + mark_size * (3 * (Int(direction) * max_slot_sectors + index) + Int(step))
 }
 
 // A record is a value, its complement and their checksum. A cut write or erase usually leaves ones

@@ -73,6 +73,23 @@ test "every step of the largest slot has a mark of its own" with Flash = Chip(sm
   expect journal.status(edit device) == :staged and Journal.latest(edit device) == journal
 }
 
+test "one zero isn't a mark, and the mark is written around it" with Flash = Chip(small) {
+  var device = Device.unknown()
+  journal = start_next()
+  Flash.damage(0, milestones_at + each(0, 1), u8(1 << each(0..8)))
+  expect journal.status(edit device) == :staged
+  journal.mark_status(edit device, :installing)
+  expect journal.status(edit device) == :installing
+}
+
+test "two zeros are a mark, as two cuts may leave" with Flash = Chip(small) {
+  var device = Device.unknown()
+  journal = start_next()
+  Flash.damage(0, milestones_at, 0x80)
+  Flash.damage(0, milestones_at + each(0, 1))
+  expect journal.status(edit device) == :installing
+}
+
 test "a cut never brings an older journal back" (after: Bool, tear: Tear, seed: u64) {
   var chip = Chip(small), device = Device.unknown()
   with Flash = edit chip {

@@ -15,7 +15,7 @@ pub spec fn entries_in(sector: Sector) -> Entries {
     request: request_in(sector.bytes),
     status: status_in(sector.bytes),
     install_steps: steps_in(sector.bytes, 64),
-    revert_steps: steps_in(sector.bytes, 64 + 3 * max_slot_sectors),
+    revert_steps: steps_in(sector.bytes, 64 + 6 * max_slot_sectors),
     is_half_erased: sector.is_half_erased,
   }
 }
@@ -35,46 +35,62 @@ spec fn request_in(bytes: flash.Buffer) -> Request? {
   Request { new_sectors, old_sectors }
 }
 
+// At least two bits are zero, in the two bytes from `at`.
+spec fn has_mark(bytes: flash.Buffer, at: Int) -> Bool {
+  require 0 <= at <= flash.sector_size - 2
+
+  is_mark(bytes[at], bytes[at + 1])
+}
+
+spec fn is_mark(first: u8, second: u8) -> Bool {
+  opaque
+
+  (first != erased and second != erased) or has_two_zeros(first) or has_two_zeros(second)
+}
+
+spec fn has_two_zeros(byte: u8) -> Bool {
+  byte is not (0xff | 0xfe | 0xfd | 0xfb | 0xf7 | 0xef | 0xdf | 0xbf | 0x7f)
+}
+
 spec fn status_in(bytes: flash.Buffer) -> Status {
-  if bytes[38] != erased { return :stranded }
-  if bytes[37] != erased { return :reverted }
-  if bytes[36] != erased { return :confirmed }
-  if bytes[35] != erased { return :refused }
-  if bytes[39] != erased { return :restoring }
-  if bytes[34] != erased { return :reverting }
-  if bytes[33] != erased { return :on_trial }
-  if bytes[32] != erased { :installing } else { :staged }
+  if has_mark(bytes, place_of(:stranded)) { return :stranded }
+  if has_mark(bytes, place_of(:reverted)) { return :reverted }
+  if has_mark(bytes, place_of(:confirmed)) { return :confirmed }
+  if has_mark(bytes, place_of(:refused)) { return :refused }
+  if has_mark(bytes, place_of(:restoring)) { return :restoring }
+  if has_mark(bytes, place_of(:reverting)) { return :reverting }
+  if has_mark(bytes, place_of(:on_trial)) { return :on_trial }
+  if has_mark(bytes, place_of(:installing)) { :installing } else { :staged }
 }
 
 spec fn place_of(status: Status) -> Int {
   match status {
     :idle | :staged | :installing => 32
-    :on_trial => 33
-    :reverting => 34
-    :refused => 35
-    :confirmed => 36
-    :reverted => 37
-    :stranded => 38
-    :restoring => 39
+    :on_trial => 34
+    :reverting => 36
+    :restoring => 38
+    :refused => 40
+    :confirmed => 42
+    :reverted => 44
+    :stranded => 46
   }
 }
 
 spec fn steps_in(bytes: flash.Buffer, from: Int) -> [Int] {
   opaque
 
-  require 0 <= from <= flash.sector_size - 3 * max_slot_sectors
+  require 0 <= from <= flash.sector_size - 6 * max_slot_sectors
 
   claim result.size == max_slot_sectors
-  claim every i in 0..max_slot_sectors {
-    result[i] == count_marks(bytes[from + 3 * i], bytes[from + 3 * i + 1], bytes[from + 3 * i + 2])
-  }
+  claim every i in 0..max_slot_sectors { result[i] == count_marks(bytes, from + 6 * i) }
 
-  range_list(0, max_slot_sectors)
-    .map(i => count_marks(bytes[from + 3 * i], bytes[from + 3 * i + 1], bytes[from + 3 * i + 2]))
+  range_list(0, max_slot_sectors).map(i => count_marks(bytes, from + 6 * i))
 }
 
-spec fn count_marks(save: u8, load: u8, store: u8) -> Int {
-  match (save != erased, load != erased, store != erased) {
+spec fn count_marks(bytes: flash.Buffer, at: Int) -> Int {
+  require 0 <= at <= flash.sector_size - 6
+
+  match (has_mark(bytes, at), has_mark(bytes, at + 2), has_mark(bytes, at + 4)) {
     (false, false, false) => 0
     (true, false, false) => 1
     (true, true, false) => 2
@@ -183,10 +199,10 @@ proof fn writing_a_request(sector: Sector, request: Request, value: u32, debris:
   other_entries_stay(sector, request_at, torn(seal(value), debris))
 }
 
-spec fn marked(sector: Sector, at: Int, mark: u8, is_cut: Bool) -> Sector {
-  require 0 <= at < flash.sector_size
-
-  sector.with_bytes(at, [mark], is_cut)
+// All that has happened is a write to the mark at `at`, whole or cut.
+spec fn is_marking(was: Sector, now: Sector, at: Int) -> Bool {
+  now.is_half_erased == was.is_half_erased
+    and every i in 0..flash.sector_size { at <= i < at + 2 or now.bytes[i] == was.bytes[i] }
 }
 
 proof fn marking_a_status(sector: Sector, status: Status) {
@@ -195,10 +211,11 @@ proof fn marking_a_status(sector: Sector, status: Status) {
 
   require Int(was.status) < Int(status)
 
-  claim sector.bytes[at] == erased
-  claim every mark: u8, is_cut: Bool {
-    entries_in(marked(sector, at, mark, is_cut))
-      == if mark == erased { was } else { Entries { ..was, status } }
+  claim not has_mark(sector.bytes, at)
+  claim every now: Sector {
+    if is_marking(sector, now, at) {
+      entries_in(now) == if has_mark(now.bytes, at) { Entries { ..was, status } } else { was }
+    }
   }
 }
 
@@ -208,21 +225,23 @@ proof fn marking_a_step(sector: Sector, direction: Direction, index: SectorCount
 
   require index < max_slot_sectors and was.steps(direction)[index] == Int(step)
 
-  claim sector.bytes[at] == erased
-  claim every mark: u8, is_cut: Bool {
-    entries_in(marked(sector, at, mark, is_cut))
-      == if mark == erased {
-        was
-      } else {
-        was.with_steps(direction, was.steps(direction).with_item_at(index, Int(step) + 1))
-      }
+  claim not has_mark(sector.bytes, at)
+  claim every now: Sector {
+    if is_marking(sector, now, at) {
+      entries_in(now)
+        == if has_mark(now.bytes, at) {
+          was.with_steps(direction, was.steps(direction).with_item_at(index, Int(step) + 1))
+        } else {
+          was
+        }
+    }
   }
 }
 
 // A write only changes the entries that it overlaps.
 proof fn other_entries_stay(sector: Sector, at: Int, bytes: [u8]) {
   spec (was, now, end) = (sector.bytes, sector.with_bytes(at, bytes, false).bytes, at + bytes.size)
-  spec revert_at = steps_at + 3 * max_slot_sectors
+  spec revert_at = steps_at + 6 * max_slot_sectors
 
   require request_at <= at and at + bytes.size <= flash.sector_size
 
