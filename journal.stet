@@ -1,11 +1,14 @@
-// The record of an update's progress, which survives a power cut at any point.
+// The record of an update's progress, which survives a power cut at any point, and a flipped bit.
 //
 // Each update gets one journal sector, which is erased once and then only added to.
 //
-//     0   a record of the update's generation, written when its download begins
-//     16  a record of how many sectors each image takes, written when the download is complete
-//     32  a mark for each status that the update has reached
-//     64  a mark for each finished step of the install, and then the same for the revert
+//     0    a record of the update's generation, written when its download begins
+//     32   a record of how many sectors each image takes, written when the download is complete
+//     64   where that record goes instead, if a bit of its first place has flipped by then
+//     96   a mark for each status that the update has reached
+//     112  a mark for each finished step of the install, and then the same for the revert
+//
+// A record is two sealed copies of a value, so one flipped bit leaves one of them whole.
 //
 // A mark is two bytes, and counts if at least two of its bits are zero. One flipped bit can neither
 // make a mark nor undo one, and a mark that doesn't count always has an erased byte left to write.
@@ -21,11 +24,13 @@ import ./device { Contents, Debris, Device, Sector, blank_sector, changes_only, 
 import ./flash { Interrupted, Layout, SectorCount, erased, max_slot_sectors }
 
 const mark_size = 2
-const record_size = 16
+const seal_size = 16
+const record_size = 2 * seal_size
 const generation_at = 0
-const request_at = 16
-const milestones_at = 32
-const steps_at = 64
+const request_at = 32
+const spare_request_at = 64
+const milestones_at = 96
+const steps_at = 112
 
 // How far the latest update has got. An update reaches its statuses in this order.
 pub type Status =
@@ -130,7 +135,7 @@ pub fn Journal.start(edit device: Device, latest: Journal?) -> Journal fails Int
   journal = Journal { generation: if latest is some(last) { last.generation +% 1 } else { 0 } }
   proof writing_a_record(blank_sector(), generation_at, journal.generation, device.debris)
   device.erase(journal.sector())
-  device.write(journal.sector(), generation_at, seal(journal.generation))
+  device.write(journal.sector(), generation_at, record_of(journal.generation))
   journal
 }
 
@@ -148,11 +153,14 @@ pub fn Journal.write_request(self, edit device: Device, request: Request) fails 
   }
 
   value = u32(request.new_sectors + (request.old_sectors << 16))
+  var found = [erased; record_size]
+  device.read(@sector(), request_at, edit found)
+  offset = if found == [erased; record_size] { request_at } else { spare_request_at }
   proof if device.is_accurate {
-    writing_a_request(device.contents[@sector()], request, value, device.debris)
+    writing_a_request(device.contents[@sector()], offset, request, value, device.debris)
   }
 
-  device.write(@sector(), request_at, seal(value))
+  device.write(@sector(), offset, record_of(value))
 }
 
 // Returns none if no request was written in full, or if it's for larger slots than this layout's.
@@ -168,7 +176,9 @@ pub fn Journal.request(self, edit device: Device, layout: Layout) -> Request? fa
       }
   }
 
-  value = Int(try read_record(edit device, @sector(), request_at))
+  record = read_record(edit device, @sector(), request_at)
+    else read_record(edit device, @sector(), spare_request_at)
+  value = Int(try record)
   (new_sectors, old_sectors) = (value & 0xffff, value >> 16)
   if max(new_sectors, old_sectors) > layout.slot_sectors { return none }
   Request { new_sectors, old_sectors }
@@ -291,24 +301,34 @@ fn step_offset(direction: Direction, index: SectorCount, step: Step) -> Size {
   steps_at + mark_size * (3 * (Int(direction) * max_slot_sectors + index) + Int(step))
 }
 
-// A record is a value, its complement and their checksum. A cut write or erase usually leaves ones
-// where there should be zeros, which the complement always shows. The checksum catches noise.
-fn seal(value: u32) -> [u8; record_size] {
+fn record_of(value: u32) -> [u8; record_size] {
+  claim result == seal(value) + seal(value)
+
   var record = [u8(0); record_size]
-  record.store_le32(0, value)
-  record.store_le32(4, ~value)
-  checksum = crc64(0, record[..8])
-  record.store_le64(8, checksum)
+  sealed = seal(value)
+  record[..seal_size].copy_from(sealed)
+  record[seal_size..].copy_from(sealed)
   record
 }
 
-fn unseal(record: [u8; record_size]) -> u32? {
-  value = record.load_le32(0)
-  if record == seal(value) { value } else { none }
+// A seal is a value, its complement and their checksum. A cut write or erase usually leaves ones
+// where there should be zeros, which the complement always shows. The checksum catches noise.
+fn seal(value: u32) -> [u8; seal_size] {
+  var sealed = [u8(0); seal_size]
+  sealed.store_le32(0, value)
+  sealed.store_le32(4, ~value)
+  checksum = crc64(0, sealed[..8])
+  sealed.store_le64(8, checksum)
+  sealed
 }
 
-// A record that has only gained ones, or never got all its zeros, can't pass for another value.
-pub proof fn a_torn_record_never_misleads(value: u32, torn: [u8; record_size]) {
+fn unseal(sealed: [u8; seal_size]) -> u32? {
+  value = sealed.load_le32(0)
+  if sealed == seal(value) { value } else { none }
+}
+
+// A seal that has only gained ones, or never got all its zeros, can't pass for another value.
+pub proof fn a_torn_record_never_misleads(value: u32, torn: [u8; seal_size]) {
   require (torn.load_le32(0) & value) == value
   require (torn.load_le32(4) & ~value) == ~value
 
@@ -326,7 +346,9 @@ fn read_record(edit device: Device, sector: Size, offset: Size) -> u32? fails In
     result == record_in(device.contents[sector].bytes, offset)
   }
 
-  var record = [erased; record_size]
-  device.read(sector, offset, edit record)
-  unseal(record)
+  var sealed = [erased; seal_size]
+  device.read(sector, offset, edit sealed)
+  if unseal(sealed) is some(value) { return value }
+  device.read(sector, offset + seal_size, edit sealed)
+  unseal(sealed)
 }

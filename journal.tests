@@ -37,6 +37,20 @@ test "a request reads back, unless it doesn't fit the layout" with Flash = Chip(
   expect journal.request(edit device, Layout { slot_sectors: 3 }) is none
 }
 
+test "a request reads back, whichever byte has a flip before or after it's written"
+    with Flash = Chip(small) {
+  var device = Device.unknown()
+  journal = start_next()
+  (at, is_flip_first) = (each(0..milestones_at), each(true, false))
+  if is_flip_first { Flash.damage(0, at) }
+  expect journal.request(edit device, small) is none
+
+  journal.write_request(edit device, Request { new_sectors: 3, old_sectors: 4 })
+  if not is_flip_first { Flash.damage(0, at) }
+  expect journal.request(edit device, small) == Request { new_sectors: 3, old_sectors: 4 }
+  expect Journal.latest(edit device) == journal
+}
+
 test "the status is the last one that was marked" with Flash = Chip(small) {
   var device = Device.unknown()
   paths: List<List<Status>> = [
@@ -106,4 +120,4 @@ test "a cut never brings an older journal back" (after: Bool, tear: Tear, seed: 
   }
 }
 
-expect unseal([erased; record_size]) is none and unseal([u8(0); record_size]) is none
+expect unseal([erased; seal_size]) is none and unseal([u8(0); seal_size]) is none

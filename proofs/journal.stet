@@ -14,8 +14,8 @@ pub spec fn entries_in(sector: Sector) -> Entries {
     generation: record_in(sector.bytes, 0),
     request: request_in(sector.bytes),
     status: status_in(sector.bytes),
-    install_steps: steps_in(sector.bytes, 64),
-    revert_steps: steps_in(sector.bytes, 64 + 6 * max_slot_sectors),
+    install_steps: steps_in(sector.bytes, 112),
+    revert_steps: steps_in(sector.bytes, 112 + 6 * max_slot_sectors),
     is_half_erased: sector.is_half_erased,
   }
 }
@@ -25,11 +25,19 @@ spec fn record_in(bytes: flash.Buffer, at: Int) -> u32? {
 
   require 0 <= at <= flash.sector_size - record_size
 
-  unseal(bytes[at..at + record_size])
+  seal_in(bytes, at) else seal_in(bytes, at + 16)
+}
+
+spec fn seal_in(bytes: flash.Buffer, at: Int) -> u32? {
+  opaque
+
+  require 0 <= at <= flash.sector_size - seal_size
+
+  unseal(bytes[at..at + seal_size])
 }
 
 spec fn request_in(bytes: flash.Buffer) -> Request? {
-  value = Int(try record_in(bytes, 16))
+  value = Int(try (record_in(bytes, 32) else record_in(bytes, 64)))
   (new_sectors, old_sectors) = (value % 0x1_0000, value / 0x1_0000)
   if max(new_sectors, old_sectors) > max_slot_sectors { return none }
   Request { new_sectors, old_sectors }
@@ -65,14 +73,14 @@ spec fn status_in(bytes: flash.Buffer) -> Status {
 
 spec fn place_of(status: Status) -> Int {
   match status {
-    :idle | :staged | :installing => 32
-    :on_trial => 34
-    :reverting => 36
-    :restoring => 38
-    :refused => 40
-    :confirmed => 42
-    :reverted => 44
-    :stranded => 46
+    :idle | :staged | :installing => 96
+    :on_trial => 98
+    :reverting => 100
+    :restoring => 102
+    :refused => 104
+    :confirmed => 106
+    :reverted => 108
+    :stranded => 110
   }
 }
 
@@ -153,16 +161,16 @@ pub proof fn a_fresh_journal_is_empty(journal: Journal, contents: Contents) {
 }
 
 pub proof fn blank_has_no_record(sector: Sector, at: Int) {
-  require 0 <= at <= request_at and sector.is_writable(at, at + record_size)
+  require 0 <= at <= spare_request_at and sector.is_writable(at, at + record_size)
 
   claim record_in(sector.bytes, at) is none
 }
 
 proof fn writing_a_record(sector: Sector, at: Int, value: u32, debris: Debris) {
-  spec whole = sector.with_bytes(at, seal(value), is_cut: false)
-  spec cut = sector.with_bytes(at, torn(seal(value), debris), is_cut: true)
+  spec whole = sector.with_bytes(at, record_of(value), is_cut: false)
+  spec cut = sector.with_bytes(at, torn(record_of(value), debris), is_cut: true)
 
-  require 0 <= at <= request_at
+  require 0 <= at <= spare_request_at
 
   claim record_in(whole.bytes, at) == value
   claim record_in(cut.bytes, at) is none or record_in(cut.bytes, at) == value
@@ -176,27 +184,27 @@ proof fn writing_a_record(sector: Sector, at: Int, value: u32, debris: Debris) {
   a_torn_record_never_misleads(value, left)
 }
 
-proof fn tearing_keeps_ones(record: [u8; record_size], debris: Debris, at: Int) {
+proof fn tearing_keeps_ones(record: [u8; seal_size], debris: Debris, at: Int) {
   require 0 <= at <= 4
 
   claim (torn(record, debris).load_le32(at) & record.load_le32(at)) == record.load_le32(at)
 }
 
-proof fn writing_a_request(sector: Sector, request: Request, value: u32, debris: Debris) {
+proof fn writing_a_request(sector: Sector, at: Int, request: Request, value: u32, debris: Debris) {
   spec was = entries_in(sector)
-  spec whole = sector.with_bytes(request_at, seal(value), is_cut: false)
-  spec cut = sector.with_bytes(request_at, torn(seal(value), debris), is_cut: true)
+  spec whole = sector.with_bytes(at, record_of(value), is_cut: false)
+  spec cut = sector.with_bytes(at, torn(record_of(value), debris), is_cut: true)
 
   require sector.is_writable(request_at, flash.sector_size)
+  require at == request_at or at == spare_request_at
   require value == request.new_sectors + request.old_sectors * 0x1_0000
 
   claim entries_in(whole) == Entries { ..was, request }
   claim entries_in(cut) == Entries { ..was, request } or entries_in(cut) == was
 
-  writing_a_record(sector, request_at, value, debris)
+  writing_a_record(sector, at, value, debris)
   blank_has_no_record(sector, request_at)
-  other_entries_stay(sector, request_at, seal(value))
-  other_entries_stay(sector, request_at, torn(seal(value), debris))
+  blank_has_no_record(sector, spare_request_at)
 }
 
 // All that has happened is a write to the mark at `at`, whole or cut.
@@ -236,19 +244,4 @@ proof fn marking_a_step(sector: Sector, direction: Direction, index: SectorCount
         }
     }
   }
-}
-
-// A write only changes the entries that it overlaps.
-proof fn other_entries_stay(sector: Sector, at: Int, bytes: [u8]) {
-  spec (was, now, end) = (sector.bytes, sector.with_bytes(at, bytes, false).bytes, at + bytes.size)
-  spec revert_at = steps_at + 6 * max_slot_sectors
-
-  require request_at <= at and at + bytes.size <= flash.sector_size
-
-  claim record_in(now, 0) == record_in(was, 0)
-  claim if at >= 32 { record_in(now, 16) == record_in(was, 16) }
-
-  claim if end <= 32 or at >= steps_at { status_in(now) == status_in(was) }
-  claim if end <= steps_at or at >= revert_at { steps_in(now, steps_at) == steps_in(was, steps_at) }
-  claim if end <= revert_at { steps_in(now, revert_at) == steps_in(was, revert_at) }
 }

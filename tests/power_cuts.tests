@@ -242,7 +242,7 @@ test "a bit that flips in a slot or the scratch during a cut swap leaves a compl
 // With a single journal sector, this would forget the confirmation or some of the steps.
 test "an erase of the journal that wipes only some of its marks does no harm" {
   start = veteran(firmware(1))
-  for from in 0..100 {
+  for from in 0..184 {
     var chip = copy start
     chip.plug_in(Cut { after: 0, tear: :nothing })
     expect run(edit chip, :download(firmware(2))) fails Interrupted(_)
