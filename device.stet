@@ -163,6 +163,18 @@ pub spec fn Sector.flipped(self, bit: Bit) -> Sector {
   }
 }
 
+// What its bytes would be if no bit had flipped.
+pub spec fn Sector.unflipped(self) -> Buffer {
+  opaque
+
+  claim every at in 0..sector_size {
+    result[at]
+      == if @wrong_bit is some(bit) and bit.at == at { @bytes[at] ^ bit.mask } else { @bytes[at] }
+  }
+
+  if @wrong_bit is some(bit) { @flipped(bit).bytes } else { @bytes }
+}
+
 pub spec fn changes_only(sector: Int, was: Contents, now: Contents) -> Bool {
   every other in 0..max_sectors { other == sector or now[other] == was[other] }
 }

@@ -215,6 +215,7 @@ internal fn Download.finish_on(self, edit device: Device) -> Image
   old_sectors = image.find(edit device, @layout, :running, edit buffer)?.sectors() else 0
   request = Request { new_sectors: update.sectors(), old_sectors }
   proof if device.is_accurate {
+    journal.a_fresh_journal_is_empty(@journal, device.contents)
     a_request_stages_what_was_received(self, device.contents, request)
   }
 
@@ -224,6 +225,11 @@ internal fn Download.finish_on(self, edit device: Device) -> Image
 
 // Once another download has begun, the spare slot may hold its image or the old firmware.
 fn Download.check_is_live(self, edit device: Device) fails DownloadError | Interrupted {
+  claim if device.is_accurate { old device.is_accurate }
+  claim if device.is_accurate and not fails Interrupted(_) {
+    succeeds == (not @is_torn and latest_in(device.contents) == @journal)
+  }
+
   if @is_torn or Journal.latest(edit device) != @journal { fail DownloadError.abandoned }
 }
 

@@ -17,10 +17,10 @@
 // Updates take turns with two sectors, since a cut erase could wipe some marks and leave others.
 // With two, the one being erased is already out of date, and nothing reads its marks.
 
-part proofs/journal
+part proofs/flips, proofs/journal
 
 import ./checksum { crc64 }
-import ./device { Contents, Debris, Device, Sector, blank_sector, changes_only, torn }
+import ./device { Bit, Contents, Debris, Device, Sector, blank_sector, changes_only, torn }
 import ./flash { Interrupted, Layout, SectorCount, erased, max_slot_sectors }
 
 const mark_size = 2
@@ -80,7 +80,8 @@ pub spec data Entries {
   // How many of each sector's steps are marked, or -1 if its marks are out of order.
   install_steps: List<Int>,
   revert_steps: List<Int>,
-  is_half_erased: Bool,
+  // It was properly erased, and one flipped bit can't change any of the above.
+  is_sturdy: Bool,
 }
 
 pub spec fn Journal.entries(self, contents: Contents) -> Entries { entries_in(contents[@sector()]) }
@@ -117,7 +118,7 @@ pub fn Journal.start(edit device: Device, latest: Journal?) -> Journal fails Int
   spec next = successor(latest)
 
   proved require if device.is_accurate {
-    journals_take_turns(device.contents)
+    journals_are_sound(device.contents)
       and latest == latest_in(device.contents)
       and not forges_a_journal(device.debris, device.contents)
   }
@@ -127,15 +128,22 @@ pub fn Journal.start(edit device: Device, latest: Journal?) -> Journal fails Int
 
   // Either the latest journal still counts, or a new one with nothing in it does.
   claim if device.is_accurate {
-    journals_take_turns(device.contents)
+    journals_are_sound(device.contents)
       and ((fails and latest_in(device.contents) == latest)
         or (latest_in(device.contents) == next and next.is_fresh(device.contents)))
   }
 
   journal = Journal { generation: if latest is some(last) { last.generation +% 1 } else { 0 } }
-  proof writing_a_record(blank_sector(), generation_at, journal.generation, device.debris)
+  proof writing_a_generation(journal.generation, device.debris, is_cut: false)
+  proof writing_a_generation(journal.generation, device.debris, is_cut: true)
+  proof if device.is_accurate { starting_a_journal(device.contents) }
   device.erase(journal.sector())
   device.write(journal.sector(), generation_at, record_of(journal.generation))
+  prove journal == next
+  prove device.contents[journal.sector()]
+    == with_record(blank_sector(), generation_at, journal.generation, device.debris, false)
+  prove next.entries(device.contents).generation == next.generation
+  prove next.is_fresh(device.contents)
   journal
 }
 
@@ -147,12 +155,14 @@ pub fn Journal.write_request(self, edit device: Device, request: Request) fails 
   proved require if device.is_accurate { @is_fresh(device.contents) }
 
   claim changes_only(@sector(), old device.contents, device.contents)
+  claim if device.is_accurate { old device.is_accurate }
   claim if device.is_accurate {
     @entries(device.contents) == Entries { ..was, request }
       or (fails and @entries(device.contents) == was)
   }
 
   value = u32(request.new_sectors + (request.old_sectors << 16))
+  proof if device.is_accurate { a_request_has_room(device.contents[@sector()]) }
   var found = [erased; record_size]
   device.read(@sector(), request_at, edit found)
   offset = if found == [erased; record_size] { request_at } else { spare_request_at }
@@ -200,9 +210,10 @@ pub fn Journal.mark_status(self, edit device: Device, status: Status) fails Inte
   spec was = @entries(old device.contents)
 
   require status is not (:idle | :staged)
-  proved require if device.is_accurate { Int(was.status) < Int(status) and not was.is_half_erased }
+  proved require if device.is_accurate { Int(was.status) < Int(status) and was.is_sturdy }
 
   claim changes_only(@sector(), old device.contents, device.contents)
+  claim if device.is_accurate { old device.is_accurate }
   claim if device.is_accurate {
     @entries(device.contents) == Entries { ..was, status }
       or (fails and @entries(device.contents) == was)
@@ -244,10 +255,11 @@ pub fn Journal.mark_step(
 
   require index < max_slot_sectors
   proved require if device.is_accurate {
-    was.steps(direction)[index] == Int(step) and not was.is_half_erased
+    was.steps(direction)[index] == Int(step) and was.is_sturdy
   }
 
   claim changes_only(@sector(), old device.contents, device.contents)
+  claim if device.is_accurate { old device.is_accurate }
   claim if device.is_accurate {
     @entries(device.contents)
         == was.with_steps(direction, was.steps(direction).with_item_at(index, Int(step) + 1))
@@ -279,7 +291,7 @@ fn Journal.mark(self, edit device: Device, offset: Size) fails Interrupted {
 
   require offset + mark_size <= flash.sector_size
   proved require if device.is_accurate {
-    not was.is_half_erased and not has_mark(was.bytes, offset)
+    not was.is_half_erased and is_sturdy_mark(was, offset) and not has_mark(was.bytes, offset)
   }
 
   claim changes_only(@sector(), old device.contents, device.contents)
@@ -294,7 +306,13 @@ fn Journal.mark(self, edit device: Device, offset: Size) fails Interrupted {
   device.read(@sector(), offset, edit mark)
   from = if mark[0] == erased { 0 } else { 1 }
   to = if mark[1] == erased { 2 } else { 1 }
-  device.write(@sector(), offset + from, [u8(0); mark_size][from..to])
+  zeros = [u8(0); mark_size]
+  proof if device.is_accurate {
+    writing_a_mark(was, offset, from, zeros[from..to], is_cut: false)
+    writing_a_mark(was, offset, from, torn(zeros[from..to], device.debris), is_cut: true)
+  }
+
+  device.write(@sector(), offset + from, zeros[from..to])
 }
 
 fn step_offset(direction: Direction, index: SectorCount, step: Step) -> Size {

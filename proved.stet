@@ -64,7 +64,7 @@ pub fn Machine.new(
 
   claim result.device.is_accurate and result.trusted == firmware
 
-  proof journal.blank_has_no_record(blank_sector(), 0)
+  proof journal.a_blank_sector_has_no_journal()
   Machine { layout, device: Device(contents, debris, proof_only(true)), trusted: firmware }
 }
 
@@ -86,6 +86,11 @@ pub fn Machine.flip(edit self, sector: Size, bit: Bit) {
   }
 
   spec now = @device.contents.with_item_at(sector, @device.contents[sector].flipped(bit))
+  proof if @device.is_accurate {
+    journal.a_flip_changes_no_journal(@device.contents, sector, bit)
+    fwswap.a_flip_moves_no_firmware(@layout, sector, @device.contents, now)
+  }
+
   @device = Device(proof_only(now), @device.debris, @device.is_accurate)
 }
 
@@ -123,6 +128,13 @@ pub fn Machine.confirm(edit self) -> Bool {
   }
 
   proof fwswap.the_slots_hold_the_firmware(@device.contents, @layout)
+
+  // A download is only open outside a trial, when `confirm` changes nothing.
+  proof if @device.is_accurate and @download is some(download) {
+    fwswap.an_open_download_is_idle(download, @device.contents)
+    prove state_of(@device.contents, @layout).status == :idle
+  }
+
   var has_power = true
   if @trial == :running { @trial = :over }
   fwswap.confirm_on(edit @device, @layout) catch Interrupted(_) { has_power = false }

@@ -171,6 +171,7 @@ fn Update.move_to(edit self, edit device: Device, next: Status) fails Interrupte
     @status == next and Journal.mark_status(status: next) returned _
   }
 
+  claim if device.is_accurate { old device.is_accurate }
   claim if device.is_accurate and succeeds { @is_on(device.contents) }
   claim if device.is_accurate {
     now = state_of(device.contents, @layout)

@@ -8,7 +8,7 @@ internal spec fn Download.received(self, contents: Contents) -> [u8] {
 
 // Its journal is the latest and has no request yet, and its next bytes have somewhere to go.
 internal spec fn Download.is_open(self, contents: Contents) -> Bool {
-  journal.journals_take_turns(contents)
+  journal.journals_are_sound(contents)
     and latest_in(contents) == @journal
     and @journal.is_fresh(contents)
     and (@is_torn or @has_room(contents))
@@ -47,7 +47,7 @@ proof fn a_new_journal_moves_no_firmware(layout: Layout, was: Contents) {
     and state_of(was, layout).status is not (:installing | :reverting | :restoring)
 
   claim every now: Contents {
-    if changes_only(next.sector(), was, now) and journal.journals_take_turns(now) {
+    if changes_only(next.sector(), was, now) and journal.journals_are_sound(now) {
       if latest_in(now) == latest_in(was) {
         is_sound(now, layout) and state_of(now, layout) == state_of(was, layout)
       } else if latest_in(now) == next and next.is_fresh(now) {

@@ -16,7 +16,7 @@ pub spec fn entries_in(sector: Sector) -> Entries {
     status: status_in(sector.bytes),
     install_steps: steps_in(sector.bytes, 112),
     revert_steps: steps_in(sector.bytes, 112 + 6 * max_slot_sectors),
-    is_half_erased: sector.is_half_erased,
+    is_sturdy: is_sturdy(sector),
   }
 }
 
@@ -118,8 +118,16 @@ pub spec fn successor(latest: Journal?) -> Journal {
   Journal { generation: if latest is some(last) { last.generation +% 1 } else { 0 } }
 }
 
+// Only the journal that's out of date may be half erased.
+pub spec fn journals_are_sound(contents: Contents) -> Bool {
+  journals_take_turns(contents)
+    and (contents[0].is_half_erased or entries_in(contents[0]).is_sturdy)
+    and (contents[1].is_half_erased or entries_in(contents[1]).is_sturdy)
+    and if latest_in(contents) is some(latest) { latest.entries(contents).is_sturdy }
+}
+
 // Each journal is in its own sector, and if there are two, one follows the other.
-pub spec fn journals_take_turns(contents: Contents) -> Bool {
+spec fn journals_take_turns(contents: Contents) -> Bool {
   match (entries_in(contents[0]).generation, entries_in(contents[1]).generation) {
     (some(even), some(odd)) => even % 2 == 0 and (odd == even +% 1 or even == odd +% 1)
     (some(even), none) => even % 2 == 0
@@ -143,8 +151,17 @@ pub spec fn completes_a_forgery(now: Sector, contents: Contents) -> Bool {
 }
 
 // It has nothing but its generation.
-pub spec fn Journal.is_fresh(self, contents: Contents) -> Bool {
-  contents[@sector()].is_writable(request_at, flash.sector_size)
+pub spec fn Journal.is_fresh(self, contents: Contents) -> Bool { is_fresh(contents[@sector()]) }
+
+spec fn is_fresh(sector: Sector) -> Bool {
+  entries_in(sector).is_sturdy and is_unwritten(sector, request_at, flash.sector_size)
+}
+
+// These bytes are erased, but for a bit that may have flipped.
+spec fn is_unwritten(sector: Sector, from: Int, to: Int) -> Bool {
+  require 0 <= from <= to <= flash.sector_size
+
+  every at in from..to { sector.unflipped()[at] == erased }
 }
 
 pub spec fn has_no_marks(steps: [Int]) -> Bool {
@@ -156,74 +173,193 @@ pub proof fn a_fresh_journal_is_empty(journal: Journal, contents: Contents) {
 
   require journal.is_fresh(contents)
 
-  claim entries.request is none and entries.status == :staged and not entries.is_half_erased
+  claim entries.request is none and entries.status == :staged and entries.is_sturdy
   claim has_no_marks(entries.install_steps) and has_no_marks(entries.revert_steps)
+
+  sector = contents[journal.sector()]
+  unwritten_has_no_record(sector, request_at)
+  unwritten_has_no_record(sector, spare_request_at)
+  prove every at in milestones_at..flash.sector_size - 1 { not has_mark(sector.bytes, at) } by {
+    a_sure_mark_reads_as_written(sector, at)
+  }
 }
 
-pub proof fn blank_has_no_record(sector: Sector, at: Int) {
-  require 0 <= at <= spare_request_at and sector.is_writable(at, at + record_size)
+pub proof fn a_blank_sector_has_no_journal() {
+  claim entries_in(blank_sector()).generation is none and entries_in(blank_sector()).is_sturdy
 
-  claim record_in(sector.bytes, at) is none
+  unwritten_has_no_record(blank_sector(), generation_at)
+  prove is_sturdy(blank_sector())
 }
 
-proof fn writing_a_record(sector: Sector, at: Int, value: u32, debris: Debris) {
-  spec whole = sector.with_bytes(at, record_of(value), is_cut: false)
-  spec cut = sector.with_bytes(at, torn(record_of(value), debris), is_cut: true)
+spec fn with_record(sector: Sector, at: Int, value: u32, debris: Debris, is_cut: Bool) -> Sector {
+  require 0 <= at <= spare_request_at
+
+  sector.with_bytes(
+    at,
+    if is_cut { torn(record_of(value), debris) } else { record_of(value) },
+    is_cut,
+  )
+}
+
+proof fn writing_a_record(sector: Sector, at: Int, value: u32, debris: Debris, is_cut: Bool) {
+  spec now = with_record(sector, at, value, debris, is_cut)
 
   require 0 <= at <= spare_request_at
 
-  claim record_in(whole.bytes, at) == value
-  claim record_in(cut.bytes, at) is none or record_in(cut.bytes, at) == value
+  claim record_in(now.bytes, at) == value or (is_cut and record_in(now.bytes, at) is none)
+  claim is_sturdy_record(now, at)
+  claim differs_only_in(at, at + record_size, sector, now)
 
-  left = torn(seal(value), debris)
+  if is_cut {
+    reading_a_torn_seal(now.bytes, at, value, debris.write_misses[..seal_size])
+    reading_a_torn_seal(
+      now.bytes,
+      at + seal_size,
+      value,
+      debris.write_misses[seal_size..record_size],
+    )
+  } else {
+    reading_a_whole_seal(now.bytes, at, value)
+    reading_a_whole_seal(now.unflipped(), at, value)
+    reading_a_whole_seal(now.unflipped(), at + seal_size, value)
+  }
+}
+
+proof fn reading_a_whole_seal(bytes: flash.Buffer, at: Int, value: u32) {
+  require 0 <= at <= flash.sector_size - seal_size and bytes[at..at + seal_size] == seal(value)
+
+  claim seal_in(bytes, at) == value
+
   a_whole_record_reads_back(value)
+}
+
+proof fn reading_a_torn_seal(bytes: flash.Buffer, at: Int, value: u32, misses: [u8; seal_size]) {
+  require 0 <= at <= flash.sector_size - seal_size
+  require every i in 0..seal_size { bytes[at + i] == (seal(value)[i] | misses[i]) }
+
+  claim seal_in(bytes, at) is none or seal_in(bytes, at) == value
 
   // A cut write loses no ones, in the value or in its complement.
-  tearing_keeps_ones(seal(value), debris, 0)
-  tearing_keeps_ones(seal(value), debris, 4)  // The complement.
+  left = bytes[at..at + seal_size]
+  tearing_keeps_ones(seal(value), misses, left, 0)
+  tearing_keeps_ones(seal(value), misses, left, 4)  // The complement.
   a_torn_record_never_misleads(value, left)
 }
 
-proof fn tearing_keeps_ones(record: [u8; seal_size], debris: Debris, at: Int) {
-  require 0 <= at <= 4
+proof fn tearing_keeps_ones(
+  sealed: [u8; seal_size],
+  misses: [u8; seal_size],
+  left: [u8; seal_size],
+  at: Int,
+) {
+  require 0 <= at <= 4 and every i in 0..seal_size { left[i] == (sealed[i] | misses[i]) }
 
-  claim (torn(record, debris).load_le32(at) & record.load_le32(at)) == record.load_le32(at)
+  claim (left.load_le32(at) & sealed.load_le32(at)) == sealed.load_le32(at)
+}
+
+proof fn writing_a_generation(generation: u32, debris: Debris, is_cut: Bool) {
+  spec now = with_record(blank_sector(), generation_at, generation, debris, is_cut)
+
+  claim is_fresh(now)
+  claim entries_in(now).generation == generation or (is_cut and entries_in(now).generation is none)
+
+  a_blank_sector_has_no_journal()
+  writing_a_record(blank_sector(), generation_at, generation, debris, is_cut)
+  other_entries_stay(generation_at, request_at, blank_sector(), now)
+}
+
+proof fn starting_a_journal(was: Contents) {
+  spec next = successor(latest_in(was))
+
+  require journals_are_sound(was)
+
+  claim every now: Contents {
+    entries = next.entries(now)
+    if changes_only(next.sector(), was, now) {
+      if entries.generation == next.generation and entries.is_sturdy {
+        journals_are_sound(now) and latest_in(now) == next
+      } else if (entries.generation is none or entries.generation == next.entries(was).generation)
+          and (entries.is_sturdy or now[next.sector()].is_half_erased) {
+        journals_are_sound(now) and latest_in(now) == latest_in(was)
+      }
+    }
+  } by {
+    prove if latest_in(was) is some(latest) { latest.sector() == 1 - next.sector() }
+    prove if changes_only(next.sector(), was, now) {
+      now[1 - next.sector()] == was[1 - next.sector()]
+    }
+  }
+}
+
+// One wrong bit can't be in both of a request's places.
+proof fn a_request_has_room(sector: Sector) {
+  require is_fresh(sector)
+
+  claim sector.is_writable(request_at, spare_request_at)
+    or sector.is_writable(spare_request_at, milestones_at)
 }
 
 proof fn writing_a_request(sector: Sector, at: Int, request: Request, value: u32, debris: Debris) {
   spec was = entries_in(sector)
-  spec whole = sector.with_bytes(at, record_of(value), is_cut: false)
-  spec cut = sector.with_bytes(at, torn(record_of(value), debris), is_cut: true)
 
-  require sector.is_writable(request_at, flash.sector_size)
-  require at == request_at or at == spare_request_at
+  require is_fresh(sector) and (at == request_at or at == spare_request_at)
   require value == request.new_sectors + request.old_sectors * 0x1_0000
 
-  claim entries_in(whole) == Entries { ..was, request }
-  claim entries_in(cut) == Entries { ..was, request } or entries_in(cut) == was
-
-  writing_a_record(sector, at, value, debris)
-  blank_has_no_record(sector, request_at)
-  blank_has_no_record(sector, spare_request_at)
+  claim every is_cut: Bool {
+    now = entries_in(with_record(sector, at, value, debris, is_cut))
+    now == Entries { ..was, request } or (is_cut and now == was)
+  } by {
+    after = with_record(sector, at, value, debris, is_cut)
+    writing_a_record(sector, at, value, debris, is_cut)
+    unwritten_has_no_record(sector, request_at)
+    unwritten_has_no_record(sector, spare_request_at)
+    other_entries_stay(at, at + record_size, sector, after)
+    prove is_sturdy(after)
+    prove request_in(after.bytes) == request or (is_cut and request_in(after.bytes) is none)
+  }
 }
 
 // All that has happened is a write to the mark at `at`, whole or cut.
 spec fn is_marking(was: Sector, now: Sector, at: Int) -> Bool {
-  now.is_half_erased == was.is_half_erased
-    and every i in 0..flash.sector_size { at <= i < at + 2 or now.bytes[i] == was.bytes[i] }
+  require 0 <= at <= flash.sector_size - mark_size
+
+  differs_only_in(at, at + mark_size, was, now) and is_sturdy_mark(now, at)
+}
+
+// `bytes` go over all of a mark's bytes that are erased, from the one at `at + from`.
+proof fn writing_a_mark(was: Sector, at: Int, from: Int, bytes: [u8], is_cut: Bool) {
+  spec now = was.with_bytes(at + from, bytes, is_cut)
+
+  require 0 <= at <= flash.sector_size - mark_size
+  require is_sturdy_mark(was, at) and not has_mark(was.bytes, at)
+  require from == if was.bytes[at] == erased { 0 } else { 1 }
+  require from + bytes.size == if was.bytes[at + 1] == erased { 2 } else { 1 }
+  require is_cut or every byte in bytes { byte == 0 }
+
+  claim is_marking(was, now, at) and (is_cut or has_mark(now.bytes, at))
+
+  a_sure_mark_reads_as_written(was, at)
+  prove bytes.size > 0
+  prove differs_only_in(at, at + mark_size, was, now)
+  prove is_cut or now.unflipped()[at + from] == 0
+  prove is_sturdy_mark(now, at)
 }
 
 proof fn marking_a_status(sector: Sector, status: Status) {
   spec was = entries_in(sector)
   spec at = place_of(status)
 
-  require Int(was.status) < Int(status)
+  require was.is_sturdy and Int(was.status) < Int(status)
 
   claim not has_mark(sector.bytes, at)
   claim every now: Sector {
     if is_marking(sector, now, at) {
       entries_in(now) == if has_mark(now.bytes, at) { Entries { ..was, status } } else { was }
     }
+  } by {
+    other_entries_stay(at, at + mark_size, sector, now)
+    prove is_sturdy(now)
+    prove status_in(now.bytes) == if has_mark(now.bytes, at) { status } else { was.status }
   }
 }
 
@@ -231,7 +367,7 @@ proof fn marking_a_step(sector: Sector, direction: Direction, index: SectorCount
   spec was = entries_in(sector)
   spec at = step_offset(direction, index, step)
 
-  require index < max_slot_sectors and was.steps(direction)[index] == Int(step)
+  require was.is_sturdy and index < max_slot_sectors and was.steps(direction)[index] == Int(step)
 
   claim not has_mark(sector.bytes, at)
   claim every now: Sector {
@@ -243,5 +379,65 @@ proof fn marking_a_step(sector: Sector, direction: Direction, index: SectorCount
           was
         }
     }
+  } by {
+    other_entries_stay(at, at + mark_size, sector, now)
+    prove is_sturdy(now)
+    from = step_offset(direction, 0, :save)
+    prove steps_in(now.bytes, from)
+      == steps_in(sector.bytes, from).with_item_at(index, Int(step) + Int(has_mark(now.bytes, at)))
   }
+}
+
+spec fn differs_only_in(from: Int, to: Int, was: Sector, now: Sector) -> Bool {
+  now.is_half_erased == was.is_half_erased and every at in 0..flash.sector_size {
+    from <= at < to
+      or (now.bytes[at] == was.bytes[at]
+        and now.unflipped()[at] == was.unflipped()[at]
+        and now.was_cut[at] == was.was_cut[at])
+  }
+}
+
+// A write or a flip only changes the entries that it overlaps.
+proof fn other_entries_stay(from: Int, to: Int, was: Sector, now: Sector) {
+  spec revert_at = steps_at + 6 * max_slot_sectors
+
+  require differs_only_in(from, to, was, now)
+
+  claim every at in 0..=spare_request_at {
+    if to <= at or at + record_size <= from { record_in(now.bytes, at) == record_in(was.bytes, at) }
+  } by {
+    a_seal_stays(was.bytes, now.bytes, at)
+    a_seal_stays(was.bytes, now.bytes, at + seal_size)
+  }
+
+  claim every at in 0..=spare_request_at {
+    if (to <= at or at + record_size <= from) and is_sturdy_record(was, at) {
+      is_sturdy_record(now, at)
+    }
+  } by {
+    a_seal_stays(was.unflipped(), now.unflipped(), at)
+    a_seal_stays(was.unflipped(), now.unflipped(), at + seal_size)
+  }
+
+  claim every at in milestones_at..flash.sector_size - 1 {
+    if (to <= at or at + mark_size <= from) and is_sturdy_mark(was, at) { is_sturdy_mark(now, at) }
+  }
+
+  claim if to <= milestones_at or steps_at <= from { status_in(now.bytes) == status_in(was.bytes) }
+  claim if to <= steps_at or revert_at <= from {
+    steps_in(now.bytes, steps_at) == steps_in(was.bytes, steps_at)
+  }
+
+  claim if to <= revert_at {
+    steps_in(now.bytes, revert_at) == steps_in(was.bytes, revert_at)
+  }
+}
+
+proof fn a_seal_stays(was: flash.Buffer, now: flash.Buffer, at: Int) {
+  require 0 <= at <= flash.sector_size - seal_size
+  require every i in at..at + seal_size { now[i] == was[i] }
+
+  claim seal_in(now, at) == seal_in(was, at)
+
+  prove now[at..at + seal_size] == was[at..at + seal_size]
 }

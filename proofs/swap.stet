@@ -4,7 +4,7 @@ part of swap
 
 // The journal can be written to, and no sector's marks are out of order.
 pub spec fn Swap.can_resume(self, journal: Journal, contents: Contents) -> Bool {
-  not journal.entries(contents).is_half_erased
+  journal.entries(contents).is_sturdy
     and every count in @marks(journal, contents) { 0 <= count <= 3 }
 }
 

@@ -111,13 +111,13 @@ spec fn firmware_filling(sectors: [Buffer]) -> [u8]? {
   if found.sectors() == sectors.size { firmware_in(joined(sectors)) } else { none }
 }
 
-// The journals are as the installer and power cuts could have left them. Blank ones are, and every
-// call keeps them so. The other sectors may hold anything.
+// The journals are as the installer, power cuts and a flipped bit could have left them. Blank ones
+// are, and every call keeps them so. The other sectors may hold anything.
 internal spec fn is_sound(contents: Contents, layout: Layout) -> Bool {
-  if not journal.journals_take_turns(contents) { return false }
+  if not journal.journals_are_sound(contents) { return false }
   update = update_in(contents, layout) else return true
   entries = update.journal.entries(contents)
-  not entries.is_half_erased and match update.status {
+  match update.status {
     :staged =>
       journal.has_no_marks(entries.install_steps) and journal.has_no_marks(entries.revert_steps)
     :installing => update.swap(:install).can_resume(update.journal, contents)
@@ -169,6 +169,30 @@ proof fn a_status_mark_moves_no_firmware(update: Update, was: Contents, status: 
     swap.nothing_moves_before_a_mark(update.swap(:revert), entries.revert_steps, was)
     prove moved.is_on(now)
     prove moved.new_sectors(now) == update.new_sectors(was)
+  }
+}
+
+internal proof fn a_flip_moves_no_firmware(
+  layout: Layout,
+  sector: Int,
+  was: Contents,
+  now: Contents,
+) {
+  require is_sound(was, layout) and 0 <= sector < scratch_sector and changes_only(sector, was, now)
+  require journal.journals_say_the_same(was, now)
+
+  claim is_sound(now, layout) and state_of(now, layout) == state_of(was, layout)
+  claim slot_bytes(now, layout, :spare) == slot_bytes(was, layout, :spare)
+
+  journals_are_in_no_slot(layout, sector, was, now)
+  prove update_in(now, layout) == update_in(was, layout)
+  if update_in(was, layout) is some(update) {
+    entries = update.journal.entries(was)
+    prove update.journal.entries(now) == entries
+    swap.journals_hold_no_image(update.swap(:install), entries.install_steps, sector, was, now)
+    swap.journals_hold_no_image(update.swap(:revert), entries.revert_steps, sector, was, now)
+    prove update.old_sectors(now) == update.old_sectors(was)
+    prove update.new_sectors(now) == update.new_sectors(was)
   }
 }
 

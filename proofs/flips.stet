@@ -1,0 +1,180 @@
+// Why one flipped bit can't change what the journals say.
+
+part of journal
+
+spec fn is_sturdy(sector: Sector) -> Bool {
+  not sector.is_half_erased
+    and is_sturdy_record(sector, generation_at)
+    and is_sturdy_record(sector, request_at)
+    and is_sturdy_record(sector, spare_request_at)
+    and every at in milestones_at..flash.sector_size - 1 {
+      at % 2 == 1 or is_sturdy_mark(sector, at)
+    }
+}
+
+// It's unwritten, or both copies were written whole, or its write was cut and so it mustn't flip.
+spec fn is_sturdy_record(sector: Sector, at: Int) -> Bool {
+  opaque
+
+  require 0 <= at <= spare_request_at
+
+  first = seal_in(sector.unflipped(), at)
+  is_unwritten(sector, at, at + record_size)
+    or (first is not none and first == seal_in(sector.unflipped(), at + seal_size))
+    or every i in at..at + record_size { sector.was_cut[i] }
+}
+
+// It's unwritten, or one byte was written whole, or a cut write covered all but a flipped byte.
+spec fn is_sturdy_mark(sector: Sector, at: Int) -> Bool {
+  opaque
+
+  require 0 <= at <= flash.sector_size - mark_size
+
+  (first, second) = (sector.unflipped()[at], sector.unflipped()[at + 1])
+  (first == erased and second == erased)
+    or first == 0
+    or second == 0
+    or ((sector.was_cut[at] or sector.bytes[at] != first)
+      and (sector.was_cut[at + 1] or sector.bytes[at + 1] != second))
+}
+
+// The same journal is the latest, and has the same entries.
+pub spec fn journals_say_the_same(was: Contents, now: Contents) -> Bool {
+  journals_are_sound(now)
+    and latest_in(now) == latest_in(was)
+    and if latest_in(was) is some(latest) {
+      latest.entries(now) == latest.entries(was)
+        and if latest.is_fresh(was) { latest.is_fresh(now) }
+    }
+}
+
+pub proof fn a_flip_changes_no_journal(was: Contents, sector: Int, bit: Bit) {
+  spec flipped = was[sector].flipped(bit)
+
+  require journals_are_sound(was) and 0 <= sector < flash.scratch_sector
+  require was[sector].may_flip(bit) and not completes_a_forgery(flipped, was)
+
+  claim journals_say_the_same(was, was.with_item_at(sector, flipped))
+
+  if not was[sector].is_half_erased { a_flip_changes_no_entry(was[sector], bit) }
+  now = was.with_item_at(sector, flipped)
+  prove latest_in(now) == latest_in(was)
+  prove journals_are_sound(now)
+}
+
+proof fn a_flip_changes_no_entry(was: Sector, bit: Bit) {
+  spec now = was.flipped(bit)
+
+  require entries_in(was).is_sturdy and was.may_flip(bit)
+
+  claim entries_in(now) == entries_in(was) and now.unflipped() == was.unflipped()
+
+  a_flip_is_remembered(was, bit)
+  other_entries_stay(bit.at, bit.at + 1, was, now)
+  if bit.at < milestones_at {
+    a_flip_changes_no_record(was, bit, bit.at - bit.at % record_size)
+  } else {
+    a_flip_changes_no_mark(was, bit, bit.at - bit.at % mark_size)
+    prove every at in milestones_at..flash.sector_size - 1 {
+      at % 2 == 1 or has_mark(now.bytes, at) == has_mark(was.bytes, at)
+    }
+  }
+
+  prove is_sturdy(now)
+  prove status_in(now.bytes) == status_in(was.bytes)
+  prove steps_in(now.bytes, steps_at) == steps_in(was.bytes, steps_at)
+  prove steps_in(now.bytes, steps_at + 6 * max_slot_sectors)
+    == steps_in(was.bytes, steps_at + 6 * max_slot_sectors)
+}
+
+proof fn a_flip_is_remembered(was: Sector, bit: Bit) {
+  require was.may_flip(bit)
+
+  claim was.flipped(bit).unflipped() == was.unflipped()
+
+  prove ((was.bytes[bit.at] ^ bit.mask) ^ bit.mask) == was.bytes[bit.at]
+}
+
+proof fn a_flip_changes_no_mark(was: Sector, bit: Bit, at: Int) {
+  spec now = was.flipped(bit)
+
+  require 0 <= at <= bit.at < at + mark_size <= flash.sector_size
+  require is_sturdy_mark(was, at) and was.may_flip(bit)
+
+  claim is_sturdy_mark(now, at) and has_mark(now.bytes, at) == has_mark(was.bytes, at)
+
+  a_flip_is_remembered(was, bit)
+  a_sure_mark_reads_as_written(was, at)
+  a_sure_mark_reads_as_written(now, at)
+}
+
+proof fn a_sure_mark_reads_as_written(sector: Sector, at: Int) {
+  spec (first, second) = (sector.unflipped()[at], sector.unflipped()[at + 1])
+
+  require 0 <= at <= flash.sector_size - mark_size
+
+  claim if first == erased and second == erased { not has_mark(sector.bytes, at) }
+  claim if first == 0 or second == 0 { has_mark(sector.bytes, at) }
+
+  if sector.wrong_bit is some(bit) { one_wrong_bit(sector.bytes[bit.at], bit) }
+}
+
+proof fn one_wrong_bit(byte: u8, bit: Bit) {
+  claim if (byte ^ bit.mask) == erased { not has_two_zeros(byte) }
+  claim if (byte ^ bit.mask) == 0 { has_two_zeros(byte) }
+}
+
+proof fn a_flip_changes_no_record(was: Sector, bit: Bit, at: Int) {
+  spec now = was.flipped(bit)
+
+  require 0 <= at <= spare_request_at and at <= bit.at < at + record_size
+  require is_sturdy_record(was, at) and was.may_flip(bit)
+
+  claim is_sturdy_record(now, at) and record_in(now.bytes, at) == record_in(was.bytes, at)
+
+  a_flip_is_remembered(was, bit)
+  if is_unwritten(was, at, at + record_size) {
+    unwritten_has_no_record(was, at)
+    unwritten_has_no_record(now, at)
+  } else {
+    one_copy_is_enough(was, at)
+    one_copy_is_enough(now, at)
+  }
+}
+
+proof fn unwritten_has_no_record(sector: Sector, at: Int) {
+  require 0 <= at <= spare_request_at and is_unwritten(sector, at, at + record_size)
+
+  claim record_in(sector.bytes, at) is none
+
+  a_seal_has_its_complement(sector.bytes, at)
+  a_seal_has_its_complement(sector.bytes, at + seal_size)
+}
+
+proof fn one_copy_is_enough(sector: Sector, at: Int) {
+  spec value = seal_in(sector.unflipped(), at)
+
+  require 0 <= at <= spare_request_at
+  require value is not none and value == seal_in(sector.unflipped(), at + seal_size)
+
+  claim record_in(sector.bytes, at) == value
+
+  if sector.wrong_bit is some(bit) and at <= bit.at < at + seal_size {
+    // The first copy still has its value or its complement, so it can't pass for another.
+    a_seal_has_its_complement(sector.bytes, at)
+    a_seal_has_its_complement(sector.unflipped(), at)
+    prove sector.bytes.load_le32(at) == sector.unflipped().load_le32(at)
+      or sector.bytes.load_le32(at + 4) == sector.unflipped().load_le32(at + 4)
+    a_seal_stays(sector.unflipped(), sector.bytes, at + seal_size)
+  } else {
+    a_seal_stays(sector.unflipped(), sector.bytes, at)
+  }
+}
+
+proof fn a_seal_has_its_complement(bytes: flash.Buffer, at: Int) {
+  require 0 <= at <= flash.sector_size - seal_size
+
+  claim if seal_in(bytes, at) is some(value) {
+    bytes.load_le32(at) == value and bytes.load_le32(at + 4) == ~value
+  }
+}
