@@ -1,7 +1,7 @@
 # Notes
 
 ## Open questions
-- **Should an update survive a flipped bit in its journal?** It doesn't, since the spec only has power cuts, and a stray zero looks just like a mark that was cut short. From the end of a download until its update is settled, one can cancel the update, keep it without a confirmation, or destroy both images. Once it's settled, one usually changes only the status. But it can revive the previous journal, and if that one's update was canceled while staged, the spare slot's image may get a trial that nobody asked for. To survive that, each mark and record would need a second copy, which means a new format and slots of half the size at most.
+- **Is a bit that flips back a flickering cell?** We take it to be one only if it's next to a byte whose write was cut. A mark is written around a flipped bit, and if a cut lets that write clear just one more, the mark only counts while the flipped bit stays wrong. Any other wrong bit may come right, and another may then go wrong.
 
 ## Rules that must always hold
 1. Wherever the power fails, even during recovery or a revert, my machine next runs a complete old or new firmware.
@@ -11,6 +11,7 @@
 5. Nothing is written to flash that hasn't been properly erased, and no erase is wasted: a swap costs at most three for each sector that differs, and an ordinary boot costs none.
 6. The installer works in one sector's worth of memory, however large the image is. That's one sector's buffer, and 1.5 KiB of call frames.
 7. `confirm` never gives up my old firmware for an image that's damaged.
+8. One flipped bit in the journals never costs me my firmware, keeps an update that I didn't confirm, or starts one that I didn't ask for.
 
 ## Other rules
 - Beginning a download cancels any update that's staged, and any download that's under way, even if the new one then turns out to be damaged. `stage` only begins one for a complete image that fits, so it reports damage before it reports being busy.

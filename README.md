@@ -42,28 +42,36 @@ demo/main.stet tells a longer story, on an espresso machine. Build it with `stet
 Make one call at a time, since calls that overlap can write over each other. To use another chip, provide the `Flash` port in flash.stet. The checksum catches accidents, and isn't a signature.
 
 ## On the chip
-Sectors are 4 KiB, and a slot can have up to 672 of them (2.6 MiB).
+Sectors are 4 KiB, and a slot can have up to 332 of them (1.3 MiB).
 
     | journal 0 | journal 1 | scratch | running slot … | spare slot … |
 
-Each pair of sectors is exchanged in three steps: running to scratch, spare to running, and scratch to spare. A one-byte mark in the journal follows each step, and no step overwrites its own source, so a boot just repeats the first one that has no mark. Updates take turns with the two journals, so that a half-finished erase can't spoil the one that counts.
+Each pair of sectors is exchanged in three steps: running to scratch, spare to running, and scratch to spare. A two-byte mark in the journal follows each step, and no step overwrites its own source, so a boot just repeats the first one that has no mark. Updates take turns with the two journals, so that a half-finished erase can't spoil the one that counts.
 
 If the old firmware is found damaged at the end of its revert, the update is copied back from the spare slot. The status is `restoring` meanwhile, and then `stranded`. That takes one erase for each sector that differs. An update is *settled* once it's `refused`, `confirmed`, `reverted` or `stranded`.
 
 A download erases one journal, and each sector that it fills. A swap takes three erases for a sector that differs, one for a sector that only one image reaches, and none for a sector that's the same in both slots. A cut in a swap costs at most one more. The scratch sector takes a third of a swap's erases, so it wears first.
 
-test/soak.stet runs 3,000 updates of 256 to 384 KiB through about 18,000 power cuts, in half a second when it's built.
+test/soak.stet runs 3,000 updates of 256 to 384 KiB through about 18,000 power cuts, in under a second when it's built.
+
+## A flipped bit in a journal
+Any one bit of the journals may flip between two calls. Every call then answers as it would have, and leaves the same firmware in the slots, for no extra write or erase. A mark counts once two of its bits are zero, each record has two copies, and a write goes around a byte that has flipped. Where a cut allows two outcomes, as in `confirm`, an earlier flip may decide which, and that one stands.
+
+There are two limits, and going past either can destroy both images:
+- **Two wrong bits.** A bit stays wrong until its journal is erased, which every second download does.
+- **A flickering cell.** That's a flip in the very bytes whose write was cut, which are those of one mark or one record. It includes a wrong bit that flips back next to such a byte.
 
 ## What's proved
 The proofs are of the installer's real code, for every layout and image, and for a power cut in any operation.
 
-**The whole promise** (`Machine` in proved.stet). Take a machine that leaves the factory with complete firmware and blank journals, and put it through any series of downloads, boots, confirmations and cuts.
+**The whole promise** (`Machine` in proved.stet). Take a machine that leaves the factory with complete firmware and blank journals, and put it through any series of downloads, boots, confirmations, cuts, and flips in the journals within the limits above.
 - Every boot that keeps its power starts a complete image. Byte for byte, that's the last confirmed firmware (at first the factory's), or else the latest download, on trial.
 - The last confirmed firmware stays whole on the chip until another is confirmed.
 - A download gets one trial at most. If it confirms itself it stays, and otherwise the next boot brings the old firmware back.
+- A flip in a journal changes neither the status, nor which firmware counts as the old and which as the new.
 - Nothing is written over bytes that aren't erased, or into a sector whose erase was cut short.
 
-**Each boot, download or confirmation,** even if the slots or the scratch sector were damaged before it:
+**Each boot, download or confirmation,** even if the slots or the scratch sector were damaged before it, and a journal has a flipped bit too:
 - The image check accepts just the images whose header is right, whose bytes are all there, and whose CRC-64 matches. All that `pack` builds passes if it fits. A change to any one byte fails, unless it's in the size field, where that's a matter of odds.
 - A download stages exactly the image that it was sent if that's complete and fits, and otherwise nothing. It's only refused as busy during an install, a trial, a revert or a restore.
 - A boot that keeps its power gives a complete staged update its trial. It refuses a damaged one, and changes nothing but the journal.
@@ -71,7 +79,7 @@ The proofs are of the installer's real code, for every layout and image, and for
 - A `confirm` that keeps its power during a trial keeps the firmware if the running slot holds a complete image. Otherwise it fails with a `Damage`, and neither writes nor erases. Nor does one that's cut keep a damaged image.
 - An ordinary boot neither writes nor erases. Nor does `status`, which returns the same status that a boot would find.
 
-**Whatever the chip answers,** even with a damaged journal:
+**Whatever the chip answers,** however badly a journal is damaged:
 - No call panics or runs forever unless the `Flash` provider does, and none fails with `Interrupted` unless an operation did.
 - `boot` only returns an image that has just passed its check in the running slot. It only marks a swap as begun for one that has passed it in the spare slot, but it carries on with any swap that the journal shows.
 - `stage` neither writes nor erases unless its image is complete and fits, and then it passes just those bytes to a download.
@@ -79,15 +87,17 @@ The proofs are of the installer's real code, for every layout and image, and for
 
 ## Where the proofs stop
 - They assume that the chip behaves as device.stet says. A cut write clears any subset of its bits, a cut erase leaves any bytes in its own sector, and a read returns what was left. So they don't cover a bit that flips during a call, or two calls at the same time.
-- They assume that nothing but a power cut damages the journal. One flipped bit there during an update can destroy both images, or keep an update that was never confirmed (NOTES.md).
-- They assume that a cut erase of a journal doesn't leave a new valid record by chance (NOTES.md).
+- They assume that nothing damages a journal but power cuts, and flips within the limits above (`Sector.may_flip` in device.stet).
+- They assume that a cut erase of a journal doesn't leave a new valid record by chance, nor one that a flip completes. For random bytes, the odds are 1 in 2^95.
 - "Complete" means that the checksum matches. That it catches damage to several bytes is a matter of odds.
 - They rely on std's proof of its CRC.
 
 ## What's only tested
-- The numbers of erases in a download, a swap and a restore, and the speed.
+- The numbers of erases in a download, a swap and a restore, and the speed. So is that a flip adds no write or erase.
 - Which kind of `Damage` or `DownloadError` is reported.
 - Working memory. test/stack.sh builds every call with no heap, and fails if the compiler's figure for its stack is over 5.5 KiB. On x86-64, `boot` needs the most, at 5.3 KiB: one 4 KiB buffer, and call frames that are mostly the checksum's. Your `Flash` provider's frames come on top, and the checksum's tables are constants.
 - The simulated chip. It checks at run time that each write is to properly erased bytes.
 
 The tests also try the whole promise on that chip. They cut every operation of small updates and first installs in six ways, and every operation of each recovery too. They flip a bit in each sector of the slots and the scratch at each point of an install and of a revert. And they compare generated histories of cuts, chunked downloads and flipped bits with a model.
+
+test/flips.stet compares the answers, slots, writes and erases of a machine that has flips with one that has none. It flips every bit of both journals in five histories, and a bit of each byte in use before and after every cut of an update. It also runs random histories with three cuts and a wrong bit that moves.
