@@ -57,9 +57,6 @@ pub proof fn a_flip_changes_no_journal(was: Contents, sector: Int, bit: Bit) {
   claim journals_say_the_same(was, was.with_item_at(sector, flipped))
 
   if not was[sector].is_half_erased { a_flip_changes_no_entry(was[sector], bit) }
-  now = was.with_item_at(sector, flipped)
-  prove latest_in(now) == latest_in(was)
-  prove journals_are_sound(now)
 }
 
 proof fn a_flip_changes_no_entry(was: Sector, bit: Bit) {
@@ -75,14 +72,10 @@ proof fn a_flip_changes_no_entry(was: Sector, bit: Bit) {
     a_flip_changes_no_record(was, bit, bit.at - bit.at % record_size)
   } else {
     a_flip_changes_no_mark(was, bit, bit.at - bit.at % mark_size)
-    prove every at in milestones_at..flash.sector_size - 1 {
-      at % 2 == 1 or has_mark(now.bytes, at) == has_mark(was.bytes, at)
-    }
   }
 
   prove is_sturdy(now)
   prove status_in(now.bytes) == status_in(was.bytes)
-  prove steps_in(now.bytes, steps_at) == steps_in(was.bytes, steps_at)
   prove steps_in(now.bytes, steps_at + 6 * max_slot_sectors)
     == steps_in(was.bytes, steps_at + 6 * max_slot_sectors)
 }
@@ -91,8 +84,6 @@ proof fn a_flip_is_remembered(was: Sector, bit: Bit) {
   require was.may_flip(bit)
 
   claim was.flipped(bit).unflipped() == was.unflipped()
-
-  prove ((was.bytes[bit.at] ^ bit.mask) ^ bit.mask) == was.bytes[bit.at]
 }
 
 proof fn a_flip_changes_no_mark(was: Sector, bit: Bit, at: Int) {
@@ -115,13 +106,6 @@ proof fn a_sure_mark_reads_as_written(sector: Sector, at: Int) {
 
   claim if first == erased and second == erased { not has_mark(sector.bytes, at) }
   claim if first == 0 or second == 0 { has_mark(sector.bytes, at) }
-
-  if sector.wrong_bit is some(bit) { one_wrong_bit(sector.bytes[bit.at], bit) }
-}
-
-proof fn one_wrong_bit(byte: u8, bit: Bit) {
-  claim if (byte ^ bit.mask) == erased { not has_two_zeros(byte) }
-  claim if (byte ^ bit.mask) == 0 { has_two_zeros(byte) }
 }
 
 proof fn a_flip_changes_no_record(was: Sector, bit: Bit, at: Int) {
@@ -138,7 +122,7 @@ proof fn a_flip_changes_no_record(was: Sector, bit: Bit, at: Int) {
     unwritten_has_no_record(now, at)
   } else {
     one_copy_is_enough(was, at)
-    one_copy_is_enough(now, at)
+    one_copy_is_enough(now, at)  // It reads as it was written, both before the flip and after.
   }
 }
 
@@ -147,8 +131,9 @@ proof fn unwritten_has_no_record(sector: Sector, at: Int) {
 
   claim record_in(sector.bytes, at) is none
 
+  // One flipped bit can't make a complement out of erased bytes.
   a_seal_has_its_complement(sector.bytes, at)
-  a_seal_has_its_complement(sector.bytes, at + seal_size)
+  a_seal_has_its_complement(sector.bytes, at + seal_size)  // The second copy.
 }
 
 proof fn one_copy_is_enough(sector: Sector, at: Int) {
@@ -163,11 +148,6 @@ proof fn one_copy_is_enough(sector: Sector, at: Int) {
     // The first copy still has its value or its complement, so it can't pass for another.
     a_seal_has_its_complement(sector.bytes, at)
     a_seal_has_its_complement(sector.unflipped(), at)
-    prove sector.bytes.load_le32(at) == sector.unflipped().load_le32(at)
-      or sector.bytes.load_le32(at + 4) == sector.unflipped().load_le32(at + 4)
-    a_seal_stays(sector.unflipped(), sector.bytes, at + seal_size)
-  } else {
-    a_seal_stays(sector.unflipped(), sector.bytes, at)
   }
 }
 

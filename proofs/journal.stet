@@ -178,7 +178,7 @@ pub proof fn a_fresh_journal_is_empty(journal: Journal, contents: Contents) {
 
   sector = contents[journal.sector()]
   unwritten_has_no_record(sector, request_at)
-  unwritten_has_no_record(sector, spare_request_at)
+  unwritten_has_no_record(sector, spare_request_at)  // A request could be in either place.
   prove every at in milestones_at..flash.sector_size - 1 { not has_mark(sector.bytes, at) } by {
     a_sure_mark_reads_as_written(sector, at)
   }
@@ -220,8 +220,6 @@ proof fn writing_a_record(sector: Sector, at: Int, value: u32, debris: Debris, i
     )
   } else {
     reading_a_whole_seal(now.bytes, at, value)
-    reading_a_whole_seal(now.unflipped(), at, value)
-    reading_a_whole_seal(now.unflipped(), at + seal_size, value)
   }
 }
 
@@ -241,9 +239,9 @@ proof fn reading_a_torn_seal(bytes: flash.Buffer, at: Int, value: u32, misses: [
 
   // A cut write loses no ones, in the value or in its complement.
   left = bytes[at..at + seal_size]
-  tearing_keeps_ones(seal(value), misses, left, 0)
+  tearing_keeps_ones(seal(value), misses, left, 0)  // The value.
   tearing_keeps_ones(seal(value), misses, left, 4)  // The complement.
-  a_torn_record_never_misleads(value, left)
+  a_torn_record_never_misleads(value, left)         // So the two only match if both are right.
 }
 
 proof fn tearing_keeps_ones(
@@ -263,9 +261,7 @@ proof fn writing_a_generation(generation: u32, debris: Debris, is_cut: Bool) {
   claim is_fresh(now)
   claim entries_in(now).generation == generation or (is_cut and entries_in(now).generation is none)
 
-  a_blank_sector_has_no_journal()
   writing_a_record(blank_sector(), generation_at, generation, debris, is_cut)
-  other_entries_stay(generation_at, request_at, blank_sector(), now)
 }
 
 proof fn starting_a_journal(was: Contents) {
@@ -282,11 +278,6 @@ proof fn starting_a_journal(was: Contents) {
           and (entries.is_sturdy or now[next.sector()].is_half_erased) {
         journals_are_sound(now) and latest_in(now) == latest_in(was)
       }
-    }
-  } by {
-    prove if latest_in(was) is some(latest) { latest.sector() == 1 - next.sector() }
-    prove if changes_only(next.sector(), was, now) {
-      now[1 - next.sector()] == was[1 - next.sector()]
     }
   }
 }
@@ -337,12 +328,6 @@ proof fn writing_a_mark(was: Sector, at: Int, from: Int, bytes: [u8], is_cut: Bo
   require is_cut or every byte in bytes { byte == 0 }
 
   claim is_marking(was, now, at) and (is_cut or has_mark(now.bytes, at))
-
-  a_sure_mark_reads_as_written(was, at)
-  prove bytes.size > 0
-  prove differs_only_in(at, at + mark_size, was, now)
-  prove is_cut or now.unflipped()[at + from] == 0
-  prove is_sturdy_mark(now, at)
 }
 
 proof fn marking_a_status(sector: Sector, status: Status) {
@@ -359,7 +344,6 @@ proof fn marking_a_status(sector: Sector, status: Status) {
   } by {
     other_entries_stay(at, at + mark_size, sector, now)
     prove is_sturdy(now)
-    prove status_in(now.bytes) == if has_mark(now.bytes, at) { status } else { was.status }
   }
 }
 
@@ -381,7 +365,6 @@ proof fn marking_a_step(sector: Sector, direction: Direction, index: SectorCount
     }
   } by {
     other_entries_stay(at, at + mark_size, sector, now)
-    prove is_sturdy(now)
     from = step_offset(direction, 0, :save)
     prove steps_in(now.bytes, from)
       == steps_in(sector.bytes, from).with_item_at(index, Int(step) + Int(has_mark(now.bytes, at)))
@@ -405,18 +388,12 @@ proof fn other_entries_stay(from: Int, to: Int, was: Sector, now: Sector) {
 
   claim every at in 0..=spare_request_at {
     if to <= at or at + record_size <= from { record_in(now.bytes, at) == record_in(was.bytes, at) }
-  } by {
-    a_seal_stays(was.bytes, now.bytes, at)
-    a_seal_stays(was.bytes, now.bytes, at + seal_size)
   }
 
   claim every at in 0..=spare_request_at {
     if (to <= at or at + record_size <= from) and is_sturdy_record(was, at) {
       is_sturdy_record(now, at)
     }
-  } by {
-    a_seal_stays(was.unflipped(), now.unflipped(), at)
-    a_seal_stays(was.unflipped(), now.unflipped(), at + seal_size)
   }
 
   claim every at in milestones_at..flash.sector_size - 1 {
@@ -431,13 +408,4 @@ proof fn other_entries_stay(from: Int, to: Int, was: Sector, now: Sector) {
   claim if to <= revert_at {
     steps_in(now.bytes, revert_at) == steps_in(was.bytes, revert_at)
   }
-}
-
-proof fn a_seal_stays(was: flash.Buffer, now: flash.Buffer, at: Int) {
-  require 0 <= at <= flash.sector_size - seal_size
-  require every i in at..at + seal_size { now[i] == was[i] }
-
-  claim seal_in(now, at) == seal_in(was, at)
-
-  prove now[at..at + seal_size] == was[at..at + seal_size]
 }

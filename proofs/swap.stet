@@ -155,10 +155,6 @@ proof fn a_copied_step_can_be_marked(
         and journal.entries(now) == journal.entries(was).with_steps(swap.direction, more) {
       swap.loses_nothing(journal, was, now) and swap.has_reached(journal, now, index)
     }
-  } by {
-    prove swap.marks(journal, now) == more
-    prove last_marked(more, swap.sectors()) == index
-    prove swap.incoming_sectors(more, now) == swap.incoming_sectors(marks, was)
   }
 }
 

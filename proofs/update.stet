@@ -168,7 +168,6 @@ proof fn a_status_mark_moves_no_firmware(update: Update, was: Contents, status: 
     swap.nothing_moves_before_a_mark(update.swap(:install), entries.install_steps, was)
     swap.nothing_moves_before_a_mark(update.swap(:revert), entries.revert_steps, was)
     prove moved.is_on(now)
-    prove moved.new_sectors(now) == update.new_sectors(was)
   }
 }
 
@@ -188,11 +187,8 @@ internal proof fn a_flip_moves_no_firmware(
   prove update_in(now, layout) == update_in(was, layout)
   if update_in(was, layout) is some(update) {
     entries = update.journal.entries(was)
-    prove update.journal.entries(now) == entries
     swap.journals_hold_no_image(update.swap(:install), entries.install_steps, sector, was, now)
     swap.journals_hold_no_image(update.swap(:revert), entries.revert_steps, sector, was, now)
-    prove update.old_sectors(now) == update.old_sectors(was)
-    prove update.new_sectors(now) == update.new_sectors(was)
   }
 }
 
