@@ -100,4 +100,4 @@ The proofs are of the installer's real code, for every layout and image, and for
 
 The tests also try the whole promise on that chip. They cut every operation of small updates and first installs in six ways, and every operation of each recovery too. They flip a bit in each sector of the slots and the scratch at each point of an install and of a revert. And they compare generated histories of cuts, chunked downloads and flipped bits with a model.
 
-test/flips.stet compares the answers, slots, writes and erases of a machine that has flips with one that has none. It flips every bit of both journals in five histories, and a bit of each byte in use before and after every cut of an update. It also runs random histories with three cuts and a wrong bit that moves.
+The scripts test/flips_*.stet compare the answers, slots, writes and erases of a machine that has flips with one that has none. They flip every bit of both journals in five histories, and a bit of each byte in use before and after every cut of an update. They also run random histories with three cuts and a wrong bit that moves.

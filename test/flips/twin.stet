@@ -2,26 +2,31 @@
 // without them. It knows nothing of the journal's format.
 
 import fwswap { Download }
-import random
 import fwswap/flash { Flash, Interrupted, Layout, erased, scratch_sector, sector_size }
 import fwswap/image
 import fwswap/simulator { Chip, Cut, Span, Tear }
 
 const layout = Layout { slot_sectors: 4 }
-const journal_bytes = scratch_sector * sector_size
+pub const journal_bytes = scratch_sector * sector_size
 const images = List.filled_by(4, n => image.pack(u32(n), List.filled(10_000, u8(n))))
 
 // `finish` sends a whole image to the download that was begun, if there is one.
-type Call = boot | confirm | stage(Size) | begin | finish(Size)
+pub type Call = boot | confirm | stage(Size) | begin | finish(Size)
 
 // `flip` is a bit of the journals that goes wrong before the call, as any earlier one comes right.
-data Step { call: Call, flip: Size? = none, outage: Outage? = none }
+pub data Step { call: Call, flip: Size? = none, outage: Outage? = none }
 
 // With no tear, a cut write to a journal clears just one bit, so that it looks like a flip.
-data Outage { after: Size, tear: Tear?, seed: u64 = 0 }
+pub data Outage { after: Size, tear: Tear?, seed: u64 = 0 }
 
 // All that can be seen of a call.
-data Answer { said: Text, status: fwswap.Status, slots: List<u8>, operations: Size, erases: Int }
+pub data Answer {
+  said: Text,
+  status: fwswap.Status,
+  slots: List<u8>,
+  operations: Size,
+  erases: Int,
+}
 
 // A chip, what has happened to its journals, and the download that was begun on it.
 data Machine {
@@ -94,7 +99,7 @@ fn Machine.note_cut(edit self, span: Span, outage: Outage) {
   if outage.tear is none { @chip.damage(0, start + Int(outage.seed % u64(span.size))) }
 }
 
-fn run(history: [Step]) -> List<Answer> {
+pub fn run(history: [Step]) -> List<Answer> {
   var machine = Machine(), answers = List<Answer>()
   for step in history { answers.push(machine.take_step(step)) }
   answers
@@ -102,9 +107,9 @@ fn run(history: [Step]) -> List<Answer> {
 
 // A history with no flips, and each way that it can go. A flip may decide whether a cut write
 // counts.
-data Trial { history: List<Step>, allowed: List<List<Answer>> }
+pub data Twin { history: List<Step>, allowed: List<List<Answer>> }
 
-fn Trial.new(history: [Step]) -> Trial {
+pub fn Twin.new(history: [Step]) -> Twin {
   var versions: List<List<Step>> = [copy history]
   for at, step in history {
     outage = step.outage else continue
@@ -116,11 +121,11 @@ fn Trial.new(history: [Step]) -> Trial {
     }))
   }
 
-  Trial { history, allowed: versions.map(version => run(version)) }
+  Twin { history, allowed: versions.map(version => run(version)) }
 }
 
 // Each flip is the position of a step, and a bit.
-fn Trial.check(self, flips: [(Size, Size)]) {
+pub fn Twin.check(self, flips: [(Size, Size)]) {
   var flipped = copy @history
   for (at, bit) in flips { flipped[at].flip = bit }
   if @allowed.has(run(flipped)) { return }
@@ -128,26 +133,11 @@ fn Trial.check(self, flips: [(Size, Size)]) {
   panic("a flip made a difference to that history")
 }
 
-fn uncut(calls: [Call]) -> List<Step> { calls.map(call => Step { call }) }
-
-fn flip_every_bit(before: [Step], after: [Call]) {
-  trial = Trial(before + uncut(after))
-  for bit in 0..8 * journal_bytes { trial.check([(before.size, bit)]) }
-}
-
-// The histories of tests/journal_flips.tests, which says what their answers are.
-fn flip_every_bit_in_five_histories() {
-  cut_boot = Step { call: :boot, outage: Outage { after: 8, tear: :head } }
-  flip_every_bit(uncut([:stage(2)]), [:boot, :boot])
-  flip_every_bit(uncut([:stage(2)]) + [cut_boot], [:boot, :boot])
-  flip_every_bit(uncut([:stage(2), :boot]), [:boot])
-  flip_every_bit(uncut([:stage(2), :stage(3), :boot, :confirm]), [:boot])
-  flip_every_bit([], [:boot, :stage(2), :boot, :confirm, :stage(3), :boot, :boot])
-}
+pub fn uncut(calls: [Call]) -> List<Step> { calls.map(call => Step { call }) }
 
 // Returns the bytes of the journals that an update and its revert write, and those that follow
 // them.
-fn bytes_in_use() -> List<Size> {
+pub fn bytes_in_use() -> List<Size> {
   var machine = Machine()
   for step in uncut([:stage(2), :boot, :boot, :stage(3), :boot, :boot]) {
     _ = machine.take_step(step)
@@ -157,50 +147,4 @@ fn bytes_in_use() -> List<Size> {
   List
     .filled_by(journal_bytes, at => Size(at))
     .filter(at => journals[..at + 1].last_items(33).any(byte => byte != erased))
-}
-
-fn flip_around_every_cut(bytes: [Size], edit rng: random.Rng) {
-  life = uncut([:begin, :finish(2), :boot, :boot, :stage(3), :boot, :confirm, :begin])
-  answers = run(life)
-  for at, step in life {
-    operations = answers[at].operations - (answers.get(at - 1)?.operations else 0)
-    for after in 0..operations {
-      for tear in [none, some(Tear.all[rng.below(Tear.all.size)])] {
-        cut = Step { ..step, outage: Outage { after, tear, seed: rng.next() } }
-        trial = Trial(life[..at] + [cut] + uncut([:boot, :boot]))
-        for byte in bytes {
-          for flip_at in at..at + 3 { trial.check([(flip_at, 8 * byte + rng.below(8))]) }
-        }
-      }
-    }
-  }
-}
-
-// Calls come in any order, cuts often tear the same mark again, and the wrong bit moves.
-fn flip_in_a_random_history(bytes: [Size], edit rng: random.Rng) {
-  calls: [Call; 8] = [:boot, :boot, :boot, :boot, :confirm, :stage(2), :begin, :finish(3)]
-  var history = uncut([:stage(0)])
-  for _ in 0..9 { history.push(Step { call: calls[rng.below(calls.size)] }) }
-  first_cut = rng.below(history.size - 3)
-  for edit step in history[first_cut..first_cut + 3] {
-    after = rng.below(if rng.below(2) == 0 { 3 } else { 30 })
-    tear = if rng.below(2) == 0 { none } else { some(Tear.all[rng.below(Tear.all.size)]) }
-    step.outage = Outage { after, tear, seed: rng.next() }
-  }
-
-  trial = Trial(history)
-  for _ in 0..100 {
-    trial.check(List.filled_by(3, _ => {
-      byte = bytes[rng.below(bytes.size)]
-      (rng.below(history.size), 8 * byte + rng.below(8))
-    }))
-  }
-}
-
-fn main() {
-  var rng = random.new(1)
-  flip_every_bit_in_five_histories()
-  bytes = bytes_in_use()
-  flip_around_every_cut(bytes, edit rng)
-  for _ in 0..500 { flip_in_a_random_history(bytes, edit rng) }
 }
