@@ -1,21 +1,26 @@
 # Notes
 
 ## Open questions
-- **Is a bit that flips back a flickering cell?** We take it to be one only if it's next to a byte whose write was cut. A mark is written around a flipped bit, and if a cut lets that write clear just one more, the mark only counts while the flipped bit stays wrong. Any other wrong bit may come right, and another may then go wrong.
+None.
 
 ## Rules that must always hold
 1. Wherever the power fails, even during recovery or a revert, my machine next runs a complete old or new firmware.
 2. I can get the old firmware back until the new one has confirmed itself.
 3. A damaged update is refused before anything moves.
 4. New firmware gets one trial boot at most. If it doesn't confirm itself it's swapped out, and if it does it stays.
-5. Nothing is written to flash that hasn't been properly erased, and no erase is wasted: a swap costs at most three for each sector that differs, and an ordinary boot costs none.
+5. Nothing is written to flash that hasn't been properly erased, and no erase is wasted: a swap costs at most three for each sector that differs, an ordinary boot costs none, and an interrupted download that's resumed costs at most two more, apart from those for bytes past the image's end.
 6. The installer works in one sector's worth of memory, however large the image is. That's one sector's buffer, and 1.5 KiB of call frames.
 7. `confirm` never gives up my old firmware for an image that's damaged.
-8. One flipped bit in the journals never costs me my firmware, keeps an update that I didn't confirm, or starts one that I didn't ask for.
+8. One flipped bit in the journals never costs me my firmware, keeps an update that I didn't confirm, or starts one that I didn't ask for. Nor does it change a download's progress.
+9. However often a download is interrupted, the bytes that it calls saved are just those that I sent for that image, and sending the rest stages what an unbroken download would have.
 
 ## Other rules
 - Beginning a download cancels any update that's staged, and any download that's under way, even if the new one then turns out to be damaged. `stage` only begins one for a complete image that fits, so it reports damage before it reports being busy.
-- A download that was interrupted starts again from its first byte.
+- Every download saves the image's first whole sectors as they're written. A cut may lose the sector that it was working on, but never an earlier one.
+- Progress ends when the image is staged, when a download begins from the first byte, or when finishing finds a wrong checksum. A cut in that finish may leave it for the next one to end.
+- Resuming carries on only if all 24 bytes of the header match the saved one, and otherwise it begins a new download. It reports a damaged header before it reports being busy. Unless it fails, it abandons any download that's still open.
+- Resuming takes at most one erase and four writes, and a cut in it loses nothing that was saved of the same image. A saved sector isn't erased or written again.
+- Saved bytes aren't checked until the download is finished, so damage to them only shows then.
 - Bytes after the end of an image are ignored, as long as they fit in the slot.
 - Versions are only labels, so an older or equal one installs like any other.
 - An update that's damaged after its download is refused once, at boot, and isn't tried again.
@@ -26,4 +31,4 @@
 - Once an update is settled, damaged firmware gives `NoFirmware`, even if the spare slot has a whole image.
 - A trial is marked before the firmware starts, so a cut in that mark or just after it may use the trial up.
 - If the old firmware is missing or damaged when a revert is due, or is damaged during it, the unconfirmed update stays.
-- Cells that flicker between reads, a record that's forged by a cut erase, and checksum collisions are outside the promise.
+- Cells that flicker between reads, a record that's forged by a cut erase, and checksum collisions are outside the promise. A wrong bit that flips back, next to a byte whose write was cut, is a flickering cell.
