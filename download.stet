@@ -158,6 +158,7 @@ fn Download.write_in_one_sector(edit self, edit device: Device, piece: [u8]) fai
   if offset == 0 { device.erase(sector) }
   device.write(sector, offset, piece)
   @written += piece.size
+  if @written % sector_size == 0 { @journal.mark_filled(edit device, @written / sector_size) }
 }
 
 spec fn Download.may_change(self, sector: Int) -> Bool {
@@ -231,6 +232,35 @@ fn Download.check_is_live(self, edit device: Device) fails DownloadError | Inter
   }
 
   if @is_torn or Journal.latest(edit device) != @journal { fail DownloadError.abandoned }
+}
+
+// An image whose download hasn't been finished, and how many of its first bytes are on the chip.
+pub data Progress { version: u32, size: ImageSize, saved: Size }
+
+// Returns how much of an unfinished download has been saved, if any has.
+pub fn progress(layout: Layout) -> Progress? fails Interrupted uses Flash {
+  var device = Device.unknown()
+  progress_on(edit device, layout)
+}
+
+internal fn progress_on(edit device: Device, layout: Layout) -> Progress? fails Interrupted {
+  latest = try Journal.latest(edit device)
+  if latest.request(edit device, layout) is not none { return none }
+  filled = latest.filled_sectors(edit device)
+  unfinished = image.parse_header(spare_header(edit device, layout), layout) catch Damage(_) {
+    return none
+  }
+
+  // Sectors that padding has filled are marked too, since a download doesn't look at its bytes.
+  saved = min(filled, unfinished.size / sector_size) * sector_size
+  if saved == 0 { return none }
+  Progress { version: unfinished.version, size: unfinished.size, saved }
+}
+
+fn spare_header(edit device: Device, layout: Layout) -> [u8; header_size] fails Interrupted {
+  var header = [u8(0); header_size]
+  device.read(layout.sector(:spare, 0), 0, edit header)
+  header
 }
 
 // Downloads an image that's already in memory. If it's damaged, nothing on the chip changes.

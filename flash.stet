@@ -30,8 +30,8 @@ pub port Flash {
   erase(sector: Size) fails Interrupted
 }
 
-// The progress marks of a swap and of its revert have to fit in one journal sector.
-pub const max_slot_sectors = 332
+// The progress marks of a download, its swap and its revert have to fit in one journal sector.
+pub const max_slot_sectors = 284
 
 pub type SlotSectors = Int where 1 <= it <= max_slot_sectors
 

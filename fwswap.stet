@@ -18,7 +18,7 @@ import ./device { Contents, Device, changes_only, joined, slot_bytes, slot_secto
 import ./flash {
   Buffer, Flash, Interrupted, Layout, SectorCount, Slot, scratch_sector, sector_size,
 }
-import ./image { Damage, Image, firmware_in, image_in }
+import ./image { Damage, Image, ImageSize, firmware_in, header_size, image_in }
 import ./journal { Direction, Journal, Request, latest_in }
 import ./swap { Swap }
 

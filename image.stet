@@ -135,8 +135,7 @@ internal fn check_bytes(bytes: [u8], layout: Layout) fails Damage {
   claim succeeds == (image_in(bytes) is not none and bytes.size <= layout.slot_size())
 
   if bytes.size > layout.slot_size() { fail Damage.too_large }
-  if bytes.size < header_size { fail Damage.truncated }
-  image = parse_header(bytes[..header_size], layout)
+  image = parse_header(bytes, layout)
   if bytes.size < image.size { fail Damage.truncated }
   if crc64(0, bytes[magic_at..image.size]) != bytes.load_le64(0) { fail Damage.wrong_checksum }
 }
@@ -164,9 +163,9 @@ internal proof fn a_changed_byte_is_caught(bytes: [u8], at: Int, byte: u8) {
   if at >= 8 { crc.crc64_shows_change(0, bytes[8..size], at - 8, byte) }
 }
 
-fn parse_header(header: [u8], layout: Layout) -> Image fails Damage {
-  require header.size == header_size
-
+// Returns the image that these bytes say they're the start of, if it would fit.
+internal fn parse_header(header: [u8], layout: Layout) -> Image fails Damage {
+  if header.size < header_size { fail :truncated }
   if not header[magic_at..].starts_with(magic) { fail :not_an_image }
   payload_size = header.load_le64(payload_size_at)
   if payload_size > u64(layout.slot_size() - header_size) { fail :too_large }

@@ -2,11 +2,12 @@
 //
 // Each update gets one journal sector, which is erased once and then only added to.
 //
-//     0    a record of the update's generation, written when its download begins
-//     32   a record of how many sectors each image takes, written when the download is complete
-//     64   where that record goes instead, if a bit of its first place has flipped by then
-//     96   a mark for each status that the update has reached
-//     112  a mark for each finished step of the install, and then the same for the revert
+//     0     a record of the update's generation, written when its download begins
+//     32    a record of how many sectors each image takes, written when the download is complete
+//     64    where that record goes instead, if a bit of its first place has flipped by then
+//     96    a mark for each status that the update has reached
+//     112   a mark for each finished step of the install, and then the same for the revert
+//     3520  a mark for each sector that the download has filled, of which only the last counts
 //
 // A record is two sealed copies of a value, so one flipped bit leaves one of them whole.
 //
@@ -31,6 +32,7 @@ const request_at = 32
 const spare_request_at = 64
 const milestones_at = 96
 const steps_at = 112
+const filled_at = steps_at + 12 * max_slot_sectors
 
 // How far the latest update has got. An update reaches its statuses in this order.
 pub type Status =
@@ -273,6 +275,21 @@ pub fn Journal.mark_step(
   @mark(edit device, step_offset(direction, index, step))
 }
 
+// Returns how many of the spare slot's first sectors the download has filled.
+pub fn Journal.filled_sectors(self, edit device: Device) -> SectorCount fails Interrupted {
+  for index in reverse 0..max_slot_sectors {
+    if @is_marked(edit device, filled_offset(index + 1)) { return index + 1 }
+  }
+
+  0
+}
+
+pub fn Journal.mark_filled(self, edit device: Device, sectors: SectorCount) fails Interrupted {
+  require sectors > 0
+
+  @mark(edit device, filled_offset(sectors))
+}
+
 fn Journal.is_marked(self, edit device: Device, offset: Size) -> Bool fails Interrupted {
   require offset + mark_size <= flash.sector_size
 
@@ -318,6 +335,8 @@ fn Journal.mark(self, edit device: Device, offset: Size) fails Interrupted {
 fn step_offset(direction: Direction, index: SectorCount, step: Step) -> Size {
   steps_at + mark_size * (3 * (Int(direction) * max_slot_sectors + index) + Int(step))
 }
+
+fn filled_offset(sectors: SectorCount) -> Size { filled_at + mark_size * (sectors - 1) }
 
 fn record_of(value: u32) -> [u8; record_size] {
   claim result == seal(value) + seal(value)

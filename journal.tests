@@ -85,6 +85,19 @@ test "every step of the largest slot has a mark of its own" with Flash = Chip(sm
   }
 
   expect journal.status(edit device) == :staged and Journal.latest(edit device) == journal
+  expect journal.filled_sectors(edit device) == 0
+}
+
+test "every sector of the largest slot can be marked as filled" with Flash = Chip(small) {
+  var device = Device.unknown()
+  journal = start_next()
+  for sectors in 1..=max_slot_sectors {
+    expect journal.filled_sectors(edit device) == sectors - 1
+    journal.mark_filled(edit device, sectors)
+  }
+
+  expect journal.filled_sectors(edit device) == max_slot_sectors
+  expect start_next().filled_sectors(edit device) == 0
 }
 
 test "one zero isn't a mark, and the mark is written around it" with Flash = Chip(small) {

@@ -1,5 +1,6 @@
 import random
 import ../flash { Layout, sector_size }
+import ../fwswap { Download, Status, boot, progress }
 import ../image
 
 pub const layout = Layout { slot_sectors: 4 }
@@ -12,3 +13,16 @@ pub fn firmware(version: u32, size: Size = 2 * sector_size) -> List<u8> {
 
 // Returns an image of three sectors, each of whose payload's bytes is its version.
 pub fn plain_firmware(version: u8) -> List<u8> { image.pack(version, List.filled(10_000, version)) }
+
+pub fn booted() -> (u32, Status) {
+  started = boot(layout)
+  (started.image.version, started.status)
+}
+
+// Begins a download, writes these bytes in chunks of 1,000, and drops it.
+pub fn drop_after(bytes: [u8]) {
+  var download = Download.begin(layout)
+  for chunk in bytes.chunks(1000) { download.write(chunk) }
+}
+
+pub fn saved() -> Size { progress(layout)?.saved else 0 }

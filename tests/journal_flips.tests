@@ -1,14 +1,9 @@
 // What a machine does after a bit flips in one of its journals.
 
 import ../flash { Flash, Interrupted, scratch_sector }
-import ../fwswap { Status, boot, confirm, stage, status }
+import ../fwswap { boot, confirm, stage, status }
 import ../simulator { Chip, Cut }
-import ./helpers { layout, plain_firmware }
-
-fn booted() -> (u32, Status) {
-  started = boot(layout)
-  (started.image.version, started.status)
-}
+import ./helpers { booted, layout, plain_firmware }
 
 // Returns a chip that runs v1, and has v2 staged.
 fn staged() -> Chip {
