@@ -169,7 +169,8 @@ spec fn Download.found_itself_latest(self) -> Bool {
   last Journal.latest returned latest and latest == @journal
 }
 
-// Checks what was written, and asks the next boot to install it.
+// Checks what was written, and asks the next boot to install it. A wrong checksum also ends the
+// download's progress.
 pub fn Download.finish(take self) -> Image fails Damage | DownloadError | Interrupted uses Flash {
   claim never uses Flash except [Download.finish_on]
   claim Download.finish_on.calls.size == 1 and Download.finish_on(old self, _) called
@@ -212,7 +213,12 @@ internal fn Download.finish_on(self, edit device: Device) -> Image
   @check_is_live(edit device)
 
   var buffer = [u8(0); sector_size]
-  update = image.check(edit device, @layout, :spare, @written, edit buffer)
+  update = image.check(edit device, @layout, :spare, @written, edit buffer) catch Damage(damage) {
+    // The bad byte may be one that was saved, so the next try has to send them all again.
+    if damage == :wrong_checksum { @journal.mark_discarded(edit device) }
+    fail damage
+  }
+
   old_sectors = image.find(edit device, @layout, :running, edit buffer)?.sectors() else 0
   request = Request { new_sectors: update.sectors(), old_sectors }
   proof if device.is_accurate {

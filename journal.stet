@@ -8,6 +8,7 @@
 //     96    a mark for each status that the update has reached
 //     112   a mark for each finished step of the install, and then the same for the revert
 //     3520  a mark for each sector that the download has filled, of which only the last counts
+//     4088  a mark that discards those sectors, since their image didn't match its checksum
 //
 // A record is two sealed copies of a value, so one flipped bit leaves one of them whole.
 //
@@ -33,6 +34,7 @@ const spare_request_at = 64
 const milestones_at = 96
 const steps_at = 112
 const filled_at = steps_at + 12 * max_slot_sectors
+const discarded_at = filled_at + mark_size * max_slot_sectors
 
 // How far the latest update has got. An update reaches its statuses in this order.
 pub type Status =
@@ -275,8 +277,9 @@ pub fn Journal.mark_step(
   @mark(edit device, step_offset(direction, index, step))
 }
 
-// Returns how many of the spare slot's first sectors the download has filled.
+// Returns how many of the spare slot's first sectors the download has filled, and not discarded.
 pub fn Journal.filled_sectors(self, edit device: Device) -> SectorCount fails Interrupted {
+  if @is_marked(edit device, discarded_at) { return 0 }
   for index in reverse 0..max_slot_sectors {
     if @is_marked(edit device, filled_offset(index + 1)) { return index + 1 }
   }
@@ -288,6 +291,10 @@ pub fn Journal.mark_filled(self, edit device: Device, sectors: SectorCount) fail
   require sectors > 0
 
   @mark(edit device, filled_offset(sectors))
+}
+
+pub fn Journal.mark_discarded(self, edit device: Device) fails Interrupted {
+  @mark(edit device, discarded_at)
 }
 
 fn Journal.is_marked(self, edit device: Device, offset: Size) -> Bool fails Interrupted {

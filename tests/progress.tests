@@ -68,3 +68,24 @@ test "a cut in one large chunk loses only the sector that it was working on" {
   expect (begun - 1) * sector_size <= kept <= begun * sector_size
   expect Flash.slot(:spare).starts_with(update[..kept])
 }
+
+test "finishing too early keeps the progress" {
+  var download = Download.begin(layout)
+  download.write(plain_firmware(2)[..9000])
+  operations = Flash.operations
+  expect download.finish() fails Damage.truncated
+  expect saved() == 8192 and Flash.operations == operations
+}
+
+fn garbled_download() -> Download {
+  var download = Download.begin(layout), garbled = plain_firmware(2)
+  garbled[each(0, 5000, 10_023)] ^= 1
+  download.write(garbled)
+  download
+}
+
+test "a wrong checksum ends the progress, for no erase" {
+  expect garbled_download().finish() fails Damage.wrong_checksum
+  expect progress(layout) is none and Flash.erases() == 1 + 3
+  expect booted() == (1, :idle) and progress(layout) is none
+}
