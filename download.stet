@@ -11,7 +11,7 @@ table needs_spare_slot(status: Status) -> Bool {
 // Why an update can't be downloaded, however good its image is.
 pub type DownloadError =
   | busy       // The last update hasn't been confirmed or reverted yet.
-  | abandoned  // This download was interrupted, or another has begun since.
+  | abandoned  // This download was interrupted, or another has begun or been resumed since.
 
 pub DownloadError is Shown {
   fn text(self) -> Text {
@@ -22,7 +22,8 @@ pub DownloadError is Shown {
   }
 }
 
-// An update that's being written to the spare slot as it arrives. Dropping it cancels the update.
+// An update that's being written to the spare slot as it arrives. Dropping it stages nothing,
+// but its whole sectors stay saved for `Download.resume`.
 pub unique type Download {
   internal readonly layout: Layout,
   journal: Journal,
@@ -30,10 +31,10 @@ pub unique type Download {
   internal readonly is_torn: Bool,
 } where written <= layout.slot_size()
 
-// Gives up whatever is in the spare slot, including an update that's staged there.
+// Gives up whatever is in the spare slot, including an update that's staged or partly saved there.
 pub fn Download.begin(layout: Layout) -> Download fails DownloadError | Interrupted uses Flash {
   claim never uses Flash except [Download.begin_on]
-  claim Download.begin_on.calls.size == 1 and Download.begin_on(_, layout) called
+  claim Download.begin_on.calls.size == 1 and Download.begin_on(_, layout, 0) called
   claim fails == Download.begin_on failed _
   claim if succeeds { Download.begin_on returned result }
   claim if succeeds { found_no_unsettled_update() }
@@ -41,14 +42,16 @@ pub fn Download.begin(layout: Layout) -> Download fails DownloadError | Interrup
   claim before Flash.write(sector, _, _) { sector < scratch_sector and found_no_unsettled_update() }
 
   var device = Device.unknown()
-  Download.begin_on(edit device, layout)
+  Download.begin_on(edit device, layout, kept: 0)
 }
 
-internal fn Download.begin_on(edit device: Device, layout: Layout) -> Download
+// Keeps the first `kept` sectors of the spare slot.
+internal fn Download.begin_on(edit device: Device, layout: Layout, kept: SectorCount) -> Download
     fails DownloadError | Interrupted {
   spec was = state_of(old device.contents, layout)
   spec is_busy = was.status is :installing | :on_trial | :reverting | :restoring
 
+  require kept <= layout.slot_sectors
   proved require if device.is_accurate {
     is_sound(device.contents, layout)
       and not journal.forges_a_journal(device.debris, device.contents)
@@ -58,7 +61,7 @@ internal fn Download.begin_on(edit device: Device, layout: Layout) -> Download
   claim if device.is_accurate { old device.is_accurate and is_sound(device.contents, layout) }
   claim if device.is_accurate and not fails Interrupted(_) { fails == is_busy }
   claim if succeeds {
-    result.layout == layout and result.written == 0 and not result.is_torn
+    result.layout == layout and result.written == kept * sector_size and not result.is_torn
   }
 
   claim if device.is_accurate and succeeds { result.is_open(device.contents) }
@@ -75,7 +78,29 @@ internal fn Download.begin_on(edit device: Device, layout: Layout) -> Download
 
   latest = Journal.latest(edit device)
   proof if device.is_accurate { a_new_journal_moves_no_firmware(layout, device.contents) }
-  Download { layout, journal: Journal.start(edit device, latest), written: 0, is_torn: false }
+  started = Journal.start(edit device, latest, kept)
+  Download { layout, journal: started, written: kept * sector_size, is_torn: false }
+}
+
+// Returns a download of the image that starts with `header`, and the byte from which to send it.
+// That's the first that isn't saved, or 0 if what's saved is of some other image.
+pub fn Download.resume(layout: Layout, header: [u8]) -> (Download, Size)
+    fails Damage | DownloadError | Interrupted uses Flash {
+  var device = Device.unknown()
+  Download.resume_on(edit device, layout, header)
+}
+
+internal fn Download.resume_on(
+  edit device: Device,
+  layout: Layout,
+  header: [u8],
+) -> (Download, Size) fails Damage | DownloadError | Interrupted {
+  _ = image.parse_header(header, layout)
+  is_same_image = spare_header(edit device, layout) == header[..header_size]
+  from = if is_same_image { progress_on(edit device, layout)?.saved else 0 } else { 0 }
+
+  // A new journal abandons any open download, and has no mark or request that a cut has torn.
+  (Download.begin_on(edit device, layout, kept: from / sector_size), from)
 }
 
 spec fn found_no_unsettled_update() -> Bool {

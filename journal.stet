@@ -1,6 +1,7 @@
 // The record of an update's progress, which survives a power cut at any point, and a flipped bit.
 //
-// Each update gets one journal sector, which is erased once and then only added to.
+// Each update gets one journal sector, which is erased once and then only added to. A download
+// that's resumed gets a new one, which takes over the last mark of a filled sector.
 //
 //     0     a record of the update's generation, written when its download begins
 //     32    a record of how many sectors each image takes, written when the download is complete
@@ -117,8 +118,10 @@ pub fn Journal.latest(edit device: Device) -> Journal? fails Interrupted {
   Journal { generation }
 }
 
-// Begins the journal of a new update, which replaces `latest` once this has finished.
-pub fn Journal.start(edit device: Device, latest: Journal?) -> Journal fails Interrupted {
+// Begins the journal of a download that has `filled` sectors already. It replaces `latest` once
+// this has finished.
+pub fn Journal.start(edit device: Device, latest: Journal?, filled: SectorCount = 0) -> Journal
+    fails Interrupted {
   spec next = successor(latest)
 
   proved require if device.is_accurate {
@@ -142,6 +145,9 @@ pub fn Journal.start(edit device: Device, latest: Journal?) -> Journal fails Int
   proof writing_a_generation(journal.generation, device.debris, is_cut: true)
   proof if device.is_accurate { starting_a_journal(device.contents) }
   device.erase(journal.sector())
+
+  // The generation comes last, so that the journal never counts without what it takes over.
+  if filled > 0 { journal.mark_filled(edit device, filled) }
   device.write(journal.sector(), generation_at, record_of(journal.generation))
   prove journal == next
   prove device.contents[journal.sector()]

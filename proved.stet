@@ -149,7 +149,7 @@ pub fn Machine.begin(edit self) {
 
   proof fwswap.the_slots_hold_the_firmware(@device.contents, @layout)
   @download = none
-  @download = Download.begin_on(edit @device, @layout)
+  @download = Download.begin_on(edit @device, @layout, kept: 0)
   (@trial, @sent) = (:not_yet, proof_only([]))
 }
 

@@ -26,3 +26,11 @@ pub fn drop_after(bytes: [u8]) {
 }
 
 pub fn saved() -> Size { progress(layout)?.saved else 0 }
+
+// Resumes, sends what isn't saved and finishes. Returns the byte that it sent from.
+pub fn send_the_rest(bytes: [u8]) -> Size {
+  var (download, from) = Download.resume(layout, bytes[..image.header_size])
+  download.write(bytes[from..])
+  _ = download.finish()
+  from
+}

@@ -1,6 +1,6 @@
 // Exports each of the installer's calls to C, so that ../stack.sh can ask how much stack they need.
 
-import fwswap { Boot, Download, DownloadError, NoFirmware, Status }
+import fwswap { Boot, Download, DownloadError, NoFirmware, Progress, Status }
 import fwswap/flash { Interrupted, Layout }
 import fwswap/image { Damage, Image }
 
@@ -14,8 +14,15 @@ export fn stage(layout: Layout, bytes: [u8]) -> Image fails Damage | DownloadErr
   fwswap.stage(layout, bytes)
 }
 
+export fn progress(layout: Layout) -> Progress? fails Interrupted { fwswap.progress(layout) }
+
 export fn begin(layout: Layout) -> Download fails DownloadError | Interrupted {
   Download.begin(layout)
+}
+
+export fn resume(layout: Layout, header: [u8]) -> (Download, Size)
+    fails Damage | DownloadError | Interrupted {
+  Download.resume(layout, header)
 }
 
 export fn write(edit download: Download, chunk: [u8]) fails Damage | DownloadError | Interrupted {
