@@ -4,8 +4,10 @@ import random
 import fwswap/simulator { Tear }
 import ./flips/twin { Call, Outage, Step, Twin, bytes_in_use, uncut }
 
-fn flip_in_a_random_history(bytes: [Size], edit rng: random.Rng) {
-  calls: [Call; 8] = [:boot, :boot, :boot, :boot, :confirm, :stage(2), :begin, :finish(3)]
+const updates: List<Call> = [:boot, :boot, :boot, :boot, :confirm, :stage(2), :begin, :finish(3)]
+const retries: List<Call> = [:boot, :stage(2), :resume(2), :resume(3), :finish(2), :finish(3)]
+
+fn flip_in_a_random_history(calls: [Call], bytes: [Size], edit rng: random.Rng) {
   var history = uncut([:stage(0)])
   for _ in 0..9 { history.push(Step { call: calls[rng.below(calls.size)] }) }
   first_cut = rng.below(history.size - 3)
@@ -27,5 +29,6 @@ fn flip_in_a_random_history(bytes: [Size], edit rng: random.Rng) {
 fn main() {
   var rng = random.new(1)
   bytes = bytes_in_use()
-  for _ in 0..500 { flip_in_a_random_history(bytes, edit rng) }
+  for _ in 0..500 { flip_in_a_random_history(updates, bytes, edit rng) }
+  for _ in 0..250 { flip_in_a_random_history(retries, bytes, edit rng) }
 }

@@ -1,7 +1,7 @@
 // Puts one machine through thousands of interrupted updates of a realistic size, and another
 // through some of the largest. It fails unless every boot runs exactly the bytes that it should.
 
-import fwswap { Boot }
+import fwswap { Boot, Download }
 import random
 import fwswap/flash { Flash, Interrupted, Layout, max_slot_sectors, sector_size }
 import fwswap/image
@@ -17,13 +17,23 @@ fn Machine.plan_cut(edit self, operations: Int) {
 
 fn Machine.download(edit self, update: [u8]) {
   layout = @chip.layout
-  @plan_cut(2 * update.size.ceil_div(sector_size))
+  @plan_cut(3 * update.size / sector_size)
   _ = with Flash = edit @chip { fwswap.stage(layout, update) } catch Interrupted(_) {}
   if @chip.has_power { panic("the download wasn't interrupted") }
   @cuts += 1
 
+  // Half of the downloads start again, and the others carry on.
   @chip.plug_in()
-  _ = with Flash = edit @chip { fwswap.stage(layout, update) }
+  starts_again = @rng.below(2) == 0
+  _ = with Flash = edit @chip {
+    if starts_again { fwswap.stage(layout, update) } else { resume(layout, update) }
+  }
+}
+
+fn resume(layout: Layout, update: [u8]) -> image.Image {
+  var (download, from) = Download.resume(layout, update)
+  download.write(update[from..])
+  download.finish()
 }
 
 // Keeps switching the machine on, and cutting its power, until a boot gets through.

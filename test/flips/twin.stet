@@ -2,6 +2,7 @@
 // without them. It knows nothing of the journal's format.
 
 import fwswap { Download }
+import random
 import fwswap/flash { Flash, Interrupted, Layout, erased, scratch_sector, sector_size }
 import fwswap/image
 import fwswap/simulator { Chip, Cut, Span, Tear }
@@ -10,8 +11,9 @@ const layout = Layout { slot_sectors: 4 }
 pub const journal_bytes = scratch_sector * sector_size
 const images = List.filled_by(4, n => image.pack(u32(n), List.filled(10_000, u8(n))))
 
-// `finish` sends a whole image to the download that was begun, if there is one.
-pub type Call = boot | confirm | stage(Size) | begin | finish(Size)
+// Each number is an image's version. `write` sends its next 1,000 bytes to the download that was
+// begun or resumed, if there is one, and `finish` sends all the rest.
+pub type Call = boot | confirm | stage(Size) | begin | resume(Size) | write(Size) | finish(Size)
 
 // `flip` is a bit of the journals that goes wrong before the call, as any earlier one comes right.
 pub data Step { call: Call, flip: Size? = none, outage: Outage? = none }
@@ -23,6 +25,7 @@ pub data Outage { after: Size, tear: Tear?, seed: u64 = 0 }
 pub data Answer {
   said: Text,
   status: fwswap.Status,
+  progress: fwswap.Progress?,
   slots: List<u8>,
   operations: Size,
   erases: Int,
@@ -34,6 +37,7 @@ data Machine {
   wrong_bit: Size? = none,
   was_cut: List<Bool> = List.filled(journal_bytes, false),
   download: Download? = none,
+  sent: Size = 0,
 }
 
 fn Machine.new() -> Machine { Machine { chip: Chip(layout, images[1]) } }
@@ -51,15 +55,26 @@ fn Machine.flip(edit self, bit: Size) {
   @wrong_bit = bit
 }
 
-fn make(call: Call, edit download: Download?) -> Text {
+fn make(call: Call, edit download: Download?, edit sent: Size) -> Text {
   match call {
     :boot => return "{fwswap.boot(layout)}"
     :confirm => fwswap.confirm(layout)
     :stage(version) => return "{fwswap.stage(layout, images[version])}"
-    :begin => download = Download.begin(layout)
+    :begin => (download, sent) = (Download.begin(layout), 0)
+    :resume(version) => {
+      (resumed, from) = Download.resume(layout, images[version])
+      (download, sent) = (resumed, from)
+      return "from {from}"
+    }
+    :write(version) => {
+      edit begun = download else return "no download"
+      chunk = images[version][sent..].first_items(1000)
+      begun.write(chunk)
+      sent += chunk.size
+    }
     :finish(version) => {
       var begun = download.take() else return "no download"
-      begun.write(images[version])
+      begun.write(images[version][sent..])
       return "{begun.finish()}"
     }
   }
@@ -74,7 +89,7 @@ fn Machine.take_step(edit self, step: Step) -> Answer {
   }))
 
   erases = [@chip.erases_of(0), @chip.erases_of(1)]
-  said = with Flash = edit @chip { make(step.call, edit @download) } catch e { "{e}" }
+  said = with Flash = edit @chip { make(step.call, edit @download, edit @sent) } catch e { "{e}" }
   for sector, earlier in erases {
     if @chip.erases_of(sector) > earlier { @note_erase(sector) }
   }
@@ -82,9 +97,9 @@ fn Machine.take_step(edit self, step: Step) -> Answer {
   if step.outage is some(outage) and @chip.torn_write is some(span) { @note_cut(span, outage) }
 
   @chip.plug_in()
-  status = with Flash = edit @chip { fwswap.status(layout) }
+  (status, progress) = with Flash = edit @chip { (fwswap.status(layout), fwswap.progress(layout)) }
   slots = @chip.slot(:running) + @chip.slot(:spare)
-  Answer { said, status, slots, operations: @chip.operations, erases: @chip.erases() }
+  Answer { said, status, progress, slots, operations: @chip.operations, erases: @chip.erases() }
 }
 
 fn Machine.note_erase(edit self, sector: Size) {
@@ -134,6 +149,22 @@ pub fn Twin.check(self, flips: [(Size, Size)]) {
 }
 
 pub fn uncut(calls: [Call]) -> List<Step> { calls.map(call => Step { call }) }
+
+// Checks a cut in each operation of a step, which is followed by `later`. A bit of each byte that's
+// in use flips before that step, or before one of the next two.
+pub fn flip_around_every_cut(life: [Call], at: Size, later: [Call], edit rng: random.Rng) {
+  (bytes, earlier, answers) = (bytes_in_use(), uncut(life[..at]), run(uncut(life)))
+  operations = answers[at].operations - (answers.get(at - 1)?.operations else 0)
+  for after in 0..operations {
+    for tear in [none, some(Tear.all[rng.below(Tear.all.size)])] {
+      cut = Step { call: life[at], outage: Outage { after, tear, seed: rng.next() } }
+      unflipped = Twin(earlier + [cut] + uncut(later))
+      for byte in bytes {
+        for flip_at in at..at + 3 { unflipped.check([(flip_at, 8 * byte + rng.below(8))]) }
+      }
+    }
+  }
+}
 
 // Returns the bytes of the journals that an update and its revert write, and those that follow
 // them.
