@@ -3,7 +3,7 @@
 // Its firmware is a recipe, padded to a realistic size. A real machine would jump to the running
 // slot where this one reads the recipe from it.
 
-import fwswap { Boot }
+import fwswap { Boot, Download }
 import random
 import fwswap/flash { Flash, Interrupted, Layout }
 import fwswap/image
@@ -52,6 +52,24 @@ fn download(edit chip: Chip, bytes: [u8]) {
   Console.print("  Downloaded v{staged.version}, {staged.size.with_commas()} bytes.")
 }
 
+// Fetches whatever the machine doesn't have yet, in packets. It's the same for a first try.
+fn fetch(edit chip: Chip, bytes: [u8], cut: Cut? = none) {
+  chip.plug_in(cut)
+  staged = with Flash = edit chip {
+    var (resumed, from) = Download.resume(layout, bytes[..image.header_size])
+    Console.print("  Downloading from byte {from.with_commas()}.")
+    for packet in bytes[from..].chunks(1460) { resumed.write(packet) }
+    resumed.finish()
+  } catch Interrupted(_) {
+    chip.plug_in()
+    saved = with Flash = edit chip { fwswap.progress(layout)?.saved else 0 }
+    Console.print("  Unplugged with {saved.with_commas()} bytes saved.")
+    return
+  }
+
+  Console.print("  Downloaded v{staged.version}, {staged.size.with_commas()} bytes.")
+}
+
 fn main() {
   var chip = Chip(layout, firmware(1, "an espresso at 90 °C"))
   Console.print("Monday: out of the box.")
@@ -75,5 +93,12 @@ fn main() {
 
   Console.print("Friday: off and on again, and then the toaster is back.")
   switch_on(edit chip, Cut { after: 400, tear: :bits })
+  switch_on(edit chip)
+
+  Console.print("Saturday: the bug is fixed, but the plug is pulled with 95% of it downloaded.")
+  fixed = firmware(5, "a lungo at 92 °C")
+  fetch(edit chip, fixed, Cut { after: 408, tear: :head })
+  switch_on(edit chip)
+  fetch(edit chip, fixed)
   switch_on(edit chip)
 }
