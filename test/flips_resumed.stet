@@ -18,7 +18,7 @@ fn main() {
   // begun with has a wrong checksum.
   retry: List<Call> = [:resume(2), :finish(2), :boot]
   for version in [2, 3] {
-    resumed = dropped + [Call.resume(2), :finish(version)]
+    resumed = copy dropped + [Call.resume(2), :finish(version)]
     for at in dropped.size..resumed.size { flip_around_every_cut(resumed, at, retry, edit rng) }
   }
 }

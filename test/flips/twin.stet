@@ -153,12 +153,12 @@ pub fn uncut(calls: [Call]) -> List<Step> { calls.map(call => Step { call }) }
 // Checks a cut in each operation of a step, which is followed by `later`. A bit of each byte that's
 // in use flips before that step, or before one of the next two.
 pub fn flip_around_every_cut(life: [Call], at: Size, later: [Call], edit rng: random.Rng) {
-  (bytes, earlier, answers) = (bytes_in_use(), uncut(life[..at]), run(uncut(life)))
+  (bytes, answers) = (bytes_in_use(), run(uncut(life)))
   operations = answers[at].operations - (answers.get(at - 1)?.operations else 0)
   for after in 0..operations {
     for tear in [none, some(Tear.all[rng.below(Tear.all.size)])] {
       cut = Step { call: life[at], outage: Outage { after, tear, seed: rng.next() } }
-      unflipped = Twin(earlier + [cut] + uncut(later))
+      unflipped = Twin(uncut(life[..at]) + [cut] + uncut(later))
       for byte in bytes {
         for flip_at in at..at + 3 { unflipped.check([(flip_at, 8 * byte + rng.below(8))]) }
       }
