@@ -85,11 +85,17 @@ pub spec data Entries {
   // How many of each sector's steps are marked, or -1 if its marks are out of order.
   install_steps: List<Int>,
   revert_steps: List<Int>,
+  filled_sectors: Int,
+  is_discarded: Bool,
   // It was properly erased, and one flipped bit can't change any of the above.
   is_sturdy: Bool,
 }
 
 pub spec fn Journal.entries(self, contents: Contents) -> Entries { entries_in(contents[@sector()]) }
+
+pub spec fn Entries.kept_sectors(self) -> Int {
+  if @is_discarded { 0 } else { @filled_sectors }
+}
 
 pub spec fn Entries.steps(self, direction: Direction) -> [Int] {
   if direction == :install { @install_steps } else { @revert_steps }
@@ -133,27 +139,34 @@ pub fn Journal.start(edit device: Device, latest: Journal?, filled: SectorCount 
   claim changes_only(next.sector(), old device.contents, device.contents)
   claim if succeeds { result == next }
 
-  // Either the latest journal still counts, or a new one with nothing in it does.
+  // Either the latest journal still counts, or a new one with just those sectors in it does.
   claim if device.is_accurate {
     journals_are_sound(device.contents)
       and ((fails and latest_in(device.contents) == latest)
-        or (latest_in(device.contents) == next and next.is_fresh(device.contents)))
+        or (latest_in(device.contents) == next
+          and next.is_fresh(device.contents)
+          and next.has_filled(device.contents, filled)))
   }
 
   journal = Journal { generation: if latest is some(last) { last.generation +% 1 } else { 0 } }
-  proof writing_a_generation(journal.generation, device.debris, is_cut: false)
-  proof writing_a_generation(journal.generation, device.debris, is_cut: true)
+  proof a_blank_sector_has_no_journal()
   proof if device.is_accurate { starting_a_journal(device.contents) }
   device.erase(journal.sector())
 
   // The generation comes last, so that the journal never counts without what it takes over.
   if filled > 0 { journal.mark_filled(edit device, filled) }
+  spec prepared = device.contents[journal.sector()]
+  proof if device.is_accurate {
+    writing_a_generation(prepared, journal.generation, device.debris, is_cut: false)
+    writing_a_generation(prepared, journal.generation, device.debris, is_cut: true)
+  }
+
   device.write(journal.sector(), generation_at, record_of(journal.generation))
   prove journal == next
   prove device.contents[journal.sector()]
-    == with_record(blank_sector(), generation_at, journal.generation, device.debris, false)
-  prove next.entries(device.contents).generation == next.generation
-  prove next.is_fresh(device.contents)
+    == with_record(prepared, generation_at, journal.generation, device.debris, false)
+  prove if device.is_accurate { next.entries(device.contents).generation == next.generation }
+  prove if device.is_accurate { next.is_fresh(device.contents) }
   journal
 }
 
@@ -285,8 +298,17 @@ pub fn Journal.mark_step(
 
 // Returns how many of the spare slot's first sectors the download has filled, and not discarded.
 pub fn Journal.filled_sectors(self, edit device: Device) -> SectorCount fails Interrupted {
+  spec entries = @entries(old device.contents)
+
+  claim if device.is_accurate { old device.is_accurate }
+  claim if device.is_accurate and succeeds { result == entries.kept_sectors() }
+
   if @is_marked(edit device, discarded_at) { return 0 }
   for index in reverse 0..max_slot_sectors {
+    invariant if device.is_accurate {
+      old device.is_accurate and not entries.is_discarded and entries.filled_sectors <= index
+    }
+
     if @is_marked(edit device, filled_offset(index + 1)) { return index + 1 }
   }
 
@@ -294,12 +316,41 @@ pub fn Journal.filled_sectors(self, edit device: Device) -> SectorCount fails In
 }
 
 pub fn Journal.mark_filled(self, edit device: Device, sectors: SectorCount) fails Interrupted {
-  require sectors > 0
+  spec was = @entries(old device.contents)
 
+  require sectors > 0
+  proved require if device.is_accurate { was.is_sturdy and was.filled_sectors < sectors }
+
+  claim changes_only(@sector(), old device.contents, device.contents)
+  claim if device.is_accurate {
+    old device.is_accurate and @adds_only_progress(old device.contents, device.contents)
+  }
+
+  claim if device.is_accurate {
+    @entries(device.contents) == Entries { ..was, filled_sectors: sectors }
+      or (fails and @entries(device.contents) == was)
+  }
+
+  proof if device.is_accurate { marking_a_filled_sector(device.contents[@sector()], sectors) }
   @mark(edit device, filled_offset(sectors))
 }
 
 pub fn Journal.mark_discarded(self, edit device: Device) fails Interrupted {
+  spec was = @entries(old device.contents)
+
+  proved require if device.is_accurate { was.is_sturdy and not was.is_discarded }
+
+  claim changes_only(@sector(), old device.contents, device.contents)
+  claim if device.is_accurate {
+    old device.is_accurate and @adds_only_progress(old device.contents, device.contents)
+  }
+
+  claim if device.is_accurate {
+    @entries(device.contents) == Entries { ..was, is_discarded: true }
+      or (fails and @entries(device.contents) == was)
+  }
+
+  proof if device.is_accurate { marking_a_discard(device.contents[@sector()]) }
   @mark(edit device, discarded_at)
 }
 

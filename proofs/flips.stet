@@ -78,6 +78,7 @@ proof fn a_flip_changes_no_entry(was: Sector, bit: Bit) {
   prove status_in(now.bytes) == status_in(was.bytes)
   prove steps_in(now.bytes, steps_at + 6 * max_slot_sectors)
     == steps_in(was.bytes, steps_at + 6 * max_slot_sectors)
+  the_same_marks_fill_as_many(was.bytes, now.bytes)
 }
 
 proof fn a_flip_is_remembered(was: Sector, bit: Bit) {

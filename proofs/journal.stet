@@ -8,7 +8,7 @@ pub spec fn entries_in(sector: Sector) -> Entries {
 
   claim result.install_steps.size == max_slot_sectors
     and result.revert_steps.size == max_slot_sectors
-  claim result.status != :idle
+  claim result.status != :idle and 0 <= result.filled_sectors <= max_slot_sectors
 
   Entries {
     generation: record_in(sector.bytes, 0),
@@ -16,6 +16,8 @@ pub spec fn entries_in(sector: Sector) -> Entries {
     status: status_in(sector.bytes),
     install_steps: steps_in(sector.bytes, 112),
     revert_steps: steps_in(sector.bytes, 112 + 6 * max_slot_sectors),
+    filled_sectors: last_filled(sector.bytes, max_slot_sectors),
+    is_discarded: has_mark(sector.bytes, 4088),
     is_sturdy: is_sturdy(sector),
   }
 }
@@ -107,6 +109,24 @@ spec fn count_marks(bytes: flash.Buffer, at: Int) -> Int {
   }
 }
 
+// The most sectors, up to `limit`, that a mark says are filled.
+spec fn last_filled(bytes: flash.Buffer, limit: Int) -> Int {
+  opaque
+
+  require 0 <= limit <= max_slot_sectors
+
+  claim result == 0 or (0 < result <= limit and has_filled_mark(bytes, result))
+  claim every later in result + 1..limit + 1 { not has_filled_mark(bytes, later) }
+
+  if limit == 0 or has_filled_mark(bytes, limit) { limit } else { last_filled(bytes, limit - 1) }
+}
+
+spec fn has_filled_mark(bytes: flash.Buffer, sectors: Int) -> Bool {
+  require 0 < sectors <= max_slot_sectors
+
+  has_mark(bytes, 3520 + 2 * (sectors - 1))
+}
+
 // The journal that counts, which is one that the other doesn't follow.
 pub spec fn latest_in(contents: Contents) -> Journal? {
   (even, odd) = (entries_in(contents[0]).generation, entries_in(contents[1]).generation)
@@ -150,11 +170,19 @@ pub spec fn completes_a_forgery(now: Sector, contents: Contents) -> Bool {
     and latest_in(contents) != successor(Journal { generation })
 }
 
-// It has nothing but its generation.
+// It has nothing but its generation, and its download's progress.
 pub spec fn Journal.is_fresh(self, contents: Contents) -> Bool { is_fresh(contents[@sector()]) }
 
 spec fn is_fresh(sector: Sector) -> Bool {
-  entries_in(sector).is_sturdy and is_unwritten(sector, request_at, flash.sector_size)
+  entries_in(sector).is_sturdy and is_unwritten(sector, request_at, filled_at)
+}
+
+pub spec fn Journal.has_filled(self, contents: Contents, sectors: Int) -> Bool {
+  @entries(contents).filled_sectors == sectors and not @entries(contents).is_discarded
+}
+
+pub spec fn Journal.adds_only_progress(self, was: Contents, now: Contents) -> Bool {
+  differs_only_in(filled_at, flash.sector_size, was[@sector()], now[@sector()])
 }
 
 // These bytes are erased, but for a bit that may have flipped.
@@ -179,13 +207,15 @@ pub proof fn a_fresh_journal_is_empty(journal: Journal, contents: Contents) {
   sector = contents[journal.sector()]
   unwritten_has_no_record(sector, request_at)
   unwritten_has_no_record(sector, spare_request_at)  // A request could be in either place.
-  prove every at in milestones_at..flash.sector_size - 1 { not has_mark(sector.bytes, at) } by {
+  prove every at in milestones_at..filled_at - 1 { not has_mark(sector.bytes, at) } by {
     a_sure_mark_reads_as_written(sector, at)
   }
 }
 
 pub proof fn a_blank_sector_has_no_journal() {
   claim entries_in(blank_sector()).generation is none and entries_in(blank_sector()).is_sturdy
+  claim entries_in(blank_sector()).filled_sectors == 0
+    and not entries_in(blank_sector()).is_discarded
 
   unwritten_has_no_record(blank_sector(), generation_at)
   prove is_sturdy(blank_sector())
@@ -255,13 +285,19 @@ proof fn tearing_keeps_ones(
   claim (left.load_le32(at) & sealed.load_le32(at)) == sealed.load_le32(at)
 }
 
-proof fn writing_a_generation(generation: u32, debris: Debris, is_cut: Bool) {
-  spec now = with_record(blank_sector(), generation_at, generation, debris, is_cut)
+proof fn writing_a_generation(sector: Sector, generation: u32, debris: Debris, is_cut: Bool) {
+  spec now = with_record(sector, generation_at, generation, debris, is_cut)
+
+  require is_fresh(sector)
 
   claim is_fresh(now)
+  claim entries_in(now).filled_sectors == entries_in(sector).filled_sectors
+  claim entries_in(now).is_discarded == entries_in(sector).is_discarded
   claim entries_in(now).generation == generation or (is_cut and entries_in(now).generation is none)
 
-  writing_a_record(blank_sector(), generation_at, generation, debris, is_cut)
+  writing_a_record(sector, generation_at, generation, debris, is_cut)
+  other_entries_stay(generation_at, record_size, sector, now)
+  prove is_sturdy(now)
 }
 
 proof fn starting_a_journal(was: Contents) {
@@ -371,6 +407,54 @@ proof fn marking_a_step(sector: Sector, direction: Direction, index: SectorCount
   }
 }
 
+proof fn marking_a_filled_sector(sector: Sector, sectors: SectorCount) {
+  spec was = entries_in(sector)
+  spec at = filled_offset(sectors)
+
+  require was.is_sturdy and was.filled_sectors < sectors
+
+  claim not has_mark(sector.bytes, at)
+  claim every now: Sector {
+    if is_marking(sector, now, at) {
+      entries_in(now)
+        == if has_mark(now.bytes, at) { Entries { ..was, filled_sectors: sectors } } else { was }
+    }
+  } by {
+    other_entries_stay(at, at + mark_size, sector, now)
+    prove is_sturdy(now)
+    prove every other in 1..max_slot_sectors + 1 {
+      other == sectors or has_filled_mark(now.bytes, other) == has_filled_mark(sector.bytes, other)
+    }
+
+    prove last_filled(now.bytes, max_slot_sectors)
+      == if has_filled_mark(now.bytes, sectors) { sectors } else { was.filled_sectors }
+  }
+}
+
+proof fn marking_a_discard(sector: Sector) {
+  spec was = entries_in(sector)
+
+  require was.is_sturdy and not was.is_discarded
+
+  claim not has_mark(sector.bytes, discarded_at)
+  claim every now: Sector {
+    if is_marking(sector, now, discarded_at) {
+      entries_in(now) == Entries { ..was, is_discarded: has_mark(now.bytes, discarded_at) }
+    }
+  } by {
+    other_entries_stay(discarded_at, discarded_at + mark_size, sector, now)
+    prove is_sturdy(now)
+  }
+}
+
+proof fn the_same_marks_fill_as_many(was: flash.Buffer, now: flash.Buffer) {
+  require every sectors in 1..max_slot_sectors + 1 {
+    has_filled_mark(now, sectors) == has_filled_mark(was, sectors)
+  }
+
+  claim last_filled(now, max_slot_sectors) == last_filled(was, max_slot_sectors)
+}
+
 spec fn differs_only_in(from: Int, to: Int, was: Sector, now: Sector) -> Bool {
   now.is_half_erased == was.is_half_erased and every at in 0..flash.sector_size {
     from <= at < to
@@ -405,7 +489,13 @@ proof fn other_entries_stay(from: Int, to: Int, was: Sector, now: Sector) {
     steps_in(now.bytes, steps_at) == steps_in(was.bytes, steps_at)
   }
 
-  claim if to <= revert_at {
+  claim if to <= revert_at or filled_at <= from {
     steps_in(now.bytes, revert_at) == steps_in(was.bytes, revert_at)
+  }
+
+  claim if to <= filled_at or discarded_at <= from {
+    last_filled(now.bytes, max_slot_sectors) == last_filled(was.bytes, max_slot_sectors)
+  } by {
+    the_same_marks_fill_as_many(was.bytes, now.bytes)
   }
 }
