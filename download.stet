@@ -49,7 +49,8 @@ pub fn Download.begin(layout: Layout) -> Download fails DownloadError | Interrup
 internal fn Download.begin_on(edit device: Device, layout: Layout, kept: SectorCount) -> Download
     fails DownloadError | Interrupted {
   spec was = state_of(old device.contents, layout)
-  spec is_busy = was.status is :installing | :on_trial | :reverting | :restoring
+  spec is_busy = was.is_busy()
+  spec carried = slot_bytes(old device.contents, layout, :spare)[..kept * sector_size]
 
   require kept <= layout.slot_sectors
   proved require if device.is_accurate {
@@ -64,7 +65,19 @@ internal fn Download.begin_on(edit device: Device, layout: Layout, kept: SectorC
     result.layout == layout and result.written == kept * sector_size and not result.is_torn
   }
 
-  claim if device.is_accurate and succeeds { result.is_open(device.contents) }
+  claim if device.is_accurate and succeeds {
+    result.is_open(device.contents) and result.received(device.contents) == carried
+  }
+
+  // Any other download has an earlier journal, and so it's abandoned.
+  claim if device.is_accurate and succeeds {
+    latest_in(device.contents) == journal.successor(latest_in(old device.contents))
+  }
+
+  claim if device.is_accurate {
+    filled = filled_bytes(device.contents, layout)
+    filled == carried or (fails and filled == filled_bytes(old device.contents, layout))
+  }
 
   // Either nothing has changed, or the running firmware is all that the machine has.
   claim if device.is_accurate {
@@ -86,6 +99,16 @@ internal fn Download.begin_on(edit device: Device, layout: Layout, kept: SectorC
 // That's the first that isn't saved, or 0 if what's saved is of some other image.
 pub fn Download.resume(layout: Layout, header: [u8]) -> (Download, Size)
     fails Damage | DownloadError | Interrupted uses Flash {
+  claim never uses Flash except [Download.resume_on]
+  claim Download.resume_on.calls.size == 1 and Download.resume_on(_, layout, header) called
+  claim fails == Download.resume_on failed _
+  claim if succeeds { Download.resume_on returned result }
+  claim if header_in(header, layout) is none { fails Damage(_) and has_only_read() }
+  claim if succeeds { found_no_unsettled_update() }
+  claim before Flash.erase(sector) { sector < scratch_sector and found_no_unsettled_update() }
+  claim before Flash.write(sector, _, _) { sector < scratch_sector and found_no_unsettled_update() }
+  claim Flash.erase.calls.size <= 1 and Flash.write.calls.size <= 2
+
   var device = Device.unknown()
   Download.resume_on(edit device, layout, header)
 }
@@ -95,9 +118,57 @@ internal fn Download.resume_on(
   layout: Layout,
   header: [u8],
 ) -> (Download, Size) fails Damage | DownloadError | Interrupted {
+  spec was = state_of(old device.contents, layout)
+  spec filled = filled_bytes(old device.contents, layout)
+  spec carried = saved_of(filled, header, layout)
+
+  proved require if device.is_accurate {
+    is_sound(device.contents, layout)
+      and not journal.forges_a_journal(device.debris, device.contents)
+  }
+
+  claim never uses Device.new
+  claim if device.is_accurate { old device.is_accurate and is_sound(device.contents, layout) }
+  claim if device.is_accurate and not fails Interrupted(_) {
+    fails == (header_in(header, layout) is none or was.is_busy())
+  }
+
+  claim if succeeds { result.0.layout == layout and not result.0.is_torn }
+
+  // It carries on after just the bytes that were saved of this image.
+  claim if device.is_accurate and succeeds {
+    result.0.is_open(device.contents)
+      and result.0.received(device.contents) == carried
+      and result.1 == carried.size
+  }
+
+  claim if device.is_accurate and succeeds {
+    latest_in(device.contents) == journal.successor(latest_in(old device.contents))
+  }
+
+  claim if device.is_accurate {
+    now = filled_bytes(device.contents, layout)
+    now == carried or (fails and now == filled)
+  }
+
+  // A cut loses none of them.
+  claim if device.is_accurate and carried.size > 0 {
+    progress_in(filled_bytes(device.contents, layout), layout) == progress_in(filled, layout)
+  }
+
+  claim if device.is_accurate {
+    now = state_of(device.contents, layout)
+    (fails and now == was) or (not was.is_busy() and now == idle_state(old device.contents, layout))
+  }
+
   _ = image.parse_header(header, layout)
   is_same_image = spare_header(edit device, layout) == header[..header_size]
   from = if is_same_image { progress_on(edit device, layout)?.saved else 0 } else { 0 }
+  prove if device.is_accurate {
+    carried == slot_bytes(device.contents, layout, :spare)[..from / sector_size * sector_size]
+  }
+
+  proof what_is_saved_has_the_same_progress(filled, header, layout)
 
   // A new journal abandons any open download, and has no mark or request that a cut has torn.
   (Download.begin_on(edit device, layout, kept: from / sector_size), from)
@@ -121,9 +192,13 @@ pub fn Download.write(edit self, chunk: [u8]) fails Damage | DownloadError | Int
   claim every Download.write_on(download, _, _) failed _ { download == self }
   claim terminates
 
-  // Only the spare slot changes, and only while this is the latest download.
+  // Only its journal and the sectors that it hasn't filled change, and only while this is the
+  // latest download.
   claim before Flash.erase(sector) { (old self).may_change(sector) }
-  claim before Flash.write(sector, _, _) { (old self).may_change(sector) }
+  claim before Flash.write(sector, _, _) {
+    (old self).may_change(sector)
+      or (sector == (old self).journal.sector() and (old self).found_itself_latest())
+  }
 
   var device = Device.unknown()
   @write_on(edit device, chunk)
@@ -137,7 +212,7 @@ internal fn Download.write_on(edit self, edit device: Device, chunk: [u8])
 
   claim never uses Device.new
   claim if device.is_accurate { old device.is_accurate and @is_open(device.contents) }
-  claim changes_only_the_spare_slot(@layout, old device.contents, device.contents)
+  claim @changes_only_its_own(old device.contents, device.contents)
   claim if succeeds { @received(device.contents) == earlier + chunk }
   claim if device.is_accurate and not fails Interrupted(_) {
     succeeds == (not old @is_torn and earlier.size + chunk.size <= @layout.slot_size())
@@ -149,14 +224,38 @@ internal fn Download.write_on(edit self, edit device: Device, chunk: [u8])
     @is_torn or (@received(device.contents) == earlier and not old @is_torn)
   }
 
+  // Even after a cut, it has only saved what it was sent, and has lost one sector's work at most.
+  claim if old @is_torn or (fails and not @is_torn) { device.contents == old device.contents }
+  claim if device.is_accurate and not old @is_torn {
+    filled = filled_bytes(device.contents, @layout)
+    filled.is_prefix_of(earlier + chunk)
+      and filled.size >= earlier.size / sector_size * sector_size
+      and is_untouched_after(
+        filled.size / sector_size,
+        @layout,
+        old device.contents,
+        device.contents,
+      )
+  }
+
+  proof if device.is_accurate { whole_sectors_are_filled(self, device.contents) }
   @check_is_live(edit device)
   if chunk.size > @layout.slot_size() - @written { fail Damage.too_large }
 
   @is_torn = true  // This stays set if the chip fails.
   var rest = chunk
   while not rest.is_empty() {
-    invariant changes_only_the_spare_slot(@layout, old device.contents, device.contents)
-    invariant @received(device.contents) + rest == earlier + chunk
+    invariant @changes_only_its_own(old device.contents, device.contents)
+    invariant @received(device.contents) + rest == earlier + chunk and @written >= earlier.size
+    invariant is_untouched_after(
+      @written / sector_size,
+      @layout,
+      old device.contents,
+      device.contents,
+    )
+    invariant if device.is_accurate {
+      old device.is_accurate and @is_latest(device.contents) and @can_go_on(device.contents)
+    }
 
     size = min(rest.size, sector_size - @written % sector_size)
     @write_in_one_sector(edit device, rest[..size])
@@ -164,30 +263,44 @@ internal fn Download.write_on(edit self, edit device: Device, chunk: [u8])
   }
 
   @is_torn = false
+  proof if device.is_accurate { whole_sectors_are_filled(self, device.contents) }
 }
 
 fn Download.write_in_one_sector(edit self, edit device: Device, piece: [u8]) fails Interrupted {
+  spec earlier = (old self).received(old device.contents)
+  spec index = old @written / sector_size
+
   require 0 < piece.size <= sector_size - @written % sector_size
   require @written + piece.size <= @layout.slot_size()
-  proved require if device.is_accurate { @has_room(device.contents) }
+  proved require if device.is_accurate {
+    @is_latest(device.contents) and @can_go_on(device.contents)
+  }
 
-  claim changes_only_the_spare_slot(@layout, old device.contents, device.contents)
-  claim if device.is_accurate and succeeds { @has_room(device.contents) }
+  claim @changes_only_its_own(old device.contents, device.contents)
+  claim is_untouched_after(index, @layout, old device.contents, device.contents)
+  claim if device.is_accurate { old device.is_accurate and @is_latest(device.contents) }
+  claim if device.is_accurate and succeeds { @can_go_on(device.contents) }
   claim if succeeds { @written == old @written + piece.size }
-  claim if succeeds {
-    @received(device.contents) == (old self).received(old device.contents) + piece
+  claim if succeeds { @received(device.contents) == earlier + piece }
+  claim if device.is_accurate {
+    filled = filled_bytes(device.contents, @layout)
+    filled.is_prefix_of(earlier + piece) and filled.size >= index * sector_size
   }
 
   sector = @layout.sector(:spare, @written / sector_size)
   offset = @written % sector_size
+  proof if device.is_accurate { the_next_sector_is_not_saved(self, device.contents) }
   if offset == 0 { device.erase(sector) }
   device.write(sector, offset, piece)
   @written += piece.size
+  prove @received(device.contents) == earlier + piece
+  proof if device.is_accurate { progress_marks_keep_it_latest(self, device.contents) }
   if @written % sector_size == 0 { @journal.mark_filled(edit device, @written / sector_size) }
 }
 
 spec fn Download.may_change(self, sector: Int) -> Bool {
-  @layout.sector(:spare, 0) <= sector < @layout.sector_count() and @found_itself_latest()
+  @layout.sector(:spare, 0) + @written / sector_size <= sector < @layout.sector_count()
+    and @found_itself_latest()
 }
 
 spec fn Download.found_itself_latest(self) -> Bool {
@@ -204,9 +317,12 @@ pub fn Download.finish(take self) -> Image fails Damage | DownloadError | Interr
   claim Flash.erase never called
   claim before Flash.write(sector, _, _) {
     sector < scratch_sector
-      and image.check(slot: :spare) returned _
+      and (image.check(slot: :spare) returned _
+        or image.check(slot: :spare) failed Damage.wrong_checksum)
       and (old self).found_itself_latest()
   }
+
+  claim before Journal.write_request(_, _, _) { image.check(slot: :spare) returned _ }
 
   var device = Device.unknown()
   @finish_on(edit device)
@@ -217,6 +333,7 @@ internal fn Download.finish_on(self, edit device: Device) -> Image
   spec was = state_of(old device.contents, @layout)
   spec received = @received(old device.contents)
   spec is_complete = not @is_torn and image_in(received) is not none
+  spec has_every_byte = not @is_torn and image.is_all_there(received, @layout)
 
   proved require if device.is_accurate { @is_open(device.contents) }
 
@@ -235,10 +352,23 @@ internal fn Download.finish_on(self, edit device: Device) -> Image
         and now == State { ..was, status: :staged, new_firmware: firmware_in(received) })
   }
 
+  // The progress ends if the whole image was there, right or wrong. Otherwise nothing changes.
+  claim if device.is_accurate and not has_every_byte { device.contents == old device.contents }
+  claim if device.is_accurate and has_every_byte {
+    filled = filled_bytes(device.contents, @layout)
+    filled.size == 0
+      or (fails Interrupted(_) and filled == filled_bytes(old device.contents, @layout))
+  }
+
   @check_is_live(edit device)
 
   var buffer = [u8(0); sector_size]
   update = image.check(edit device, @layout, :spare, @written, edit buffer) catch Damage(damage) {
+    proof if device.is_accurate {
+      progress_marks_keep_it_latest(self, device.contents)
+      an_open_download_is_idle(self, device.contents)
+    }
+
     // The bad byte may be one that was saved, so the next try has to send them all again.
     if damage == :wrong_checksum { @journal.mark_discarded(edit device) }
     fail damage
@@ -248,6 +378,8 @@ internal fn Download.finish_on(self, edit device: Device) -> Image
   request = Request { new_sectors: update.sectors(), old_sectors }
   proof if device.is_accurate {
     journal.a_fresh_journal_is_empty(@journal, device.contents)
+    progress_marks_keep_it_latest(self, device.contents)
+    image.a_complete_image_is_all_there(received, @layout)
     a_request_stages_what_was_received(self, device.contents, request)
   }
 
@@ -270,11 +402,23 @@ pub data Progress { version: u32, size: ImageSize, saved: Size }
 
 // Returns how much of an unfinished download has been saved, if any has.
 pub fn progress(layout: Layout) -> Progress? fails Interrupted uses Flash {
+  claim has_only_read()
+  claim progress_on.calls.size == 1 and progress_on(_, layout) called
+  claim fails == progress_on failed _
+  claim if succeeds { progress_on returned result }
+
   var device = Device.unknown()
   progress_on(edit device, layout)
 }
 
 internal fn progress_on(edit device: Device, layout: Layout) -> Progress? fails Interrupted {
+  claim never uses Device.new
+  claim if device.is_accurate { old device.is_accurate }
+  claim if succeeds and result is some(found) { found.saved <= layout.slot_size() }
+  claim if device.is_accurate and succeeds {
+    result == progress_in(filled_bytes(device.contents, layout), layout)
+  }
+
   latest = try Journal.latest(edit device)
   if latest.request(edit device, layout) is not none { return none }
   filled = latest.filled_sectors(edit device)
@@ -289,6 +433,11 @@ internal fn progress_on(edit device: Device, layout: Layout) -> Progress? fails 
 }
 
 fn spare_header(edit device: Device, layout: Layout) -> [u8; header_size] fails Interrupted {
+  claim if device.is_accurate { old device.is_accurate }
+  claim if device.is_accurate and succeeds {
+    result == slot_bytes(device.contents, layout, :spare)[..header_size]
+  }
+
   var header = [u8(0); header_size]
   device.read(layout.sector(:spare, 0), 0, edit header)
   header

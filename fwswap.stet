@@ -18,7 +18,7 @@ import ./device { Contents, Device, changes_only, joined, slot_bytes, slot_secto
 import ./flash {
   Buffer, Flash, Interrupted, Layout, SectorCount, Slot, scratch_sector, sector_size,
 }
-import ./image { Damage, Image, ImageSize, firmware_in, header_size, image_in }
+import ./image { Damage, Image, ImageSize, firmware_in, header_in, header_size, image_in }
 import ./journal { Direction, Journal, Request, latest_in }
 import ./swap { Swap }
 
@@ -127,6 +127,9 @@ internal fn boot_on(edit device: Device, layout: Layout) -> Boot fails NoFirmwar
   claim if device.is_accurate and was.status == :staged and was.new_firmware is none {
     device.contents[scratch_sector..] == (old device.contents)[scratch_sector..]
   }
+
+  // A download's progress stays as it was.
+  claim if device.is_accurate and was.status == :idle { device.contents == old device.contents }
 
   // An ordinary boot changes nothing.
   claim if device.is_accurate and was.status == was.status_after_boot() { has_only_read() }

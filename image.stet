@@ -57,6 +57,19 @@ internal spec fn image_in(bytes: [u8]) -> Image? {
   Image { version: bytes.load_le32(12), size }
 }
 
+// The image whose header these bytes start with, if it would fit in a slot.
+internal spec fn header_in(bytes: [u8], layout: Layout) -> Image? {
+  if bytes.size < 24 or bytes[8..12] != "FWS1" { return none }
+  size = 24 + Int(bytes.load_le64(16))
+  if size > layout.slot_size() { return none }
+  Image { version: bytes.load_le32(12), size }
+}
+
+// They reach the end of the image that their header describes, whether or not it's damaged.
+internal spec fn is_all_there(bytes: [u8], layout: Layout) -> Bool {
+  header_in(bytes, layout) is some(image) and image.size <= bytes.size
+}
+
 // The bytes of the complete image that these start with.
 internal spec fn firmware_in(bytes: [u8]) -> [u8]? { bytes[..(try image_in(bytes)).size] }
 
@@ -97,6 +110,9 @@ internal fn check(
   // It accepts every complete image, and nothing else.
   claim if device.is_accurate and succeeds { image_in(bytes[..written]) == result }
   claim if device.is_accurate and fails Damage(_) { image_in(bytes[..written]) is none }
+  claim if device.is_accurate and fails Damage(damage) {
+    (damage == :wrong_checksum) == is_all_there(bytes[..written], layout)
+  }
 
   if written < header_size { fail Damage.truncated }
   device.read(layout.sector(slot, 0), 0, edit buffer[..header_size])
@@ -165,6 +181,14 @@ internal proof fn a_changed_byte_is_caught(bytes: [u8], at: Int, byte: u8) {
 
 // Returns the image that these bytes say they're the start of, if it would fit.
 internal fn parse_header(header: [u8], layout: Layout) -> Image fails Damage {
+  claim if succeeds {
+    header_in(header, layout) == result
+  } else {
+    header_in(header, layout) is none
+  }
+
+  claim never fails :wrong_checksum
+
   if header.size < header_size { fail :truncated }
   if not header[magic_at..].starts_with(magic) { fail :not_an_image }
   payload_size = header.load_le64(payload_size_at)
@@ -180,4 +204,10 @@ internal proof fn what_follows_is_ignored(bytes: [u8], size: Int) {
 
   claim image_in(bytes[..size]) == if fits { image_in(bytes) } else { none }
   claim firmware_in(bytes[..size]) == if fits { firmware_in(bytes) } else { none }
+}
+
+internal proof fn a_complete_image_is_all_there(bytes: [u8], layout: Layout) {
+  require image_in(bytes) is not none and bytes.size <= layout.slot_size()
+
+  claim is_all_there(bytes, layout)
 }

@@ -2,8 +2,9 @@
 
 import ./device { Bit, Contents, Debris, Device, blank_sector, slot_bytes }
 import ./flash { Flash, Interrupted, Layout, scratch_sector }
-import ./fwswap { Boot, Download, NoFirmware, is_sound, state_of }
-import ./image { firmware_in }
+import ./fwswap { Boot, Download, NoFirmware, Progress }
+import ./fwswap { filled_bytes, is_sound, progress_in, saved_of, state_of }
+import ./image { firmware_in, image_in }
 import ./journal
 import ./simulator { Chip }
 
@@ -18,7 +19,8 @@ pub type Machine {
   trial: Trial = :not_yet,
   // The factory's firmware, or else the last to be confirmed.
   trusted: ProofOnly<List<u8>>,
-  // The chunks that the latest download accepted.
+  // The bytes that were sent for the latest image, over all of its tries. Resuming goes back to the
+  // byte that it says to send from.
   sent: ProofOnly<List<u8>> = proof_only([]),
 }
   claim if @device.is_accurate { is_sound(@device.contents, @layout) }
@@ -46,6 +48,13 @@ pub type Machine {
     download.layout == @layout
       and download.is_open(@device.contents)
       and (download.is_torn or download.received(@device.contents) == @sent)
+  }
+  // What's saved is what was sent, and only downloading changes it.
+  claim if @device.is_accurate { filled_bytes(@device.contents, @layout).is_prefix_of(@sent) }
+  claim every method except [begin, resume, write, finish] {
+    if @device.is_accurate {
+      filled_bytes(@device.contents, @layout) == filled_bytes(old @device.contents, @layout)
+    }
   }
   claim every method except [confirm] { @trusted == old @trusted }
 
@@ -153,20 +162,79 @@ pub fn Machine.begin(edit self) {
   (@trial, @sent) = (:not_yet, proof_only([]))
 }
 
+// Returns the byte from which to send.
+pub fn Machine.resume(edit self, header: [u8]) -> Size {
+  proved require not journal.forges_a_journal(@device.debris, @device.contents)
+
+  // It only carries on after bytes that were sent before, for an image with this very header.
+  claim if @device.is_accurate and succeeds {
+    result <= (old @sent).size
+      and @sent == (old @sent)[..result]
+      and (result == 0 or @sent[..24] == header[..24])
+  }
+
+  spec carried = saved_of(filled_bytes(@device.contents, @layout), header, @layout)
+  proof fwswap.the_slots_hold_the_firmware(@device.contents, @layout)
+  @download = none
+  (download, from) = Download.resume_on(edit @device, @layout, header)
+  @download = download
+  (@trial, @sent) = (:not_yet, proof_only(carried))
+  from
+}
+
+pub fn Machine.progress(edit self) -> Progress? {
+  // The bytes that it calls saved are on the chip, and are just those that were sent.
+  claim if @device.is_accurate and succeeds and result is some(found) {
+    found.saved <= @sent.size
+      and slot_bytes(@device.contents, @layout, :spare)[..found.saved] == @sent[..found.saved]
+      and progress_in(@sent[..found.saved], @layout) == found
+  }
+
+  // Short of a cut, that's all of the image's whole sectors that were sent.
+  claim if @device.is_accurate and succeeds and @is_downloading() {
+    result == progress_in(@sent, @layout)
+  }
+
+  proof if @device.is_accurate and @download is some(download) {
+    fwswap.whole_sectors_are_filled(download, @device.contents)
+  }
+
+  fwswap.progress_on(edit @device, @layout)
+}
+
+spec fn Machine.is_downloading(self) -> Bool {
+  @download is some(download) and not download.is_torn
+}
+
 pub fn Machine.write(edit self, chunk: [u8]) {
   edit download = @download else return
   proof if @device.is_accurate { fwswap.an_open_download_is_idle(download, @device.contents) }
-  download.write_on(edit @device, chunk)
+
+  // Part of a chunk that's cut may be saved.
+  spec was_torn = download.is_torn
+  download.write_on(edit @device, chunk) catch failure {
+    @sent = proof_only(if download.is_torn and not was_torn { @sent + chunk } else { @sent })
+    fail failure
+  }
+
   @sent = proof_only(@sent + chunk)
 }
 
 pub fn Machine.finish(edit self) {
+  // What's staged only depends on the bytes that were sent, however many tries that took.
+  claim if @device.is_accurate and (old self).is_downloading() and not fails Interrupted(_) {
+    state = state_of(@device.contents, @layout)
+    succeeds == (image_in(@sent) is not none)
+      and (state.status == :staged) == succeeds
+      and state.new_firmware == firmware_in(@sent)
+  }
+
   download = @download.take() else return
   proof if @device.is_accurate { fwswap.an_open_download_is_idle(download, @device.contents) }
   _ = download.finish_on(edit @device)
 }
 
-pub type Call = boot | confirm | status | stage | begin | write | finish
+pub type Call = boot | confirm | status | progress | stage | begin | resume | write | finish
 
 // No call panics, whatever the chip answers. The claim isn't on the calls themselves, where it
 // would also cover the simulated chip, which panics on purpose.
@@ -181,8 +249,10 @@ pub fn make_any_call(call: Call, layout: Layout, bytes: [u8], take download: Dow
     :boot => _ = fwswap.boot(layout)
     :confirm => fwswap.confirm(layout)
     :status => _ = fwswap.status(layout)
+    :progress => _ = fwswap.progress(layout)
     :stage => _ = fwswap.stage(layout, bytes)
     :begin => _ = Download.begin(layout)
+    :resume => _ = Download.resume(layout, bytes)
     :write => download.write(bytes)
     :finish => _ = download.finish()
   }
@@ -194,6 +264,8 @@ pub fn update_without_a_heap(edit chip: Chip, layout: Layout, bytes: [u8]) {
 
   with Flash = edit chip {
     _ = fwswap.stage(layout, bytes)
+    _ = fwswap.progress(layout)
+    _ = Download.resume(layout, bytes)
     _ = fwswap.boot(layout)
     _ = fwswap.status(layout)
     fwswap.confirm(layout)

@@ -16,6 +16,8 @@ internal spec fn State.due(self) -> [u8]? {
   }
 }
 
+spec fn State.is_busy(self) -> Bool { @status is :installing | :on_trial | :reverting | :restoring }
+
 internal spec fn State.status_after_boot(self) -> Status {
   match @status {
     :staged | :installing if @new_firmware is not none => :on_trial
@@ -182,6 +184,7 @@ internal proof fn a_flip_moves_no_firmware(
 
   claim is_sound(now, layout) and state_of(now, layout) == state_of(was, layout)
   claim slot_bytes(now, layout, :spare) == slot_bytes(was, layout, :spare)
+  claim filled_bytes(now, layout) == filled_bytes(was, layout)
 
   journals_are_in_no_slot(layout, sector, was, now)
   prove update_in(now, layout) == update_in(was, layout)
