@@ -1,14 +1,15 @@
 // Flips bits in the journals of a download that's dropped and resumed.
 
 import random
-import ./flips/twin { Call, Twin, flip_around_every_cut, journal_bytes, uncut }
+import ./flips/twin {
+  Call, Twin, carrying_on, dropped, flip_around_every_cut, journal_bytes, uncut,
+}
 
 fn main() {
   var rng = random.new(1)
-  dropped: List<Call> = [Call.begin] + List.filled(9, Call.write(2)) + [Call.boot]
-  life = dropped + [Call.resume(2), :write(2), :write(2), :finish(2), :boot]
+  life = dropped + carrying_on
 
-  // A bit of every byte, between any two calls.
+  // A bit of every byte, between any two calls. slow/flips_resumed.stet tries every bit.
   unflipped = Twin(uncut(life))
   for at in 0..life.size {
     for byte in 0..journal_bytes { unflipped.check([(at, 8 * byte + rng.below(8))]) }

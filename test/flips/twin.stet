@@ -15,6 +15,10 @@ const images = List.filled_by(4, n => image.pack(u32(n), List.filled(10_000, u8(
 // begun or resumed, if there is one, and `finish` sends all the rest.
 pub type Call = boot | confirm | stage(Size) | begin | resume(Size) | write(Size) | finish(Size)
 
+// A download that's dropped after 9,000 bytes, and the calls that then carry on with it.
+pub const dropped: List<Call> = [Call.begin] + List.filled(9, Call.write(2)) + [Call.boot]
+pub const carrying_on: List<Call> = [:resume(2), :write(2), :write(2), :finish(2), :boot]
+
 // `flip` is a bit of the journals that goes wrong before the call, as any earlier one comes right.
 pub data Step { call: Call, flip: Size? = none, outage: Outage? = none }
 
