@@ -1,5 +1,5 @@
 # fwswap
-A firmware installer that can lose power at any moment. It checks an update, swaps it with the running firmware through one scratch sector, and gives it one trial boot. Unless the new firmware confirms itself, the next boot swaps the old one back. It comes with a simulated flash chip whose power you can cut in the middle of any write or erase.
+A firmware installer that can lose power at any moment. It checks an update, swaps it with the running firmware through one scratch sector, and gives it one trial boot. Unless the new firmware confirms itself, the next boot swaps the old one back. A download that's interrupted can carry on where it stopped. It comes with a simulated flash chip whose power you can cut in the middle of any write or erase.
 
 Add it to a program with `stet add DIR me/fwswap`, where DIR is this folder.
 
@@ -33,16 +33,55 @@ demo/main.stet tells a longer story, on an espresso machine. Build it with `stet
 | Call | Who makes it | What it does |
 |-|-|-|
 | `image.pack(version, payload)` | Your build | Adds a 24-byte header with a CRC-64. |
-| `Download.begin(layout)`, `write(chunk)`, `finish()` | The firmware | Streams an update into the spare slot, checks it, and asks the next boot to install it. It's refused during a trial. |
+| `Download.begin(layout)`, `write(chunk)`, `finish()` | The firmware | Streams an update into the spare slot from its first byte, checks it, and asks the next boot to install it. It's refused during a trial. |
 | `stage(layout, bytes)` | The firmware | The same, for an image that's in memory. It checks that first, so a damaged one changes nothing. |
+| `Download.resume(layout, header)` | The firmware | Takes the place of `begin`, and also returns the byte from which to send. |
+| `progress(layout)` | Anyone | Gives an unfinished download's `version`, `size` and `saved` bytes, or none if nothing is saved. |
 | `boot(layout)` | The bootloader, once at each reset | Finishes any install or revert, and returns the checked image that's in the running slot. |
 | `confirm(layout)` | The firmware, once it knows that it works | Ends a trial, and keeps the firmware. If its image has been damaged, it fails with the `Damage` and changes nothing, so the next boot reverts. |
 | `status(layout)` | Anyone | Says how far the latest update has got. |
 
 Make one call at a time, since calls that overlap can write over each other. To use another chip, provide the `Flash` port in flash.stet. The checksum catches accidents, and isn't a signature.
 
+## Resuming a download
+Every download saves the image's whole sectors as it writes them, and they survive cuts, boots and dropping the download. Pass `resume` the first 24 bytes of the image that you want, and send from the byte that it returns. That's 0 unless all 24 match the saved header, so the same code serves for first tries and retries.
+
+```stet
+import me/fwswap { Download }
+import me/fwswap/flash { Flash, Interrupted, Layout }
+import me/fwswap/image
+import me/fwswap/simulator { Chip, Cut }
+
+const layout = Layout { slot_sectors: 96 }
+
+fn fetch(bytes: [u8]) {
+  var (download, from) = Download.resume(layout, bytes[..image.header_size])
+  for packet in bytes[from..].chunks(4096) { download.write(packet) }
+  _ = download.finish()
+}
+
+fn main() {
+  var chip = Chip(layout, image.pack(1, "espresso"))
+  update = image.pack(2, List.filled(300_000, u8(2)))
+
+  // The power fails with 95% of it sent.
+  chip.plug_in(Cut { after: 213, tear: :noise })
+  with Flash = edit chip { fetch(update) } catch Interrupted(_) {}
+
+  chip.plug_in()
+  with Flash = edit chip {
+    Console.print("{fwswap.progress(layout)?.saved else 0} saved")  // 286720 saved
+    fetch(update)  // This only sends the last 13,304 bytes.
+  }
+
+  Console.print("{chip.erases()} erases")  // 77 erases, and an unbroken download takes 75.
+}
+```
+
+Resuming abandons any download that's still open, and like `begin` it gives up an update that's staged. Progress ends when the image is staged, when a download begins from the first byte, as `begin` and `stage` always do, or when `finish` finds a wrong checksum.
+
 ## On the chip
-Sectors are 4 KiB, and a slot can have up to 332 of them (1.3 MiB).
+Sectors are 4 KiB, and a slot can have up to 284 of them (1.1 MiB).
 
     | journal 0 | journal 1 | scratch | running slot … | spare slot … |
 
@@ -50,7 +89,7 @@ Each pair of sectors is exchanged in three steps: running to scratch, spare to r
 
 If the old firmware is found damaged at the end of its revert, the update is copied back from the spare slot. The status is `restoring` meanwhile, and then `stranded`. That takes one erase for each sector that differs. An update is *settled* once it's `refused`, `confirmed`, `reverted` or `stranded`.
 
-A download erases one journal, and each sector that it fills. A swap takes three erases for a sector that differs, one for a sector that only one image reaches, and none for a sector that's the same in both slots. A cut in a swap costs at most one more. The scratch sector takes a third of a swap's erases, so it wears first.
+A download erases one journal, and each sector that it fills, and marks each whole one in that journal. Resuming starts the other journal with the last of those marks, for one erase and at most two writes. So an interruption wastes at most two erases, apart from those for bytes past the image's end. A swap takes three erases for a sector that differs, one for a sector that only one image reaches, and none for a sector that's the same in both slots. A cut in a swap costs at most one more. The scratch sector takes a third of a swap's erases, so it wears first.
 
 test/soak.stet runs 3,000 updates of 256 to 384 KiB through about 18,000 power cuts, in under a second when it's built.
 
@@ -58,31 +97,37 @@ test/soak.stet runs 3,000 updates of 256 to 384 KiB through about 18,000 power c
 Any one bit of the journals may flip between two calls. Every call then answers as it would have, and leaves the same firmware in the slots, for no extra write or erase. A mark counts once two of its bits are zero, each record has two copies, and a write goes around a byte that has flipped. Where a cut allows two outcomes, as in `confirm`, an earlier flip may decide which, and that one stands.
 
 There are two limits, and going past either can destroy both images:
-- **Two wrong bits.** A bit stays wrong until its journal is erased, which every second download does.
+- **Two wrong bits.** A bit stays wrong until its journal is erased, which every second download does, whether it's begun or resumed.
 - **A flickering cell.** That's a flip in the very bytes whose write was cut, which are those of one mark or one record. It includes a wrong bit that flips back next to such a byte.
 
 ## What's proved
 The proofs are of the installer's real code, for every layout and image, and for a power cut in any operation.
 
-**The whole promise** (`Machine` in proved.stet). Take a machine that leaves the factory with complete firmware and blank journals, and put it through any series of downloads, boots, confirmations, cuts, and flips in the journals within the limits above.
+**The whole promise** (`Machine` in proved.stet). Take a machine that leaves the factory with complete firmware and blank journals, and put it through any series of downloads (begun or resumed), boots, confirmations, cuts, and flips in the journals within the limits above.
 - Every boot that keeps its power starts a complete image. Byte for byte, that's the last confirmed firmware (at first the factory's), or else the latest download, on trial.
 - The last confirmed firmware stays whole on the chip until another is confirmed.
 - A download gets one trial at most. If it confirms itself it stays, and otherwise the next boot brings the old firmware back.
-- A flip in a journal changes neither the status, nor which firmware counts as the old and which as the new.
+- The bytes that `progress` calls saved are in the spare slot, and are just the first ones that were sent for that image, over all of its tries. Short of a cut, they're all of its whole sectors that were sent. No boot or confirmation changes them.
+- What `finish` stages depends only on the bytes that were sent, however many tries that took.
+- A flip in a journal changes neither the status, nor a download's progress, nor which firmware counts as the old and which as the new.
 - Nothing is written over bytes that aren't erased, or into a sector whose erase was cut short.
 
 **Each boot, download or confirmation,** even if the slots or the scratch sector were damaged before it, and a journal has a flipped bit too:
 - The image check accepts just the images whose header is right, whose bytes are all there, and whose CRC-64 matches. All that `pack` builds passes if it fits. A change to any one byte fails, unless it's in the size field, where that's a matter of odds.
-- A download stages exactly the image that it was sent if that's complete and fits, and otherwise nothing. It's only refused as busy during an install, a trial, a revert or a restore.
+- A download stages exactly the image that it was sent if that's complete and fits, and otherwise nothing. A resumed one takes the saved bytes as they now are on the chip. It's only refused as busy during an install, a trial, a revert or a restore.
+- Unless it's busy or its header is bad, `resume` carries on after the saved bytes if all 24 bytes of the header match, and a cut in it then loses none of them. Otherwise it starts at 0, with no progress, as `begin` does.
+- A cut in a chunk loses no sector before the one that it was working on.
+- A `finish` that keeps its power ends the progress if the whole image was there, whether its checksum is right or wrong. If it comes too early, it changes nothing.
 - A boot that keeps its power gives a complete staged update its trial. It refuses a damaged one, and changes nothing but the journal.
 - A cut boot loses neither image. From the end of a download until its update is settled, a boot that finds one of them damaged starts the other. After that, there's no such fallback.
 - A `confirm` that keeps its power during a trial keeps the firmware if the running slot holds a complete image. Otherwise it fails with a `Damage`, and neither writes nor erases. Nor does one that's cut keep a damaged image.
-- An ordinary boot neither writes nor erases. Nor does `status`, which returns the same status that a boot would find.
+- An ordinary boot neither writes nor erases. Nor does `progress`, or `status`, which returns the same status that a boot would find.
 
 **Whatever the chip answers,** however badly a journal is damaged:
 - No call panics or runs forever unless the `Flash` provider does, and none fails with `Interrupted` unless an operation did.
 - `boot` only returns an image that has just passed its check in the running slot. It only marks a swap as begun for one that has passed it in the spare slot, but it carries on with any swap that the journal shows.
 - `stage` neither writes nor erases unless its image is complete and fits, and then it passes just those bytes to a download.
+- `resume` takes at most one erase and two writes, all in the journals, and none for a bad header. A download never erases or writes a sector that it has already filled or taken over.
 - A download never writes to the running slot or the scratch sector, and writes nothing once the journal shows a later one. `confirm` only writes to the journal, and only if that shows a trial and the running image has passed its check.
 
 ## Where the proofs stop
@@ -93,11 +138,13 @@ The proofs are of the installer's real code, for every layout and image, and for
 - They rely on std's proof of its CRC.
 
 ## What's only tested
-- The numbers of erases in a download, a swap and a restore, and the speed. So is that a flip adds no write or erase.
+- The numbers of erases in a download, whether or not it's interrupted, in a swap and in a restore, and the speed. So is that a flip adds no write or erase.
 - Which kind of `Damage` or `DownloadError` is reported.
 - Working memory. test/stack.sh builds every call with no heap, and fails if the compiler's figure for its stack is over 5.5 KiB. On x86-64, `boot` needs the most, at 5.3 KiB: one 4 KiB buffer, and call frames that are mostly the checksum's. Your `Flash` provider's frames come on top, and the checksum's tables are constants.
 - The simulated chip. It checks at run time that each write is to properly erased bytes.
 
 The tests also try the whole promise on that chip. They cut every operation of small updates and first installs in six ways, and every operation of each recovery too. They flip a bit in each sector of the slots and the scratch at each point of an install and of a revert. And they compare generated histories of cuts, chunked downloads and flipped bits with a model.
 
-The scripts test/flips_*.stet compare the answers, slots, writes and erases of a machine that has flips with one that has none. They flip every bit of both journals in five histories, and a bit of each byte in use before and after every cut of an update. They also run random histories with three cuts and a wrong bit that moves.
+For resuming, they cut every operation of a download, and then every operation of the try that resumes it. They also compare generated histories of tries with a model of what's saved.
+
+The scripts test/flips_*.stet compare the answers, progress, slots, writes and erases of a machine that has flips with one that has none. They flip every bit of both journals in five histories, and a bit of each byte in use before and after every cut of an update or a resumed download. They also run random histories with three cuts and a wrong bit that moves. slow/flips_resumed.stet flips every bit between any two calls of a download that's dropped and resumed. It takes over a minute, so build and run it by hand.
