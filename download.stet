@@ -378,8 +378,6 @@ internal fn Download.finish_on(self, edit device: Device) -> Image
   request = Request { new_sectors: update.sectors(), old_sectors }
   proof if device.is_accurate {
     journal.a_fresh_journal_is_empty(@journal, device.contents)
-    progress_marks_keep_it_latest(self, device.contents)
-    image.a_complete_image_is_all_there(received, @layout)
     a_request_stages_what_was_received(self, device.contents, request)
   }
 

@@ -205,9 +205,3 @@ internal proof fn what_follows_is_ignored(bytes: [u8], size: Int) {
   claim image_in(bytes[..size]) == if fits { image_in(bytes) } else { none }
   claim firmware_in(bytes[..size]) == if fits { firmware_in(bytes) } else { none }
 }
-
-internal proof fn a_complete_image_is_all_there(bytes: [u8], layout: Layout) {
-  require image_in(bytes) is not none and bytes.size <= layout.slot_size()
-
-  claim is_all_there(bytes, layout)
-}

@@ -185,6 +185,8 @@ pub fn Journal.write_request(self, edit device: Device, request: Request) fails 
   }
 
   value = u32(request.new_sectors + (request.old_sectors << 16))
+
+  // A flip leaves at least one of its two places erased.
   proof if device.is_accurate { a_request_has_room(device.contents[@sector()]) }
   var found = [erased; record_size]
   device.read(@sector(), request_at, edit found)

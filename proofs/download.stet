@@ -127,8 +127,6 @@ proof fn progress_marks_keep_it_latest(download: Download, was: Contents) {
     if changes_only(own.sector(), was, now) {
       slot_bytes(now, layout, :spare) == slot_bytes(was, layout, :spare)
     }
-  } by {
-    journals_are_in_no_slot(layout, own.sector(), was, now)
   }
 
   claim every now: Contents {
@@ -140,7 +138,6 @@ proof fn progress_marks_keep_it_latest(download: Download, was: Contents) {
         and filled_sectors(now, layout) == min(own.entries(now).kept_sectors(), layout.slot_sectors)
     }
   } by {
-    prove now[1 - own.sector()] == was[1 - own.sector()]
     journal.a_fresh_journal_is_empty(own, now)
   }
 }

@@ -119,7 +119,7 @@ proof fn a_flip_changes_no_record(was: Sector, bit: Bit, at: Int) {
 
   a_flip_is_remembered(was, bit)
   if is_unwritten(was, at, at + record_size) {
-    unwritten_has_no_record(was, at)
+    unwritten_has_no_record(was, at)  // There's no record before the flip, and none after it.
     unwritten_has_no_record(now, at)
   } else {
     one_copy_is_enough(was, at)

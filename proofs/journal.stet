@@ -342,7 +342,6 @@ proof fn writing_a_request(sector: Sector, at: Int, request: Request, value: u32
     unwritten_has_no_record(sector, spare_request_at)
     other_entries_stay(at, at + record_size, sector, after)
     prove is_sturdy(after)
-    prove request_in(after.bytes) == request or (is_cut and request_in(after.bytes) is none)
   }
 }
 
