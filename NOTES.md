@@ -1,7 +1,7 @@
 # Notes
 
 ## Open questions
-None.
+- Is it right that clearing is refused while an update is being installed, tried, reverted or restored? The ticket says to clear the spare slot "whatever it holds". But it then holds the way back to the old firmware, or part of an image that has yet to move, and going `idle` would keep an update that wasn't confirmed. Rules 1, 2 and 4 outrank the ticket, so clearing fails with `busy` and changes nothing, even in a trial that has no old firmware. To withdraw a release that's on trial, reboot so that it's reverted, and then clear.
 
 ## Rules that must always hold
 1. Wherever the power fails, even during recovery or a revert, my machine next runs a complete old or new firmware.
@@ -13,20 +13,25 @@ None.
 7. `confirm` never gives up my old firmware for an image that's damaged.
 8. One flipped bit in the journals never costs me my firmware, keeps an update that I didn't confirm, or starts one that I didn't ask for. Nor does it change a download's progress.
 9. However often a download is interrupted, the bytes that it calls saved are just those that I sent for that image, and sending the rest stages what an unbroken download would have.
+10. Once clearing has succeeded, nothing that was in the spare slot or the scratch sector can be read from them, resumed or installed.
+11. Clearing never changes the running slot.
 
 ## Other rules
 - Beginning a download cancels any update that's staged, and any download that's under way, even if the new one then turns out to be damaged. `stage` only begins one for a complete image that fits, so it reports damage before it reports being busy.
 - Every download saves the image's first whole sectors as they're written. A cut may lose the sector that it was working on, but never an earlier one.
-- Progress ends when the image is staged, when a download begins from the first byte, or when finishing finds a wrong checksum. A cut in that finish may leave it for the next one to end.
-- Resuming carries on only if all 24 bytes of the header match the saved one, and otherwise it begins a new download. It reports a damaged header before it reports being busy. Unless it fails, it abandons any download that's still open.
+- Progress ends when the image is staged, when a download begins from the first byte, when the spare slot is cleared, or when finishing finds a wrong checksum. A cut in that finish may leave it for the next one to end.
+- Resuming carries on only if all 24 bytes of the header match the saved one, and otherwise it begins a new download. It reports a damaged header before it reports being busy. Unless it fails, it abandons any download that's still open, and gives up a staged update, even of the same image.
 - Resuming takes at most one erase and four writes, and a cut in it loses nothing that was saved of the same image. A saved sector isn't erased or written again.
 - Saved bytes aren't checked until the download is finished, so damage to them only shows then.
+- Clearing cancels a staged update, ends any progress, abandons any open download, and leaves the status `idle`. As with beginning a download, that's so even if the running firmware is damaged or missing.
+- Clearing erases just the sectors of the spare slot and the scratch that don't read as erased, and returns how many. It also erases one journal each time, which isn't counted.
+- A cut in clearing either leaves the status, the progress and those sectors as they were, or leaves the status `idle` with no progress. Calling it again finishes the job.
 - Bytes after the end of an image are ignored, as long as they fit in the slot.
 - Versions are only labels, so an older or equal one installs like any other.
 - An update that's damaged after its download is refused once, at boot, and isn't tried again.
 - An update that's damaged during its swap is reverted without being started.
 - `confirm` succeeds and does nothing outside a trial, whatever the slots hold. If power fails during it, the update is either kept or reverted, for good.
-- The status describes the latest download, and stays the same until the next one begins.
+- The status describes the latest download, and stays the same until the next one begins or the spare slot is cleared.
 - After `boot` has failed with `NoFirmware`, a new image can still be staged.
 - Once an update is settled, damaged firmware gives `NoFirmware`, even if the spare slot has a whole image.
 - A trial is marked before the firmware starts, so a cut in that mark or just after it may use the trial up.
