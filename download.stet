@@ -17,7 +17,7 @@ pub DownloadError is Shown {
   fn text(self) -> Text {
     match self {
       :busy => "the last update hasn't been confirmed or reverted"
-      :abandoned => "the download was abandoned, and has to begin again"
+      :abandoned => "the download was abandoned, and has to be resumed or begun again"
     }
   }
 }

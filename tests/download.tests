@@ -84,3 +84,8 @@ test "a download can't go on after a torn write" {
   Flash.plug_in()
   expect download.write(firmware(2)) fails DownloadError.abandoned
 }
+
+test "an abandoned download says how to go on" {
+  expect "{DownloadError.abandoned}"
+    == "the download was abandoned, and has to be resumed or begun again"
+}
