@@ -8,10 +8,10 @@ table needs_spare_slot(status: Status) -> Bool {
   :idle or :staged or :refused or :confirmed or :reverted or :stranded => false
 }
 
-// Why an update can't be downloaded, however good its image is.
+// Why the spare slot can't be cleared or take a download, however good its image is.
 pub type DownloadError =
   | busy       // The last update hasn't been confirmed or reverted yet.
-  | abandoned  // This download was interrupted, or another has begun or been resumed since.
+  | abandoned  // This download was cut, or another has replaced it, or the slot was cleared.
 
 pub DownloadError is Shown {
   fn text(self) -> Text {

@@ -10,7 +10,7 @@ out=$(mktemp -d)
 trap 'rm -rf "$out"' EXIT
 stet build test/stack/bootloader.stet --lib c --freestanding -o "$out"
 
-for call in boot confirm status stage progress begin resume write finish; do
+for call in boot confirm status stage progress begin resume write finish clear_spare; do
   bytes=$(sed -n "s|^// $call .* take about \([0-9]*\) bytes of stack.*|\1|p" "$out/bootloader.h")
   echo "$call needs ${bytes:?the header has no figure for $call} bytes of stack, and may have $limit"
   [ "$bytes" -le "$limit" ]

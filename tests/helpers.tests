@@ -1,7 +1,8 @@
 import random
-import ../flash { Layout, sector_size }
-import ../fwswap { Download, Status, boot, progress }
+import ../flash { Flash, Layout, erased, scratch_sector, sector_size }
+import ../fwswap { Download, Status, boot, clear_spare, progress, status }
 import ../image
+import ../simulator { Chip }
 
 pub const layout = Layout { slot_sectors: 4 }
 
@@ -33,4 +34,28 @@ pub fn send_the_rest(bytes: [u8]) -> Size {
   download.write(bytes[from..])
   _ = download.finish()
   from
+}
+
+// Clears the spare slot, and checks all that's promised of a clearing that succeeds.
+pub fn cleared(edit chip: Chip) -> Size {
+  start = copy chip
+  count = with Flash = edit chip { clear_spare(start.layout) }
+  with Flash = edit chip {
+    expect status(start.layout) == :idle and progress(start.layout) is none
+  }
+
+  expect chip.slot(:running) == start.slot(:running)
+  expect chip.erases() <= start.erases() + count + 1
+
+  var used = 0
+  spare = List.filled_by(start.layout.slot_sectors, index => start.layout.sector(:spare, index))
+  for sector in spare + [scratch_sector] {
+    needed = if start.sector(sector) == [erased; sector_size] { 0 } else { 1 }
+    expect chip.sector(sector) == [erased; sector_size]
+    expect chip.erases_of(sector) == start.erases_of(sector) + needed
+    used += needed
+  }
+
+  expect count == used
+  count
 }

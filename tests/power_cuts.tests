@@ -1,12 +1,12 @@
 // Cuts the power at every write and erase of an update, in every way that the chip can tear one.
 
 import ../flash { Flash, Interrupted, scratch_sector, sector_size }
-import ../fwswap { DownloadError, NoFirmware, Status, boot, confirm, stage, status }
+import ../fwswap { DownloadError, NoFirmware, Status, boot, clear_spare, confirm, stage, status }
 import ../image
 import ../simulator { Chip, Cut, Tear }
 import ./helpers { firmware, layout }
 
-type Work = download(List<u8>) | reset | confirmation
+type Work = download(List<u8>) | reset | confirmation | clearing
 
 fn run(edit chip: Chip, work: Work) {
   with Flash = edit chip {
@@ -14,6 +14,7 @@ fn run(edit chip: Chip, work: Work) {
       :download(bytes) => _ = stage(layout, bytes)
       :reset => _ = boot(layout)
       :confirmation => confirm(layout)
+      :clearing => _ = clear_spare(layout)
     }
   }
 }
@@ -178,6 +179,7 @@ test "restoring an update survives a cut, and another during its recovery" {
     if status_of(edit cut.chip) == :restoring {
       restoring += 1
       expect run(edit cut.chip, :download(firmware(3))) fails DownloadError.busy
+      expect run(edit cut.chip, :clearing) fails DownloadError.busy
     }
 
     expect boots_into(edit cut.chip, new_image) and status_of(edit cut.chip) == :stranded

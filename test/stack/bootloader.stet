@@ -32,3 +32,7 @@ export fn write(edit download: Download, chunk: [u8]) fails Damage | DownloadErr
 export fn finish(take download: Download) -> Image fails Damage | DownloadError | Interrupted {
   download.finish()
 }
+
+export fn clear_spare(layout: Layout) -> Size fails DownloadError | Interrupted {
+  fwswap.clear_spare(layout)
+}
