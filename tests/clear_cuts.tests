@@ -1,0 +1,108 @@
+// Cuts the power in every operation of a clearing, in every way that the chip can tear one.
+
+import ../flash { Flash, Interrupted, scratch_sector }
+import ../fwswap { Download, DownloadError, boot, clear_spare, confirm, progress, stage, status }
+import ../simulator { Chip, Cut, Tear }
+import ./helpers { booted, cleared, drop_after, layout, plain_firmware, send_the_rest }
+
+// What has become of v2, on a chip that had v1.
+type Past = unfinished | staged | confirmed | reverted
+
+fn chip_after(past: Past) -> Chip {
+  var chip = Chip(layout, plain_firmware(1))
+  with Flash = edit chip {
+    if past == :unfinished {
+      drop_after(plain_firmware(2)[..9000])
+    } else {
+      _ = stage(layout, plain_firmware(2))
+    }
+
+    if past is :confirmed | :reverted { _ = boot(layout) }
+    if past == :confirmed { confirm(layout) }
+    if past == :reverted { _ = boot(layout) }
+  }
+
+  chip
+}
+
+fn every_cut(start: Chip, tear: Tear) -> List<Chip> {
+  var whole = copy start, cuts = List<Chip>()
+  _ = cleared(edit whole)
+  for after in 0..whole.operations - start.operations {
+    var chip = copy start
+    chip.plug_in(Cut { after, tear, seed: u64(start.operations + after) })
+    with Flash = edit chip { expect clear_spare(layout) fails Interrupted {} }
+    chip.plug_in()
+    cuts.push(chip)
+  }
+
+  cuts
+}
+
+fn one_or_two_cuts(start: Chip, tear: Tear) -> List<Chip> {
+  once = every_cut(start, tear)
+  once + once.flat_map(first => every_cut(first, tear))
+}
+
+test "a confirmed update outlasts a cut clearing, which can then be finished" {
+  var cuts = every_cut(chip_after(:confirmed), each(Tear.all))
+  expect cuts.size == 6
+  for edit chip in cuts {
+    with Flash = edit chip { expect booted() is (2, :confirmed | :idle) }
+    _ = cleared(edit chip)
+    with Flash = edit chip {
+      _ = stage(layout, plain_firmware(3))
+      expect booted() == (3, :on_trial)
+    }
+  }
+}
+
+test "nothing is erased until the journal has given it up, however often the power fails" {
+  var start = chip_after(each(Past.all))
+  was = with Flash = edit start { (status(layout), progress(layout)) }
+  var cuts = one_or_two_cuts(start, each(Tear.all))
+  for edit chip in cuts {
+    now = with Flash = edit chip { (status(layout), progress(layout)) }
+    is_whole = chip.slot(:spare) == start.slot(:spare)
+      and chip.sector(scratch_sector) == start.sector(scratch_sector)
+    expect now == (:idle, none) or (now == was and is_whole)
+    expect chip.slot(:running) == start.slot(:running)
+    _ = cleared(edit chip)
+  }
+}
+
+// A cut erase can leave a sector that looks blank, and the chip panics if that's written to.
+test "updates work after a cut clearing, whether or not it's called again" {
+  past = each(Past.all)
+  is_finished = each(false, true)
+  (running, update) = if past == :confirmed { (u32(2), u8(1)) } else { (u32(1), u8(2)) }
+  var cuts = every_cut(chip_after(past), each(Tear.all))
+  for edit chip in cuts {
+    if is_finished { _ = cleared(edit chip) }
+    with Flash = edit chip {
+      from = send_the_rest(plain_firmware(update))
+      expect from == 0 or (from == 8192 and past == :unfinished and not is_finished)
+      expect booted() == (u32(update), :on_trial)
+      expect booted() == (running, :reverted)
+    }
+  }
+}
+
+test "a download that's open during a cut clearing is either untouched or abandoned" {
+  update = plain_firmware(2)
+  var chip = Chip(layout, plain_firmware(1))
+  var download = with Flash = edit chip { Download.begin(layout) }
+  with Flash = edit chip { download.write(update[..9000]) }
+  chip.plug_in(Cut { after: each(0..5), tear: each(Tear.all) })
+  with Flash = edit chip { expect clear_spare(layout) fails Interrupted {} }
+
+  chip.plug_in()
+  with Flash = edit chip {
+    if progress(layout) is none {
+      expect download.write(update[9000..]) fails DownloadError.abandoned
+    } else {
+      download.write(update[9000..])
+      expect download.finish() succeeds and booted() == (2, :on_trial)
+    }
+  }
+}
