@@ -3,7 +3,7 @@
 // that the machine could be in, and each boot has to fit one of them.
 
 import ../flash { Flash, Interrupted, Slot, sector_size }
-import ../fwswap { Boot, Download, DownloadError, NoFirmware, boot, confirm, stage }
+import ../fwswap { Boot, Download, DownloadError, NoFirmware, boot, clear_spare, confirm, stage }
 import ../image { Damage }
 import ../simulator { Chip, Cut, Tear }
 import ./helpers { layout }
@@ -25,6 +25,7 @@ data Spell {
   update: Letters?,
   chunk_sizes: List<ChunkSize>,
   is_update_damaged: Bool,
+  clears: Bool,
   last_outage: Outage?,
   flip: Flip?,
   is_flip_early: Bool,
@@ -134,9 +135,10 @@ fn check_history(factory_image: List<u8>?, spells: [Spell]) {
       advance(edit states, chip.has_power, state => State { trusted: running(state) })
     }
 
+    is_busy = is_trial_damaged or (is_trial and not spell.confirms)
     if chip.has_power and spell.update is some(letters) {
       var update = image_of(letters, u32(number + 1))
-      if is_trial_damaged or (is_trial and not spell.confirms) {
+      if is_busy {
         expect send(edit chip, update, spell.chunk_sizes) fails DownloadError.busy
       } else if spell.is_update_damaged {
         update[update.size - 1] ^= 4
@@ -148,6 +150,15 @@ fn check_history(factory_image: List<u8>?, spells: [Spell]) {
       }
     }
 
+    if chip.has_power and spell.clears {
+      if is_busy {
+        with Flash = edit chip { expect clear_spare(layout) fails DownloadError.busy }
+      } else {
+        _ = with Flash = edit chip { clear_spare(layout) } catch Interrupted(_) {}
+        advance(edit states, chip.has_power, state => State { ..state, waiting: none })
+      }
+    }
+
     if not spell.is_flip_early and spell.flip is some(flip) {
       hit(edit chip, edit states, flip, number)
     }
@@ -155,12 +166,23 @@ fn check_history(factory_image: List<u8>?, spells: [Spell]) {
 }
 
 test "every boot runs what the model allows" (first: Letters, spells: List<Spell>) {
-  check_history(image_of(first, 0), spells.map(spell => Spell { ..spell, flip: none }))
+  check_history(
+    image_of(first, 0),
+    spells.map(spell => Spell { ..spell, clears: false, flip: none }),
+  )
 }
 
 test "so does every boot of a chip that starts blank or has bits flip" (
   first: Letters?,
   spells: List<Spell>,
 ) {
+  check_history(
+    first.map(letters => image_of(letters, 0)),
+    spells.map(spell => Spell { ..spell, clears: false }),
+  )
+}
+
+// The tests above leave clearing out, so that more of their updates get a trial.
+test "and of one whose spare slot is cleared" (first: Letters?, spells: List<Spell>) {
   check_history(first.map(letters => image_of(letters, 0)), spells)
 }

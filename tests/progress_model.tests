@@ -2,7 +2,7 @@
 // have been sent.
 
 import ../flash { Flash, Interrupted, sector_size }
-import ../fwswap { Download, DownloadError, Progress, progress, status }
+import ../fwswap { Download, DownloadError, Progress, clear_spare, progress, status }
 import ../image { Damage, header_size }
 import ../simulator { Chip, Cut, Tear }
 import ./helpers { booted, firmware, layout, plain_firmware }
@@ -20,6 +20,7 @@ data Outage { after: Int, tear: Tear, seed: u64 } where 0 <= after <= 9
 
 // One try at an image, which sends chunks of so many half sectors, and pads its end with zeros.
 data Attempt {
+  clears_first: Bool,
   choice: Choice,
   is_from_scratch: Bool,
   chunks: List<Halves>,
@@ -46,6 +47,12 @@ fn try_download(attempt: Attempt, edit model: Model, edit if_cut: List<Model>) {
   whole = images[attempt.choice]
   var bytes = whole + List.filled(layout.slot_size() - whole.size, u8(0))
   if attempt.is_garbled { bytes[5000] ^= 1 }
+
+  if attempt.clears_first {
+    if_cut = [copy model, Model {}]
+    model = Model {}
+    _ = clear_spare(layout)
+  }
 
   carries_on = not attempt.is_from_scratch and attempt.choice == model.choice
   from = if carries_on { model.saved() } else { 0 }
@@ -89,7 +96,7 @@ fn try_download(attempt: Attempt, edit model: Model, edit if_cut: List<Model>) {
   expect is_right
 }
 
-test "progress is always what the model says" (attempts: List<Attempt>) {
+fn check_history(attempts: [Attempt]) {
   var chip = Chip(layout, plain_firmware(1)), model = Model {}
   for attempt in attempts {
     chip.plug_in(attempt.outage.map(cut => Cut {
@@ -117,4 +124,12 @@ test "progress is always what the model says" (attempts: List<Attempt>) {
       with Flash = edit chip { expect booted() == (1, :idle) }
     }
   }
+}
+
+test "progress is always what the model says" (attempts: List<Attempt>) {
+  check_history(attempts.map(attempt => Attempt { ..attempt, clears_first: false }))
+}
+
+test "so it is if the spare slot is cleared between tries" (attempts: List<Attempt>) {
+  check_history(attempts)
 }
