@@ -13,7 +13,15 @@ const images = List.filled_by(4, n => image.pack(u32(n), List.filled(10_000, u8(
 
 // Each number is an image's version. `write` sends its next 1,000 bytes to the download that was
 // begun or resumed, if there is one, and `finish` sends all the rest.
-pub type Call = boot | confirm | stage(Size) | begin | resume(Size) | write(Size) | finish(Size)
+pub type Call =
+  | boot
+  | confirm
+  | clear
+  | stage(Size)
+  | begin
+  | resume(Size)
+  | write(Size)
+  | finish(Size)
 
 // A download that's dropped after 9,000 bytes, and the calls that then carry on with it.
 pub const dropped: List<Call> = [Call.begin] + List.filled(9, Call.write(2)) + [Call.boot]
@@ -63,6 +71,7 @@ fn make(call: Call, edit download: Download?, edit sent: Size) -> Text {
   match call {
     :boot => return "{fwswap.boot(layout)}"
     :confirm => fwswap.confirm(layout)
+    :clear => return "{fwswap.clear_spare(layout)} erased"
     :stage(version) => return "{fwswap.stage(layout, images[version])}"
     :begin => (download, sent) = (Download.begin(layout), 0)
     :resume(version) => {
