@@ -74,15 +74,13 @@ internal fn Download.begin_on(edit device: Device, layout: Layout, kept: SectorC
     latest_in(device.contents) == journal.successor(latest_in(old device.contents))
   }
 
-  claim if device.is_accurate {
-    filled = filled_bytes(device.contents, layout)
-    filled == carried or (fails and filled == filled_bytes(old device.contents, layout))
-  }
+  claim device.contents[scratch_sector..] == (old device.contents)[scratch_sector..]
 
-  // Either nothing has changed, or the running firmware is all that the machine has.
+  // Either nothing has changed, or the running firmware and the kept sectors are all that count.
   claim if device.is_accurate {
-    now = state_of(device.contents, layout)
-    (fails and now == was) or (not is_busy and now == idle_state(old device.contents, layout))
+    (now, filled) = (state_of(device.contents, layout), filled_bytes(device.contents, layout))
+    (fails and now == was and filled == filled_bytes(old device.contents, layout))
+      or (not is_busy and now == idle_state(old device.contents, layout) and filled == carried)
   }
 
   if needs_spare_slot(latest_update(edit device, layout)?.status else :idle) {

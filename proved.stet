@@ -49,9 +49,9 @@ pub type Machine {
       and download.is_open(@device.contents)
       and (download.is_torn or download.received(@device.contents) == @sent)
   }
-  // What's saved is what was sent, and only downloading changes it.
+  // What's saved is what was sent, and only downloading or clearing changes it.
   claim if @device.is_accurate { filled_bytes(@device.contents, @layout).is_prefix_of(@sent) }
-  claim every method except [begin, resume, write, finish] {
+  claim every method except [begin, resume, write, finish, clear] {
     if @device.is_accurate {
       filled_bytes(@device.contents, @layout) == filled_bytes(old @device.contents, @layout)
     }
@@ -234,7 +234,27 @@ pub fn Machine.finish(edit self) {
   _ = download.finish_on(edit @device)
 }
 
-pub type Call = boot | confirm | status | progress | stage | begin | resume | write | finish
+pub fn Machine.clear(edit self) {
+  proved require not journal.forges_a_journal(@device.debris, @device.contents)
+
+  claim slot_bytes(@device.contents, @layout, :running)
+    == slot_bytes(old @device.contents, @layout, :running)
+
+  // Nothing is left to read. And only what's in `sent` is ever saved, staged or given a trial, so
+  // nothing that was sent before can come back.
+  claim if @device.is_accurate and succeeds {
+    @sent.size == 0
+      and state_of(@device.contents, @layout).status == :idle
+      and fwswap.is_all_clear(@device.contents, @layout)
+  }
+
+  proof fwswap.the_slots_hold_the_firmware(@device.contents, @layout)
+  @download = none
+  _ = fwswap.clear_spare_on(edit @device, @layout)
+  (@trial, @sent) = (:not_yet, proof_only([]))
+}
+
+pub type Call = boot | confirm | status | progress | stage | begin | resume | write | finish | clear
 
 // No call panics, whatever the chip answers. The claim isn't on the calls themselves, where it
 // would also cover the simulated chip, which panics on purpose.
@@ -255,6 +275,7 @@ pub fn make_any_call(call: Call, layout: Layout, bytes: [u8], take download: Dow
     :resume => _ = Download.resume(layout, bytes)
     :write => download.write(bytes)
     :finish => _ = download.finish()
+    :clear => _ = fwswap.clear_spare(layout)
   }
 }
 
@@ -269,5 +290,6 @@ pub fn update_without_a_heap(edit chip: Chip, layout: Layout, bytes: [u8]) {
     _ = fwswap.boot(layout)
     _ = fwswap.status(layout)
     fwswap.confirm(layout)
+    _ = fwswap.clear_spare(layout)
   }
 }
