@@ -50,25 +50,16 @@ proof fn an_empty_journal_needs_no_spare_slot(layout: Layout, was: Contents) {
         and state_of(now, layout) == state_of(was, layout)
         and filled_bytes(now, layout).size == 0
     }
-  } by {
-    prove now[0] == was[0] and now[1] == was[1]
-    prove slot_bytes(now, layout, :running) == slot_bytes(was, layout, :running)
   }
 }
 
 proof fn blank_sectors_are_all_clear(contents: Contents, layout: Layout) {
-  spec bytes = slot_bytes(contents, layout, :spare)
-
   require is_blank(contents[scratch_sector].bytes)
   require every index in 0..layout.slot_sectors {
     is_blank(contents[layout.sector(:spare, index)].bytes)
   }
 
   claim is_all_clear(contents, layout)
-
-  prove every at in 0..bytes.size { bytes[at] == 0xff } by {
-    prove bytes[at] == contents[layout.sector(:spare, at / sector_size)].bytes[at % sector_size]
-  }
 }
 
 proof fn the_same_sectors_are_used(layout: Layout, was: Contents, now: Contents, count: Int) {
