@@ -39,6 +39,7 @@ demo/main.stet tells a longer story, on an espresso machine. Build it with `stet
 | `progress(layout)` | Anyone | Gives an unfinished download's `version`, `size` and `saved` bytes, or none if nothing is saved. |
 | `boot(layout)` | The bootloader, once at each reset | Finishes any install or revert, and returns the checked image that's in the running slot. |
 | `confirm(layout)` | The firmware, once it knows that it works | Ends a trial, and keeps the firmware. If its image has been damaged, it fails with the `Damage` and changes nothing, so the next boot reverts. |
+| `clear_spare(layout)` | The firmware | Erases the spare slot and the scratch sector, and returns how many of their sectors needed it. It's refused during a trial. |
 | `status(layout)` | Anyone | Says how far the latest update has got. |
 
 Make one call at a time, since calls that overlap can write over each other. To use another chip, provide the `Flash` port in flash.stet. The checksum catches accidents, and isn't a signature.
@@ -78,7 +79,19 @@ fn main() {
 }
 ```
 
-Resuming abandons any download that's still open, and like `begin` it gives up an update that's staged. Progress ends when the image is staged, when a download begins from the first byte, as `begin` and `stage` always do, or when `finish` finds a wrong checksum.
+Resuming abandons any download that's still open, and like `begin` it gives up an update that's staged. Progress ends when the image is staged, when a download begins from the first byte, as `begin` and `stage` always do, when the spare slot is cleared, or when `finish` finds a wrong checksum.
+
+## Clearing the spare slot
+An unfinished download, a reverted update, or the firmware that an update replaced stays readable in the spare slot, and a sector of it may be in the scratch. To get a withdrawn release off a machine, call `fwswap.clear_spare(layout)`. Once it has succeeded:
+- Every byte of the spare slot and of the scratch sector reads as erased.
+- A staged update is cancelled, any progress has ended, and any open download is abandoned.
+- The status is `idle`, the next boot is an ordinary one, and updates work as before.
+
+It only erases those sectors that don't already read as erased, and returns how many that was. Each call also erases one journal, which isn't counted, so don't make it at every boot. If the power fails, call it again: the status turns `idle` before those sectors are erased, so it doesn't show that the job is done.
+
+There are two limits:
+- **It leaves the running slot alone,** so the tail of a longer, earlier image may stay there, past the end of the running one.
+- **It fails with `DownloadError.busy` during an install, a trial, a revert or a restore,** and changes nothing, since the machine may still have to run what's in the spare slot. To remove the old firmware, confirm the new one first. To remove the one that's on trial, reboot first, so that it's reverted.
 
 ## On the chip
 Sectors are 4 KiB, and a slot can have up to 284 of them (1.1 MiB).
@@ -97,22 +110,23 @@ test/soak.stet runs 3,000 updates of 256 to 384 KiB through about 18,000 power c
 Any one bit of the journals may flip between two calls. Every call then answers as it would have, and leaves the same firmware in the slots, for no extra write or erase. A mark counts once two of its bits are zero, each record has two copies, and a write goes around a byte that has flipped. Where a cut allows two outcomes, as in `confirm`, an earlier flip may decide which, and that one stands.
 
 There are two limits, and going past either can destroy both images:
-- **Two wrong bits.** A bit stays wrong until its journal is erased, which every second download does, whether it's begun or resumed.
+- **Two wrong bits.** A bit stays wrong until its journal is erased, which is at every second download or clearing. Resuming counts as a download.
 - **A flickering cell.** That's a flip in the very bytes whose write was cut, which are those of one mark or one record. It includes a wrong bit that flips back next to such a byte.
 
 ## What's proved
 The proofs are of the installer's real code, for every layout and image, and for a power cut in any operation.
 
-**The whole promise** (`Machine` in proved.stet). Take a machine that leaves the factory with complete firmware and blank journals, and put it through any series of downloads (begun or resumed), boots, confirmations, cuts, and flips in the journals within the limits above.
+**The whole promise** (`Machine` in proved.stet). Take a machine that leaves the factory with complete firmware and blank journals, and put it through any series of downloads (begun or resumed), boots, confirmations, clearings, cuts, and flips in the journals within the limits above.
 - Every boot that keeps its power starts a complete image. Byte for byte, that's the last confirmed firmware (at first the factory's), or else the latest download, on trial.
 - The last confirmed firmware stays whole on the chip until another is confirmed.
 - A download gets one trial at most. If it confirms itself it stays, and otherwise the next boot brings the old firmware back.
 - The bytes that `progress` calls saved are in the spare slot, and are just the first ones that were sent for that image, over all of its tries. Short of a cut, they're all of its whole sectors that were sent. No boot or confirmation changes them.
 - What `finish` stages depends only on the bytes that were sent, however many tries that took.
+- After a clearing has succeeded, only bytes that are sent later are ever saved, staged or given a trial.
 - A flip in a journal changes neither the status, nor a download's progress, nor which firmware counts as the old and which as the new.
 - Nothing is written over bytes that aren't erased, or into a sector whose erase was cut short.
 
-**Each boot, download or confirmation,** even if the slots or the scratch sector were damaged before it, and a journal has a flipped bit too:
+**Each boot, download, confirmation or clearing,** even if the slots or the scratch sector were damaged before it, and a journal has a flipped bit too:
 - The image check accepts just the images whose header is right, whose bytes are all there, and whose CRC-64 matches. All that `pack` builds passes if it fits. A change to any one byte fails, unless it's in the size field, where that's a matter of odds.
 - A download stages exactly the image that it was sent if that's complete and fits, and otherwise nothing. A resumed one takes the saved bytes as they now are on the chip. It's only refused as busy during an install, a trial, a revert or a restore.
 - Unless it's busy or its header is bad, `resume` carries on after the saved bytes if all 24 bytes of the header match, and a cut in it then loses none of them. Otherwise it starts at 0, with no progress, as `begin` does.
@@ -121,6 +135,8 @@ The proofs are of the installer's real code, for every layout and image, and for
 - A boot that keeps its power gives a complete staged update its trial. It refuses a damaged one, and changes nothing but the journal.
 - A cut boot loses neither image. From the end of a download until its update is settled, a boot that finds one of them damaged starts the other. After that, there's no such fallback.
 - A `confirm` that keeps its power during a trial keeps the firmware if the running slot holds a complete image. Otherwise it fails with a `Damage`, and neither writes nor erases. Nor does one that's cut keep a damaged image.
+- A clearing that keeps its power is refused during an install, a trial, a revert or a restore, and otherwise succeeds. The spare slot and the scratch sector then read as erased, the status is `idle`, there's no progress, and the journal shows a later download than any that's open. It returns the number of those sectors that didn't read as erased, and takes one erase more than that.
+- A cut clearing either leaves the status, the progress, the slots and the scratch sector as they were, or leaves the status `idle` with no progress.
 - An ordinary boot neither writes nor erases. Nor does `progress`, or `status`, which returns the same status that a boot would find.
 
 **Whatever the chip answers,** however badly a journal is damaged:
@@ -128,6 +144,7 @@ The proofs are of the installer's real code, for every layout and image, and for
 - `boot` only returns an image that has just passed its check in the running slot. It only marks a swap as begun for one that has passed it in the spare slot, but it carries on with any swap that the journal shows.
 - `stage` neither writes nor erases unless its image is complete and fits, and then it passes just those bytes to a download.
 - `resume` takes at most one erase and two writes, all in the journals, and none for a bad header. A download never erases or writes a sector that it has already filled or taken over.
+- Clearing never erases or writes the running slot. If it's refused as busy, it neither writes nor erases at all.
 - A download never writes to the running slot or the scratch sector, and writes nothing once the journal shows a later one. `confirm` only writes to the journal, and only if that shows a trial and the running image has passed its check.
 
 ## Where the proofs stop
@@ -140,11 +157,13 @@ The proofs are of the installer's real code, for every layout and image, and for
 ## What's only tested
 - The numbers of erases in a download, whether or not it's interrupted, in a swap and in a restore, and the speed. So is that a flip adds no write or erase.
 - Which kind of `Damage` or `DownloadError` is reported.
-- Working memory. test/stack.sh builds every call with no heap, and fails if the compiler's figure for its stack is over 5.5 KiB. On x86-64, `boot` needs the most, at 5.3 KiB: one 4 KiB buffer, and call frames that are mostly the checksum's. Your `Flash` provider's frames come on top, and the checksum's tables are constants.
+- Working memory. test/stack.sh builds every call with no heap, and fails if the compiler's figure for its stack is over 5.5 KiB. On x86-64, `boot` and `clear_spare` need the most, at 5.3 KiB: one 4 KiB buffer, and call frames that are mostly the checksum's. Your `Flash` provider's frames come on top, and the checksum's tables are constants.
 - The simulated chip. It checks at run time that each write is to properly erased bytes.
 
 The tests also try the whole promise on that chip. They cut every operation of small updates and first installs in six ways, and every operation of each recovery too. They flip a bit in each sector of the slots and the scratch at each point of an install and of a revert. And they compare generated histories of cuts, chunked downloads and flipped bits with a model.
 
 For resuming, they cut every operation of a download, and then every operation of the try that resumes it. They also compare generated histories of tries with a model of what's saved.
 
-The scripts test/flips_*.stet compare the answers, progress, slots, writes and erases of a machine that has flips with one that has none. They flip every bit of both journals in five histories, and a bit of each byte in use before and after every cut of an update or a resumed download. They also run random histories with three cuts and a wrong bit that moves. slow/flips_resumed.stet flips every bit between any two calls of a download that's dropped and resumed. It takes over a minute, so build and run it by hand.
+For clearing, they cut every operation, and then every operation of the next clearing. The histories of both models include clearings.
+
+The scripts test/flips_*.stet compare the answers, progress, slots, writes and erases of a machine that has flips with one that has none. They flip every bit of both journals in five histories, and a bit of each byte in use before and after every cut of an update, a resumed download or a clearing. They also run random histories with three cuts and a wrong bit that moves. slow/flips_resumed.stet flips every bit between any two calls of a download that's dropped and resumed. It takes over a minute, so build and run it by hand.
