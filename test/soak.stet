@@ -3,7 +3,9 @@
 
 import fwswap { Boot, Download }
 import random
-import fwswap/flash { Flash, Interrupted, Layout, max_slot_sectors, sector_size }
+import fwswap/flash {
+  Flash, Interrupted, Layout, erased, max_slot_sectors, scratch_sector, sector_size,
+}
 import fwswap/image
 import fwswap/simulator { Chip, Cut, Tear }
 
@@ -55,6 +57,23 @@ fn Machine.must_run(self, started: Boot, bytes: [u8]) {
   if @chip.slot(:running)[..started.image.size] != bytes { panic("the wrong firmware is running") }
 }
 
+// Keeps clearing the spare slot, and cutting the power, until that gets through.
+fn Machine.clear(edit self) {
+  layout = @chip.layout
+  loop {
+    @plan_cut(layout.slot_sectors / 2)
+    _ = with Flash = edit @chip { fwswap.clear_spare(layout) } catch Interrupted(_) {
+      @cuts += 1
+      continue
+    }
+
+    break
+  }
+
+  left = @chip.slot(:spare) + @chip.sector(scratch_sector)
+  if left.any(byte => byte != erased) { panic("clearing left something behind") }
+}
+
 fn soak(layout: Layout, smallest: Size, updates: Int) {
   start = Clock.monotonic()
   var rng = random.new(updates)
@@ -79,6 +98,10 @@ fn soak(layout: Layout, smallest: Size, updates: Int) {
     restarted = machine.boot()
     machine.must_run(restarted, trusted)
   }
+
+  machine.clear()
+  cleared = machine.boot()
+  machine.must_run(cleared, trusted)
 
   if confirmed < updates / 3 { panic("too few updates got their trial") }
   Console.print("{updates} updates of {smallest / 1024} to {layout.slot_size() / 1024} KiB:")
