@@ -42,7 +42,7 @@ demo/main.stet tells a longer story, on an espresso machine. Build it with `stet
 | `clear_spare(layout)` | The firmware | Erases the spare slot and the scratch sector, and returns how many of their sectors needed it. It's refused during a trial. |
 | `status(layout)` | Anyone | Says how far the latest update has got. |
 
-Make one call at a time, since calls that overlap can write over each other. To use another chip, provide the `Flash` port in flash.stet. The checksum catches accidents, and isn't a signature.
+Give every call the same layout. Make one call at a time, since calls that overlap can write over each other. To use another chip, provide the `Flash` port in flash.stet. The checksum catches accidents, and isn't a signature.
 
 ## Resuming a download
 Every download saves the image's whole sectors as it writes them, and they survive cuts, boots and dropping the download. Pass `resume` the first 24 bytes of the image that you want, and send from the byte that it returns. That's 0 unless all 24 match the saved header, so the same code serves for first tries and retries.
@@ -114,44 +114,47 @@ There are two limits, and going past either can destroy both images:
 - **A flickering cell.** That's a flip in the very bytes whose write was cut, which are those of one mark or one record. It includes a wrong bit that flips back next to such a byte.
 
 ## What's proved
-The proofs are of the installer's real code, for every layout and image, and for a power cut in any operation.
+The proofs are of the installer's real code, for every layout and image, and for a power cut in any operation. There are three groups, each of which allows more damage than the last. An image is *complete* if its header is right, its bytes are all there, and its checksum matches. A machine is *busy* during an install, a trial, a revert or a restore.
 
-**The whole promise** (`Machine` in proved.stet). Take a machine that leaves the factory with complete firmware and blank journals, and put it through any series of downloads (begun or resumed), boots, confirmations, clearings, cuts, and flips in the journals within the limits above.
-- Every boot that keeps its power starts a complete image. Byte for byte, that's the last confirmed firmware (at first the factory's), or else the latest download, on trial.
+**If the slots and the scratch sector are only harmed by cuts** (`Machine` in proved.stet). Take a machine that leaves the factory with complete firmware and blank journals. Put it through any series of downloads (begun or resumed), boots, confirmations, clearings, cuts, and flips in the journals within the limits above.
+- Every boot that isn't cut starts a complete image. Byte for byte, that's the last confirmed firmware (at first the factory's), or else the latest download, on trial.
 - The last confirmed firmware stays whole on the chip until another is confirmed.
-- A download gets one trial at most. If it confirms itself it stays, and otherwise the next boot brings the old firmware back.
-- The bytes that `progress` calls saved are in the spare slot, and are just the first ones that were sent for that image, over all of its tries. Short of a cut, they're all of its whole sectors that were sent. No boot or confirmation changes them.
+- A download gets one trial at most. If its `confirm` succeeds it stays, and if it makes none the next boot brings the old firmware back. A `confirm` that's cut may go either way.
+- The bytes that `progress` calls saved are in the spare slot, and are the first ones that were sent for that image, over all of its tries. While a download is open and hasn't been cut, they're all of the image's whole sectors that were sent. No boot or confirmation changes them.
 - What `finish` stages depends only on the bytes that were sent, however many tries that took.
 - After a clearing has succeeded, only bytes that are sent later are ever saved, staged or given a trial.
 - A flip in a journal changes neither the status, nor a download's progress, nor which firmware counts as the old and which as the new.
 - Nothing is written over bytes that aren't erased, or into a sector whose erase was cut short.
 
-**Each boot, download, confirmation or clearing,** even if the slots or the scratch sector were damaged before it, and a journal has a flipped bit too:
-- The image check accepts just the images whose header is right, whose bytes are all there, and whose CRC-64 matches. All that `pack` builds passes if it fits. A change to any one byte fails, unless it's in the size field, where that's a matter of odds.
-- A download stages exactly the image that it was sent if that's complete and fits, and otherwise nothing. A resumed one takes the saved bytes as they now are on the chip. It's only refused as busy during an install, a trial, a revert or a restore.
-- Unless it's busy or its header is bad, `resume` carries on after the saved bytes if all 24 bytes of the header match, and a cut in it then loses none of them. Otherwise it starts at 0, with no progress, as `begin` does.
+**Even if the slots or the scratch sector were damaged earlier,** and a journal has a flipped bit too. These hold for each boot, download, confirmation or clearing, and are about one that isn't cut unless they say so.
+- The image check accepts complete images and nothing else. All that `pack` builds passes if it fits. A change to any one byte fails, unless it's in the size field, where that's a matter of odds.
+- A download can begin unless the machine is busy. Unless it's abandoned, it stages exactly the image that it was sent if that's complete and fits, and otherwise nothing. A resumed one takes the saved bytes as they now are on the chip.
+- `resume` is refused only for a bad header or a busy machine. If all 24 bytes of the header match, it carries on after the saved bytes, and a cut in it loses none of them. Otherwise it starts at 0, with no progress, as `begin` does.
 - A cut in a chunk loses no sector before the one that it was working on.
-- A `finish` that keeps its power ends the progress if the whole image was there, whether its checksum is right or wrong. If it comes too early, it changes nothing.
-- A boot that keeps its power gives a complete staged update its trial. It refuses a damaged one, and changes nothing but the journal.
+- `finish` ends the progress if the whole image was there, whether its checksum is right or wrong. If it comes too early, it changes nothing.
+- A boot gives a complete staged update its trial. It refuses a damaged one, and changes nothing but the journal.
 - A cut boot loses neither image. From the end of a download until its update is settled, a boot that finds one of them damaged starts the other. After that, there's no such fallback.
-- A `confirm` that keeps its power during a trial keeps the firmware if the running slot holds a complete image. Otherwise it fails with a `Damage`, and neither writes nor erases. Nor does one that's cut keep a damaged image.
-- A clearing that keeps its power is refused during an install, a trial, a revert or a restore, and otherwise succeeds. The spare slot and the scratch sector then read as erased, the status is `idle`, there's no progress, and the journal shows a later download than any that's open. It returns the number of those sectors that didn't read as erased, and takes one erase more than that.
+- During a trial, `confirm` keeps the firmware if the running slot holds a complete image. Otherwise it fails with a `Damage`, and neither writes nor erases. Even if it's cut, it never keeps a damaged image.
+- Clearing succeeds unless the machine is busy. The spare slot and the scratch sector then read as erased, the status is `idle`, there's no progress, and no earlier download can write any more. It returns the number of those sectors that didn't read as erased, and takes one erase more than that.
 - A cut clearing either leaves the status, the progress, the slots and the scratch sector as they were, or leaves the status `idle` with no progress.
-- An ordinary boot neither writes nor erases. Nor does `progress`, or `status`, which returns the same status that a boot would find.
+- `status` returns the status that the next boot will start from. It neither writes nor erases, and nor does `progress`, or a boot that has no update to deal with.
 
 **Whatever the chip answers,** however badly a journal is damaged:
 - No call panics or runs forever unless the `Flash` provider does, and none fails with `Interrupted` unless an operation did.
-- `boot` only returns an image that has just passed its check in the running slot. It only marks a swap as begun for one that has passed it in the spare slot, but it carries on with any swap that the journal shows.
+- `boot` only returns an image that has just passed its check in the running slot. It only begins a swap for one that has passed it in the spare slot, but it carries on with any swap that the journal says has begun.
 - `stage` neither writes nor erases unless its image is complete and fits, and then it passes just those bytes to a download.
-- `resume` takes at most one erase and two writes, all in the journals, and none for a bad header. A download never erases or writes a sector that it has already filled or taken over.
+- `resume` takes at most one erase and two writes, all in the journals, and none for a bad header.
+- A download never erases or writes the running slot, the scratch sector, a sector that an earlier chunk filled, or one that `resume` kept. It writes nothing once the journal shows a later download.
+- `confirm` only writes to the journal, and only if that shows a trial and the running image has passed its check.
 - Clearing never erases or writes the running slot. If it's refused as busy, it neither writes nor erases at all.
-- A download never writes to the running slot or the scratch sector, and writes nothing once the journal shows a later one. `confirm` only writes to the journal, and only if that shows a trial and the running image has passed its check.
 
 ## Where the proofs stop
+- They assume that every call is given the same layout, in the bootloader and in every firmware. Nothing checks that, and with the wrong one a download or a clearing can erase the running firmware.
 - They assume that the chip behaves as device.stet says. A cut write clears any subset of its bits, a cut erase leaves any bytes in its own sector, and a read returns what was left. So they don't cover a bit that flips during a call, or two calls at the same time.
+- They don't cover a bit that flips between two chunks, in the unwritten part of the sector that a download is filling. A later chunk is written over that byte, which makes the simulated chip panic.
 - They assume that nothing damages a journal but power cuts, and flips within the limits above (`Sector.may_flip` in device.stet).
 - They assume that a cut erase of a journal doesn't leave a new valid record by chance, nor one that a flip completes. For random bytes, the odds are 1 in 2^95.
-- "Complete" means that the checksum matches. That it catches damage to several bytes is a matter of odds.
+- That the checksum catches damage to several bytes is a matter of odds.
 - They rely on std's proof of its CRC.
 
 ## What's only tested
@@ -160,7 +163,7 @@ The proofs are of the installer's real code, for every layout and image, and for
 - Working memory. test/stack.sh builds every call with no heap, and fails if the compiler's figure for its stack is over 5.5 KiB. On x86-64, `boot` and `clear_spare` need the most, at 5.3 KiB: one 4 KiB buffer, and call frames that are mostly the checksum's. Your `Flash` provider's frames come on top, and the checksum's tables are constants.
 - The simulated chip. It checks at run time that each write is to properly erased bytes.
 
-The tests also try the whole promise on that chip. They cut every operation of small updates and first installs in six ways, and every operation of each recovery too. They flip a bit in each sector of the slots and the scratch at each point of an install and of a revert. And they compare generated histories of cuts, chunked downloads and flipped bits with a model.
+The tests also try the proved rules on that chip. They cut every operation of small updates and first installs in six ways, and every operation of each recovery too. They flip a bit in each sector of the slots and the scratch at each point of an install and of a revert. And they compare generated histories of cuts, chunked downloads and flipped bits with a model.
 
 For resuming, they cut every operation of a download, and then every operation of the try that resumes it. They also compare generated histories of tries with a model of what's saved.
 
