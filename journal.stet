@@ -17,6 +17,9 @@
 // make a mark nor undo one, and a mark that doesn't count always has an erased byte left to write.
 // It's only written once what it says is true, so a torn one is right whether it counts or not.
 //
+// A write that was cut has no bit to spare, so a flip may change whether it counts. Once sectors
+// have moved on the strength of it, the marks that came later decide instead.
+//
 // Updates take turns with two sectors, since a cut erase could wipe some marks and leave others.
 // With two, the one being erased is already out of date, and nothing reads its marks.
 
@@ -95,6 +98,21 @@ pub spec fn Journal.entries(self, contents: Contents) -> Entries { entries_in(co
 
 pub spec fn Entries.kept_sectors(self) -> Int {
   if @is_discarded { 0 } else { @filled_sectors }
+}
+
+pub spec fn Entries.is_swapping(self, direction: Direction) -> Bool {
+  @status == if direction == :install { Status.installing } else { Status.reverting }
+}
+
+pub spec fn Entries.may_reach(self, next: Status) -> Bool {
+  match @status {
+    :staged => next is :installing | :refused
+    :installing => next == :on_trial
+    :on_trial => next is :reverting | :confirmed | :stranded
+    :reverting => next is :restoring | :reverted
+    :restoring => next == :stranded
+    else => false
+  }
 }
 
 pub spec fn Entries.steps(self, direction: Direction) -> [Int] {
@@ -224,18 +242,64 @@ pub fn Journal.status(self, edit device: Device) -> Status fails Interrupted {
   claim if device.is_accurate { old device.is_accurate }
   claim if device.is_accurate and succeeds { result == @entries(device.contents).status }
 
-  for at, status in reverse milestones {
-    if @is_marked(edit device, milestones_at + mark_size * at) { return status }
+  if @has_reached(edit device, :stranded) { return :stranded }
+
+  // A restore can follow a cut in the mark of `reverted`, and a revert one in that of `confirmed`.
+  if @has_reached(edit device, :restoring) { return :restoring }
+  if @has_reached(edit device, :reverted) { return :reverted }
+  is_reverting = @has_reached(edit device, :reverting)
+  if @has_reached(edit device, :confirmed)
+      and not (is_reverting and @has_begun(edit device, :revert)) {
+    return :confirmed
+  }
+
+  if @has_reached(edit device, :refused) { return :refused }
+  if is_reverting or @has_begun(edit device, :revert) { return :reverting }
+  if @has_reached(edit device, :on_trial) { return :on_trial }
+  if @has_reached(edit device, :installing) or @has_begun(edit device, :install) {
+    return :installing
   }
 
   :staged
+}
+
+fn Journal.has_reached(self, edit device: Device, status: Status) -> Bool fails Interrupted {
+  require status is not (:idle | :staged)
+
+  claim if device.is_accurate { old device.is_accurate }
+  claim if device.is_accurate and succeeds {
+    result == has_mark(device.contents[@sector()].bytes, place_of(status))
+  }
+
+  @is_marked(edit device, status_offset(status))
+}
+
+// Says whether a swap has marked the first step of any sector. Until then, neither slot changes.
+fn Journal.has_begun(self, edit device: Device, direction: Direction) -> Bool fails Interrupted {
+  spec bytes = (old device.contents)[@sector()].bytes
+
+  claim if device.is_accurate { old device.is_accurate }
+  claim if device.is_accurate and succeeds { result == has_begun(bytes, direction) }
+
+  for index in 0..max_slot_sectors {
+    invariant if device.is_accurate {
+      old device.is_accurate
+        and every earlier in 0..index { not has_first_mark(bytes, direction, earlier) }
+    }
+
+    is_marked = @is_marked(edit device, step_offset(direction, index, :save))
+    prove if device.is_accurate { is_marked == has_first_mark(bytes, direction, index) }
+    if is_marked { return true }
+  }
+
+  false
 }
 
 pub fn Journal.mark_status(self, edit device: Device, status: Status) fails Interrupted {
   spec was = @entries(old device.contents)
 
   require status is not (:idle | :staged)
-  proved require if device.is_accurate { Int(was.status) < Int(status) and was.is_sturdy }
+  proved require if device.is_accurate { was.may_reach(status) and was.is_sturdy }
 
   claim changes_only(@sector(), old device.contents, device.contents)
   claim if device.is_accurate { old device.is_accurate }
@@ -244,10 +308,8 @@ pub fn Journal.mark_status(self, edit device: Device, status: Status) fails Inte
       or (fails and @entries(device.contents) == was)
   }
 
-  offset = milestones_at + mark_size * (milestones.find(status) else never)
-  prove offset == place_of(status)
   proof if device.is_accurate { marking_a_status(device.contents[@sector()], status) }
-  @mark(edit device, offset)
+  @mark(edit device, status_offset(status))
 }
 
 pub fn Journal.is_step_done(
@@ -280,7 +342,7 @@ pub fn Journal.mark_step(
 
   require index < max_slot_sectors
   proved require if device.is_accurate {
-    was.steps(direction)[index] == Int(step) and was.is_sturdy
+    was.is_swapping(direction) and was.steps(direction)[index] == Int(step) and was.is_sturdy
   }
 
   claim changes_only(@sector(), old device.contents, device.contents)
@@ -396,6 +458,14 @@ fn Journal.mark(self, edit device: Device, offset: Size) fails Interrupted {
   }
 
   device.write(@sector(), offset + from, zeros[from..to])
+}
+
+fn status_offset(status: Status) -> Size {
+  require status is not (:idle | :staged)
+
+  claim result == place_of(status)
+
+  milestones_at + mark_size * (milestones.find(status) else never)
 }
 
 fn step_offset(direction: Direction, index: SectorCount, step: Step) -> Size {

@@ -84,8 +84,33 @@ test "every step of the largest slot has a mark of its own" with Flash = Chip(sm
     }
   }
 
-  expect journal.status(edit device) == :staged and Journal.latest(edit device) == journal
-  expect journal.filled_sectors(edit device) == 0
+  expect Flash.sector(0)[request_at..steps_at].all(byte => byte == erased)
+  expect Journal.latest(edit device) == journal and journal.filled_sectors(edit device) == 0
+}
+
+test "a step of any sector shows that its swap has begun" with Flash = Chip(small) {
+  var device = Device.unknown()
+  journal = start_next()
+  index = each(0, 1, max_slot_sectors - 1)
+  journal.mark_step(edit device, :install, index, :save)
+  expect journal.status(edit device) == :installing
+
+  journal.mark_status(edit device, :on_trial)
+  expect journal.status(edit device) == :on_trial
+  journal.mark_step(edit device, :revert, index, :save)
+  expect journal.status(edit device) == :reverting
+}
+
+test "a confirmation stands until a revert has marked a step" with Flash = Chip(small) {
+  var device = Device.unknown()
+  journal = start_next()
+  for status in [Status.installing, :on_trial, :confirmed, :reverting] {
+    journal.mark_status(edit device, status)
+  }
+
+  expect journal.status(edit device) == :confirmed
+  journal.mark_step(edit device, :revert, 0, :save)
+  expect journal.status(edit device) == :reverting
 }
 
 test "every sector of the largest slot can be marked as filled" with Flash = Chip(small) {

@@ -75,6 +75,8 @@ proof fn a_flip_changes_no_entry(was: Sector, bit: Bit) {
   }
 
   prove is_sturdy(now)
+  the_same_marks_begin_a_swap(was.bytes, now.bytes, :install)
+  the_same_marks_begin_a_swap(was.bytes, now.bytes, :revert)
   prove status_in(now.bytes) == status_in(was.bytes)
   prove steps_in(now.bytes, steps_at + 6 * max_slot_sectors)
     == steps_in(was.bytes, steps_at + 6 * max_slot_sectors)

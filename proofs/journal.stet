@@ -63,14 +63,32 @@ spec fn has_two_zeros(byte: u8) -> Bool {
 }
 
 spec fn status_in(bytes: flash.Buffer) -> Status {
+  is_reverting = has_mark(bytes, place_of(:reverting))
   if has_mark(bytes, place_of(:stranded)) { return :stranded }
-  if has_mark(bytes, place_of(:reverted)) { return :reverted }
-  if has_mark(bytes, place_of(:confirmed)) { return :confirmed }
-  if has_mark(bytes, place_of(:refused)) { return :refused }
   if has_mark(bytes, place_of(:restoring)) { return :restoring }
-  if has_mark(bytes, place_of(:reverting)) { return :reverting }
+  if has_mark(bytes, place_of(:reverted)) { return :reverted }
+  if has_mark(bytes, place_of(:confirmed)) and not (is_reverting and has_begun(bytes, :revert)) {
+    return :confirmed
+  }
+
+  if has_mark(bytes, place_of(:refused)) { return :refused }
+  if is_reverting or has_begun(bytes, :revert) { return :reverting }
   if has_mark(bytes, place_of(:on_trial)) { return :on_trial }
-  if has_mark(bytes, place_of(:installing)) { :installing } else { :staged }
+  if has_mark(bytes, place_of(:installing)) or has_begun(bytes, :install) { return :installing }
+  :staged
+}
+
+spec fn has_begun(bytes: flash.Buffer, direction: Direction) -> Bool {
+  opaque
+
+  any index in 0..max_slot_sectors { has_first_mark(bytes, direction, index) }
+}
+
+spec fn has_first_mark(bytes: flash.Buffer, direction: Direction, index: Int) -> Bool {
+  require 0 <= index < max_slot_sectors
+
+  from = if direction == :install { 112 } else { 112 + 6 * max_slot_sectors }
+  has_mark(bytes, from + 6 * index)
 }
 
 spec fn place_of(status: Status) -> Int {
@@ -369,7 +387,7 @@ proof fn marking_a_status(sector: Sector, status: Status) {
   spec was = entries_in(sector)
   spec at = place_of(status)
 
-  require was.is_sturdy and Int(was.status) < Int(status)
+  require was.is_sturdy and was.may_reach(status)
 
   claim not has_mark(sector.bytes, at)
   claim every now: Sector {
@@ -386,7 +404,8 @@ proof fn marking_a_step(sector: Sector, direction: Direction, index: SectorCount
   spec was = entries_in(sector)
   spec at = step_offset(direction, index, step)
 
-  require was.is_sturdy and index < max_slot_sectors and was.steps(direction)[index] == Int(step)
+  require was.is_sturdy and was.is_swapping(direction)
+  require index < max_slot_sectors and was.steps(direction)[index] == Int(step)
 
   claim not has_mark(sector.bytes, at)
   claim every now: Sector {
@@ -403,6 +422,14 @@ proof fn marking_a_step(sector: Sector, direction: Direction, index: SectorCount
     from = step_offset(direction, 0, :save)
     prove steps_in(now.bytes, from)
       == steps_in(sector.bytes, from).with_item_at(index, Int(step) + Int(has_mark(now.bytes, at)))
+    if step == :save and has_mark(now.bytes, at) {
+      prove has_first_mark(now.bytes, direction, index)
+      prove has_begun(now.bytes, direction)
+    } else {
+      the_same_marks_begin_a_swap(sector.bytes, now.bytes, direction)
+    }
+
+    prove status_in(now.bytes) == status_in(sector.bytes)
   }
 }
 
@@ -454,6 +481,14 @@ proof fn the_same_marks_fill_as_many(was: flash.Buffer, now: flash.Buffer) {
   claim last_filled(now, max_slot_sectors) == last_filled(was, max_slot_sectors)
 }
 
+proof fn the_same_marks_begin_a_swap(was: flash.Buffer, now: flash.Buffer, direction: Direction) {
+  require every index in 0..max_slot_sectors {
+    has_first_mark(now, direction, index) == has_first_mark(was, direction, index)
+  }
+
+  claim has_begun(now, direction) == has_begun(was, direction)
+}
+
 spec fn differs_only_in(from: Int, to: Int, was: Sector, now: Sector) -> Bool {
   now.is_half_erased == was.is_half_erased and every at in 0..flash.sector_size {
     from <= at < to
@@ -483,7 +518,19 @@ proof fn other_entries_stay(from: Int, to: Int, was: Sector, now: Sector) {
     if (to <= at or at + mark_size <= from) and is_sturdy_mark(was, at) { is_sturdy_mark(now, at) }
   }
 
-  claim if to <= milestones_at or steps_at <= from { status_in(now.bytes) == status_in(was.bytes) }
+  claim if to <= steps_at or revert_at <= from {
+    has_begun(now.bytes, :install) == has_begun(was.bytes, :install)
+  } by {
+    the_same_marks_begin_a_swap(was.bytes, now.bytes, :install)
+  }
+
+  claim if to <= revert_at or filled_at <= from {
+    has_begun(now.bytes, :revert) == has_begun(was.bytes, :revert)
+  } by {
+    the_same_marks_begin_a_swap(was.bytes, now.bytes, :revert)
+  }
+
+  claim if to <= milestones_at or filled_at <= from { status_in(now.bytes) == status_in(was.bytes) }
   claim if to <= steps_at or revert_at <= from {
     steps_in(now.bytes, steps_at) == steps_in(was.bytes, steps_at)
   }

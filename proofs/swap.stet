@@ -2,9 +2,10 @@
 
 part of swap
 
-// The journal can be written to, and no sector's marks are out of order.
+// The journal can be written to, this swap is under way, and no sector's marks are out of order.
 pub spec fn Swap.can_resume(self, journal: Journal, contents: Contents) -> Bool {
   journal.entries(contents).is_sturdy
+    and journal.entries(contents).is_swapping(@direction)
     and every count in @marks(journal, contents) { 0 <= count <= 3 }
 }
 
