@@ -18,7 +18,8 @@
 // It's only written once what it says is true, so a torn one is right whether it counts or not.
 //
 // A write that was cut has no bit to spare, so a flip may change whether it counts. Once sectors
-// have moved on the strength of it, the marks that came later decide instead.
+// have moved on the strength of it, the marks that came later decide instead, and a request is read
+// through one wrong bit.
 //
 // Updates take turns with two sectors, since a cut erase could wipe some marks and leave others.
 // With two, the one being erased is already out of date, and nothing reads its marks.
@@ -106,7 +107,7 @@ pub spec fn Entries.is_swapping(self, direction: Direction) -> Bool {
 
 pub spec fn Entries.may_reach(self, next: Status) -> Bool {
   match @status {
-    :staged => next is :installing | :refused
+    :staged => @request is not none and next is :installing | :refused
     :installing => next == :on_trial
     :on_trial => next is :reverting | :confirmed | :stranded
     :reverting => next is :restoring | :reverted
@@ -231,10 +232,28 @@ pub fn Journal.request(self, edit device: Device, layout: Layout) -> Request? fa
 
   record = read_record(edit device, @sector(), request_at)
     else read_record(edit device, @sector(), spare_request_at)
+    else @mended_request(edit device)
   value = Int(try record)
   (new_sectors, old_sectors) = (value & 0xffff, value >> 16)
   if max(new_sectors, old_sectors) > layout.slot_sectors { return none }
   Request { new_sectors, old_sectors }
+}
+
+// A cut may have left a request with just one whole copy. If its install has begun, it has to
+// outlast a flip in that one. Until then, a copy that's one bit short doesn't count. The request's
+// other place isn't tried, since it's only used once a bit has flipped already.
+fn Journal.mended_request(self, edit device: Device) -> u32? fails Interrupted {
+  spec bytes = (old device.contents)[@sector()].bytes
+
+  claim if device.is_accurate { old device.is_accurate }
+  claim if device.is_accurate and succeeds { result == mended_request_in(bytes) }
+
+  if not @has_reached(edit device, :installing) { return none }
+  var sealed = [erased; seal_size]
+  device.read(@sector(), request_at, edit sealed)
+  if mend(sealed) is some(value) { return value }
+  device.read(@sector(), request_at + seal_size, edit sealed)
+  mend(sealed)
 }
 
 // Returns the status of an update whose request has been written.
@@ -498,6 +517,18 @@ fn seal(value: u32) -> [u8; seal_size] {
 fn unseal(sealed: [u8; seal_size]) -> u32? {
   value = sealed.load_le32(0)
   if sealed == seal(value) { value } else { none }
+}
+
+// Unseals a copy that may have one wrong bit. That leaves either its value or its complement right.
+fn mend(sealed: [u8; seal_size]) -> u32? {
+  (value, other) = (sealed.load_le32(0), ~sealed.load_le32(4))
+  if is_within_a_bit(sealed, seal(value)) { return value }
+  if is_within_a_bit(sealed, seal(other)) { other } else { none }
+}
+
+fn is_within_a_bit(a: [u8; seal_size], b: [u8; seal_size]) -> Bool {
+  (a.load_le64(0) ^ b.load_le64(0)).count_ones() + (a.load_le64(8) ^ b.load_le64(8)).count_ones()
+    <= 1
 }
 
 // A seal that has only gained ones, or never got all its zeros, can't pass for another value.

@@ -51,6 +51,37 @@ test "a request reads back, whichever byte has a flip before or after it's writt
   expect Journal.latest(edit device) == journal
 }
 
+test "once an install has begun, a request with one whole copy outlasts any flip"
+    with Flash = Chip(small) {
+  var device = Device.unknown()
+  journal = start_next()
+  Flash.write(0, request_at + each(0, seal_size), seal(0x4_0003))
+  bit = each(0..8 * record_size)
+  journal.mark_status(edit device, :installing)
+  Flash.damage(0, request_at + bit / 8, u8(1 << (bit % 8)))
+  expect journal.request(edit device, small) == Request { new_sectors: 3, old_sectors: 4 }
+}
+
+test "until then, a copy that's one bit short isn't a request" with Flash = Chip(small) {
+  var device = Device.unknown()
+  journal = start_next()
+  Flash.write(0, request_at, seal(0x4_0003))
+  Flash.damage(0, request_at, 0x80)
+  expect journal.request(edit device, small) is none
+}
+
+// A cut only leaves ones, so it takes a wrong bit to clear one that's in the request's seal. Each
+// bit in which two values differ needs one, so only values that differ in one bit have to be tried.
+test "no cut and flip can make a request's seal pass for another, whole or mended" {
+  for new_sectors in 0..=max_slot_sectors {
+    for old_sectors in 0..=max_slot_sectors {
+      value = u32(new_sectors + (old_sectors << 16))
+      checksum = seal(value).load_le64(8)
+      expect every bit in 0..32 { (checksum & ~seal(value ^ u32(1 << bit)).load_le64(8)) != 0 }
+    }
+  }
+}
+
 test "the status is the last one that was marked" with Flash = Chip(small) {
   var device = Device.unknown()
   paths: List<List<Status>> = [

@@ -7,9 +7,17 @@ spec fn is_sturdy(sector: Sector) -> Bool {
     and is_sturdy_record(sector, generation_at)
     and is_sturdy_record(sector, request_at)
     and is_sturdy_record(sector, spare_request_at)
+    and needs_no_mending(sector.bytes)
     and every at in milestones_at..flash.sector_size - 1 {
       at % 2 == 1 or is_sturdy_mark(sector, at)
     }
+}
+
+// An install only begins if a copy of its request is whole.
+spec fn needs_no_mending(bytes: flash.Buffer) -> Bool {
+  not has_mark(bytes, milestones_at)
+    or record_in(bytes, request_at) is not none
+    or record_in(bytes, spare_request_at) is not none
 }
 
 // It's unwritten, or both copies were written whole, or its write was cut and so it mustn't flip.

@@ -39,10 +39,23 @@ spec fn seal_in(bytes: flash.Buffer, at: Int) -> u32? {
 }
 
 spec fn request_in(bytes: flash.Buffer) -> Request? {
-  value = Int(try (record_in(bytes, 32) else record_in(bytes, 64)))
+  value = Int(try (record_in(bytes, 32) else record_in(bytes, 64) else mended_request_in(bytes)))
   (new_sectors, old_sectors) = (value % 0x1_0000, value / 0x1_0000)
   if max(new_sectors, old_sectors) > max_slot_sectors { return none }
   Request { new_sectors, old_sectors }
+}
+
+spec fn mended_request_in(bytes: flash.Buffer) -> u32? {
+  if not has_mark(bytes, place_of(:installing)) { return none }
+  mended_seal_in(bytes, 32) else mended_seal_in(bytes, 48)
+}
+
+spec fn mended_seal_in(bytes: flash.Buffer, at: Int) -> u32? {
+  opaque
+
+  require 0 <= at <= flash.sector_size - seal_size
+
+  mend(bytes[at..at + seal_size])
 }
 
 // At least two bits are zero, in the two bytes from `at`.
