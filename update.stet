@@ -52,6 +52,7 @@ fn Update.install(edit self, edit device: Device, edit buffer: Buffer) -> Image?
 
   claim if succeeds and result is none { not has_running_passed() }
 
+  is_resumed = @status == :installing
   if @status == :staged {
     staged = find_sized(edit device, @layout, :spare, @request.new_sectors, edit buffer)
     @move_to(edit device, if staged is none { :refused } else { :installing })
@@ -59,6 +60,7 @@ fn Update.install(edit self, edit device: Device, edit buffer: Buffer) -> Image?
 
   if @status != :installing { return none }
   @finish_swap(edit device, :install, edit buffer)
+  if is_resumed and @request.old_sectors == 0 { @repair_first_install(edit device, edit buffer) }
   installed = find_sized(edit device, @layout, :running, @request.new_sectors, edit buffer)
 
   // This comes last, because a cut from here on uses up the trial.
@@ -66,6 +68,30 @@ fn Update.install(edit self, edit device: Device, edit buffer: Buffer) -> Image?
   @move_to(edit device, :on_trial)
   proof journals_are_in_no_slot(@layout, @journal.sector(), swapped, device.contents)
   installed
+}
+
+// A flip in a mark that was cut can make a swap skip a step, which spoils one image. With no old
+// firmware there's no other to fall back on, but nor has anything overwritten the spare slot.
+fn Update.repair_first_install(self, edit device: Device, edit buffer: Buffer) fails Interrupted {
+  proved require @status == :installing and @request.old_sectors == 0
+  proved require if device.is_accurate {
+    @is_on(device.contents) and @swap(:install).is_finished(@journal, device.contents)
+  }
+
+  claim if device.is_accurate {
+    old device.is_accurate
+      and @is_on(device.contents)
+      and @state(device.contents) == @state(old device.contents)
+  }
+
+  claim if device.is_accurate and succeeds { @may_move_to(:on_trial, device.contents) }
+
+  if find_sized(edit device, @layout, :spare, @request.new_sectors, edit buffer) is none { return }
+  proof if device.is_accurate {
+    copying_needs_nothing_in_the_running_slot(self, device.contents)
+  }
+
+  swap.copy_to_running(edit device, @layout, @request.new_sectors, edit buffer)
 }
 
 // Swaps out firmware that has had its trial, or that was damaged on its way in.
@@ -132,7 +158,7 @@ fn Update.restore(edit self, edit device: Device, edit buffer: Buffer) fails Int
   claim if device.is_accurate and succeeds { @is_on(device.contents) and @status == :stranded }
 
   proof if device.is_accurate {
-    restoring_needs_nothing_in_the_running_slot(self, device.contents)
+    copying_needs_nothing_in_the_running_slot(self, device.contents)
   }
 
   swap.copy_to_running(edit device, @layout, @request.new_sectors, edit buffer)
@@ -153,6 +179,19 @@ fn Update.finish_swap(self, edit device: Device, direction: Direction, edit buff
   claim if device.is_accurate and succeeds {
     @swap(direction).is_finished(@journal, device.contents)
   }
+
+  claim if device.is_accurate
+      and succeeds
+      and @status == :installing
+      and journal.has_no_marks(@journal.entries(old device.contents).install_steps) {
+    @may_move_to(:on_trial, device.contents)
+  }
+
+  proof swap.nothing_moves_before_a_mark(
+    @swap(:install),
+    @journal.entries(device.contents).install_steps,
+    device.contents,
+  )
 
   Swap(@layout, direction, @request).finish(edit device, @journal, edit buffer)
 }

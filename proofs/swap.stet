@@ -9,13 +9,17 @@ pub spec fn Swap.can_resume(self, journal: Journal, contents: Contents) -> Bool 
     and every count in @marks(journal, contents) { 0 <= count <= 3 }
 }
 
-// The journals have gained nothing but this swap's marks, and neither image has changed.
+// The journals have gained nothing but this swap's marks, and neither image has changed. If no
+// image is going out, nor has the spare slot.
 pub spec fn Swap.loses_nothing(self, journal: Journal, was: Contents, now: Contents) -> Bool {
   now[1 - journal.sector()] == was[1 - journal.sector()]
     and journal.entries(now) == journal.entries(was).with_steps(@direction, @marks(journal, now))
     and @can_resume(journal, now)
     and @incoming_sectors(@marks(journal, now), now) == @incoming_sectors(@marks(journal, was), was)
     and @outgoing_sectors(@marks(journal, now), now) == @outgoing_sectors(@marks(journal, was), was)
+    and if @outgoing == 0 {
+      slot_sectors(now, @layout, :spare, @incoming) == slot_sectors(was, @layout, :spare, @incoming)
+    }
 }
 
 pub spec fn Swap.is_finished(self, journal: Journal, contents: Contents) -> Bool {

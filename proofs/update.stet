@@ -78,8 +78,19 @@ spec fn Update.state(self, contents: Contents) -> State {
   State {
     status: @status,
     old_firmware: if is_old_lost { none } else { firmware_filling(@old_sectors(contents)) },
-    new_firmware: firmware_filling(@new_sectors(contents)),
+    new_firmware: @original(contents) else firmware_filling(@new_sectors(contents)),
   }
+}
+
+// An install with no old firmware leaves the update in the spare slot too, unless it's damaged.
+spec fn Update.original(self, contents: Contents) -> [u8]? {
+  if @status != :installing or @request.old_sectors > 0 { return none }
+  firmware_filling(slot_sectors(contents, @layout, :spare, @request.new_sectors))
+}
+
+spec fn Update.is_copied(self, contents: Contents) -> Bool {
+  slot_sectors(contents, @layout, :running, @request.new_sectors)
+    == slot_sectors(contents, @layout, :spare, @request.new_sectors)
 }
 
 spec fn Update.old_sectors(self, contents: Contents) -> [Buffer] {
@@ -141,11 +152,11 @@ spec fn Update.may_move_to(self, next: Status, contents: Contents) -> Bool {
   match (@status, next) {
     (:staged, :installing | :refused) | (:on_trial, :confirmed | :reverting) => true
     (:on_trial, :stranded) => is_old_damaged
+    (:installing, :on_trial) if @original(contents) is not none => @is_copied(contents)
     (:installing, :on_trial) => @swap(:install).is_finished(@journal, contents)
     (:reverting, :reverted) => @swap(:revert).is_finished(@journal, contents)
     (:reverting, :restoring) => @swap(:revert).is_finished(@journal, contents) and is_old_damaged
-    (:restoring, :stranded) =>
-      slot_sectors(contents, @layout, :running, @request.new_sectors) == @new_sectors(contents)
+    (:restoring, :stranded) => @is_copied(contents)
     else => false
   }
 }
@@ -195,16 +206,17 @@ internal proof fn a_flip_moves_no_firmware(
   }
 }
 
-proof fn restoring_needs_nothing_in_the_running_slot(update: Update, was: Contents) {
-  require update.is_on(was) and update.status == :restoring
+proof fn copying_needs_nothing_in_the_running_slot(update: Update, was: Contents) {
+  require update.is_on(was) and (update.status == :restoring or update.original(was) is not none)
 
   claim every now: Contents {
     if swap.changes_only_the_running_slot(update.layout, was, now) {
       update.is_on(now) and update.state(now) == update.state(was)
     }
   } by {
-    // The update is in the spare slot, and the old firmware already counts as lost.
-    prove update.new_sectors(now) == update.new_sectors(was)
+    // The update is in the spare slot, and there's no old firmware to lose.
+    prove slot_sectors(now, update.layout, :spare, update.request.new_sectors)
+      == slot_sectors(was, update.layout, :spare, update.request.new_sectors)
   }
 }
 

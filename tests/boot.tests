@@ -75,6 +75,18 @@ test "an update that's damaged during the swap is reverted without being started
   expect booted() == (1, :reverted)
 }
 
+test "with no old firmware, it's copied again if the spare slot has it whole"
+    with Flash = Chip(layout) {
+  _ = stage(layout, firmware(2))
+  Flash.plug_in(Cut { after: 7, tear: :head })
+  expect boot(layout) fails Interrupted {}
+
+  // Its first sector has been copied, so either slot may be damaged.
+  Flash.damage(layout.sector(each(:running, :spare), 0), 100)
+  Flash.plug_in()
+  expect booted() == (2, :on_trial) and Flash.slot(:running).starts_with(firmware(2))
+}
+
 test "if both images are damaged during a revert, neither is started, and they can be replaced" {
   _ = stage(layout, firmware(2))
   expect booted() == (2, :on_trial)
