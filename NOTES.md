@@ -11,10 +11,11 @@
 5. Nothing is written to flash that hasn't been properly erased, and no erase is wasted: a swap costs at most three for each sector that differs, an ordinary boot costs none, and an interrupted download that's resumed costs at most two more, apart from those for bytes past the image's end.
 6. The installer works in one sector's worth of memory, however large the image is. That's one sector's buffer, and 1.5 KiB of call frames.
 7. `confirm` never gives up my old firmware for an image that's damaged.
-8. One flipped bit in the journals never costs me my firmware, keeps an update that I didn't confirm, or starts one that I didn't ask for. Nor does it change a download's progress.
+8. One flipped bit in the journals, outside a write that was cut, never costs me my firmware, keeps an update that I didn't confirm, or starts one that I didn't ask for. Nor does it change a download's progress.
 9. However often a download is interrupted, the bytes that it calls saved are just those that I sent for that image, and sending the rest stages what an unbroken download would have.
 10. Once clearing has succeeded, nothing that was in the spare slot or the scratch sector can be read from them, resumed or installed.
 11. Clearing never changes the running slot.
+12. One flipped bit in a journal write that was cut in `finish`, a boot or `confirm` never leaves me without firmware.
 
 ## Other rules
 - Beginning a download cancels any update that's staged, and any download that's under way, even if the new one then turns out to be damaged. `stage` only begins one for a complete image that fits, so it reports damage before it reports being busy.
@@ -29,11 +30,12 @@
 - Bytes after the end of an image are ignored, as long as they fit in the slot.
 - Versions are only labels, so an older or equal one installs like any other.
 - An update that's damaged after its download is refused once, at boot, and isn't tried again.
-- An update that's damaged during its swap is reverted without being started.
-- `confirm` succeeds and does nothing outside a trial, whatever the slots hold. If power fails during it, the update is either kept or reverted, for good.
+- An update that's damaged during its swap is reverted without being started. If there's no old firmware, a boot that carries on with the install copies it again, as long as the spare slot has it whole.
+- `confirm` succeeds and does nothing outside a trial, whatever the slots hold. If power fails during it, the update is either kept or reverted, and only a flip in that write can change which.
 - The status describes the latest download, and stays the same until the next one begins or the spare slot is cleared.
 - After `boot` has failed with `NoFirmware`, a new image can still be staged.
 - Once an update is settled, damaged firmware gives `NoFirmware`, even if the spare slot has a whole image.
 - A trial is marked before the firmware starts, so a cut in that mark or just after it may use the trial up.
 - If the old firmware is missing or damaged when a revert is due, or is damaged during it, the unconfirmed update stays.
-- Cells that flicker between reads, a record that's forged by a cut erase, and checksum collisions are outside the promise. A wrong bit that flips back, next to a byte whose write was cut, is a flickering cell.
+- Two wrong bits, a bit that flips back in or next to a byte whose write was cut, a record that's forged by a cut erase, and checksum collisions are outside the promise.
+- A flip in a write that was cut may cost one of the two images, or change how a cut `finish` or `confirm` went. Rules 2 and 4 only hold after one as far as README.md says.

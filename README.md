@@ -107,16 +107,26 @@ A download erases one journal, and each sector that it fills, and marks each who
 test/soak.stet runs 3,000 updates of 256 to 384 KiB through about 18,000 power cuts, in under a second when it's built.
 
 ## A flipped bit in a journal
-Any one bit of the journals may flip between two calls. Every call then answers as it would have, and leaves the same firmware in the slots, for no extra write or erase. A mark counts once two of its bits are zero, each record has two copies, and a write goes around a byte that has flipped. Where a cut allows two outcomes, as in `confirm`, an earlier flip may decide which, and that one stands.
+One bit of the journals may flip between two calls. Unless it's in a write that was cut, every call then answers as it would have, and leaves the same firmware in the slots, for no extra write or erase. A mark counts once two of its bits are zero, each record has two copies, and a write goes around a byte that has flipped. Where a cut allows two outcomes, as in `confirm`, an earlier flip may decide which, and that one stands.
 
-There are two limits, and going past either can destroy both images:
-- **Two wrong bits.** A bit stays wrong until its journal is erased, which is at every second download or clearing. Resuming counts as a download.
-- **A flickering cell.** That's a flip in the very bytes whose write was cut, which are those of one mark or one record. It includes a wrong bit that flips back next to such a byte.
+A write that was cut, which is one mark or one record, has no bit to spare, so a flip in it may change whether it counts. If the cut was in `finish`, a boot or `confirm`, and one bit flips once, the machine still boots a complete firmware. It still gives one trial at most, and a `confirm` that ended a trial with no cut still stands. But such a flip can cost the following, along with the writes and erases that they take.
+
+| The cut was in | What the flip can still cost |
+|-|-|
+| `finish` | Until the install begins, an update that was staged may go back to being unfinished, or the other way round. So a machine that had no firmware may still have none. Progress that had ended may come back, and progress with a wrong checksum may end. |
+| `confirm` | An update that was kept may be reverted after all, even if it has booted and called `confirm` since. That lasts until the next download or clearing. One that wasn't kept may be kept, until its revert has marked a step. |
+| The mark of a step, in a swap that hasn't ended | One of the two images. If it's the update, the old firmware boots. If it's the old firmware, the update stays without being confirmed. The status may then be wrong about which is running, so go by the image that `boot` returns. An install with no old firmware loses nothing. |
+| The mark of a status, in a boot | The status may go a step back or forward until the next boot. That may use up the trial, or make the machine busy until then. |
+
+There are three limits, and going past any of them can destroy both images:
+- **Two wrong bits.** A bit stays wrong until its journal is erased, which is at every second download or clearing. Resuming counts as a download. Where a flip costs one image, a wrong bit in the other counts as the second.
+- **A bit that flips back,** in or next to a byte whose write was cut.
+- **A flip in a write that was cut in `begin`, `resume`, `write` or `clear_spare`.**
 
 ## What's proved
 The proofs are of the installer's real code, for every layout and image, and for a power cut in any operation. There are three groups, each of which allows more damage than the last. An image is *complete* if its header is right, its bytes are all there, and its checksum matches. A machine is *busy* during an install, a trial, a revert or a restore.
 
-**If the slots and the scratch sector are only harmed by cuts** (`Machine` in proved.stet). Take a machine that leaves the factory with complete firmware and blank journals. Put it through any series of downloads (begun or resumed), boots, confirmations, clearings, cuts, and flips in the journals within the limits above.
+**If the slots and the scratch sector are only harmed by cuts** (`Machine` in proved.stet). Take a machine that leaves the factory with complete firmware and blank journals. Put it through any series of downloads (begun or resumed), boots, confirmations, clearings, cuts, and flips in the journals within the limits above, apart from flips in a write that was cut.
 - Every boot that isn't cut starts a complete image. Byte for byte, that's the last confirmed firmware (at first the factory's), or else the latest download, on trial.
 - The last confirmed firmware stays whole on the chip until another is confirmed.
 - A download gets one trial at most. If its `confirm` succeeds it stays, and if it makes none the next boot brings the old firmware back. A `confirm` that's cut may go either way.
@@ -126,14 +136,14 @@ The proofs are of the installer's real code, for every layout and image, and for
 - A flip in a journal changes neither the status, nor a download's progress, nor which firmware counts as the old and which as the new.
 - Nothing is written over bytes that aren't erased, or into a sector whose erase was cut short.
 
-**Even if the slots or the scratch sector were damaged earlier,** and a journal has a flipped bit too. These hold for each boot, download, confirmation or clearing, and are about one that isn't cut unless they say so.
+**Even if the slots or the scratch sector were damaged earlier,** and a journal has such a flipped bit too. These hold for each boot, download, confirmation or clearing, and are about one that isn't cut unless they say so.
 - The image check accepts complete images and nothing else. All that `pack` builds passes if it fits. A change to any one byte fails, unless it's in the size field, where that's a matter of odds.
 - A download can begin unless the machine is busy. Unless it's abandoned, it stages exactly the image that it was sent if that's complete and fits, and otherwise nothing. A resumed one takes the saved bytes as they now are on the chip.
 - `resume` is refused only for a bad header or a busy machine. If all 24 bytes of the header match, it carries on after the saved bytes, and a cut in it loses none of them. Otherwise it starts at 0, with no progress, as `begin` does.
 - A cut in a chunk loses no sector before the one that it was working on.
 - `finish` ends the progress if the whole image was there, whether its checksum is right or wrong. If it comes too early, it changes nothing.
 - A boot gives a complete staged update its trial. It refuses a damaged one, and changes nothing but the journal.
-- A cut boot loses neither image. From the end of a download until its update is settled, a boot that finds one of them damaged starts the other. After that, there's no such fallback.
+- A cut boot loses neither image. From the end of a download until its update is settled, a boot that finds one of them damaged starts the other. After that, there's no such fallback. An install with no old firmware gets through as long as the spare slot has the update whole.
 - During a trial, `confirm` keeps the firmware if the running slot holds a complete image. Otherwise it fails with a `Damage`, and neither writes nor erases. Even if it's cut, it never keeps a damaged image.
 - Clearing succeeds unless the machine is busy. The spare slot and the scratch sector then read as erased, the status is `idle`, there's no progress, and no earlier download can write any more. It returns the number of those sectors that didn't read as erased, and takes one erase more than that.
 - A cut clearing either leaves the status, the progress, the slots and the scratch sector as they were, or leaves the status `idle` with no progress.
@@ -152,13 +162,14 @@ The proofs are of the installer's real code, for every layout and image, and for
 - They assume that every call is given the same layout, in the bootloader and in every firmware. Nothing checks that, and with the wrong one a download or a clearing can erase the running firmware.
 - They assume that the chip behaves as device.stet says. A cut write clears any subset of its bits, a cut erase leaves any bytes in its own sector, and a read returns what was left. So they don't cover a bit that flips during a call, or two calls at the same time.
 - They don't cover a bit that flips between two chunks, in the unwritten part of the sector that a download is filling. A later chunk is written over that byte, which makes the simulated chip panic.
-- They assume that nothing damages a journal but power cuts, and flips within the limits above (`Sector.may_flip` in device.stet).
+- They assume that nothing damages a journal but power cuts, and flips within the limits above that aren't in a write that was cut (`Sector.may_flip` in device.stet).
 - They assume that a cut erase of a journal doesn't leave a new valid record by chance, nor one that a flip completes. For random bytes, the odds are 1 in 2^95.
 - That the checksum catches damage to several bytes is a matter of odds.
 - They rely on std's proof of its CRC.
 
 ## What's only tested
 - The numbers of erases in a download, whether or not it's interrupted, in a swap and in a restore, and the speed. So is that a flip adds no write or erase.
+- All that's said above of a flip in a write that was cut.
 - Which kind of `Damage` or `DownloadError` is reported.
 - Working memory. test/stack.sh builds every call with no heap, and fails if the compiler's figure for its stack is over 5.5 KiB. On x86-64, `boot` and `clear_spare` need the most, at 5.3 KiB: one 4 KiB buffer, and call frames that are mostly the checksum's. Your `Flash` provider's frames come on top, and the checksum's tables are constants.
 - The simulated chip. It checks at run time that each write is to properly erased bytes.
@@ -169,4 +180,6 @@ For resuming, they cut every operation of a download, and then every operation o
 
 For clearing, they cut every operation, and then every operation of the next clearing. The histories of both models include clearings.
 
-The scripts test/flips_*.stet compare the answers, progress, slots, writes and erases of a machine that has flips with one that has none. They flip every bit of both journals in five histories, and a bit of each byte in use before and after every cut of an update, a resumed download or a clearing. They also run random histories with three cuts and a wrong bit that moves. slow/flips_resumed.stet flips every bit between any two calls of a download that's dropped and resumed. It takes over a minute, so build and run it by hand.
+Most of the scripts test/flips_*.stet compare the answers, progress, slots, writes and erases of a machine that has flips with one that has none. They flip every bit of both journals in five histories, and a bit of each byte in use before and after every cut of an update, a resumed download or a clearing. They also run random histories with three cuts and a wrong bit that moves. slow/flips_resumed.stet flips every bit between any two calls of a download that's dropped and resumed. It takes over a minute, so build and run it by hand.
+
+test/flips_in_cut_writes.stet tears each journal write of a `finish`, a boot and a `confirm` in the ways that one bit could decide. It goes on to each point of the next two boots, flips a one and a zero in each byte of that write, and checks the bytes that every later boot runs.

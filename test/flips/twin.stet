@@ -54,7 +54,8 @@ data Machine {
 
 fn Machine.new() -> Machine { Machine { chip: Chip(layout, images[1]) } }
 
-// Does nothing if that would be a flickering cell, which README.md leaves out of the promise.
+// Does nothing in a write that was cut, or to flip a bit back next to one, since that may make a
+// difference. ../flips_in_cut_writes.stet tests what's promised there.
 fn Machine.flip(edit self, bit: Size) {
   if @was_cut[bit / 8] { return }
   if @wrong_bit is some(earlier) {
