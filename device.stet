@@ -29,12 +29,16 @@ pub type Contents = [Sector; max_sectors]
 // fails to clear. Claims hold for every such value.
 pub data Debris { erase_leaves: Buffer, write_misses: Buffer }
 
+pub spec data Tally { count: Int }
+
 // It can't be copied, since the picture would miss whatever was written or erased through the copy.
 pub unique type Device {
   pub readonly contents: ProofOnly<Contents>,
   pub readonly debris: ProofOnly<Debris>,
   // This turns false for good if a read disagrees with `contents`, as when a bit flips by itself.
   pub readonly is_accurate: ProofOnly<Bool>,
+  // How many reads have disagreed.
+  pub readonly wrong_reads: ProofOnly<Tally>,
 }
 
 pub fn Device.new(
@@ -42,7 +46,7 @@ pub fn Device.new(
   debris: ProofOnly<Debris>,
   is_accurate: ProofOnly<Bool>,
 ) -> Device {
-  Device { contents, debris, is_accurate }
+  Device { contents, debris, is_accurate, wrong_reads: proof_only(Tally { count: 0 }) }
 }
 
 pub fn Device.unknown() -> Device {
@@ -53,17 +57,19 @@ pub fn Device.unknown() -> Device {
 }
 
 pub fn Device.read(edit self, sector: Size, offset: Size, edit out: [u8]) fails Interrupted {
+  spec expected = (old @contents)[sector].bytes[offset..offset + (old out).size]
+
   require offset + out.size <= sector_size
   proved require sector < max_sectors
 
   claim Flash.read.calls.size == 1 and Flash.read(sector, offset, _) called
   claim fails == Flash.read failed _
-  claim @is_accurate
-    == (old @is_accurate and (fails or out == @contents[sector].bytes[offset..offset + out.size]))
+  claim @is_accurate == (old @is_accurate and (fails or out == expected))
+  claim @wrong_reads.count == (old @wrong_reads).count + Int(succeeds and out != expected)
 
   Flash.read(sector, offset, edit out)
-  spec expected = @contents[sector].bytes[offset..offset + out.size]
   @is_accurate = proof_only(@is_accurate and out == expected)
+  @wrong_reads = proof_only(Tally { count: @wrong_reads.count + Int(out != expected) })
 }
 
 pub fn Device.write(edit self, sector: Size, offset: Size, bytes: [u8]) fails Interrupted {

@@ -114,6 +114,11 @@ internal fn check(
     (damage == :wrong_checksum) == is_all_there(bytes[..written], layout)
   }
 
+  // It takes more than one wrong read to make it refuse a complete image.
+  claim if fails Damage(_) and image_in(bytes[..written]) is not none {
+    device.wrong_reads.count >= (old device.wrong_reads).count + 2
+  }
+
   if written < header_size { fail Damage.truncated }
   device.read(layout.sector(slot, 0), 0, edit buffer[..header_size])
   prove if device.is_accurate { buffer[..header_size] == bytes[..header_size] }

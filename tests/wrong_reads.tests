@@ -1,9 +1,10 @@
 // What a machine does when one read of an image has a wrong bit.
 
-import ../flash { Flash, Slot, sector_size }
-import ../fwswap { stage }
-import ../simulator { Chip }
-import ./helpers { booted, layout, plain_firmware }
+import ../flash { Flash, Interrupted, Slot, sector_size }
+import ../fwswap { Download, boot, confirm, progress, stage }
+import ../image { header_size }
+import ../simulator { Chip, Cut }
+import ./helpers { booted, drop_after, layout, plain_firmware }
 
 // A chip that gets one byte wrong, after it has read it right `after` times.
 data Glitch { chip: Chip, slot: Slot, at: Size, mask: u8 = 1, after: Size = 0, reads: Size = 0 }
@@ -53,4 +54,112 @@ test "nor does one in the boot that should revert" {
 test "but a bit that has really flipped does" with Flash = on_trial() {
   Flash.damage(layout.sector(:spare, 0), 100)
   expect booted() == (2, :stranded)
+}
+
+// `download` sends all of v3, and `garble` does so with one wrong byte.
+type Call = boot | confirm | download | garble | resume | progress
+
+fn make(call: Call) -> Text {
+  match call {
+    :boot => "{boot(layout)}"
+    :confirm => {
+      confirm(layout)
+      "done"
+    }
+    :download | :garble => {
+      var bytes = plain_firmware(3), download = Download.begin(layout)
+      if call == :garble { bytes[5000] ^= 1 }
+      download.write(bytes)
+      "{download.finish()}"
+    }
+    :resume => "from {Download.resume(layout, plain_firmware(2)).1}"
+    :progress => progress(layout).map(found => "{found}") else "none"
+  }
+}
+
+// Returns the call's answer, all that it left on the chip, and how many writes and erases it made.
+fn outcome(take glitch: Glitch, call: Call) -> (Text, List<u8>, Size) {
+  said = with Flash = edit glitch { make(call) } catch e { "{e}" }
+  sectors = List.filled_by(layout.sector_count(), sector => copy glitch.chip.sector(sector))
+  (said, sectors.join([]), glitch.chip.operations)
+}
+
+// Each of these bytes is wrong in each of its first `readings` in turn.
+fn expect_no_difference(chip: Chip, call: Call, slot: Slot, bytes: [Size], readings: Size) {
+  right = outcome(Glitch { chip, slot, at: 0, mask: 0 }, call)
+  for at in bytes {
+    for after in 0..readings {
+      for mask in [u8(1), 0x20] {
+        expect outcome(Glitch { chip, slot, at, mask, after }, call) == right
+      }
+    }
+  }
+}
+
+const all_over = List.filled_by(header_size, at => Size(at)) + [24, 4095, 4096, 10_023]
+
+// Returns a chip that has v2 staged, and has then had these boots.
+fn after_boots(cuts: [Cut?]) -> Chip {
+  var chip = Chip(layout, plain_firmware(1))
+  _ = with Flash = edit chip { stage(layout, plain_firmware(2)) }
+  for cut in cuts {
+    chip.plug_in(cut)
+    _ = with Flash = edit chip { boot(layout) } catch Interrupted(_) {}
+  }
+
+  chip.plug_in()
+  chip
+}
+
+const after_the_swap = Cut { after: 28, tear: :nothing }
+
+test "one wrong read changes nothing in a call that only checks a slot, damaged or not" {
+  var (chip, call) = each(
+    (Chip(layout, plain_firmware(1)), Call.boot),
+    (Chip(layout, plain_firmware(1)), Call.download),
+    (Chip(layout, plain_firmware(1)), Call.garble),
+    (Chip(layout), Call.download),
+    (on_trial(), Call.confirm),
+  )
+
+  if each(none, some(8), some(20), some(5000)) is some(at) {
+    chip.damage(layout.sector(:running, 0), at, 0x80)
+  }
+
+  expect_no_difference(chip, call, each(Slot.all), all_over, readings: 4)
+}
+
+// The slot's later readings are those of the swap, which aren't covered.
+test "nor in the check that comes before a swap, or after one" {
+  (chip, slot) = each(
+    (after_boots([]), Slot.spare),
+    (after_boots([after_the_swap]), Slot.running),
+    (after_boots([none]), Slot.spare),
+    (after_boots([none, after_the_swap]), Slot.running),
+  )
+
+  expect_no_difference(chip, :boot, slot, all_over, readings: 1)
+}
+
+test "nor in the check that comes before a restore" {
+  var chip = after_boots([none, after_the_swap])
+  chip.damage(layout.sector(:running, 0), 5000)
+  expect_no_difference(chip, :boot, :spare, all_over, readings: 1)
+}
+
+test "nor does one of a saved header lose a download's progress" {
+  var chip = Chip(layout, plain_firmware(1))
+  with Flash = edit chip { drop_after(plain_firmware(2)[..9000]) }
+  expect_no_difference(chip, :resume, :spare, all_over, readings: 3)
+
+  // These make it no header at all. `progress` can't tell that a version or a size is wrong.
+  expect_no_difference(chip, :progress, :spare, [8, 11, 18, 23], readings: 3)
+}
+
+test "a check that passes is made once, and one that fails twice" {
+  var glitch = Glitch { chip: Chip(layout, plain_firmware(1)), slot: :running, at: 100, mask: 0 }
+  is_damaged = each(false, true)
+  if is_damaged { glitch.chip.damage(layout.sector(:running, 0), 5000) }
+  _ = with Flash = edit glitch { make(:boot) } catch _ {}
+  expect glitch.reads == if is_damaged { 2 } else { 1 }
 }
