@@ -93,7 +93,7 @@ pub fn pack(version: u32, payload: [u8]) -> List<u8> {
 }
 
 // Returns the image in a slot's first `written` bytes, once it has read all of it and found no
-// damage.
+// damage. A read may be wrong, so it only fails if a second reading does too.
 internal fn check(
   edit device: Device,
   layout: Layout,
@@ -119,32 +119,78 @@ internal fn check(
     device.wrong_reads.count >= (old device.wrong_reads).count + 2
   }
 
+  var earlier: Damage? = none, readings = 0
+  loop {
+    decreases 3 - readings
+    invariant if device.is_accurate { old device.is_accurate }
+    invariant 0 <= readings < 3 and (earlier is none) == (readings == 0)
+    invariant image_in(bytes[..written]) is none
+      or device.wrong_reads.count >= (old device.wrong_reads).count + readings
+
+    readings += 1
+    return check_once(edit device, layout, slot, written, edit buffer) catch Damage(damage) {
+      // If two readings find different damage, one of them was wrong, and a third says which.
+      if damage == earlier or readings == 3 { fail damage }
+      earlier = damage
+      continue
+    }
+  }
+}
+
+fn check_once(
+  edit device: Device,
+  layout: Layout,
+  slot: Slot,
+  written: Size,
+  edit buffer: Buffer,
+) -> Image fails Damage | Interrupted {
+  spec bytes = slot_bytes(old device.contents, layout, slot)
+  spec before = (old device.wrong_reads).count
+
+  require written <= layout.slot_size()
+
+  claim device.wrong_reads.count >= before
+  claim if device.is_accurate {
+    old device.is_accurate and device.wrong_reads.count == before
+  }
+
+  claim if device.wrong_reads.count == before and succeeds { image_in(bytes[..written]) == result }
+  claim if device.wrong_reads.count == before and fails Damage(damage) {
+    image_in(bytes[..written]) is none
+      and (damage == :wrong_checksum) == is_all_there(bytes[..written], layout)
+  }
+
   if written < header_size { fail Damage.truncated }
   device.read(layout.sector(slot, 0), 0, edit buffer[..header_size])
-  prove if device.is_accurate { buffer[..header_size] == bytes[..header_size] }
+  prove if device.wrong_reads.count == before { buffer[..header_size] == bytes[..header_size] }
 
   image = parse_header(buffer[..header_size], layout)
   if written < image.size { fail Damage.truncated }
   expected = buffer.load_le64(0)
 
-  spec is_header_accurate = device.is_accurate
-  var checksum: u64 = 0
-  for index in 0..image.sectors() {
+  // The header isn't read again, so that the checksum covers the very version that's returned.
+  var checksum = crc64(0, buffer[magic_at..header_size]), from: Size = header_size
+  while from < image.size {
+    invariant header_size <= from <= image.size and device.wrong_reads.count >= before
     invariant if device.is_accurate {
-      is_header_accurate
-        and checksum == crc.crc64_of(0, bytes[8..(index * sector_size).clamp(8, image.size)])
+      old device.is_accurate and device.wrong_reads.count == before
     }
 
-    start = if index == 0 { magic_at } else { 0 }
-    end = min(image.size - index * sector_size, sector_size)
-    device.read(layout.sector(slot, index), start, edit buffer[start..end])
-    spec from = index * sector_size + start
-    spec to = index * sector_size + end
-    prove if device.is_accurate { buffer[start..end] == bytes[from..to] }
+    invariant if device.wrong_reads.count == before {
+      checksum == crc.crc64_of(0, bytes[8..from])
+        and header_in(bytes, layout) == image
+        and expected == bytes.load_le64(0)
+    }
+
+    offset = from % sector_size
+    size = min(image.size - from, sector_size - offset)
+    device.read(layout.sector(slot, from / sector_size), offset, edit buffer[..size])
+    prove if device.wrong_reads.count == before { buffer[..size] == bytes[from..from + size] }
 
     // Checksumming a sector at a time comes to the same as all at once.
-    proof pieces_add_up(bytes[8..from], bytes[from..to])
-    checksum = crc64(checksum, buffer[start..end])
+    proof pieces_add_up(bytes[8..from], bytes[from..from + size])
+    checksum = crc64(checksum, buffer[..size])
+    from += size
   }
 
   if checksum != expected { fail Damage.wrong_checksum }
