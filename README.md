@@ -123,6 +123,13 @@ There are three limits, and going past any of them can destroy both images:
 - **A bit that flips back,** in or next to a byte whose write was cut.
 - **A flip in a write that was cut in `begin`, `resume`, `write` or `clear_spare`.**
 
+## A wrong read
+In every call, an image on the chip only counts as damaged or missing if a second reading finds so too. If the two find different damage, a third says which it is. So one wrong read in such a check changes no answer, write or erase. `resume` and `progress` also read a saved header again before they give up on it.
+
+There are two limits:
+- **A check that passes isn't repeated.** So a wrong read that hides real damage isn't noticed, and nor is one of the version or size that `progress` reports.
+- **Other wrong reads aren't covered,** as of a journal, or of a sector that's being compared or copied. They can cost firmware.
+
 ## What's proved
 The proofs are of the installer's real code, for every layout and image, and for a power cut in any operation. There are three groups, each of which allows more damage than the last. An image is *complete* if its header is right, its bytes are all there, and its checksum matches. A machine is *busy* during an install, a trial, a revert or a restore.
 
@@ -152,6 +159,7 @@ The proofs are of the installer's real code, for every layout and image, and for
 **Whatever the chip answers,** however badly a journal is damaged:
 - No call panics or runs forever unless the `Flash` provider does, and none fails with `Interrupted` unless an operation did.
 - `boot` only returns an image that has just passed its check in the running slot. It only begins a swap for one that has passed it in the spare slot, but it carries on with any swap that the journal says has begun.
+- It takes at least two wrong reads to make the image check refuse a complete image.
 - `stage` neither writes nor erases unless its image is complete and fits, and then it passes just those bytes to a download.
 - `resume` takes at most one erase and two writes, all in the journals, and none for a bad header.
 - A download never erases or writes the running slot, the scratch sector, a sector that an earlier chunk filled, or one that `resume` kept. It writes nothing once the journal shows a later download.
@@ -160,7 +168,7 @@ The proofs are of the installer's real code, for every layout and image, and for
 
 ## Where the proofs stop
 - They assume that every call is given the same layout, in the bootloader and in every firmware. Nothing checks that, and with the wrong one a download or a clearing can erase the running firmware.
-- They assume that the chip behaves as device.stet says. A cut write clears any subset of its bits, a cut erase leaves any bytes in its own sector, and a read returns what was left. So they don't cover a bit that flips during a call, or two calls at the same time.
+- They assume that the chip behaves as device.stet says. A cut write clears any subset of its bits, a cut erase leaves any bytes in its own sector, and a read returns what was left. So they don't cover a bit that flips during a call, two calls at the same time, or a wrong read, apart from those that hold whatever the chip answers.
 - They don't cover a bit that flips between two chunks, in the unwritten part of the sector that a download is filling. A later chunk is written over that byte, which makes the simulated chip panic.
 - They assume that nothing damages a journal but power cuts, and flips within the limits above that aren't in a write that was cut (`Sector.may_flip` in device.stet).
 - They assume that a cut erase of a journal doesn't leave a new valid record by chance, nor one that a flip completes. For random bytes, the odds are 1 in 2^95.
@@ -170,11 +178,14 @@ The proofs are of the installer's real code, for every layout and image, and for
 ## What's only tested
 - The numbers of erases in a download, whether or not it's interrupted, in a swap and in a restore, and the speed. So is that a flip adds no write or erase.
 - All that's said above of a flip in a write that was cut.
+- That one wrong read in a check changes no answer, write or erase.
 - Which kind of `Damage` or `DownloadError` is reported.
 - Working memory. test/stack.sh builds every call with no heap, and fails if the compiler's figure for its stack is over 5.5 KiB. On x86-64, `boot` and `clear_spare` need the most, at 5.3 KiB: one 4 KiB buffer, and call frames that are mostly the checksum's. Your `Flash` provider's frames come on top, and the checksum's tables are constants.
 - The simulated chip. It checks at run time that each write is to properly erased bytes.
 
 The tests also try the proved rules on that chip. They cut every operation of small updates and first installs in six ways, and every operation of each recovery too. They flip a bit in each sector of the slots and the scratch at each point of an install and of a revert. And they compare generated histories of cuts, chunked downloads and flipped bits with a model.
+
+For wrong reads, they misread each byte of the header and some of the payload in the checks of each call, and compare the answer and the chip with those of a call that reads right.
 
 For resuming, they cut every operation of a download, and then every operation of the try that resumes it. They also compare generated histories of tries with a model of what's saved.
 

@@ -159,9 +159,12 @@ internal fn Download.resume_on(
     (fails and now == was) or (not was.is_busy() and now == idle_state(old device.contents, layout))
   }
 
-  _ = image.parse_header(header, layout)
+  wanted = image.parse_header(header, layout)
+
+  // A read may be wrong, so it takes two to give up what's saved.
   is_same_image = spare_header(edit device, layout) == header[..header_size]
-  from = if is_same_image { progress_on(edit device, layout)?.saved else 0 } else { 0 }
+    or spare_header(edit device, layout) == header[..header_size]
+  from = if is_same_image { saved_size(edit device, layout, wanted) } else { 0 }
   prove if device.is_accurate {
     carried == slot_bytes(device.contents, layout, :spare)[..from / sector_size * sector_size]
   }
@@ -415,17 +418,33 @@ internal fn progress_on(edit device: Device, layout: Layout) -> Progress? fails 
     result == progress_in(filled_bytes(device.contents, layout), layout)
   }
 
-  latest = try Journal.latest(edit device)
-  if latest.request(edit device, layout) is not none { return none }
-  filled = latest.filled_sectors(edit device)
-  unfinished = image.parse_header(spare_header(edit device, layout), layout) catch Damage(_) {
-    return none
-  }
-
-  // Sectors that padding has filled are marked too, since a download doesn't look at its bytes.
-  saved = min(filled, unfinished.size / sector_size) * sector_size
+  // A read may be wrong, so it takes two to find that there's no header.
+  unfinished = try (spare_image(edit device, layout) else spare_image(edit device, layout))
+  saved = saved_size(edit device, layout, unfinished)
   if saved == 0 { return none }
   Progress { version: unfinished.version, size: unfinished.size, saved }
+}
+
+// Returns how many bytes are saved of the image whose header is in the spare slot.
+fn saved_size(edit device: Device, layout: Layout, unfinished: Image) -> Size fails Interrupted {
+  proved require unfinished.size <= layout.slot_size()
+
+  claim if device.is_accurate { old device.is_accurate }
+  claim if succeeds { result <= unfinished.size }
+  claim if device.is_accurate and succeeds {
+    result
+      == min(filled_sectors(device.contents, layout), unfinished.size / sector_size) * sector_size
+  }
+
+  latest = Journal.latest(edit device) else return 0
+  if latest.request(edit device, layout) is not none { return 0 }
+
+  // Sectors that padding has filled are marked too, since a download doesn't look at its bytes.
+  min(latest.filled_sectors(edit device), unfinished.size / sector_size) * sector_size
+}
+
+fn spare_image(edit device: Device, layout: Layout) -> Image? fails Interrupted {
+  image.parse_header(spare_header(edit device, layout), layout) catch Damage(_) { none }
 }
 
 fn spare_header(edit device: Device, layout: Layout) -> [u8; header_size] fails Interrupted {

@@ -219,7 +219,8 @@ pub fn Journal.write_request(self, edit device: Device, request: Request) fails 
 
 // Returns none if no request was written in full, or if it's for larger slots than this layout's.
 // It's inline since a frame of its own would take a boot past its limit on stack.
-pub inline fn Journal.request(self, edit device: Device, layout: Layout) -> Request? fails Interrupted {
+pub inline fn Journal.request(self, edit device: Device, layout: Layout) -> Request?
+    fails Interrupted {
   claim if succeeds and result is some(request) { request.fits(layout) }
   claim if device.is_accurate { old device.is_accurate }
   claim if device.is_accurate and succeeds {
