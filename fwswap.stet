@@ -14,7 +14,7 @@ must only panic explicitly
 
 part clear, download, update, proofs/clear, proofs/download, proofs/update
 
-import ./device { Contents, Device, changes_only, joined, slot_bytes, slot_sectors }
+import ./device { Bit, Contents, Device, changes_only, joined, slot_bytes, slot_sectors }
 import ./flash {
   Buffer, Flash, Interrupted, Layout, SectorCount, Slot, scratch_sector, sector_size,
 }

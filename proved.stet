@@ -1,7 +1,7 @@
 // This file is only here for its proofs.
 
 import ./device { Bit, Contents, Debris, Device, blank_sector, slot_bytes }
-import ./flash { Flash, Interrupted, Layout, scratch_sector }
+import ./flash { Flash, Interrupted, Layout, scratch_sector, sector_size }
 import ./fwswap { Boot, Download, NoFirmware, Progress }
 import ./fwswap { filled_bytes, is_sound, progress_in, saved_of, state_of }
 import ./image { firmware_in, image_in }
@@ -9,9 +9,9 @@ import ./journal
 import ./simulator { Chip }
 
 // A machine that leaves the factory with complete firmware, and then makes the installer's real
-// calls in any order. Its chip may fail at any operation, any number of times, and a bit of a
-// journal may flip between any two calls. Every method keeps the claims below, so those of
-// `Machine.boot` hold after any history.
+// calls in any order. Its chip may fail at any operation, any number of times, and between any two
+// calls a bit may flip in a journal, or ahead of an open download. Every method keeps the claims
+// below, so those of `Machine.boot` hold after any history.
 pub type Machine {
   layout: Layout,
   device: Device,
@@ -100,6 +100,20 @@ pub fn Machine.flip(edit self, sector: Size, bit: Bit) {
     fwswap.a_flip_moves_no_firmware(@layout, sector, @device.contents, now)
   }
 
+  @device = Device(proof_only(now), @device.debris, @device.is_accurate)
+}
+
+// Flips a bit in one of the spare slot's sectors, in a byte that the download has yet to write.
+pub fn Machine.flip_ahead(edit self, index: Size, bit: Bit) {
+  proved require @is_downloading() and index < @layout.slot_sectors
+  proved require @sent.size <= index * sector_size + bit.at
+
+  spec (was, sector) = (@device.contents, @layout.sector(:spare, index))
+  proof if @device.is_accurate and @download is some(download) {
+    fwswap.what_is_ahead_is_not_needed(download, was, index, bit)
+  }
+
+  spec now = was.with_item_at(sector, was[sector].flipped(bit))
   @device = Device(proof_only(now), @device.debris, @device.is_accurate)
 }
 

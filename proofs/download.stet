@@ -43,12 +43,12 @@ spec fn Download.is_latest(self, contents: Contents) -> Bool {
     and @journal.is_fresh(contents)
 }
 
-// Its last whole sector is marked. If it has stopped partway through another, the rest of that one
-// is erased.
+// Its last whole sector is marked. If it has stopped partway through another, that one was properly
+// erased, though any bit of it may have flipped since.
 spec fn Download.can_go_on(self, contents: Contents) -> Bool {
   (index, offset) = (@written / sector_size, @written % sector_size)
   @journal.has_filled(contents, index)
-    and (offset == 0 or contents[@layout.sector(:spare, index)].is_writable(offset, sector_size))
+    and (offset == 0 or not contents[@layout.sector(:spare, index)].is_half_erased)
 }
 
 // Nothing has changed but its journal and the spare slot.
@@ -78,6 +78,26 @@ internal proof fn an_open_download_is_idle(download: Download, was: Contents) {
   } by {
     journal.a_fresh_journal_is_empty(download.journal, now)
   }
+}
+
+internal proof fn what_is_ahead_is_not_needed(download: Download, was: Contents, index: Int, bit: Bit) {
+  spec layout = download.layout
+  spec sector = layout.sector(:spare, 0) + index
+  spec now = was.with_item_at(sector, was[sector].flipped(bit))
+
+  require download.is_open(was) and not download.is_torn
+  require download.received(was).size <= index * sector_size + bit.at and 0 <= index < layout.slot_sectors
+
+  claim download.is_open(now) and download.received(now) == download.received(was)
+  claim is_sound(now, layout) and state_of(now, layout) == state_of(was, layout)
+  claim filled_bytes(now, layout) == filled_bytes(was, layout)
+
+  prove now[0] == was[0] and now[1] == was[1]
+  prove download.is_open(now) and download.changes_only_its_own(was, now)
+  prove download.received(now) == download.received(was)
+  an_open_download_is_idle(download, was)
+  whole_sectors_are_filled(download, was)
+  whole_sectors_are_filled(download, now)
 }
 
 // A download that isn't torn has just the progress that its bytes call for.
