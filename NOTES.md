@@ -17,6 +17,7 @@
 11. Clearing never changes the running slot.
 12. One flipped bit in a journal write that was cut in `finish`, a boot or `confirm` never leaves me without firmware.
 13. One wrong read in the check of an image never costs me whole firmware.
+14. A download never writes over a bit that flipped between chunks.
 
 ## Other rules
 - Beginning a download cancels any update that's staged, and any download that's under way, even if the new one then turns out to be damaged. `stage` only begins one for a complete image that fits, so it reports damage before it reports being busy.

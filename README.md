@@ -79,6 +79,8 @@ fn main() {
 }
 ```
 
+If a bit flips ahead of an open download, in the sector that it's filling, a chunk that would land on that byte fails with `DownloadError.abandoned`, and neither writes nor erases. The download stays abandoned, and resuming carries on from the start of that sector. A flip in a byte that no chunk reaches changes nothing.
+
 Resuming abandons any download that's still open, and like `begin` it gives up an update that's staged. Progress ends when the image is staged, when a download begins from the first byte, as `begin` and `stage` always do, when the spare slot is cleared, or when `finish` finds a wrong checksum.
 
 ## Clearing the spare slot
@@ -133,11 +135,11 @@ There are two limits:
 ## What's proved
 The proofs are of the installer's real code, for every layout and image, and for a power cut in any operation. There are three groups, each of which allows more damage than the last. An image is *complete* if its header is right, its bytes are all there, and its checksum matches. A machine is *busy* during an install, a trial, a revert or a restore.
 
-**If the slots and the scratch sector are only harmed by cuts** (`Machine` in proved.stet). Take a machine that leaves the factory with complete firmware and blank journals. Put it through any series of downloads (begun or resumed), boots, confirmations, clearings, cuts, and flips in the journals within the limits above, apart from flips in a write that was cut.
+**If no image is harmed except by cuts** (`Machine` in proved.stet). Take a machine that leaves the factory with complete firmware and blank journals. Put it through any series of downloads (begun or resumed), boots, confirmations, clearings, cuts, flips in the spare slot ahead of an open download, and flips in the journals that are within the limits above and not in a write that was cut.
 - Every boot that isn't cut starts a complete image. Byte for byte, that's the last confirmed firmware (at first the factory's), or else the latest download, on trial.
 - The last confirmed firmware stays whole on the chip until another is confirmed.
 - A download gets one trial at most. If its `confirm` succeeds it stays, and if it makes none the next boot brings the old firmware back. A `confirm` that's cut may go either way.
-- The bytes that `progress` calls saved are in the spare slot, and are the first ones that were sent for that image, over all of its tries. While a download is open and hasn't been cut, they're all of the image's whole sectors that were sent. No boot or confirmation changes them.
+- The bytes that `progress` calls saved are in the spare slot, and are the first ones that were sent for that image, over all of its tries. While a download is open and hasn't been abandoned, they're all of the image's whole sectors that were sent. No boot or confirmation changes them.
 - What `finish` stages depends only on the bytes that were sent, however many tries that took.
 - After a clearing has succeeded, only bytes that are sent later are ever saved, staged or given a trial.
 - A flip in a journal changes neither the status, nor a download's progress, nor which firmware counts as the old and which as the new.
@@ -147,6 +149,7 @@ The proofs are of the installer's real code, for every layout and image, and for
 - The image check accepts complete images and nothing else. All that `pack` builds passes if it fits. A change to any one byte fails, unless it's in the size field, where that's a matter of odds.
 - A download can begin unless the machine is busy. Unless it's abandoned, it stages exactly the image that it was sent if that's complete and fits, and otherwise nothing. A resumed one takes the saved bytes as they now are on the chip.
 - `resume` is refused only for a bad header or a busy machine. If all 24 bytes of the header match, it carries on after the saved bytes, and a cut in it loses none of them. Otherwise it starts at 0, with no progress, as `begin` does.
+- A chunk that fits is written unless the download is abandoned, or a bit has flipped where the chunk would land in a sector that's already begun. That abandons it, and nothing is written or erased.
 - A cut in a chunk loses no sector before the one that it was working on.
 - `finish` ends the progress if the whole image was there, whether its checksum is right or wrong. If it comes too early, it changes nothing.
 - A boot gives a complete staged update its trial. It refuses a damaged one, and changes nothing but the journal.
@@ -169,7 +172,6 @@ The proofs are of the installer's real code, for every layout and image, and for
 ## Where the proofs stop
 - They assume that every call is given the same layout, in the bootloader and in every firmware. Nothing checks that, and with the wrong one a download or a clearing can erase the running firmware.
 - They assume that the chip behaves as device.stet says. A cut write clears any subset of its bits, a cut erase leaves any bytes in its own sector, and a read returns what was left. So they don't cover a bit that flips during a call, two calls at the same time, or a wrong read, apart from those that hold whatever the chip answers.
-- They don't cover a bit that flips between two chunks, in the unwritten part of the sector that a download is filling. A later chunk is written over that byte, which makes the simulated chip panic.
 - They assume that nothing damages a journal but power cuts, and flips within the limits above that aren't in a write that was cut (`Sector.may_flip` in device.stet).
 - They assume that a cut erase of a journal doesn't leave a new valid record by chance, nor one that a flip completes. For random bytes, the odds are 1 in 2^95.
 - That the checksum catches damage to several bytes is a matter of odds.

@@ -11,7 +11,7 @@ table needs_spare_slot(status: Status) -> Bool {
 // Why the spare slot can't be cleared or take a download, however good its image is.
 pub type DownloadError =
   | busy       // The last update hasn't been confirmed or reverted yet.
-  | abandoned  // This download was cut, or another has replaced it, or the slot was cleared.
+  | abandoned  // This download was cut, met a flipped bit or was replaced, or the slot was cleared.
 
 pub DownloadError is Shown {
   fn text(self) -> Text {
@@ -28,6 +28,7 @@ pub unique type Download {
   internal readonly layout: Layout,
   journal: Journal,
   written: Size,
+  // A chunk was cut or met a flipped bit, so its sector has to be erased again.
   internal readonly is_torn: Bool,
 } where written <= layout.slot_size()
 
@@ -182,7 +183,8 @@ spec fn found_no_unsettled_update() -> Bool {
     }
 }
 
-// Adds the image's next bytes. A chunk can be any size.
+// Adds the image's next bytes. A chunk can be any size. If it would land on a bit that has flipped
+// since the last chunk, the download is abandoned, and can be resumed.
 pub fn Download.write(edit self, chunk: [u8]) fails Damage | DownloadError | Interrupted
     uses Flash {
   claim never uses Flash except [Download.write_on]
@@ -192,6 +194,7 @@ pub fn Download.write(edit self, chunk: [u8]) fails Damage | DownloadError | Int
   claim every Download.write_on(download, _, _) returned _ { download == self }
   claim every Download.write_on(download, _, _) failed _ { download == self }
   claim terminates
+  claim if fails DownloadError(_) { has_only_read() }
 
   // Only its journal and the sectors that it hasn't filled change, and only while this is the
   // latest download.
@@ -216,7 +219,15 @@ internal fn Download.write_on(edit self, edit device: Device, chunk: [u8])
   claim @changes_only_its_own(old device.contents, device.contents)
   claim if succeeds { @received(device.contents) == earlier + chunk }
   claim if device.is_accurate and not fails Interrupted(_) {
-    succeeds == (not old @is_torn and earlier.size + chunk.size <= @layout.slot_size())
+    succeeds
+      == (not old @is_torn
+        and earlier.size + chunk.size <= @layout.slot_size()
+        and (old self).has_room(old device.contents, chunk.size))
+  }
+
+  // One that's abandoned stays so, and changes nothing.
+  claim if device.is_accurate and fails DownloadError(_) {
+    @is_torn and device.contents == old device.contents
   }
 
   claim if succeeds {
@@ -243,7 +254,10 @@ internal fn Download.write_on(edit self, edit device: Device, chunk: [u8])
   @check_is_live(edit device)
   if chunk.size > @layout.slot_size() - @written { fail Damage.too_large }
 
-  @is_torn = true  // This stays set if the chip fails.
+  is_erased = @is_erased_ahead(edit device, chunk.size)
+  @is_torn = true  // This stays set if the chunk isn't written in full.
+  if not is_erased { fail DownloadError.abandoned }
+
   var rest = chunk
   while not rest.is_empty() {
     invariant @changes_only_its_own(old device.contents, device.contents)
@@ -255,7 +269,10 @@ internal fn Download.write_on(edit self, edit device: Device, chunk: [u8])
       device.contents,
     )
     invariant if device.is_accurate {
-      old device.is_accurate and @is_latest(device.contents) and @can_go_on(device.contents)
+      old device.is_accurate
+        and @is_latest(device.contents)
+        and @can_go_on(device.contents)
+        and @has_room(device.contents, rest.size)
     }
 
     size = min(rest.size, sector_size - @written % sector_size)
@@ -267,6 +284,35 @@ internal fn Download.write_on(edit self, edit device: Device, chunk: [u8])
   proof if device.is_accurate { whole_sectors_are_filled(self, device.contents) }
 }
 
+// Says whether the next `size` bytes are still erased, as far as the end of a sector that an
+// earlier chunk began. Any others are erased just before they're written.
+fn Download.is_erased_ahead(self, edit device: Device, size: Size) -> Bool fails Interrupted {
+  claim if device.is_accurate { old device.is_accurate }
+  claim if device.is_accurate and succeeds { result == @has_room(device.contents, size) }
+
+  start = @written % sector_size
+  if start == 0 { return true }
+  sector = @layout.sector(:spare, @written / sector_size)
+  end = min(start + size, sector_size)
+
+  // A whole sector's buffer would have to be cleared for each chunk, however small.
+  var piece = [u8(0); 64], offset = start
+  while offset < end {
+    invariant start <= offset <= end
+    invariant if device.is_accurate {
+      old device.is_accurate
+        and every at in start..offset { device.contents[sector].bytes[at] == flash.erased }
+    }
+
+    count = min(end - offset, piece.size)
+    device.read(sector, offset, edit piece[..count])
+    if piece[..count].any(byte => byte != flash.erased) { return false }
+    offset += count
+  }
+
+  true
+}
+
 fn Download.write_in_one_sector(edit self, edit device: Device, piece: [u8]) fails Interrupted {
   spec earlier = (old self).received(old device.contents)
   spec index = old @written / sector_size
@@ -274,7 +320,9 @@ fn Download.write_in_one_sector(edit self, edit device: Device, piece: [u8]) fai
   require 0 < piece.size <= sector_size - @written % sector_size
   require @written + piece.size <= @layout.slot_size()
   proved require if device.is_accurate {
-    @is_latest(device.contents) and @can_go_on(device.contents)
+    @is_latest(device.contents)
+      and @can_go_on(device.contents)
+      and @has_room(device.contents, piece.size)
   }
 
   claim @changes_only_its_own(old device.contents, device.contents)

@@ -51,6 +51,14 @@ spec fn Download.can_go_on(self, contents: Contents) -> Bool {
     and (offset == 0 or not contents[@layout.sector(:spare, index)].is_half_erased)
 }
 
+// No bit has flipped where its next `size` bytes would go, in a sector that it has begun.
+spec fn Download.has_room(self, contents: Contents, size: Int) -> Bool {
+  (index, offset) = (@written / sector_size, @written % sector_size)
+  offset == 0 or every at in offset..min(offset + size, sector_size) {
+    contents[@layout.sector(:spare, 0) + index].bytes[at] == 0xff
+  }
+}
+
 // Nothing has changed but its journal and the spare slot.
 spec fn Download.changes_only_its_own(self, was: Contents, now: Contents) -> Bool {
   every sector in 0..was.size {
@@ -80,13 +88,19 @@ internal proof fn an_open_download_is_idle(download: Download, was: Contents) {
   }
 }
 
-internal proof fn what_is_ahead_is_not_needed(download: Download, was: Contents, index: Int, bit: Bit) {
+internal proof fn what_is_ahead_is_not_needed(
+  download: Download,
+  was: Contents,
+  index: Int,
+  bit: Bit,
+) {
   spec layout = download.layout
   spec sector = layout.sector(:spare, 0) + index
   spec now = was.with_item_at(sector, was[sector].flipped(bit))
 
   require download.is_open(was) and not download.is_torn
-  require download.received(was).size <= index * sector_size + bit.at and 0 <= index < layout.slot_sectors
+  require download.received(was).size <= index * sector_size + bit.at
+    and 0 <= index < layout.slot_sectors
 
   claim download.is_open(now) and download.received(now) == download.received(was)
   claim is_sound(now, layout) and state_of(now, layout) == state_of(was, layout)
