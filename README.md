@@ -132,6 +132,11 @@ There are two limits:
 - **A check that passes isn't repeated.** So a wrong read that hides real damage isn't noticed, and nor is one of the version or size that `progress` reports.
 - **Other wrong reads aren't covered,** as of a journal, or of a sector that's being compared or copied. They can cost firmware.
 
+## A worn cell
+The `Flash` port may only report success for a write or an erase that took effect. The installer doesn't read them back, so have your provider do that, and fail with `Interrupted` if a bit is wrong. That counts as a cut and loses neither image, though a swap can't get past that sector for as long as it fails.
+
+If a provider reports success all the same, one worn cell in the running slot can destroy both images, so that boot fails with `NoFirmware`. One in the scratch sector, which wears first, or in the spare slot can destroy the image that's being swapped out. In an install that's the old firmware, so there's no way back.
+
 ## What's proved
 The proofs are of the installer's real code, for every layout and image, and for a power cut in any operation. There are three groups, each of which allows more damage than the last. An image is *complete* if its header is right, its bytes are all there, and its checksum matches. A machine is *busy* during an install, a trial, a revert or a restore.
 
@@ -171,7 +176,7 @@ The proofs are of the installer's real code, for every layout and image, and for
 
 ## Where the proofs stop
 - They assume that every call is given the same layout, in the bootloader and in every firmware. Nothing checks that, and with the wrong one a download or a clearing can erase the running firmware.
-- They assume that the chip behaves as device.stet says. A cut write clears any subset of its bits, a cut erase leaves any bytes in its own sector, and a read returns what was left. So they don't cover a bit that flips during a call, two calls at the same time, or a wrong read, apart from those that hold whatever the chip answers.
+- They assume that the chip behaves as device.stet says. A write or an erase that succeeds has taken effect, a cut write clears any subset of its bits, a cut erase leaves any bytes in its own sector, and a read returns what was left. So they don't cover a bit that flips during a call, two calls at the same time, or a wrong read, apart from those that hold whatever the chip answers.
 - They assume that nothing damages a journal but power cuts, and flips within the limits above that aren't in a write that was cut (`Sector.may_flip` in device.stet).
 - They assume that a cut erase of a journal doesn't leave a new valid record by chance, nor one that a flip completes. For random bytes, the odds are 1 in 2^95.
 - That the checksum catches damage to several bytes is a matter of odds.

@@ -19,6 +19,9 @@ pub Interrupted is Shown {
 }
 
 // NOR flash that can be written a byte at a time. No operation crosses the end of a sector.
+//
+// A write or an erase may only report success if it took effect, in every bit. The installer
+// doesn't read them back, so if a cell may be worn, the provider has to, and fail with Interrupted.
 pub port Flash {
   read(sector: Size, offset: Size, edit out: [u8]) readonly fails Interrupted
     require offset + out.size <= sector_size
