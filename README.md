@@ -47,6 +47,8 @@ Give every call the same layout. Make one call at a time, since calls that overl
 ## Resuming a download
 Every download saves the image's whole sectors as it writes them, and they survive cuts, boots and dropping the download. Pass `resume` the first 24 bytes of the image that you want, and send from the byte that it returns. That's 0 unless all 24 match the saved header, so the same code serves for first tries and retries.
 
+**Give each build its own version.** The same 24 bytes mean the same image, and two builds of one version and size can have the same checksum. They always do if each payload ends with its own CRC-64/XZ. Resuming one then keeps what was saved of the other, and if that was all of it, the wrong build is installed with no warning.
+
 ```stet
 import me/fwswap { Download }
 import me/fwswap/flash { Flash, Interrupted, Layout }
@@ -179,7 +181,7 @@ The proofs are of the installer's real code, for every layout and image, and for
 - They assume that the chip behaves as device.stet says. A write or an erase that succeeds has taken effect, a cut write clears any subset of its bits, a cut erase leaves any bytes in its own sector, and a read returns what was left. So they don't cover a bit that flips during a call, two calls at the same time, or a wrong read, apart from those that hold whatever the chip answers.
 - They assume that nothing damages a journal but power cuts, and flips within the limits above that aren't in a write that was cut (`Sector.may_flip` in device.stet).
 - They assume that a cut erase of a journal doesn't leave a new valid record by chance, nor one that a flip completes. For random bytes, the odds are 1 in 2^95.
-- That the checksum catches damage to several bytes is a matter of odds.
+- That the checksum catches damage to several bytes is a matter of odds. It may not tell two builds apart at all, as the section on resuming says.
 - They rely on std's proof of its CRC.
 
 ## What's only tested

@@ -95,7 +95,8 @@ internal fn Download.begin_on(edit device: Device, layout: Layout, kept: SectorC
 }
 
 // Returns a download of the image that starts with `header`, and the byte from which to send it.
-// That's the first that isn't saved, or 0 if what's saved is of some other image.
+// That's the first that isn't saved, or 0 if what's saved is of some other image. Images with the
+// same header count as the same, so give each build its own version.
 pub fn Download.resume(layout: Layout, header: [u8]) -> (Download, Size)
     fails Damage | DownloadError | Interrupted uses Flash {
   claim never uses Flash except [Download.resume_on]

@@ -1,5 +1,6 @@
 // Carrying on with a download that was dropped.
 
+import crc
 import ../flash { Flash, Interrupted, sector_size }
 import ../fwswap { Download, DownloadError, progress, stage, status }
 import ../image { Damage, header_size }
@@ -54,6 +55,19 @@ test "another image of the same version and size starts again" {
   download.write(other[..5000])
   expect send_the_rest(plain_firmware(2)) == 0
   expect status(layout) == :staged and Flash.slot(:spare).starts_with(plain_firmware(2))
+}
+
+fn self_checked(version: u32, byte: u8) -> List<u8> {
+  var payload = List.filled(12_256, byte)
+  payload.put_le64(crc.crc64(0, payload))
+  image.pack(version, payload)
+}
+
+test "builds that end with their own checksum are only told apart by their versions" {
+  drop_after(self_checked(2, 7))
+  expect Download.resume(layout, self_checked(2, 8)[..header_size]).1 == 12_288
+  expect send_the_rest(self_checked(3, 8)) == 0
+  expect booted() == (3, :on_trial) and Flash.slot(:running).starts_with(self_checked(3, 8))
 }
 
 test "every byte of the header has to match, and no later one" {
