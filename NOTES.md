@@ -1,7 +1,7 @@
 # Notes
 
 ## Open questions
-- Is it right that clearing is refused while an update is being installed, tried, reverted or restored? The ticket says to clear the spare slot "whatever it holds". But it then holds the way back to the old firmware, or part of an image that has yet to move, and going `idle` would keep an update that wasn't confirmed. Rules 1, 2 and 4 outrank the ticket, so clearing fails with `busy` and changes nothing, even in a trial that has no old firmware. To withdraw a release that's on trial, reboot so that it's reverted, and then clear.
+There are none.
 
 ## Rules that must always hold
 1. Wherever the power fails, even during recovery or a revert, my machine next runs a complete old or new firmware.
@@ -18,6 +18,7 @@
 12. One flipped bit in a journal write that was cut in `finish`, a boot or `confirm` never leaves me without firmware.
 13. One wrong read in the check of an image never costs me whole firmware.
 14. A download never writes over a bit that flipped between chunks.
+15. Clearing is refused during an install, a trial, a revert or a restore, and changes nothing, even in a trial that has no old firmware.
 
 ## Other rules
 - Beginning a download cancels any update that's staged, and any download that's under way, even if the new one then turns out to be damaged. `stage` only begins one for a complete image that fits, so it reports damage before it reports being busy.
@@ -26,7 +27,8 @@
 - Resuming carries on only if all 24 bytes of the header match the saved one, and otherwise it begins a new download. It reports a damaged header before it reports being busy. Unless it fails, it abandons any download that's still open, and gives up a staged update, even of the same image.
 - Resuming takes at most one erase and four writes, and a cut in it loses nothing that was saved of the same image. A saved sector isn't erased or written again.
 - Saved bytes aren't checked until the download is finished, so damage to them only shows then.
-- Clearing cancels a staged update, ends any progress, abandons any open download, and leaves the status `idle`. As with beginning a download, that's so even if the running firmware is damaged or missing.
+- Clearing cancels a staged update, ends any progress, abandons any open download, and leaves the status `idle`.
+- Clearing, resuming and beginning a download give up a staged update even if the running firmware is damaged or missing.
 - Clearing erases just the sectors of the spare slot and the scratch that don't read as erased, and returns how many. It also erases one journal each time, which isn't counted.
 - A cut in clearing either leaves the status, the progress and those sectors as they were, or leaves the status `idle` with no progress. Calling it again finishes the job.
 - Bytes after the end of an image are ignored, as long as they fit in the slot.

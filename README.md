@@ -91,10 +91,12 @@ An unfinished download, a reverted update, or the firmware that an update replac
 - A staged update is cancelled, any progress has ended, and any open download is abandoned.
 - The status is `idle`, the next boot is an ordinary one, and updates work as before.
 
+Like resuming, it gives up a staged update even if the running firmware is damaged, and the machine then has nothing to boot until another is staged.
+
 It only erases those sectors that don't already read as erased, and returns how many that was. Each call also erases one journal, which isn't counted, so don't make it at every boot. If the power fails, call it again: the status turns `idle` before those sectors are erased, so it doesn't show that the job is done.
 
 There are two limits:
-- **It leaves the running slot alone,** so the tail of a longer, earlier image may stay there, past the end of the running one.
+- **It leaves the running slot alone,** so the tail of a longer image stays there, past the end of the running one. That may be of an earlier firmware, or of an update that was reverted.
 - **It fails with `DownloadError.busy` during an install, a trial, a revert or a restore,** and changes nothing, since the machine may still have to run what's in the spare slot. To remove the old firmware, confirm the new one first. To remove the one that's on trial, reboot first, so that it's reverted.
 
 ## On the chip
