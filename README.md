@@ -204,4 +204,4 @@ For clearing, they cut every operation, and then every operation of the next cle
 
 Most of the scripts test/flips_*.stet compare the answers, progress, slots, writes and erases of a machine that has flips with one that has none. They flip every bit of both journals in five histories, and a bit of each byte in use before and after every cut of an update, a resumed download or a clearing. They also run random histories with three cuts and a wrong bit that moves. slow/flips_resumed.stet flips every bit between any two calls of a download that's dropped and resumed. It takes over a minute, so build and run it by hand.
 
-test/flips_in_cut_writes.stet tears each journal write of a `finish`, a boot and a `confirm` in the ways that one bit could decide. It goes on to each point of the next two boots, flips a one and a zero in each byte of that write, and checks the bytes that every later boot runs.
+test/flips_in_cut_writes.stet tears each journal write of a `finish`, a boot and a `confirm` in the ways that one bit could decide. It goes on to each point of the next two boots, flips a one and a zero in each byte of that write, and checks the bytes that every later boot runs. It does the same in random histories in which many writes are cut.

@@ -172,19 +172,52 @@ fn flip_in_every_write(images: Images, edit rng: random.Rng) {
   }
 }
 
+// Here many writes are cut, some of them twice, and most are left with just a few zeros.
+fn flip_in_a_random_history(images: Images, edit rng: random.Rng) {
+  var machine = Machine { chip: Chip(layout, images.earlier) }, spans = List<Span>()
+  (steps, flip_at) = (40, rng.below(40))
+  for step in 0..steps {
+    if step == flip_at and not spans.is_empty() {
+      span = spans[spans.size - 1 - rng.below(if rng.below(2) == 0 { 1 } else { spans.size })]
+      flips = flips_in(machine.chip, span, edit rng)
+      flip(edit machine.chip, flips[rng.below(flips.size)])
+    }
+
+    // Only the update can confirm itself.
+    confirms = rng.below(8) == 0 and machine.chip.slot(:running).starts_with(images.update)
+    call: Call = if step == 0 { :stage } else if confirms { :confirm } else { :boot }
+    after = if step == 0 { machine.operations_of(call, images) - 1 } else { rng.below(6) }
+    whole = machine.after(call, images, Cut { after, tear: :everything }).chip
+    if whole.torn_write is some(span) and span.sector < scratch_sector {
+      machine = machine.after(call, images, Cut { after, tear: :nothing })
+      var zeros = bits_of(whole, span, 0)
+      if step > 0 { rng.shuffle(edit zeros) }
+      count = if step == 0 { zeros.size / 2 + rng.below(3) } else { rng.below(4) }
+      for bit in zeros.first_items(count) { flip(edit machine.chip, bit) }
+      spans.push(span)
+    } else {
+      machine = machine.after(call, images, any_cut(after, edit rng))
+    }
+  }
+
+  for _ in 0..3 { machine.make(:boot, images) }
+}
+
+fn check(images: Images, edit rng: random.Rng) {
+  flip_in_every_write(images, edit rng)
+  for _ in 0..5000 { flip_in_a_random_history(images, edit rng) }
+}
+
 fn main() {
   var rng = random.new(1)
   noise = rng.bytes(2 * layout.slot_size())
   for (old_sectors, new_sectors) in [(3, 3), (1, 1), (1, 3), (3, 1), (0, 1), (0, 3)] {
     earlier = if old_sectors == 0 { [] } else { image.pack(1, noise[..old_sectors * 4000]) }
     update = image.pack(2, noise.last_items(new_sectors * 4000))
-    flip_in_every_write(Images { earlier, update }, edit rng)
+    check(Images { earlier, update }, edit rng)
   }
 
   // These two share their middle sector, which a swap skips.
   (earlier, update) = (noise[..12_000], noise[..11_999] + [~noise[11_999]])
-  flip_in_every_write(
-    Images { earlier: image.pack(1, earlier), update: image.pack(2, update) },
-    edit rng,
-  )
+  check(Images { earlier: image.pack(1, earlier), update: image.pack(2, update) }, edit rng)
 }
