@@ -50,7 +50,14 @@ fn Update.install(edit self, edit device: Device, edit buffer: Buffer) -> Image?
     sector < scratch_sector or may_swap(old @status, :installing)
   }
 
+  claim before Flash.erase(sector) { scratch_sector <= sector < (old @layout).sector_count() }
   claim if succeeds and result is none { not has_running_passed() }
+  claim if succeeds and result is some(trial) {
+    Journal.mark_status(status: :on_trial) returned _
+      and last image.check(_, _, slot, _, _) returned found
+      and slot == :running
+      and found == trial
+  }
 
   is_resumed = @status == :installing
   if @status == :staged {
@@ -85,6 +92,10 @@ fn Update.repair_first_install(self, edit device: Device, edit buffer: Buffer) f
   }
 
   claim if device.is_accurate and succeeds { @may_move_to(:on_trial, device.contents) }
+
+  // Without these, the rules on `boot` take minutes to prove.
+  claim find_sized(slot: :running) never called
+  claim before Flash.erase(sector) { scratch_sector <= sector < @layout.sector_count() }
 
   if find_sized(edit device, @layout, :spare, @request.new_sectors, edit buffer) is none { return }
   proof if device.is_accurate {
@@ -126,6 +137,8 @@ fn Update.revert(edit self, edit device: Device, edit buffer: Buffer) fails Inte
       or may_swap(old @status, :reverting)
       or may_swap(old @status, :restoring)
   }
+
+  claim before Flash.erase(sector) { scratch_sector <= sector < (old @layout).sector_count() }
 
   if @status == :on_trial {
     way_back = find_sized(edit device, @layout, :spare, @request.old_sectors, edit buffer)
