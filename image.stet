@@ -172,10 +172,6 @@ fn check_once(
   var checksum = crc64(0, buffer[magic_at..header_size]), from: Size = header_size
   while from < image.size {
     invariant header_size <= from <= image.size and device.wrong_reads.count >= before
-    invariant if device.is_accurate {
-      old device.is_accurate and device.wrong_reads.count == before
-    }
-
     invariant if device.wrong_reads.count == before {
       checksum == crc.crc64_of(0, bytes[8..from])
         and header_in(bytes, layout) == image
@@ -185,7 +181,6 @@ fn check_once(
     offset = from % sector_size
     size = min(image.size - from, sector_size - offset)
     device.read(layout.sector(slot, from / sector_size), offset, edit buffer[..size])
-    prove if device.wrong_reads.count == before { buffer[..size] == bytes[from..from + size] }
 
     // Checksumming a sector at a time comes to the same as all at once.
     proof pieces_add_up(bytes[8..from], bytes[from..from + size])

@@ -108,10 +108,7 @@ internal proof fn what_is_ahead_is_not_needed(
 
   prove now[0] == was[0] and now[1] == was[1]
   prove download.is_open(now) and download.changes_only_its_own(was, now)
-  prove download.received(now) == download.received(was)
   an_open_download_is_idle(download, was)
-  whole_sectors_are_filled(download, was)
-  whole_sectors_are_filled(download, now)
 }
 
 // A download that isn't torn has just the progress that its bytes call for.

@@ -436,7 +436,6 @@ proof fn marking_a_step(sector: Sector, direction: Direction, index: SectorCount
     prove steps_in(now.bytes, from)
       == steps_in(sector.bytes, from).with_item_at(index, Int(step) + Int(has_mark(now.bytes, at)))
     if step == :save and has_mark(now.bytes, at) {
-      prove has_first_mark(now.bytes, direction, index)
       prove has_begun(now.bytes, direction)
     } else {
       the_same_marks_begin_a_swap(sector.bytes, now.bytes, direction)
@@ -539,8 +538,6 @@ proof fn other_entries_stay(from: Int, to: Int, was: Sector, now: Sector) {
 
   claim if to <= revert_at or filled_at <= from {
     has_begun(now.bytes, :revert) == has_begun(was.bytes, :revert)
-  } by {
-    the_same_marks_begin_a_swap(was.bytes, now.bytes, :revert)
   }
 
   claim if to <= milestones_at or filled_at <= from { status_in(now.bytes) == status_in(was.bytes) }
