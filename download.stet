@@ -226,7 +226,8 @@ internal fn Download.write_on(edit self, edit device: Device, chunk: [u8])
         and (old self).has_room(old device.contents, chunk.size))
   }
 
-  // One that's abandoned stays so, and changes nothing.
+  // If a chunk that fits is refused, the download is abandoned for good, and nothing changes.
+  claim if fails Damage(_) { earlier.size + chunk.size > @layout.slot_size() }
   claim if device.is_accurate and fails DownloadError(_) {
     @is_torn and device.contents == old device.contents
   }
