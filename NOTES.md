@@ -41,5 +41,5 @@ There are none.
 - Once an update is settled, damaged firmware gives `NoFirmware`, even if the spare slot has a whole image.
 - A trial is marked before the firmware starts, so a cut in that mark or just after it may use the trial up.
 - If the old firmware is missing or damaged when a revert is due, or is damaged during it, the unconfirmed update stays.
-- Two wrong bits, a bit that flips back in or next to a byte whose write was cut, a record that's forged by a cut erase, and checksum collisions are outside the promise.
+- Two wrong bits, a bit that flips back in or next to a byte whose write was cut, a wrong read outside the check of an image, a record that's forged by a cut erase, and checksum collisions are outside the promise.
 - A flip in a write that was cut may cost one of the two images, or change how a cut `finish` or `confirm` went. Rules 2 and 4 only hold after one as far as README.md says.

@@ -119,10 +119,10 @@ A write that was cut, which is one mark or one record, has no bit to spare, so a
 
 | The cut was in | What the flip can still cost |
 |-|-|
-| `finish` | Until the install begins, an update that was staged may go back to being unfinished, or the other way round. So a machine that had no firmware may still have none. Progress that had ended may come back, and progress with a wrong checksum may end. |
+| `finish` | Until the install begins, an update that was staged may go back to being unfinished, or the other way round. So a machine that had no firmware may still have none. One that was refused may also go back to being unfinished. Progress that had ended may come back, and progress with a wrong checksum may end. |
 | `confirm` | An update that was kept may be reverted after all, even if it has booted and called `confirm` since. That lasts until the next download or clearing. One that wasn't kept may be kept, until its revert has marked a step. |
 | The mark of a step, in a swap that hasn't ended | One of the two images. If it's the update, the old firmware boots. If it's the old firmware, the update stays without being confirmed. The status may then be wrong about which is running, so go by the image that `boot` returns. An install with no old firmware loses nothing. |
-| The mark of a status, in a boot | The status may go a step back or forward until the next boot. That may use up the trial, or make the machine busy until then. |
+| The mark of a status, in a boot | The status may go a step back or forward. That may use up the trial, make the machine busy until the next boot, or end a restore as `reverted` though the update is running. |
 
 There are three limits, and going past any of them can destroy both images:
 - **Two wrong bits.** A bit stays wrong until its journal is erased, which is at every second download or clearing. Resuming counts as a download. Where a flip costs one image, a wrong bit in the other counts as the second.
@@ -191,12 +191,14 @@ The proofs are of the installer's real code, for every layout and image, and for
 - All that's said above of a flip in a write that was cut.
 - That one wrong read in a check changes no answer, write or erase.
 - Which kind of `Damage` or `DownloadError` is reported.
-- Working memory. test/stack.sh builds every call with no heap, and fails if the compiler's figure for its stack is over 5.5 KiB. On x86-64, `boot` and `clear_spare` need the most, at 5.3 KiB: one 4 KiB buffer, and call frames that are mostly the checksum's. Your `Flash` provider's frames come on top, and the checksum's tables are constants.
+- Working memory. test/stack.sh builds every call with no heap, and fails if the compiler's figure for its stack is over 5.5 KiB. On x86-64, `boot` and `clear_spare` need the most, at 5.4 KiB: one 4 KiB buffer, and call frames that are mostly the checksum's. Your `Flash` provider's frames come on top, and the checksum's tables are constants.
 - The simulated chip. It checks at run time that each write is to properly erased bytes.
 
 The tests also try the proved rules on that chip. They cut every operation of small updates and first installs in six ways, and every operation of each recovery too. They flip a bit in each sector of the slots and the scratch at each point of an install and of a revert. And they compare generated histories of cuts, chunked downloads and flipped bits with a model.
 
 For wrong reads, they misread each byte of the header and some of the payload in the checks of each call, and compare the answer and the chip with those of a call that reads right.
+
+For a flip ahead of a download, they move the flip and both ends of the next chunk around the ends of sectors.
 
 For resuming, they cut every operation of a download, and then every operation of the try that resumes it. They also compare generated histories of tries with a model of what's saved.
 
