@@ -3,6 +3,7 @@
 import ../flash { Flash, Interrupted, scratch_sector }
 import ../fwswap { Download, DownloadError, boot, clear_spare, confirm, progress, stage, status }
 import ../simulator { Chip, Cut, Tear }
+import ./cuts { every_cut, one_or_two_cuts }
 import ./helpers { booted, cleared, drop_after, layout, plain_firmware, send_the_rest }
 
 // What has become of v2, on a chip that had v1.
@@ -25,32 +26,15 @@ fn chip_after(past: Past) -> Chip {
   chip
 }
 
-fn every_cut(start: Chip, tear: Tear) -> List<Chip> {
-  var whole = copy start, cuts = List<Chip>()
-  _ = cleared(edit whole)
-  for after in 0..whole.operations - start.operations {
-    var chip = copy start
-    chip.plug_in(Cut { after, tear, seed: u64(start.operations + after) })
-    with Flash = edit chip { expect clear_spare(layout) fails Interrupted {} }
-    chip.plug_in()
-    cuts.push(chip)
-  }
-
-  cuts
-}
-
-fn one_or_two_cuts(start: Chip, tear: Tear) -> List<Chip> {
-  once = every_cut(start, tear)
-  once + once.flat_map(first => every_cut(first, tear))
-}
+fn clear(edit chip: Chip) { _ = cleared(edit chip) }
 
 test "a confirmed update outlasts a cut clearing, which can then be finished" {
-  var cuts = every_cut(chip_after(:confirmed), each(Tear.all))
+  var cuts = every_cut(chip_after(:confirmed), each(Tear.all), clear)
   expect cuts.size == 6
-  for edit chip in cuts {
-    with Flash = edit chip { expect booted() is (2, :confirmed | :idle) }
-    _ = cleared(edit chip)
-    with Flash = edit chip {
+  for edit cut in cuts {
+    with Flash = edit cut.chip { expect booted() is (2, :confirmed | :idle) }
+    clear(edit cut.chip)
+    with Flash = edit cut.chip {
       _ = stage(layout, plain_firmware(3))
       expect booted() == (3, :on_trial)
     }
@@ -60,14 +44,14 @@ test "a confirmed update outlasts a cut clearing, which can then be finished" {
 test "nothing is erased until the journal has given it up, however often the power fails" {
   var start = chip_after(each(Past.all))
   was = with Flash = edit start { (status(layout), progress(layout)) }
-  var cuts = one_or_two_cuts(start, each(Tear.all))
-  for edit chip in cuts {
-    now = with Flash = edit chip { (status(layout), progress(layout)) }
-    is_whole = chip.slot(:spare) == start.slot(:spare)
-      and chip.sector(scratch_sector) == start.sector(scratch_sector)
+  var cuts = one_or_two_cuts(start, each(Tear.all), clear)
+  for edit cut in cuts {
+    now = with Flash = edit cut.chip { (status(layout), progress(layout)) }
+    is_whole = cut.chip.slot(:spare) == start.slot(:spare)
+      and cut.chip.sector(scratch_sector) == start.sector(scratch_sector)
     expect now == (:idle, none) or (now == was and is_whole)
-    expect chip.slot(:running) == start.slot(:running)
-    _ = cleared(edit chip)
+    expect cut.chip.slot(:running) == start.slot(:running)
+    clear(edit cut.chip)
   }
 }
 
@@ -76,10 +60,10 @@ test "updates work after a cut clearing, whether or not it's called again" {
   past = each(Past.all)
   is_finished = each(false, true)
   (running, update) = if past == :confirmed { (u32(2), u8(1)) } else { (u32(1), u8(2)) }
-  var cuts = every_cut(chip_after(past), each(Tear.all))
-  for edit chip in cuts {
-    if is_finished { _ = cleared(edit chip) }
-    with Flash = edit chip {
+  var cuts = every_cut(chip_after(past), each(Tear.all), clear)
+  for edit cut in cuts {
+    if is_finished { clear(edit cut.chip) }
+    with Flash = edit cut.chip {
       from = send_the_rest(plain_firmware(update))
       expect from == 0 or (from == 8192 and past == :unfinished and not is_finished)
       expect booted() == (u32(update), :on_trial)

@@ -4,37 +4,19 @@ import ../flash { Flash, Interrupted, scratch_sector, sector_size }
 import ../fwswap { DownloadError, NoFirmware, Status, boot, clear_spare, confirm, stage, status }
 import ../image
 import ../simulator { Chip, Cut, Tear }
+import ./cuts { every_cut, one_or_two_cuts }
 import ./helpers { firmware, layout }
 
-type Work = download(List<u8>) | reset | confirmation | clearing
-
-fn run(edit chip: Chip, work: Work) {
-  with Flash = edit chip {
-    match work {
-      :download(bytes) => _ = stage(layout, bytes)
-      :reset => _ = boot(layout)
-      :confirmation => confirm(layout)
-      :clearing => _ = clear_spare(layout)
-    }
-  }
+fn download(edit chip: Chip, bytes: [u8]) {
+  _ = with Flash = edit chip { stage(layout, bytes) }
 }
 
-// A chip after a power cut, and whether that was in the work's last operation.
-data Outcome { chip: Chip, was_last: Bool }
+fn reset(edit chip: Chip) {
+  _ = with Flash = edit chip { boot(layout) }
+}
 
-fn every_cut(start: Chip, work: Work, tear: Tear) -> List<Outcome> {
-  var whole = copy start, outcomes = List<Outcome>()
-  run(edit whole, work)
-  operations = whole.operations - start.operations
-  for after in 0..operations {
-    var chip = copy start
-    chip.plug_in(Cut { after, tear, seed: u64(start.operations + after) })
-    expect run(edit chip, work) fails Interrupted(_)
-    chip.plug_in()
-    outcomes.push(Outcome { chip, was_last: after == operations - 1 })
-  }
-
-  outcomes
+fn keep(edit chip: Chip) {
+  with Flash = edit chip { confirm(layout) }
 }
 
 // Boots, and says whether the machine then runs exactly these bytes.
@@ -50,8 +32,12 @@ fn status_of(edit chip: Chip) -> Status {
 // Returns a chip that has been through two updates, so that both journals are full of marks.
 fn veteran(running: [u8]) -> Chip {
   var chip = Chip(layout, firmware(100))
-  history: List<Work> = [:download(firmware(101)), :reset, :reset, :download(copy running), :reset]
-  for work in history + [:confirmation] { run(edit chip, work) }
+  download(edit chip, firmware(101))
+  reset(edit chip)
+  reset(edit chip)
+  download(edit chip, running)
+  reset(edit chip)
+  keep(edit chip)
   chip
 }
 
@@ -69,33 +55,22 @@ fn each_pair() -> (List<u8>, List<u8>) {
 
 test "a cut download leaves the old firmware, and can be tried again" {
   (old_image, new_image) = each_pair()
-  var cuts = every_cut(veteran(old_image), :download(new_image), each(Tear.all))
+  var cuts =
+    every_cut(veteran(old_image), each(Tear.all), (edit chip) => download(edit chip, new_image))
   for edit cut in cuts {
     // The request may have been written in full just before the cut, so there may be a trial.
-    if cut.was_last { run(edit cut.chip, :reset) }
+    if cut.was_last { reset(edit cut.chip) }
     expect boots_into(edit cut.chip, old_image)
-    run(edit cut.chip, :download(new_image))
+    download(edit cut.chip, new_image)
     expect boots_into(edit cut.chip, new_image)
   }
-}
-
-// Returns what's left by one cut in a boot, and by a second in the boot that recovers from it.
-fn one_or_two_cuts(start: Chip, tear: Tear) -> List<Outcome> {
-  once = every_cut(start, :reset, tear)
-  twice = once.flat_map(first => {
-    every_cut(first.chip, :reset, tear).map(second => {
-      Outcome { chip: second.chip, was_last: first.was_last or second.was_last }
-    })
-  })
-
-  once + twice
 }
 
 test "an install survives a cut, and another during its recovery" {
   (old_image, new_image) = each_pair()
   var start = veteran(old_image)
-  run(edit start, :download(new_image))
-  var cuts = one_or_two_cuts(start, each(Tear.all))
+  download(edit start, new_image)
+  var cuts = one_or_two_cuts(start, each(Tear.all), reset)
   for edit cut in cuts {
     // Only a cut in the trial's own mark may cost the new firmware its boot.
     had_trial = boots_into(edit cut.chip, new_image)
@@ -107,17 +82,18 @@ test "an install survives a cut, and another during its recovery" {
 test "a revert survives a cut, and another during its recovery" {
   (old_image, new_image) = each_pair()
   var start = veteran(old_image)
-  run(edit start, :download(new_image))
+  download(edit start, new_image)
   expect boots_into(edit start, new_image)
-  var cuts = one_or_two_cuts(start, each(Tear.all))
+  var cuts = one_or_two_cuts(start, each(Tear.all), reset)
   for edit cut in cuts { expect boots_into(edit cut.chip, old_image) }
 }
 
 test "a cut in a blank machine's first download starts nothing, and can be tried again" {
-  var cuts = every_cut(Chip(layout), :download(firmware(1)), each(Tear.all))
+  var cuts =
+    every_cut(Chip(layout), each(Tear.all), (edit chip) => download(edit chip, firmware(1)))
   for edit cut in cuts {
-    if not cut.was_last { expect run(edit cut.chip, :reset) fails NoFirmware {} }
-    run(edit cut.chip, :download(firmware(1)))
+    if not cut.was_last { expect reset(edit cut.chip) fails NoFirmware {} }
+    download(edit cut.chip, firmware(1))
     expect boots_into(edit cut.chip, firmware(1))
   }
 }
@@ -126,8 +102,8 @@ test "a first install survives a cut, and another during its recovery" {
   // The running slot is blank, or holds half an image.
   var start = Chip(layout, firmware(1)[..each(0, sector_size)])
   update = firmware(2, 2 * sector_size + 1)
-  run(edit start, :download(update))
-  var cuts = one_or_two_cuts(start, each(Tear.all))
+  download(edit start, update)
+  var cuts = one_or_two_cuts(start, each(Tear.all), reset)
   for edit cut in cuts {
     // There's nothing to go back to, so it stays without being confirmed.
     expect boots_into(edit cut.chip, update) and boots_into(edit cut.chip, update)
@@ -138,9 +114,9 @@ test "a first install survives a cut, and another during its recovery" {
 test "an install over damaged firmware survives a cut, and another during its recovery" {
   (old_image, new_image) = each_pair()
   var start = veteran(old_image)
-  run(edit start, :download(new_image))
+  download(edit start, new_image)
   start.damage(layout.sector(:running, 0), 77)
-  var cuts = one_or_two_cuts(start, each(Tear.all))
+  var cuts = one_or_two_cuts(start, each(Tear.all), reset)
   for edit cut in cuts {
     expect boots_into(edit cut.chip, new_image) and boots_into(edit cut.chip, new_image)
     expect status_of(edit cut.chip) == :stranded
@@ -150,10 +126,10 @@ test "an install over damaged firmware survives a cut, and another during its re
 test "a cut in a boot that finds the old firmware damaged keeps the new one, and moves nothing" {
   (old_image, new_image) = each_pair()
   var start = veteran(old_image)
-  run(edit start, :download(new_image))
-  run(edit start, :reset)
+  download(edit start, new_image)
+  reset(edit start)
   start.damage(layout.sector(:spare, 0), each(0, 16, old_image.size - 1))
-  var cuts = one_or_two_cuts(start, each(Tear.all))
+  var cuts = one_or_two_cuts(start, each(Tear.all), reset)
   for edit cut in cuts {
     expect boots_into(edit cut.chip, new_image) and status_of(edit cut.chip) == :stranded
     expect cut.chip.erases() == start.erases()
@@ -163,23 +139,23 @@ test "a cut in a boot that finds the old firmware damaged keeps the new one, and
 test "restoring an update survives a cut, and another during its recovery" {
   (old_image, new_image) = each_pair()
   var start = veteran(old_image)
-  run(edit start, :download(new_image))
-  run(edit start, :reset)
+  download(edit start, new_image)
+  reset(edit start)
 
   // The old firmware is damaged once its revert has begun.
   start.plug_in(Cut { after: 1, tear: :nothing })
-  expect run(edit start, :reset) fails Interrupted(_)
+  expect reset(edit start) fails Interrupted(_)
   start.plug_in()
   start.damage(layout.sector(:spare, 0), each(0, old_image.size - 1))
   var uncut = copy start
-  run(edit uncut, :reset)
+  reset(edit uncut)
 
-  var cuts = one_or_two_cuts(start, each(Tear.all)), restoring = 0
+  var cuts = one_or_two_cuts(start, each(Tear.all), reset), restoring = 0
   for edit cut in cuts {
     if status_of(edit cut.chip) == :restoring {
       restoring += 1
-      expect run(edit cut.chip, :download(firmware(3))) fails DownloadError.busy
-      expect run(edit cut.chip, :clearing) fails DownloadError.busy
+      expect download(edit cut.chip, firmware(3)) fails DownloadError.busy
+      with Flash = edit cut.chip { expect clear_spare(layout) fails DownloadError.busy }
     }
 
     expect boots_into(edit cut.chip, new_image) and status_of(edit cut.chip) == :stranded
@@ -192,9 +168,9 @@ test "restoring an update survives a cut, and another during its recovery" {
 test "a cut confirmation settles on one firmware for good" {
   (old_image, new_image) = each_pair()
   var start = veteran(old_image)
-  run(edit start, :download(new_image))
-  run(edit start, :reset)
-  var cuts = every_cut(start, :confirmation, each(Tear.all))
+  download(edit start, new_image)
+  reset(edit start)
+  var cuts = every_cut(start, each(Tear.all), keep)
   for edit cut in cuts {
     chosen = if boots_into(edit cut.chip, new_image) { new_image } else { old_image }
     expect cut.chip.slot(:running).starts_with(chosen) and boots_into(edit cut.chip, chosen)
@@ -203,9 +179,9 @@ test "a cut confirmation settles on one firmware for good" {
 
 test "a cut while refusing a damaged update moves nothing" {
   var start = veteran(firmware(1))
-  run(edit start, :download(firmware(2)))
+  download(edit start, firmware(2))
   start.damage(layout.sector(:spare, 1), 77)
-  var cuts = every_cut(start, :reset, each(Tear.all))
+  var cuts = every_cut(start, each(Tear.all), reset)
   for edit cut in cuts {
     expect boots_into(edit cut.chip, firmware(1))
     expect cut.chip.slot(:spare) == start.slot(:spare) and cut.chip.erases() == start.erases()
@@ -216,11 +192,11 @@ test "a cut while refusing a damaged update moves nothing" {
 test "a bit that flips in a slot or the scratch during a cut swap leaves a complete firmware" {
   (old_image, new_image) = each_pair()
   var start = veteran(old_image)
-  run(edit start, :download(new_image))
+  download(edit start, new_image)
   is_revert = each(false, true)
-  if is_revert { run(edit start, :reset) }
+  if is_revert { reset(edit start) }
   sector = each(scratch_sector..layout.sector_count())
-  var cuts = every_cut(start, :reset, :head)
+  var cuts = every_cut(start, :head, reset)
   for edit cut in cuts {
     cut.chip.damage(sector, 77)
 
@@ -229,7 +205,7 @@ test "a bit that flips in a slot or the scratch during a cut swap leaves a compl
     if status_of(edit cut.chip) == :reverted
         and not cut.chip.slot(:running).starts_with(old_image) {
       expect cut.was_last
-      expect run(edit cut.chip, :reset) fails NoFirmware {}
+      expect reset(edit cut.chip) fails NoFirmware {}
       continue
     }
 
@@ -247,7 +223,7 @@ test "an erase of the journal that wipes only some of its marks does no harm" {
   for from in 0..184 {
     var chip = copy start
     chip.plug_in(Cut { after: 0, tear: :nothing })
-    expect run(edit chip, :download(firmware(2))) fails Interrupted(_)
+    expect download(edit chip, firmware(2)) fails Interrupted(_)
     sector = if chip.erases_of(0) > start.erases_of(0) { 0 } else { 1 }
     for at in from..sector_size { chip.damage(sector, at, ~chip.sector(sector)[at]) }
 

@@ -2,27 +2,11 @@
 
 import random
 import ../flash { Flash, Interrupted, Layout, sector_size }
-import ../fwswap { Download, DownloadError, boot, progress, stage, status }
-import ../image { Damage }
+import ../fwswap { Download, boot, progress, stage, status }
+import ../image
 import ../simulator { Chip, Cut, Tear }
+import ./cuts { every_cut }
 import ./helpers { booted, drop_after, layout, plain_firmware, saved, send_the_rest }
-
-// Returns the chips that are left by a cut in each operation of `work`.
-fn every_cut(
-  start: Chip,
-  tear: Tear,
-  work: fn(edit Chip) fails Damage | DownloadError | Interrupted,
-) -> List<Chip> {
-  var whole = copy start
-  work(edit whole)
-  List.filled_by(whole.operations - start.operations, after => {
-    var chip = copy start
-    chip.plug_in(Cut { after, tear, seed: u64(start.operations + after) })
-    expect work(edit chip) fails Interrupted {}
-    chip.plug_in()
-    chip
-  })
-}
 
 // Boots, and returns how much is saved, or none if that boot gave v2 its trial.
 fn saved_after_boot(edit chip: Chip) -> Size? {
@@ -46,17 +30,18 @@ test "a download survives a cut, and another once it's resumed" {
 
   second_tear = each(Tear.all)
   for edit first in firsts {
-    once = saved_after_boot(edit first) else continue
-    var seconds = every_cut(first, second_tear, (edit chip) => {
+    once = saved_after_boot(edit first.chip) else continue
+    var seconds = every_cut(first.chip, second_tear, (edit chip) => {
       from = with Flash = edit chip { send_the_rest(update) }
       expect from == once
     })
 
     for edit second in seconds {
-      twice = saved_after_boot(edit second) else continue
+      twice = saved_after_boot(edit second.chip) else continue
       expect twice >= once
-      with Flash = edit second { expect send_the_rest(update) == twice }
-      expect saved_after_boot(edit second) is none and second.slot(:running).starts_with(update)
+      with Flash = edit second.chip { expect send_the_rest(update) == twice }
+      expect saved_after_boot(edit second.chip) is none
+        and second.chip.slot(:running).starts_with(update)
     }
   }
 }
@@ -68,12 +53,12 @@ test "a cut while resuming another image never lends it what was saved" {
     _ = with Flash = edit chip { send_the_rest(plain_firmware(3)) }
   })
 
-  for edit chip in cuts {
-    if (with Flash = edit chip { progress(layout) }) is some(found) {
-      expect chip.slot(:spare).starts_with(plain_firmware(u8(found.version))[..found.saved])
+  for edit cut in cuts {
+    if (with Flash = edit cut.chip { progress(layout) }) is some(found) {
+      expect cut.chip.slot(:spare).starts_with(plain_firmware(u8(found.version))[..found.saved])
     }
 
-    with Flash = edit chip {
+    with Flash = edit cut.chip {
       _ = send_the_rest(plain_firmware(2))
       expect booted() == (2, :on_trial)
     }
