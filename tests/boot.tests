@@ -1,15 +1,10 @@
 import ../flash { Flash, Interrupted, sector_size }
-import ../fwswap { Download, DownloadError, NoFirmware, Status, boot, confirm, stage, status }
+import ../fwswap { Download, DownloadError, NoFirmware, boot, confirm, stage, status }
 import ../image { Damage }
 import ../simulator { Chip, Cut }
-import ./helpers { firmware, layout, plain_firmware }
+import ./helpers { booted, firmware, layout, plain_firmware }
 
 with Flash = Chip(layout, firmware(1))
-
-fn booted() -> (u32, Status) {
-  started = boot(layout)
-  (started.image.version, started.status)
-}
 
 test "an ordinary boot changes nothing" {
   expect booted() == (1, :idle)

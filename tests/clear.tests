@@ -1,22 +1,12 @@
 // Clearing out the spare slot. `cleared` checks the chip after each clearing.
 
-import ../flash { Flash, Interrupted, Layout, scratch_sector, sector_size }
+import ../flash { Flash, Layout, scratch_sector, sector_size }
 import ../fwswap { Download, DownloadError, NoFirmware, Status }
-import ../fwswap { boot, clear_spare, confirm, stage, status }
+import ../fwswap { boot, clear_spare, stage, status }
 import ../image
 import ../simulator { Chip, Cut }
-import ./helpers { booted, cleared, layout, plain_firmware, send_the_rest }
-
-// Returns a chip that had v1, and has staged v2 and then booted so many times.
-fn after_boots(boots: Size) -> Chip {
-  var chip = Chip(layout, plain_firmware(1))
-  with Flash = edit chip {
-    _ = stage(layout, plain_firmware(2))
-    for _ in 0..boots { _ = boot(layout) }
-  }
-
-  chip
-}
+import ./cuts { cut_boot }
+import ./helpers { Past, booted, chip_after, cleared, layout, plain_firmware, send_the_rest }
 
 fn expect_an_ordinary_boot(edit chip: Chip, version: u32) {
   operations = chip.operations
@@ -25,21 +15,20 @@ fn expect_an_ordinary_boot(edit chip: Chip, version: u32) {
 }
 
 test "a staged update is cancelled" {
-  var chip = after_boots(0)
+  var chip = chip_after(:staged)
   expect cleared(edit chip) == 3
   expect_an_ordinary_boot(edit chip, 1)
 }
 
 test "the firmware that an update replaced goes, and then there's nothing to clear" {
-  var chip = after_boots(1)
-  with Flash = edit chip { confirm(layout) }
+  var chip = chip_after(:confirmed)
   expect cleared(edit chip) == 4
   expect_an_ordinary_boot(edit chip, 2)
   expect cleared(edit chip) == 0
 }
 
 test "a reverted update goes, and the next one can be tried and reverted" {
-  var chip = after_boots(2)
+  var chip = chip_after(:reverted)
   expect cleared(edit chip) == 4
   expect_an_ordinary_boot(edit chip, 1)
   with Flash = edit chip {
@@ -50,8 +39,9 @@ test "a reverted update goes, and the next one can be tried and reverted" {
 }
 
 test "so does one that was refused, or the damaged firmware behind one that's stranded" {
-  (boots, settled, version, sectors) = each((0, Status.refused, 1, 3), (1, Status.stranded, 2, 4))
-  var chip = after_boots(boots)
+  (past, settled, version, sectors) =
+    each((Past.staged, Status.refused, 1, 3), (Past.on_trial, Status.stranded, 2, 4))
+  var chip = chip_after(past)
   chip.damage(layout.sector(:spare, 1), 9)
   with Flash = edit chip { expect booted() == (u32(version), settled) }
   expect cleared(edit chip) == sectors
@@ -133,21 +123,19 @@ fn expect_to_be_busy(edit chip: Chip, during: Status) {
 }
 
 test "a trial keeps its way back" {
-  var chip = after_boots(1)
+  var chip = chip_after(:on_trial)
   expect_to_be_busy(edit chip, :on_trial)
   with Flash = edit chip { expect booted() == (1, :reverted) }
 }
 
 test "a swap that was cut keeps both images" {
-  (boots, during, next) = each(
-    (0, Status.installing, (u32(2), Status.on_trial)),
-    (1, Status.reverting, (u32(1), Status.reverted)),
+  (past, during, next) = each(
+    (Past.staged, Status.installing, (u32(2), Status.on_trial)),
+    (Past.on_trial, Status.reverting, (u32(1), Status.reverted)),
   )
 
-  var chip = after_boots(boots)
-  chip.plug_in(Cut { after: each(1, 5, 8), tear: :noise })
-  with Flash = edit chip { expect boot(layout) fails Interrupted {} }
-  chip.plug_in()
+  var chip = chip_after(past)
+  cut_boot(edit chip, Cut { after: each(1, 5, 8), tear: :noise })
   expect_to_be_busy(edit chip, during)
   with Flash = edit chip { expect booted() == next }
 }

@@ -1,30 +1,13 @@
 // Cuts the power in every operation of a clearing, in every way that the chip can tear one.
 
 import ../flash { Flash, Interrupted, scratch_sector }
-import ../fwswap { Download, DownloadError, boot, clear_spare, confirm, progress, stage, status }
+import ../fwswap { Download, DownloadError, clear_spare, progress, stage, status }
 import ../simulator { Chip, Cut, Tear }
 import ./cuts { every_cut, one_or_two_cuts }
-import ./helpers { booted, cleared, drop_after, layout, plain_firmware, send_the_rest }
+import ./helpers { Past, booted, chip_after, cleared, layout, plain_firmware, send_the_rest }
 
-// What has become of v2, on a chip that had v1.
-type Past = unfinished | staged | confirmed | reverted
-
-fn chip_after(past: Past) -> Chip {
-  var chip = Chip(layout, plain_firmware(1))
-  with Flash = edit chip {
-    if past == :unfinished {
-      drop_after(plain_firmware(2)[..9000])
-    } else {
-      _ = stage(layout, plain_firmware(2))
-    }
-
-    if past is :confirmed | :reverted { _ = boot(layout) }
-    if past == :confirmed { confirm(layout) }
-    if past == :reverted { _ = boot(layout) }
-  }
-
-  chip
-}
+// Clearing is refused during a trial.
+const clearable: List<Past> = [:unfinished, :staged, :confirmed, :reverted]
 
 fn clear(edit chip: Chip) { _ = cleared(edit chip) }
 
@@ -42,7 +25,7 @@ test "a confirmed update outlasts a cut clearing, which can then be finished" {
 }
 
 test "nothing is erased until the journal has given it up, however often the power fails" {
-  var start = chip_after(each(Past.all))
+  var start = chip_after(each(clearable))
   was = with Flash = edit start { (status(layout), progress(layout)) }
   var cuts = one_or_two_cuts(start, each(Tear.all), clear)
   for edit cut in cuts {
@@ -57,7 +40,7 @@ test "nothing is erased until the journal has given it up, however often the pow
 
 // A cut erase can leave a sector that looks blank, and the chip panics if that's written to.
 test "updates work after a cut clearing, whether or not it's called again" {
-  past = each(Past.all)
+  past = each(clearable)
   is_finished = each(false, true)
   (running, update) = if past == :confirmed { (u32(2), u8(1)) } else { (u32(1), u8(2)) }
   var cuts = every_cut(chip_after(past), each(Tear.all), clear)

@@ -1,30 +1,12 @@
 // What a machine does after a bit flips in a journal write that was cut.
 
 import ../flash { Flash, Interrupted }
-import ../fwswap { Download, boot, confirm, stage }
+import ../fwswap { Download, confirm, stage }
 import ../simulator { Chip, Cut }
-import ./helpers { booted, layout, plain_firmware }
+import ./cuts { cut_boot }
+import ./helpers { booted, chip_after, layout, plain_firmware }
 
 const in_the_swap = Cut { after: 12, tear: :nothing }
-
-fn cut_boot(edit chip: Chip, cut: Cut) {
-  chip.plug_in(cut)
-  with Flash = edit chip { expect boot(layout) fails Interrupted {} }
-  chip.plug_in()
-}
-
-// Returns a chip that runs v1, and has v2 staged.
-fn staged() -> Chip {
-  var chip = Chip(layout, plain_firmware(1))
-  _ = with Flash = edit chip { stage(layout, plain_firmware(2)) }
-  chip
-}
-
-fn on_trial() -> Chip {
-  var chip = staged()
-  with Flash = edit chip { expect booted() == (2, :on_trial) }
-  chip
-}
 
 fn expect_a_trial_and_a_revert(edit chip: Chip) {
   with Flash = edit chip {
@@ -46,7 +28,7 @@ test "an install carries on after a flip in the request of a cut finish" {
 }
 
 test "a revert carries on after a flip in the mark of a cut confirm" {
-  var chip = on_trial()
+  var chip = chip_after(:on_trial)
   chip.plug_in(Cut { after: 0, tear: :bits, seed: 3401 })
   with Flash = edit chip { expect confirm(layout) fails Interrupted {} }
 
@@ -56,7 +38,7 @@ test "a revert carries on after a flip in the mark of a cut confirm" {
 }
 
 test "an install carries on after a flip in its first write" {
-  var chip = staged()
+  var chip = chip_after(:staged)
   cut_boot(edit chip, Cut { after: 0, tear: :bits, seed: 245 })
   cut_boot(edit chip, in_the_swap)
   chip.damage(0, 97)
@@ -64,7 +46,7 @@ test "an install carries on after a flip in its first write" {
 }
 
 test "a revert carries on after a flip in its first write" {
-  var chip = on_trial()
+  var chip = chip_after(:on_trial)
   cut_boot(edit chip, Cut { after: 0, tear: :bits, seed: 245 })
   cut_boot(edit chip, in_the_swap)
   chip.damage(0, 101)
@@ -84,7 +66,7 @@ test "a first install carries on after a flip in the mark of a step that it was 
 
 // The mark that would end the revert gets one zero, and then the old firmware is damaged.
 test "a restore carries on after a flip in the mark that would have ended the revert" {
-  var chip = on_trial()
+  var chip = chip_after(:on_trial)
   cut_boot(edit chip, Cut { after: 28, tear: :bits, seed: 3401 })
   chip.damage(layout.sector(:running, 0), 100)
   cut_boot(edit chip, Cut { after: 2, tear: :nothing })

@@ -1,9 +1,17 @@
 // Helpers that cut the power.
 
-import ../flash { Interrupted }
-import ../fwswap { DownloadError, NoFirmware }
+import ../flash { Flash, Interrupted }
+import ../fwswap { DownloadError, NoFirmware, boot }
 import ../image { Damage }
 import ../simulator { Chip, Cut, Tear }
+
+// Has a boot lose power, and then puts the power back on.
+pub fn cut_boot(edit chip: Chip, cut: Cut) {
+  layout = chip.layout
+  chip.plug_in(cut)
+  with Flash = edit chip { expect boot(layout) fails Interrupted {} }
+  chip.plug_in()
+}
 
 // A chip after one or more cuts, and whether any of them was in its work's last operation.
 pub data Outcome { chip: Chip, was_last: Bool }

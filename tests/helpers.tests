@@ -1,6 +1,6 @@
 import random
 import ../flash { Flash, Layout, erased, scratch_sector, sector_size }
-import ../fwswap { Download, Status, boot, clear_spare, progress, status }
+import ../fwswap { Download, Status, boot, clear_spare, confirm, progress, stage, status }
 import ../image
 import ../simulator { Chip }
 
@@ -24,6 +24,27 @@ pub fn booted() -> (u32, Status) {
 pub fn drop_after(bytes: [u8]) {
   var download = Download.begin(layout)
   for chunk in bytes.chunks(1000) { download.write(chunk) }
+}
+
+// What has become of v2, on a chip that had v1.
+pub type Past = unfinished | staged | on_trial | confirmed | reverted
+
+// Both images are `plain_firmware`. An unfinished download has saved two of its three sectors.
+pub fn chip_after(past: Past) -> Chip {
+  var chip = Chip(layout, plain_firmware(1))
+  with Flash = edit chip {
+    if past == :unfinished {
+      drop_after(plain_firmware(2)[..9000])
+    } else {
+      _ = stage(layout, plain_firmware(2))
+    }
+
+    if past is :on_trial | :confirmed | :reverted { expect booted() == (2, :on_trial) }
+    if past == :confirmed { confirm(layout) }
+    if past == :reverted { expect booted() == (1, :reverted) }
+  }
+
+  chip
 }
 
 pub fn saved() -> Size { progress(layout)?.saved else 0 }

@@ -1,16 +1,10 @@
 // What a machine does after a bit flips in one of its journals.
 
-import ../flash { Flash, Interrupted, scratch_sector }
+import ../flash { Flash, scratch_sector }
 import ../fwswap { boot, confirm, stage, status }
 import ../simulator { Chip, Cut }
-import ./helpers { booted, layout, plain_firmware }
-
-// Returns a chip that runs v1, and has v2 staged.
-fn staged() -> Chip {
-  var chip = Chip(layout, plain_firmware(1))
-  _ = with Flash = edit chip { stage(layout, plain_firmware(2)) }
-  chip
-}
+import ./cuts { cut_boot }
+import ./helpers { booted, chip_after, layout, plain_firmware }
 
 // Flips a bit in each byte in turn, of those at the start of a journal where a small install is
 // kept.
@@ -25,17 +19,15 @@ fn with_each_flip(start: Chip, check: fn(edit Chip)) {
 }
 
 test "a staged update gets its trial" {
-  with_each_flip(staged(), (edit chip) => with Flash = edit chip {
+  with_each_flip(chip_after(:staged), (edit chip) => with Flash = edit chip {
     expect booted() == (2, :on_trial)
     expect booted() == (1, :reverted)
   })
 }
 
 test "a cut swap carries on" {
-  var start = staged()
-  start.plug_in(Cut { after: 8, tear: :head })
-  with Flash = edit start { expect boot(layout) fails Interrupted {} }
-  start.plug_in()
+  var start = chip_after(:staged)
+  cut_boot(edit start, Cut { after: 8, tear: :head })
   with_each_flip(start, (edit chip) => with Flash = edit chip {
     expect booted() == (2, :on_trial)
     expect booted() == (1, :reverted)
@@ -43,16 +35,14 @@ test "a cut swap carries on" {
 }
 
 test "an update that wasn't confirmed is reverted" {
-  var start = staged()
-  _ = with Flash = edit start { boot(layout) }
-  with_each_flip(start, (edit chip) => with Flash = edit chip {
+  with_each_flip(chip_after(:on_trial), (edit chip) => with Flash = edit chip {
     expect status(layout) == :on_trial
     expect booted() == (1, :reverted)
   })
 }
 
 test "a canceled update doesn't come back" {
-  var start = staged()
+  var start = chip_after(:staged)
   with Flash = edit start {
     _ = stage(layout, plain_firmware(3))
     _ = boot(layout)

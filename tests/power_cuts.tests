@@ -4,7 +4,7 @@ import ../flash { Flash, Interrupted, scratch_sector, sector_size }
 import ../fwswap { DownloadError, NoFirmware, Status, boot, clear_spare, confirm, stage, status }
 import ../image
 import ../simulator { Chip, Cut, Tear }
-import ./cuts { every_cut, one_or_two_cuts }
+import ./cuts { cut_boot, every_cut, one_or_two_cuts }
 import ./helpers { firmware, layout }
 
 fn download(edit chip: Chip, bytes: [u8]) {
@@ -143,9 +143,7 @@ test "restoring an update survives a cut, and another during its recovery" {
   reset(edit start)
 
   // The old firmware is damaged once its revert has begun.
-  start.plug_in(Cut { after: 1, tear: :nothing })
-  expect reset(edit start) fails Interrupted(_)
-  start.plug_in()
+  cut_boot(edit start, Cut { after: 1, tear: :nothing })
   start.damage(layout.sector(:spare, 0), each(0, old_image.size - 1))
   var uncut = copy start
   reset(edit uncut)

@@ -6,7 +6,7 @@ import ../fwswap { Download, boot, progress, stage, status }
 import ../image
 import ../simulator { Chip, Cut, Tear }
 import ./cuts { every_cut }
-import ./helpers { booted, drop_after, layout, plain_firmware, saved, send_the_rest }
+import ./helpers { booted, chip_after, layout, plain_firmware, saved, send_the_rest }
 
 // Boots, and returns how much is saved, or none if that boot gave v2 its trial.
 fn saved_after_boot(edit chip: Chip) -> Size? {
@@ -47,9 +47,7 @@ test "a download survives a cut, and another once it's resumed" {
 }
 
 test "a cut while resuming another image never lends it what was saved" {
-  var start = Chip(layout, plain_firmware(1))
-  with Flash = edit start { drop_after(plain_firmware(2)[..9000]) }
-  var cuts = every_cut(start, each(Tear.all), (edit chip) => {
+  var cuts = every_cut(chip_after(:unfinished), each(Tear.all), (edit chip) => {
     _ = with Flash = edit chip { send_the_rest(plain_firmware(3)) }
   })
 

@@ -1,10 +1,11 @@
 // What a machine does when one read of an image has a wrong bit.
 
-import ../flash { Flash, Interrupted, Slot, sector_size }
+import ../flash { Flash, Slot, sector_size }
 import ../fwswap { Download, boot, confirm, progress, stage }
 import ../image { header_size }
 import ../simulator { Chip, Cut }
-import ./helpers { booted, drop_after, layout, plain_firmware }
+import ./cuts { cut_boot }
+import ./helpers { Past, booted, chip_after, layout, plain_firmware }
 
 // A chip that gets one byte wrong, after it has read it right `after` times.
 data Glitch { chip: Chip, slot: Slot, at: Size, mask: u8 = 1, after: Size = 0, reads: Size = 0 }
@@ -36,22 +37,12 @@ test "a wrong read of the old firmware while staging doesn't give it up" {
   }
 }
 
-fn on_trial() -> Chip {
-  var chip = Chip(layout, plain_firmware(1))
-  with Flash = edit chip {
-    _ = stage(layout, plain_firmware(2))
-    expect booted() == (2, :on_trial)
-  }
-
-  chip
-}
-
 test "nor does one in the boot that should revert" {
-  var glitch = Glitch { chip: on_trial(), slot: :spare, at: 100 }
+  var glitch = Glitch { chip: chip_after(:on_trial), slot: :spare, at: 100 }
   with Flash = edit glitch { expect booted() == (1, :reverted) }
 }
 
-test "but a bit that has really flipped does" with Flash = on_trial() {
+test "but a bit that has really flipped does" with Flash = chip_after(:on_trial) {
   Flash.damage(layout.sector(:spare, 0), 100)
   expect booted() == (2, :stranded)
 }
@@ -98,19 +89,6 @@ fn expect_no_difference(chip: Chip, call: Call, slot: Slot, bytes: [Size], readi
 
 const all_over = List.filled_by(header_size, at => Size(at)) + [24, 4095, 4096, 10_023]
 
-// Returns a chip that has v2 staged, and has then had these boots.
-fn after_boots(cuts: [Cut?]) -> Chip {
-  var chip = Chip(layout, plain_firmware(1))
-  _ = with Flash = edit chip { stage(layout, plain_firmware(2)) }
-  for cut in cuts {
-    chip.plug_in(cut)
-    _ = with Flash = edit chip { boot(layout) } catch Interrupted(_) {}
-  }
-
-  chip.plug_in()
-  chip
-}
-
 const after_the_swap = Cut { after: 28, tear: :nothing }
 
 test "one wrong read changes nothing in a call that only checks a slot, damaged or not" {
@@ -119,7 +97,7 @@ test "one wrong read changes nothing in a call that only checks a slot, damaged 
     (Chip(layout, plain_firmware(1)), Call.download),
     (Chip(layout, plain_firmware(1)), Call.garble),
     (Chip(layout), Call.download),
-    (on_trial(), Call.confirm),
+    (chip_after(:on_trial), Call.confirm),
   )
 
   if each(none, some(8), some(20), some(5000)) is some(at) {
@@ -131,25 +109,22 @@ test "one wrong read changes nothing in a call that only checks a slot, damaged 
 
 // The slot's later readings are those of the swap, which aren't covered.
 test "nor in the check that comes before a swap, or after one" {
-  (chip, slot) = each(
-    (after_boots([]), Slot.spare),
-    (after_boots([after_the_swap]), Slot.running),
-    (after_boots([none]), Slot.spare),
-    (after_boots([none, after_the_swap]), Slot.running),
-  )
-
+  var chip = chip_after(each(Past.staged, :on_trial))
+  has_swapped = each(false, true)
+  if has_swapped { cut_boot(edit chip, after_the_swap) }
+  slot: Slot = if has_swapped { :running } else { :spare }
   expect_no_difference(chip, :boot, slot, all_over, readings: 1)
 }
 
 test "nor in the check that comes before a restore" {
-  var chip = after_boots([none, after_the_swap])
+  var chip = chip_after(:on_trial)
+  cut_boot(edit chip, after_the_swap)
   chip.damage(layout.sector(:running, 0), 5000)
   expect_no_difference(chip, :boot, :spare, all_over, readings: 1)
 }
 
 test "nor does one of a saved header lose a download's progress" {
-  var chip = Chip(layout, plain_firmware(1))
-  with Flash = edit chip { drop_after(plain_firmware(2)[..9000]) }
+  chip = chip_after(:unfinished)
   expect_no_difference(chip, :resume, :spare, all_over, readings: 3)
 
   // These make it no header at all. `progress` can't tell that a version or a size is wrong.
