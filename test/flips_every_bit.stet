@@ -9,6 +9,7 @@ fn flip_every_bit(before: [Step], after: [Call]) {
 
 // The histories of tests/journal_flips.tests, which says what their answers are.
 fn main() {
+  // The cut is in the write that stores the first old sector in the spare slot.
   cut_boot = Step { call: :boot, outage: Outage { after: 8, tear: :head } }
   flip_every_bit(uncut([:stage(2)]), [:boot, :boot])
   flip_every_bit(uncut([:stage(2)]) + [cut_boot], [:boot, :boot])

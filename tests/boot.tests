@@ -3,6 +3,7 @@ import ../fwswap { Download, DownloadError, NoFirmware, boot, confirm, stage, st
 import ../image { Damage }
 import ../simulator { Chip, Cut }
 import ./helpers { booted, firmware, layout, plain_firmware }
+import ./targets { in_first_load, in_swap }
 
 with Flash = Chip(layout, firmware(1))
 
@@ -63,7 +64,7 @@ test "an image that isn't the size that was staged is refused" {
 
 test "an update that's damaged during the swap is reverted without being started" {
   _ = stage(layout, firmware(2))
-  Flash.plug_in(Cut { after: 2, tear: :head })
+  Flash.plug_in(Cut { after: in_swap(0, :save, :write), tear: :head })
   expect boot(layout) fails Interrupted {}
   Flash.damage(layout.sector(:spare, 1), 9)
   Flash.plug_in()
@@ -73,7 +74,7 @@ test "an update that's damaged during the swap is reverted without being started
 test "with no old firmware, it's copied again if the spare slot has it whole"
     with Flash = Chip(layout) {
   _ = stage(layout, firmware(2))
-  Flash.plug_in(Cut { after: 7, tear: :head })
+  Flash.plug_in(Cut { after: in_first_load(1, :erase), tear: :head })
   expect boot(layout) fails Interrupted {}
 
   // Its first sector has been copied, so either slot may be damaged.
@@ -85,7 +86,7 @@ test "with no old firmware, it's copied again if the spare slot has it whole"
 test "if both images are damaged during a revert, neither is started, and they can be replaced" {
   _ = stage(layout, firmware(2))
   expect booted() == (2, :on_trial)
-  Flash.plug_in(Cut { after: 2, tear: :head })
+  Flash.plug_in(Cut { after: in_swap(0, :save, :write), tear: :head })
   expect boot(layout) fails Interrupted {}
   Flash.damage(layout.sector(:spare, 1), 9)
   Flash.damage(layout.sector(:running, 1), 9)
@@ -98,7 +99,7 @@ test "if both images are damaged during a revert, neither is started, and they c
 test "the unconfirmed firmware comes back if the old one is damaged during its revert" {
   _ = stage(layout, firmware(2))
   expect booted() == (2, :on_trial)
-  Flash.plug_in(Cut { after: 2, tear: :head })
+  Flash.plug_in(Cut { after: in_swap(0, :save, :write), tear: :head })
   expect boot(layout) fails Interrupted {}
   Flash.damage(layout.sector(:spare, 1), 9)
   Flash.plug_in()

@@ -7,6 +7,7 @@ import ../image
 import ../simulator { Chip, Cut }
 import ./cuts { cut_boot }
 import ./helpers { Past, booted, chip_after, cleared, layout, plain_firmware, send_the_rest }
+import ./targets { in_swap }
 
 fn expect_an_ordinary_boot(edit chip: Chip, version: u32) {
   operations = chip.operations
@@ -135,7 +136,8 @@ test "a swap that was cut keeps both images" {
   )
 
   var chip = chip_after(past)
-  cut_boot(edit chip, Cut { after: each(1, 5, 8), tear: :noise })
+  after = each(in_swap(0, :save, :erase), in_swap(0, :load, :write), in_swap(0, :store, :write))
+  cut_boot(edit chip, Cut { after, tear: :noise })
   expect_to_be_busy(edit chip, during)
   with Flash = edit chip { expect booted() == next }
 }

@@ -13,7 +13,7 @@ fn clear(edit chip: Chip) { _ = cleared(edit chip) }
 
 test "a confirmed update outlasts a cut clearing, which can then be finished" {
   var cuts = every_cut(chip_after(:confirmed), each(Tear.all), clear)
-  expect cuts.size == 6
+  expect cuts.size == 6  // Two are in the journal, one in the scratch, and three in the spare slot.
   for edit cut in cuts {
     with Flash = edit cut.chip { expect booted() is (2, :confirmed | :idle) }
     clear(edit cut.chip)
@@ -60,7 +60,9 @@ test "a download that's open during a cut clearing is either untouched or abando
   var chip = Chip(layout, plain_firmware(1))
   var download = with Flash = edit chip { Download.begin(layout) }
   with Flash = edit chip { download.write(update[..9000]) }
-  chip.plug_in(Cut { after: each(0..5), tear: each(Tear.all) })
+
+  // Clearing erases a journal and writes to it, and then erases the download's three sectors.
+  chip.plug_in(Cut { after: each(0..2 + 3), tear: each(Tear.all) })
   with Flash = edit chip { expect clear_spare(layout) fails Interrupted {} }
 
   chip.plug_in()

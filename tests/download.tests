@@ -79,7 +79,7 @@ test "of two downloads that overlap, only the later one counts" {
 
 test "a download can't go on after a torn write" {
   var download = Download.begin(layout)
-  Flash.plug_in(Cut { after: 1, tear: :bits })
+  Flash.plug_in(Cut { after: 1, tear: :bits })  // The first sector is erased, and its write is cut.
   expect download.write(firmware(2)) fails Interrupted {}
   Flash.plug_in()
   expect download.write(firmware(2)) fails DownloadError.abandoned

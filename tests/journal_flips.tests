@@ -5,12 +5,13 @@ import ../fwswap { boot, confirm, stage, status }
 import ../simulator { Chip, Cut }
 import ./cuts { cut_boot }
 import ./helpers { booted, chip_after, layout, plain_firmware }
+import ./targets { in_swap, journal_head_size }
 
 // Flips a bit in each byte in turn, of those at the start of a journal where a small install is
 // kept.
 fn with_each_flip(start: Chip, check: fn(edit Chip)) {
   for sector in 0..scratch_sector {
-    for at in 0..140 {
+    for at in 0..journal_head_size {
       var chip = copy start
       chip.damage(sector, at)
       check(edit chip)
@@ -27,7 +28,7 @@ test "a staged update gets its trial" {
 
 test "a cut swap carries on" {
   var start = chip_after(:staged)
-  cut_boot(edit start, Cut { after: 8, tear: :head })
+  cut_boot(edit start, Cut { after: in_swap(0, :store, :write), tear: :head })
   with_each_flip(start, (edit chip) => with Flash = edit chip {
     expect booted() == (2, :on_trial)
     expect booted() == (1, :reverted)

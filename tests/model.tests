@@ -12,6 +12,8 @@ import ./helpers { layout }
 type Letter = blank | zeros | stripes
 type Letters = List<Letter> where 1 <= it.size <= 4
 type ChunkSize = Int where 0 <= it <= 2 * sector_size
+
+// A cut may come anywhere in a swap of four sectors, which has 38 operations, or miss it.
 data Outage { after: Int, tear: Tear, seed: u64 } where 0 <= after <= 40
 
 // A bit that flips in one of a slot's sectors.

@@ -6,6 +6,7 @@ import ../image
 import ../simulator { Chip, Cut, Tear }
 import ./cuts { cut_boot, every_cut, one_or_two_cuts }
 import ./helpers { firmware, layout }
+import ./targets { in_swap, journal_head_size }
 
 fn download(edit chip: Chip, bytes: [u8]) {
   _ = with Flash = edit chip { stage(layout, bytes) }
@@ -143,7 +144,7 @@ test "restoring an update survives a cut, and another during its recovery" {
   reset(edit start)
 
   // The old firmware is damaged once its revert has begun.
-  cut_boot(edit start, Cut { after: 1, tear: :nothing })
+  cut_boot(edit start, Cut { after: in_swap(0, :save, :erase), tear: :nothing })
   start.damage(layout.sector(:spare, 0), each(0, old_image.size - 1))
   var uncut = copy start
   reset(edit uncut)
@@ -218,9 +219,9 @@ test "a bit that flips in a slot or the scratch during a cut swap leaves a compl
 // With a single journal sector, this would forget the confirmation or some of the steps.
 test "an erase of the journal that wipes only some of its marks does no harm" {
   start = veteran(firmware(1))
-  for from in 0..184 {
+  for from in 0..journal_head_size {
     var chip = copy start
-    chip.plug_in(Cut { after: 0, tear: :nothing })
+    chip.plug_in(Cut { after: 0, tear: :nothing })  // A download begins by erasing a journal.
     expect download(edit chip, firmware(2)) fails Interrupted(_)
     sector = if chip.erases_of(0) > start.erases_of(0) { 0 } else { 1 }
     for at in from..sector_size { chip.damage(sector, at, ~chip.sector(sector)[at]) }

@@ -59,6 +59,8 @@ test "stage starts from the first byte, unless it refuses its image" {
 test "a cut in one large chunk loses only the sector that it was working on" {
   update = firmware(2, layout.slot_size())
   var download = Download.begin(layout)
+
+  // Each sector takes an erase, a write and a mark.
   Flash.plug_in(Cut { after: each(0..3 * layout.slot_sectors), tear: each(Tear.all) })
   expect download.write(update) fails Interrupted {}
   Flash.plug_in()

@@ -16,6 +16,8 @@ const images = [
 
 type Choice = Int where 0 <= it < 3
 type Halves = Int where 1 <= it <= 8
+
+// A cut comes in the first few sectors of a try, each of which takes three operations or more.
 data Outage { after: Int, tear: Tear, seed: u64 } where 0 <= after <= 9
 
 // One try at an image, which sends chunks of so many half sectors, and pads its end with zeros.

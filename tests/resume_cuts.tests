@@ -17,6 +17,7 @@ fn saved_after_boot(edit chip: Chip) -> Size? {
       return saved()
     }
 
+    // An unbroken download takes four erases, and each of two cuts may add two.
     expect erases <= 8 and booted() == (2, :on_trial)
     none
   }
@@ -72,6 +73,7 @@ test "a machine whose power never lasts a whole download can be updated" {
     expect tries == 0 or now > earlier
     (earlier, tries) = (now, tries + 1)
 
+    // The power lasts for five or six of the image's 74 sectors.
     chip.plug_in(Cut { after: 20, tear, seed: u64(tries) })
     _ = with Flash = edit chip {
       var (download, from) = Download.resume(large, update)
@@ -80,7 +82,7 @@ test "a machine whose power never lasts a whole download can be updated" {
     } catch Interrupted(_) {}
 
     chip.plug_in()
-    expect chip.erases() <= 75 + 2 * (tries - 1)
+    expect chip.erases() <= 75 + 2 * (tries - 1)  // An unbroken download takes 75.
   }
 
   expect (with Flash = edit chip { status(large) }) == :on_trial

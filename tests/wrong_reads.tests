@@ -6,6 +6,7 @@ import ../image { header_size }
 import ../simulator { Chip, Cut }
 import ./cuts { cut_boot }
 import ./helpers { Past, booted, chip_after, layout, plain_firmware }
+import ./targets { closing_mark }
 
 // A chip that gets one byte wrong, after it has read it right `after` times.
 data Glitch { chip: Chip, slot: Slot, at: Size, mask: u8 = 1, after: Size = 0, reads: Size = 0 }
@@ -89,7 +90,7 @@ fn expect_no_difference(chip: Chip, call: Call, slot: Slot, bytes: [Size], readi
 
 const all_over = List.filled_by(header_size, at => Size(at)) + [24, 4095, 4096, 10_023]
 
-const after_the_swap = Cut { after: 28, tear: :nothing }
+const after_the_swap = Cut { after: closing_mark, tear: :nothing }
 
 test "one wrong read changes nothing in a call that only checks a slot, damaged or not" {
   var (chip, call) = each(
