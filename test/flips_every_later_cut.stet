@@ -1,10 +1,6 @@
-// Does what flips_every_cut.stet does, for the update that follows a revert.
+// Does what flips_every_cut.stet does for the next update, which uses the other journal and is
+// confirmed. They're two scripts because one would take over a minute.
 
-import random
-import ./flips/twin { Call, flip_around_every_cut }
+import ./flips/twin { first_update, flip_around_an_update, later_update }
 
-fn main() {
-  var rng = random.new(2)
-  life: List<Call> = [:begin, :finish(2), :boot, :boot, :stage(3), :boot, :confirm, :begin]
-  for at in 4..life.size { flip_around_every_cut(life, at, [:boot, :boot], edit rng) }
-}
+fn main() { flip_around_an_update(first_update, later_update, seed: 2) }

@@ -27,6 +27,10 @@ pub type Call =
 pub const dropped: List<Call> = [Call.begin] + List.filled(9, Call.write(2)) + [Call.boot]
 pub const carrying_on: List<Call> = [:resume(2), :write(2), :write(2), :finish(2), :boot]
 
+// An update that's reverted, and then one that's confirmed and has a download after it.
+pub const first_update: List<Call> = [:begin, :finish(2), :boot, :boot]
+pub const later_update: List<Call> = [:stage(3), :boot, :confirm, :begin]
+
 // `flip` is a bit of the journals that goes wrong before the call, as any earlier one comes right.
 pub data Step { call: Call, flip: Size? = none, outage: Outage? = none }
 
@@ -178,6 +182,13 @@ pub fn flip_around_every_cut(life: [Call], at: Size, later: [Call], edit rng: ra
       }
     }
   }
+}
+
+// Does that for each call of an update, on a machine that has been through `past`.
+pub fn flip_around_an_update(past: [Call], update: [Call], seed: Int) {
+  var rng = random.new(seed)
+  life = past + update
+  for at in past.size..life.size { flip_around_every_cut(life, at, [:boot, :boot], edit rng) }
 }
 
 // Returns the bytes of the journals that an update and its revert write, and those that follow
