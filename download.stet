@@ -2,26 +2,6 @@
 
 part of fwswap
 
-// Says whether the spare slot holds something that the machine may still have to run.
-table needs_spare_slot(status: Status) -> Bool {
-  :installing or :on_trial or :reverting or :restoring                 => true
-  :idle or :staged or :refused or :confirmed or :reverted or :stranded => false
-}
-
-// Why the spare slot can't be cleared or take a download, however good its image is.
-pub type DownloadError =
-  | busy       // The last update hasn't been confirmed or reverted yet.
-  | abandoned  // This download was cut, met a flipped bit or was replaced, or the slot was cleared.
-
-pub DownloadError is Shown {
-  fn text(self) -> Text {
-    match self {
-      :busy => "the last update hasn't been confirmed or reverted"
-      :abandoned => "the download was abandoned, and has to be resumed or begun again"
-    }
-  }
-}
-
 // An update that's being written to the spare slot as it arrives. Dropping it stages nothing,
 // but its whole sectors stay saved for `Download.resume`.
 pub unique type Download {
@@ -175,13 +155,6 @@ internal fn Download.resume_on(
 
   // A new journal abandons any open download, and has no mark or request that a cut has torn.
   (Download.begin_on(edit device, layout, kept: from / sector_size), from)
-}
-
-spec fn found_no_unsettled_update() -> Bool {
-  latest_update returned _
-    and every Journal.status(_, _) returned found {
-      found is not (:installing | :on_trial | :reverting | :restoring)
-    }
 }
 
 // Adds the image's next bytes. A chunk can be any size. If it would land on a bit that has flipped
@@ -444,93 +417,4 @@ fn Download.check_is_live(self, edit device: Device) fails DownloadError | Inter
   }
 
   if @is_torn or Journal.latest(edit device) != @journal { fail DownloadError.abandoned }
-}
-
-// An image whose download hasn't been finished, and how many of its first bytes are on the chip.
-pub data Progress { version: u32, size: ImageSize, saved: Size }
-
-// Returns how much of an unfinished download has been saved, if any has.
-pub fn progress(layout: Layout) -> Progress? fails Interrupted uses Flash {
-  claim has_only_read()
-  claim progress_on.calls.size == 1 and progress_on(_, layout) called
-  claim fails == progress_on failed _
-  claim if succeeds { progress_on returned result }
-
-  var device = Device.unknown()
-  progress_on(edit device, layout)
-}
-
-internal fn progress_on(edit device: Device, layout: Layout) -> Progress? fails Interrupted {
-  claim never uses Device.new
-  claim if device.is_accurate { old device.is_accurate }
-  claim if succeeds and result is some(found) { found.saved <= layout.slot_size() }
-  claim if device.is_accurate and succeeds {
-    result == progress_in(filled_bytes(device.contents, layout), layout)
-  }
-
-  // A read may be wrong, so it takes two to find that there's no header.
-  unfinished = try (spare_image(edit device, layout) else spare_image(edit device, layout))
-  saved = saved_size(edit device, layout, unfinished)
-  if saved == 0 { return none }
-  Progress { version: unfinished.version, size: unfinished.size, saved }
-}
-
-// Returns how many bytes are saved of the image whose header is in the spare slot.
-fn saved_size(edit device: Device, layout: Layout, unfinished: Image) -> Size fails Interrupted {
-  proved require unfinished.size <= layout.slot_size()
-
-  claim if device.is_accurate { old device.is_accurate }
-  claim if succeeds { result <= unfinished.size }
-  claim if device.is_accurate and succeeds {
-    result
-      == min(filled_sectors(device.contents, layout), unfinished.size / sector_size) * sector_size
-  }
-
-  latest = Journal.latest(edit device) else return 0
-  if latest.request(edit device, layout) is not none { return 0 }
-
-  // Sectors that padding has filled are marked too, since a download doesn't look at its bytes.
-  min(latest.filled_sectors(edit device), unfinished.size / sector_size) * sector_size
-}
-
-fn spare_image(edit device: Device, layout: Layout) -> Image? fails Interrupted {
-  image.parse_header(spare_header(edit device, layout), layout) catch Damage(_) { none }
-}
-
-fn spare_header(edit device: Device, layout: Layout) -> [u8; header_size] fails Interrupted {
-  claim if device.is_accurate { old device.is_accurate }
-  claim if device.is_accurate and succeeds {
-    result == slot_bytes(device.contents, layout, :spare)[..header_size]
-  }
-
-  var header = [u8(0); header_size]
-  device.read(layout.sector(:spare, 0), 0, edit header)
-  header
-}
-
-// Downloads an image that's already in memory. If it's damaged, nothing on the chip changes.
-pub fn stage(layout: Layout, bytes: [u8]) -> Image fails Damage | DownloadError | Interrupted
-    uses Flash {
-  spec is_acceptable = image_in(bytes) is not none and bytes.size <= layout.slot_size()
-
-  claim terminates
-
-  // Nothing on the chip is given up for bytes that could never be installed.
-  claim if not is_acceptable { fails Damage(_) and has_only_read() }
-
-  // Any others are downloaded just as they are.
-  claim if is_acceptable { Download.begin(layout) called }
-  claim before Download.write(_, chunk) { chunk == bytes and not Download.write called }
-  claim if succeeds {
-    Download.write returned _ and Download.finish returned result
-  }
-
-  claim if is_acceptable and fails {
-    Download.begin failed _ or Download.write failed _ or Download.finish failed _
-  }
-
-  image.check_bytes(bytes, layout)
-  var download = Download.begin(layout)
-  download.write(bytes)
-  download.finish()
 }

@@ -12,7 +12,8 @@ pub module
 // panics that this line allows are ruled out by `make_any_call` in proved.stet.
 must only panic explicitly
 
-part clear, download, update, proofs/clear, proofs/download, proofs/update
+part clear, download, progress, spare, stage, update
+part proofs/clear, proofs/download, proofs/update
 
 import ./device { Bit, Contents, Device, changes_only, joined, slot_bytes, slot_sectors }
 import ./flash {
