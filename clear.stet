@@ -10,18 +10,16 @@ pub fn clear_spare(layout: Layout) -> Size fails DownloadError | Interrupted use
   claim clear_spare_on.calls.size == 1 and clear_spare_on(_, layout) called
   claim fails == clear_spare_on failed _
   claim if succeeds { clear_spare_on returned result }
-  claim if succeeds {
-    found_no_unsettled_update() and Flash.erase.calls.size == result + 1
-  }
+  claim if succeeds { found_not_busy() and Flash.erase.calls.size == result + 1 }
 
   claim if fails DownloadError(_) { has_only_read() }
 
   // The running slot is left alone, whatever the chip answers.
   claim before Flash.erase(sector) {
-    (sector < scratch_sector or is_cleared_out(sector, layout)) and found_no_unsettled_update()
+    (sector < scratch_sector or is_cleared_out(sector, layout)) and found_not_busy()
   }
 
-  claim before Flash.write(sector, _, _) { sector < scratch_sector and found_no_unsettled_update() }
+  claim before Flash.write(sector, _, _) { sector < scratch_sector and found_not_busy() }
 
   var device = Device.unknown()
   clear_spare_on(edit device, layout)
@@ -66,8 +64,8 @@ internal fn clear_spare_on(edit device: Device, layout: Layout) -> Size
       or (not was.is_busy() and now == idle_state(start, layout) and filled.size == 0)
   }
 
-  // An empty download comes first, so that no cut leaves a journal that counts on erased bytes.
-  _ = Download.begin_on(edit device, layout, kept: 0)
+  // This comes first, so that no cut leaves a journal that counts on erased bytes.
+  _ = give_up_spare(edit device, layout, kept: 0)
   proof if device.is_accurate {
     an_empty_journal_needs_no_spare_slot(layout, device.contents)
   }

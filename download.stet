@@ -18,9 +18,9 @@ pub fn Download.begin(layout: Layout) -> Download fails DownloadError | Interrup
   claim Download.begin_on.calls.size == 1 and Download.begin_on(_, layout, 0) called
   claim fails == Download.begin_on failed _
   claim if succeeds { Download.begin_on returned result }
-  claim if succeeds { found_no_unsettled_update() }
-  claim before Flash.erase(sector) { sector < scratch_sector and found_no_unsettled_update() }
-  claim before Flash.write(sector, _, _) { sector < scratch_sector and found_no_unsettled_update() }
+  claim if succeeds { found_not_busy() }
+  claim before Flash.erase(sector) { sector < scratch_sector and found_not_busy() }
+  claim before Flash.write(sector, _, _) { sector < scratch_sector and found_not_busy() }
 
   var device = Device.unknown()
   Download.begin_on(edit device, layout, kept: 0)
@@ -30,7 +30,6 @@ pub fn Download.begin(layout: Layout) -> Download fails DownloadError | Interrup
 internal fn Download.begin_on(edit device: Device, layout: Layout, kept: SectorCount) -> Download
     fails DownloadError | Interrupted {
   spec was = state_of(old device.contents, layout)
-  spec is_busy = was.is_busy()
   spec carried = slot_bytes(old device.contents, layout, :spare)[..kept * sector_size]
 
   require kept <= layout.slot_sectors
@@ -41,7 +40,7 @@ internal fn Download.begin_on(edit device: Device, layout: Layout, kept: SectorC
 
   claim never uses Device.new
   claim if device.is_accurate { old device.is_accurate and is_sound(device.contents, layout) }
-  claim if device.is_accurate and not fails Interrupted(_) { fails == is_busy }
+  claim if device.is_accurate and not fails Interrupted(_) { fails == was.is_busy() }
   claim if succeeds {
     result.layout == layout and result.written == kept * sector_size and not result.is_torn
   }
@@ -61,16 +60,12 @@ internal fn Download.begin_on(edit device: Device, layout: Layout, kept: SectorC
   claim if device.is_accurate {
     (now, filled) = (state_of(device.contents, layout), filled_bytes(device.contents, layout))
     (fails and now == was and filled == filled_bytes(old device.contents, layout))
-      or (not is_busy and now == idle_state(old device.contents, layout) and filled == carried)
+      or (not was.is_busy()
+        and now == idle_state(old device.contents, layout)
+        and filled == carried)
   }
 
-  if needs_spare_slot(latest_update(edit device, layout)?.status else :idle) {
-    fail DownloadError.busy
-  }
-
-  latest = Journal.latest(edit device)
-  proof if device.is_accurate { a_new_journal_moves_no_firmware(layout, device.contents) }
-  started = Journal.start(edit device, latest, kept)
+  started = give_up_spare(edit device, layout, kept)
   Download { layout, journal: started, written: kept * sector_size, is_torn: false }
 }
 
@@ -84,9 +79,9 @@ pub fn Download.resume(layout: Layout, header: [u8]) -> (Download, Size)
   claim fails == Download.resume_on failed _
   claim if succeeds { Download.resume_on returned result }
   claim if header_in(header, layout) is none { fails Damage(_) and has_only_read() }
-  claim if succeeds { found_no_unsettled_update() }
-  claim before Flash.erase(sector) { sector < scratch_sector and found_no_unsettled_update() }
-  claim before Flash.write(sector, _, _) { sector < scratch_sector and found_no_unsettled_update() }
+  claim if succeeds { found_not_busy() }
+  claim before Flash.erase(sector) { sector < scratch_sector and found_not_busy() }
+  claim before Flash.write(sector, _, _) { sector < scratch_sector and found_not_busy() }
   claim Flash.erase.calls.size <= 1 and Flash.write.calls.size <= 2
 
   var device = Device.unknown()

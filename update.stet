@@ -10,12 +10,23 @@ fn latest_update(edit device: Device, layout: Layout) -> Update? fails Interrupt
   claim if device.is_accurate { old device.is_accurate }
   claim if device.is_accurate and succeeds { result == update_in(device.contents, layout) }
 
-  latest = try Journal.latest(edit device)
+  latest = Journal.latest(edit device)
+  read_update(edit device, layout, latest)
+}
+
+// Returns the update in the latest journal, if there's a journal and its download was finished.
+fn read_update(edit device: Device, layout: Layout, latest: Journal?) -> Update? fails Interrupted {
+  proved require if device.is_accurate { latest == latest_in(device.contents) }
+
+  claim if device.is_accurate { old device.is_accurate }
+  claim if device.is_accurate and succeeds { result == update_in(device.contents, layout) }
+
+  found = try latest
   Update {
     layout,
-    journal: latest,
-    request: try latest.request(edit device, layout),
-    status: latest.status(edit device),
+    journal: found,
+    request: try found.request(edit device, layout),
+    status: found.status(edit device),
   }
 }
 

@@ -16,6 +16,7 @@ internal spec fn State.due(self) -> [u8]? {
   }
 }
 
+// This doesn't call the code's `is_busy`, so that one slip can't change both.
 spec fn State.is_busy(self) -> Bool { @status is :installing | :on_trial | :reverting | :restoring }
 
 internal spec fn State.status_after_boot(self) -> Status {
