@@ -136,12 +136,8 @@ internal fn Download.resume_on(
     (fails and now == was) or (not was.is_busy() and now == idle_state(old device.contents, layout))
   }
 
-  wanted = image.parse_header(header, layout)
-
-  // A read may be wrong, so it takes two to give up what's saved.
-  is_same_image = spare_header(edit device, layout) == header[..header_size]
-    or spare_header(edit device, layout) == header[..header_size]
-  from = if is_same_image { saved_size(edit device, layout, wanted) } else { 0 }
+  _ = image.parse_header(header, layout)  // A bad header is refused before the chip is touched.
+  from = progress_on(edit device, layout, header[..header_size])?.saved else 0
   prove if device.is_accurate {
     carried == slot_bytes(device.contents, layout, :spare)[..from / sector_size * sector_size]
   }

@@ -213,7 +213,7 @@ pub fn Machine.progress(edit self) -> Progress? {
     fwswap.whole_sectors_are_filled(download, @device.contents)
   }
 
-  fwswap.progress_on(edit @device, @layout)
+  fwswap.progress_on(edit @device, @layout, header: none)
 }
 
 spec fn Machine.is_downloading(self) -> Bool {
