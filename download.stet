@@ -8,8 +8,8 @@ pub unique type Download {
   internal readonly layout: Layout,
   journal: Journal,
   written: Size,
-  // A chunk was cut or met a flipped bit, so its sector has to be erased again.
-  internal readonly is_torn: Bool,
+  // A chunk was cut or met a flipped bit, so it can't go on until its sector is erased again.
+  internal readonly is_spoiled: Bool,
 } where written <= layout.slot_size()
 
 // Gives up whatever is in the spare slot, including an update that's staged or partly saved there.
@@ -42,7 +42,7 @@ internal fn Download.begin_on(edit device: Device, layout: Layout, kept: SectorC
   claim if device.is_accurate { old device.is_accurate and is_sound(device.contents, layout) }
   claim if device.is_accurate and not fails Interrupted(_) { fails == was.is_busy() }
   claim if succeeds {
-    result.layout == layout and result.written == kept * sector_size and not result.is_torn
+    result.layout == layout and result.written == kept * sector_size and not result.is_spoiled
   }
 
   claim if device.is_accurate and succeeds {
@@ -66,7 +66,7 @@ internal fn Download.begin_on(edit device: Device, layout: Layout, kept: SectorC
   }
 
   started = give_up_spare(edit device, layout, kept)
-  Download { layout, journal: started, written: kept * sector_size, is_torn: false }
+  Download { layout, journal: started, written: kept * sector_size, is_spoiled: false }
 }
 
 // Returns a download of the image that starts with `header`, and the byte from which to send it.
@@ -108,7 +108,7 @@ internal fn Download.resume_on(
     fails == (header_in(header, layout) is none or was.is_busy())
   }
 
-  claim if succeeds { result.0.layout == layout and not result.0.is_torn }
+  claim if succeeds { result.0.layout == layout and not result.0.is_spoiled }
 
   // It carries on after just the bytes that were saved of this image.
   claim if device.is_accurate and succeeds {
@@ -185,7 +185,7 @@ internal fn Download.write_on(edit self, edit device: Device, chunk: [u8])
   claim if succeeds { @received(device.contents) == earlier + chunk }
   claim if device.is_accurate and not fails Interrupted(_) {
     succeeds
-      == (not old @is_torn
+      == (not old @is_spoiled
         and earlier.size + chunk.size <= @layout.slot_size()
         and (old self).has_room(old device.contents, chunk.size))
   }
@@ -193,18 +193,18 @@ internal fn Download.write_on(edit self, edit device: Device, chunk: [u8])
   // If a chunk that fits is refused, the download is abandoned for good, and nothing changes.
   claim if fails Damage(_) { earlier.size + chunk.size > @layout.slot_size() }
   claim if device.is_accurate and fails DownloadError(_) {
-    @is_torn and device.contents == old device.contents
+    @is_spoiled and device.contents == old device.contents
   }
 
   claim if succeeds {
-    not @is_torn
+    not @is_spoiled
   } else {
-    @is_torn or (@received(device.contents) == earlier and not old @is_torn)
+    @is_spoiled or (@received(device.contents) == earlier and not old @is_spoiled)
   }
 
   // Even after a cut, it has only saved what it was sent, and has lost one sector's work at most.
-  claim if old @is_torn or (fails and not @is_torn) { device.contents == old device.contents }
-  claim if device.is_accurate and not old @is_torn {
+  claim if old @is_spoiled or (fails and not @is_spoiled) { device.contents == old device.contents }
+  claim if device.is_accurate and not old @is_spoiled {
     filled = filled_bytes(device.contents, @layout)
     filled.is_prefix_of(earlier + chunk)
       and filled.size >= earlier.size / sector_size * sector_size
@@ -221,7 +221,7 @@ internal fn Download.write_on(edit self, edit device: Device, chunk: [u8])
   if chunk.size > @layout.slot_size() - @written { fail Damage.too_large }
 
   is_erased = @is_erased_ahead(edit device, chunk.size)
-  @is_torn = true  // This stays set if the chunk isn't written in full.
+  @is_spoiled = true  // This stays set if the chunk isn't written in full.
   if not is_erased { fail DownloadError.abandoned }
 
   var rest = chunk
@@ -246,7 +246,7 @@ internal fn Download.write_on(edit self, edit device: Device, chunk: [u8])
     rest = rest[size..]
   }
 
-  @is_torn = false
+  @is_spoiled = false
   proof if device.is_accurate { whole_sectors_are_filled(self, device.contents) }
 }
 
@@ -347,8 +347,8 @@ internal fn Download.finish_on(self, edit device: Device) -> Image
     fails Damage | DownloadError | Interrupted {
   spec was = state_of(old device.contents, @layout)
   spec received = @received(old device.contents)
-  spec is_complete = not @is_torn and image_in(received) is not none
-  spec has_every_byte = not @is_torn and image.is_all_there(received, @layout)
+  spec is_complete = not @is_spoiled and image_in(received) is not none
+  spec has_every_byte = not @is_spoiled and image.is_all_there(received, @layout)
 
   proved require if device.is_accurate { @is_open(device.contents) }
 
@@ -404,8 +404,8 @@ internal fn Download.finish_on(self, edit device: Device) -> Image
 fn Download.check_is_live(self, edit device: Device) fails DownloadError | Interrupted {
   claim if device.is_accurate { old device.is_accurate }
   claim if device.is_accurate and not fails Interrupted(_) {
-    succeeds == (not @is_torn and latest_in(device.contents) == @journal)
+    succeeds == (not @is_spoiled and latest_in(device.contents) == @journal)
   }
 
-  if @is_torn or Journal.latest(edit device) != @journal { fail DownloadError.abandoned }
+  if @is_spoiled or Journal.latest(edit device) != @journal { fail DownloadError.abandoned }
 }

@@ -47,7 +47,7 @@ pub type Machine {
   claim if @device.is_accurate and @download is some(download) {
     download.layout == @layout
       and download.is_open(@device.contents)
-      and (download.is_torn or download.received(@device.contents) == @sent)
+      and (download.is_spoiled or download.received(@device.contents) == @sent)
   }
   // What's saved is what was sent, and only downloading or clearing changes it.
   claim if @device.is_accurate { filled_bytes(@device.contents, @layout).is_prefix_of(@sent) }
@@ -217,7 +217,7 @@ pub fn Machine.progress(edit self) -> Progress? {
 }
 
 spec fn Machine.is_downloading(self) -> Bool {
-  @download is some(download) and not download.is_torn
+  @download is some(download) and not download.is_spoiled
 }
 
 pub fn Machine.write(edit self, chunk: [u8]) {
@@ -225,9 +225,9 @@ pub fn Machine.write(edit self, chunk: [u8]) {
   proof if @device.is_accurate { fwswap.an_open_download_is_idle(download, @device.contents) }
 
   // Part of a chunk that's cut may be saved.
-  spec was_torn = download.is_torn
+  spec was_spoiled = download.is_spoiled
   download.write_on(edit @device, chunk) catch failure {
-    @sent = proof_only(if download.is_torn and not was_torn { @sent + chunk } else { @sent })
+    @sent = proof_only(if download.is_spoiled and not was_spoiled { @sent + chunk } else { @sent })
     fail failure
   }
 

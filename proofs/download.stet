@@ -33,7 +33,7 @@ internal spec fn saved_of(written: [u8], header: [u8], layout: Layout) -> [u8] {
 }
 
 internal spec fn Download.is_open(self, contents: Contents) -> Bool {
-  @is_latest(contents) and (@is_torn or @can_go_on(contents))
+  @is_latest(contents) and (@is_spoiled or @can_go_on(contents))
 }
 
 // Its journal is the latest, and has no request yet.
@@ -98,7 +98,7 @@ internal proof fn what_is_ahead_is_not_needed(
   spec sector = layout.sector(:spare, 0) + index
   spec now = was.with_item_at(sector, was[sector].flipped(bit))
 
-  require download.is_open(was) and not download.is_torn
+  require download.is_open(was) and not download.is_spoiled
   require download.received(was).size <= index * sector_size + bit.at
     and 0 <= index < layout.slot_sectors
 
@@ -111,13 +111,13 @@ internal proof fn what_is_ahead_is_not_needed(
   an_open_download_is_idle(download, was)
 }
 
-// A download that isn't torn has just the progress that its bytes call for.
+// A download that isn't spoiled has just the progress that its bytes call for.
 internal proof fn whole_sectors_are_filled(download: Download, contents: Contents) {
   spec (layout, received) = (download.layout, download.received(contents))
 
   require download.is_open(contents)
 
-  claim if not download.is_torn {
+  claim if not download.is_spoiled {
     filled_bytes(contents, layout) == received[..received.size / sector_size * sector_size]
       and progress_in(filled_bytes(contents, layout), layout) == progress_in(received, layout)
   }
