@@ -4,6 +4,8 @@
 // is proof-only: it takes no memory, and code can't read it. So what's proved for a picture that
 // starts out true holds of a real call too, which starts with none.
 
+part proofs/device
+
 import ./flash { Buffer, Flash, Interrupted, Layout, SectorCount, Slot }
 import ./flash { erased, max_slot_sectors, scratch_sector, sector_size }
 

@@ -11,7 +11,7 @@
 //     3520  a mark for each sector that the download has filled, of which only the last counts
 //     4088  a mark that discards those sectors, since their image didn't match its checksum
 //
-// A record is two sealed copies of a value, so one flipped bit leaves one of them whole.
+// A record holds a number, which one flipped bit can't change. record.stet reads and builds them.
 //
 // A mark is two bytes, and counts if at least two of its bits are zero. One flipped bit can neither
 // make a mark nor undo one, and a mark that doesn't count always has an erased byte left to write.
@@ -26,13 +26,13 @@
 
 part proofs/flips, proofs/journal
 
-import ./checksum { crc64 }
 import ./device { Bit, Contents, Debris, Device, Sector, blank_sector, changes_only, torn }
+import ./device { differs_only_in, is_unwritten }
 import ./flash { Interrupted, Layout, SectorCount, erased, max_slot_sectors }
+import ./record { read_mended_record, read_record, record_of, record_size }
+import ./record { is_sturdy_record, mended_record_in, record_in, with_record }
 
 const mark_size = 2
-const seal_size = 16
-const record_size = 2 * seal_size
 const generation_at = 0
 const request_at = 32
 const spare_request_at = 64
@@ -251,11 +251,7 @@ fn Journal.mended_request(self, edit device: Device) -> u32? fails Interrupted {
   claim if device.is_accurate and succeeds { result == mended_request_in(bytes) }
 
   if not @has_reached(edit device, :installing) { return none }
-  var sealed = [erased; seal_size]
-  device.read(@sector(), request_at, edit sealed)
-  if mend(sealed) is some(value) { return value }
-  device.read(@sector(), request_at + seal_size, edit sealed)
-  mend(sealed)
+  read_mended_record(edit device, @sector(), request_at)
 }
 
 // Returns the status of an update whose request has been written.
@@ -494,67 +490,3 @@ fn step_offset(direction: Direction, index: SectorCount, step: Step) -> Size {
 }
 
 fn filled_offset(sectors: SectorCount) -> Size { filled_at + mark_size * (sectors - 1) }
-
-fn record_of(value: u32) -> [u8; record_size] {
-  claim result == seal(value) + seal(value)
-
-  var record = [u8(0); record_size]
-  sealed = seal(value)
-  record[..seal_size].copy_from(sealed)
-  record[seal_size..].copy_from(sealed)
-  record
-}
-
-// A seal is a value, its complement and their checksum. A cut write or erase usually leaves ones
-// where there should be zeros, which the complement always shows. The checksum catches noise.
-fn seal(value: u32) -> [u8; seal_size] {
-  var sealed = [u8(0); seal_size]
-  sealed.store_le32(0, value)
-  sealed.store_le32(4, ~value)
-  checksum = crc64(0, sealed[..8])
-  sealed.store_le64(8, checksum)
-  sealed
-}
-
-fn unseal(sealed: [u8; seal_size]) -> u32? {
-  value = sealed.load_le32(0)
-  if sealed == seal(value) { value } else { none }
-}
-
-// Unseals a copy that may have one wrong bit. That leaves either its value or its complement right.
-fn mend(sealed: [u8; seal_size]) -> u32? {
-  (value, other) = (sealed.load_le32(0), ~sealed.load_le32(4))
-  if is_within_a_bit(sealed, seal(value)) { return value }
-  if is_within_a_bit(sealed, seal(other)) { other } else { none }
-}
-
-fn is_within_a_bit(a: [u8; seal_size], b: [u8; seal_size]) -> Bool {
-  (a.load_le64(0) ^ b.load_le64(0)).count_ones() + (a.load_le64(8) ^ b.load_le64(8)).count_ones()
-    <= 1
-}
-
-// A seal that has only gained ones, or never got all its zeros, can't pass for another value.
-pub proof fn a_torn_record_never_misleads(value: u32, torn: [u8; seal_size]) {
-  require (torn.load_le32(0) & value) == value
-  require (torn.load_le32(4) & ~value) == ~value
-
-  claim unseal(torn) is none or unseal(torn) == value
-}
-
-pub proof fn a_whole_record_reads_back(value: u32) { claim unseal(seal(value)) == value }
-
-fn read_record(edit device: Device, sector: Size, offset: Size) -> u32? fails Interrupted {
-  require offset + record_size <= flash.sector_size
-  proved require sector < flash.scratch_sector
-
-  claim if device.is_accurate { old device.is_accurate }
-  claim if device.is_accurate and succeeds {
-    result == record_in(device.contents[sector].bytes, offset)
-  }
-
-  var sealed = [erased; seal_size]
-  device.read(sector, offset, edit sealed)
-  if unseal(sealed) is some(value) { return value }
-  device.read(sector, offset + seal_size, edit sealed)
-  unseal(sealed)
-}

@@ -1,7 +1,11 @@
 import ./flash { Flash }
+import ./record { seal_size }
 import ./simulator { Chip, Cut, Tear }
 
 const small = Layout { slot_sectors: 4 }
+
+// One of the two copies in a record.
+fn seal(value: u32) -> List<u8> { copy record_of(value)[..seal_size] }
 
 fn start_next() -> Journal {
   var device = Device.unknown()
@@ -188,5 +192,3 @@ test "a cut never brings an older journal back" (after: Bool, tear: Tear, seed: 
     expect (latest.generation, latest.status(edit device)) is (1, :confirmed) | (2, :staged)
   }
 }
-
-expect unseal([erased; seal_size]) is none and unseal([u8(0); seal_size]) is none

@@ -20,18 +20,6 @@ spec fn needs_no_mending(bytes: flash.Buffer) -> Bool {
     or record_in(bytes, spare_request_at) is not none
 }
 
-// It's unwritten, or both copies were written whole, or its write was cut and so it mustn't flip.
-spec fn is_sturdy_record(sector: Sector, at: Int) -> Bool {
-  opaque
-
-  require 0 <= at <= spare_request_at
-
-  first = seal_in(sector.unflipped(), at)
-  is_unwritten(sector, at, at + record_size)
-    or (first is not none and first == seal_in(sector.unflipped(), at + seal_size))
-    or every i in at..at + record_size { sector.was_cut[i] }
-}
-
 // It's unwritten, or one byte was written whole, or a cut write covered all but a flipped byte.
 spec fn is_sturdy_mark(sector: Sector, at: Int) -> Bool {
   opaque
@@ -74,10 +62,10 @@ proof fn a_flip_changes_no_entry(was: Sector, bit: Bit) {
 
   claim entries_in(now) == entries_in(was) and now.unflipped() == was.unflipped()
 
-  a_flip_is_remembered(was, bit)
+  device.a_flip_is_remembered(was, bit)
   other_entries_stay(bit.at, bit.at + 1, was, now)
   if bit.at < milestones_at {
-    a_flip_changes_no_record(was, bit, bit.at - bit.at % record_size)
+    record.a_flip_changes_no_record(was, bit, bit.at - bit.at % record_size)
   } else {
     a_flip_changes_no_mark(was, bit, bit.at - bit.at % mark_size)
   }
@@ -91,12 +79,6 @@ proof fn a_flip_changes_no_entry(was: Sector, bit: Bit) {
   the_same_marks_fill_as_many(was.bytes, now.bytes)
 }
 
-proof fn a_flip_is_remembered(was: Sector, bit: Bit) {
-  require was.may_flip(bit)
-
-  claim was.flipped(bit).unflipped() == was.unflipped()
-}
-
 proof fn a_flip_changes_no_mark(was: Sector, bit: Bit, at: Int) {
   spec now = was.flipped(bit)
 
@@ -105,7 +87,7 @@ proof fn a_flip_changes_no_mark(was: Sector, bit: Bit, at: Int) {
 
   claim is_sturdy_mark(now, at) and has_mark(now.bytes, at) == has_mark(was.bytes, at)
 
-  a_flip_is_remembered(was, bit)
+  device.a_flip_is_remembered(was, bit)
   a_sure_mark_reads_as_written(was, at)
   a_sure_mark_reads_as_written(now, at)
 }
@@ -117,55 +99,4 @@ proof fn a_sure_mark_reads_as_written(sector: Sector, at: Int) {
 
   claim if first == erased and second == erased { not has_mark(sector.bytes, at) }
   claim if first == 0 or second == 0 { has_mark(sector.bytes, at) }
-}
-
-proof fn a_flip_changes_no_record(was: Sector, bit: Bit, at: Int) {
-  spec now = was.flipped(bit)
-
-  require 0 <= at <= spare_request_at and at <= bit.at < at + record_size
-  require is_sturdy_record(was, at) and was.may_flip(bit)
-
-  claim is_sturdy_record(now, at) and record_in(now.bytes, at) == record_in(was.bytes, at)
-
-  a_flip_is_remembered(was, bit)
-  if is_unwritten(was, at, at + record_size) {
-    unwritten_has_no_record(was, at)  // There's no record before the flip, and none after it.
-    unwritten_has_no_record(now, at)
-  } else {
-    one_copy_is_enough(was, at)
-    one_copy_is_enough(now, at)  // It reads as it was written, both before the flip and after.
-  }
-}
-
-proof fn unwritten_has_no_record(sector: Sector, at: Int) {
-  require 0 <= at <= spare_request_at and is_unwritten(sector, at, at + record_size)
-
-  claim record_in(sector.bytes, at) is none
-
-  // One flipped bit can't make a complement out of erased bytes.
-  a_seal_has_its_complement(sector.bytes, at)
-  a_seal_has_its_complement(sector.bytes, at + seal_size)  // The second copy.
-}
-
-proof fn one_copy_is_enough(sector: Sector, at: Int) {
-  spec value = seal_in(sector.unflipped(), at)
-
-  require 0 <= at <= spare_request_at
-  require value is not none and value == seal_in(sector.unflipped(), at + seal_size)
-
-  claim record_in(sector.bytes, at) == value
-
-  if sector.wrong_bit is some(bit) and at <= bit.at < at + seal_size {
-    // The first copy still has its value or its complement, so it can't pass for another.
-    a_seal_has_its_complement(sector.bytes, at)
-    a_seal_has_its_complement(sector.unflipped(), at)
-  }
-}
-
-proof fn a_seal_has_its_complement(bytes: flash.Buffer, at: Int) {
-  require 0 <= at <= flash.sector_size - seal_size
-
-  claim if seal_in(bytes, at) is some(value) {
-    bytes.load_le32(at) == value and bytes.load_le32(at + 4) == ~value
-  }
 }

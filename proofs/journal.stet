@@ -22,22 +22,6 @@ pub spec fn entries_in(sector: Sector) -> Entries {
   }
 }
 
-spec fn record_in(bytes: flash.Buffer, at: Int) -> u32? {
-  opaque
-
-  require 0 <= at <= flash.sector_size - record_size
-
-  seal_in(bytes, at) else seal_in(bytes, at + 16)
-}
-
-spec fn seal_in(bytes: flash.Buffer, at: Int) -> u32? {
-  opaque
-
-  require 0 <= at <= flash.sector_size - seal_size
-
-  unseal(bytes[at..at + seal_size])
-}
-
 spec fn request_in(bytes: flash.Buffer) -> Request? {
   value = Int(try (record_in(bytes, 32) else record_in(bytes, 64) else mended_request_in(bytes)))
   (new_sectors, old_sectors) = (value % 0x1_0000, value / 0x1_0000)
@@ -47,15 +31,7 @@ spec fn request_in(bytes: flash.Buffer) -> Request? {
 
 spec fn mended_request_in(bytes: flash.Buffer) -> u32? {
   if not has_mark(bytes, place_of(:installing)) { return none }
-  mended_seal_in(bytes, 32) else mended_seal_in(bytes, 48)
-}
-
-spec fn mended_seal_in(bytes: flash.Buffer, at: Int) -> u32? {
-  opaque
-
-  require 0 <= at <= flash.sector_size - seal_size
-
-  mend(bytes[at..at + seal_size])
+  mended_record_in(bytes, 32)
 }
 
 // At least two bits are zero, in the two bytes from `at`.
@@ -216,13 +192,6 @@ pub spec fn Journal.adds_only_progress(self, was: Contents, now: Contents) -> Bo
   differs_only_in(filled_at, flash.sector_size, was[@sector()], now[@sector()])
 }
 
-// These bytes are erased, but for a bit that may have flipped.
-spec fn is_unwritten(sector: Sector, from: Int, to: Int) -> Bool {
-  require 0 <= from <= to <= flash.sector_size
-
-  every at in from..to { sector.unflipped()[at] == erased }
-}
-
 pub spec fn has_no_marks(steps: [Int]) -> Bool {
   every count in steps { count == 0 }
 }
@@ -236,8 +205,8 @@ pub proof fn a_fresh_journal_is_empty(journal: Journal, contents: Contents) {
   claim has_no_marks(entries.install_steps) and has_no_marks(entries.revert_steps)
 
   sector = contents[journal.sector()]
-  unwritten_has_no_record(sector, request_at)
-  unwritten_has_no_record(sector, spare_request_at)  // A request could be in either place.
+  record.unwritten_has_no_record(sector, request_at)
+  record.unwritten_has_no_record(sector, spare_request_at)  // A request could be in either place.
   prove every at in milestones_at..filled_at - 1 { not has_mark(sector.bytes, at) } by {
     a_sure_mark_reads_as_written(sector, at)
   }
@@ -248,72 +217,8 @@ pub proof fn a_blank_sector_has_no_journal() {
   claim entries_in(blank_sector()).filled_sectors == 0
     and not entries_in(blank_sector()).is_discarded
 
-  unwritten_has_no_record(blank_sector(), generation_at)
+  record.unwritten_has_no_record(blank_sector(), generation_at)
   prove is_sturdy(blank_sector())
-}
-
-spec fn with_record(sector: Sector, at: Int, value: u32, debris: Debris, is_cut: Bool) -> Sector {
-  require 0 <= at <= spare_request_at
-
-  sector.with_bytes(
-    at,
-    if is_cut { torn(record_of(value), debris) } else { record_of(value) },
-    is_cut,
-  )
-}
-
-proof fn writing_a_record(sector: Sector, at: Int, value: u32, debris: Debris, is_cut: Bool) {
-  spec now = with_record(sector, at, value, debris, is_cut)
-
-  require 0 <= at <= spare_request_at
-
-  claim record_in(now.bytes, at) == value or (is_cut and record_in(now.bytes, at) is none)
-  claim is_sturdy_record(now, at)
-  claim differs_only_in(at, at + record_size, sector, now)
-
-  if is_cut {
-    reading_a_torn_seal(now.bytes, at, value, debris.write_misses[..seal_size])
-    reading_a_torn_seal(
-      now.bytes,
-      at + seal_size,
-      value,
-      debris.write_misses[seal_size..record_size],
-    )
-  } else {
-    reading_a_whole_seal(now.bytes, at, value)
-  }
-}
-
-proof fn reading_a_whole_seal(bytes: flash.Buffer, at: Int, value: u32) {
-  require 0 <= at <= flash.sector_size - seal_size and bytes[at..at + seal_size] == seal(value)
-
-  claim seal_in(bytes, at) == value
-
-  a_whole_record_reads_back(value)
-}
-
-proof fn reading_a_torn_seal(bytes: flash.Buffer, at: Int, value: u32, misses: [u8; seal_size]) {
-  require 0 <= at <= flash.sector_size - seal_size
-  require every i in 0..seal_size { bytes[at + i] == (seal(value)[i] | misses[i]) }
-
-  claim seal_in(bytes, at) is none or seal_in(bytes, at) == value
-
-  // A cut write loses no ones, in the value or in its complement.
-  left = bytes[at..at + seal_size]
-  tearing_keeps_ones(seal(value), misses, left, 0)  // The value.
-  tearing_keeps_ones(seal(value), misses, left, 4)  // The complement.
-  a_torn_record_never_misleads(value, left)         // So the two only match if both are right.
-}
-
-proof fn tearing_keeps_ones(
-  sealed: [u8; seal_size],
-  misses: [u8; seal_size],
-  left: [u8; seal_size],
-  at: Int,
-) {
-  require 0 <= at <= 4 and every i in 0..seal_size { left[i] == (sealed[i] | misses[i]) }
-
-  claim (left.load_le32(at) & sealed.load_le32(at)) == sealed.load_le32(at)
 }
 
 proof fn writing_a_generation(sector: Sector, generation: u32, debris: Debris, is_cut: Bool) {
@@ -326,7 +231,7 @@ proof fn writing_a_generation(sector: Sector, generation: u32, debris: Debris, i
   claim entries_in(now).is_discarded == entries_in(sector).is_discarded
   claim entries_in(now).generation == generation or (is_cut and entries_in(now).generation is none)
 
-  writing_a_record(sector, generation_at, generation, debris, is_cut)
+  record.writing_a_record(sector, generation_at, generation, debris, is_cut)
   other_entries_stay(generation_at, record_size, sector, now)
   prove is_sturdy(now)
 }
@@ -368,9 +273,9 @@ proof fn writing_a_request(sector: Sector, at: Int, request: Request, value: u32
     now == Entries { ..was, request } or (is_cut and now == was)
   } by {
     after = with_record(sector, at, value, debris, is_cut)
-    writing_a_record(sector, at, value, debris, is_cut)
-    unwritten_has_no_record(sector, request_at)
-    unwritten_has_no_record(sector, spare_request_at)
+    record.writing_a_record(sector, at, value, debris, is_cut)
+    record.unwritten_has_no_record(sector, request_at)
+    record.unwritten_has_no_record(sector, spare_request_at)
     other_entries_stay(at, at + record_size, sector, after)
     prove is_sturdy(after)
   }
@@ -499,15 +404,6 @@ proof fn the_same_marks_begin_a_swap(was: flash.Buffer, now: flash.Buffer, direc
   }
 
   claim has_begun(now, direction) == has_begun(was, direction)
-}
-
-spec fn differs_only_in(from: Int, to: Int, was: Sector, now: Sector) -> Bool {
-  now.is_half_erased == was.is_half_erased and every at in 0..flash.sector_size {
-    from <= at < to
-      or (now.bytes[at] == was.bytes[at]
-        and now.unflipped()[at] == was.unflipped()[at]
-        and now.was_cut[at] == was.was_cut[at])
-  }
 }
 
 // A write or a flip only changes the entries that it overlaps.
