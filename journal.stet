@@ -33,12 +33,14 @@ import ./record { read_mended_record, read_record, record_of, record_size }
 import ./record { is_sturdy_record, mended_record_in, record_in, with_record }
 
 const mark_size = 2
+const steps_per_swap = Step.all.size * max_slot_sectors
+
 const generation_at = 0
 const request_at = 32
 const spare_request_at = 64
 const milestones_at = 96
 const steps_at = 112
-const filled_at = steps_at + 12 * max_slot_sectors
+const filled_at = steps_at + mark_size * Direction.all.size * steps_per_swap
 const discarded_at = filled_at + mark_size * max_slot_sectors
 
 // How far the latest update has got. An update reaches its statuses in this order.
@@ -72,6 +74,18 @@ pub data Request { new_sectors: SectorCount, old_sectors: SectorCount }
 
 pub fn Request.fits(self, layout: Layout) -> Bool {
   @new_sectors <= layout.slot_sectors and @old_sectors <= layout.slot_sectors
+}
+
+// A request's record has the new sectors in its low half, and the old ones in its high half.
+const half_bits = 16
+
+fn Request.pack(self) -> u32 { u32(@new_sectors + (@old_sectors << half_bits)) }
+
+// Returns none if it's for larger slots than this layout's.
+fn Request.unpack(value: u32, layout: Layout) -> Request? {
+  (new_sectors, old_sectors) = (Int(u16.wrap(value)), Int(value >> half_bits))
+  if max(new_sectors, old_sectors) > layout.slot_sectors { return none }
+  Request { new_sectors, old_sectors }
 }
 
 pub type Direction = install | revert
@@ -203,7 +217,7 @@ pub fn Journal.write_request(self, edit device: Device, request: Request) fails 
       or (fails and @entries(device.contents) == was)
   }
 
-  value = u32(request.new_sectors + (request.old_sectors << 16))
+  value = request.pack()
 
   // A flip leaves at least one of its two places erased.
   proof if device.is_accurate { a_request_has_room(device.contents[@sector()]) }
@@ -232,13 +246,10 @@ pub inline fn Journal.request(self, edit device: Device, layout: Layout) -> Requ
       }
   }
 
-  record = read_record(edit device, @sector(), request_at)
+  value = read_record(edit device, @sector(), request_at)
     else read_record(edit device, @sector(), spare_request_at)
     else @mended_request(edit device)
-  value = Int(try record)
-  (new_sectors, old_sectors) = (value & 0xffff, value >> 16)
-  if max(new_sectors, old_sectors) > layout.slot_sectors { return none }
-  Request { new_sectors, old_sectors }
+  Request.unpack(try value, layout)
 }
 
 // A cut may have left a request with just one whole copy. If its install has begun, it has to
@@ -486,7 +497,7 @@ fn status_offset(status: Status) -> Size {
 }
 
 fn step_offset(direction: Direction, index: SectorCount, step: Step) -> Size {
-  steps_at + mark_size * (3 * (Int(direction) * max_slot_sectors + index) + Int(step))
+  steps_at + mark_size * (Int(direction) * steps_per_swap + Step.all.size * index + Int(step))
 }
 
 fn filled_offset(sectors: SectorCount) -> Size { filled_at + mark_size * (sectors - 1) }

@@ -4,6 +4,9 @@ import ./simulator { Chip, Cut, Tear }
 
 const small = Layout { slot_sectors: 4 }
 
+// This is how the chip stores a request for 3 new sectors and 4 old ones.
+const packed_request: u32 = 0x4_0003
+
 // One of the two copies in a record.
 fn seal(value: u32) -> List<u8> { copy record_of(value)[..seal_size] }
 
@@ -59,7 +62,7 @@ test "once an install has begun, a request with one whole copy outlasts any flip
     with Flash = Chip(small) {
   var device = Device.unknown()
   journal = start_next()
-  Flash.write(0, request_at + each(0, seal_size), seal(0x4_0003))
+  Flash.write(0, request_at + each(0, seal_size), seal(packed_request))
   bit = each(0..8 * record_size)
   journal.mark_status(edit device, :installing)
   Flash.damage(0, request_at + bit / 8, u8(1 << (bit % 8)))
@@ -69,7 +72,7 @@ test "once an install has begun, a request with one whole copy outlasts any flip
 test "until then, a copy that's one bit short isn't a request" with Flash = Chip(small) {
   var device = Device.unknown()
   journal = start_next()
-  Flash.write(0, request_at, seal(0x4_0003))
+  Flash.write(0, request_at, seal(packed_request))
   Flash.damage(0, request_at, 0x80)
   expect journal.request(edit device, small) is none
 }
@@ -79,7 +82,7 @@ test "until then, a copy that's one bit short isn't a request" with Flash = Chip
 test "no cut and flip can make a request's seal pass for another, whole or mended" {
   for new_sectors in 0..=max_slot_sectors {
     for old_sectors in 0..=max_slot_sectors {
-      value = u32(new_sectors + (old_sectors << 16))
+      value = Request { new_sectors, old_sectors }.pack()
       checksum = seal(value).load_le64(8)
       expect every bit in 0..32 { (checksum & ~seal(value ^ u32(1 << bit)).load_le64(8)) != 0 }
     }
