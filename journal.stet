@@ -69,6 +69,21 @@ const milestones: [Status; 8] = [
   :stranded,
 ]
 
+// The status is the first of these that the journal shows. A status outranks those that lead to it.
+// But a mark that was cut may not count until a bit flips, after the machine has gone another way,
+// so that way has to outrank it too. An update that's refused gets no further than `installing`, so
+// that's all that `refused` has to outrank.
+const by_rank: [Status; 8] = [
+  :stranded,   // It ends a trial or a restore, and nothing follows it.
+  :restoring,  // It may follow a cut mark of `reverted`, and the running slot is then changing.
+  :reverted,   // It may follow a cut mark of `confirmed`, and the old firmware is then back.
+  :confirmed,  // It may follow a cut mark of `reverting`, when nothing has moved yet.
+  :refused,    // It may follow a cut mark of `installing`, when nothing has moved yet.
+  :reverting,  // It follows a trial.
+  :on_trial,   // It follows an install.
+  :installing,
+]
+
 // How many sectors each image takes. There are no old ones if the running slot had no firmware.
 pub data Request { new_sectors: SectorCount, old_sectors: SectorCount }
 
@@ -270,25 +285,33 @@ pub fn Journal.status(self, edit device: Device) -> Status fails Interrupted {
   claim if device.is_accurate { old device.is_accurate }
   claim if device.is_accurate and succeeds { result == @entries(device.contents).status }
 
-  if @has_reached(edit device, :stranded) { return :stranded }
+  for rank, status in by_rank {
+    invariant if device.is_accurate {
+      old device.is_accurate and not by_rank[..rank].has(@entries(device.contents).status)
+    }
 
-  // A restore can follow a cut in the mark of `reverted`, and a revert one in that of `confirmed`.
-  if @has_reached(edit device, :restoring) { return :restoring }
-  if @has_reached(edit device, :reverted) { return :reverted }
-  is_reverting = @has_reached(edit device, :reverting)
-  if @has_reached(edit device, :confirmed)
-      and not (is_reverting and @has_begun(edit device, :revert)) {
-    return :confirmed
-  }
-
-  if @has_reached(edit device, :refused) { return :refused }
-  if is_reverting or @has_begun(edit device, :revert) { return :reverting }
-  if @has_reached(edit device, :on_trial) { return :on_trial }
-  if @has_reached(edit device, :installing) or @has_begun(edit device, :install) {
-    return :installing
+    if @shows(edit device, status) { return status }
   }
 
   :staged
+}
+
+// A status's own mark shows it, unless a swap's steps say otherwise. They're more to be trusted,
+// since sectors have moved with them, and a flip may have changed a status mark that was cut.
+fn Journal.shows(self, edit device: Device, status: Status) -> Bool fails Interrupted {
+  require status is not (:idle | :staged)
+
+  is_marked = @has_reached(edit device, status)
+  match status {
+    :installing => is_marked or @has_begun(edit device, :install)
+    :reverting => is_marked or @has_begun(edit device, :revert)
+
+    // A revert may follow a cut confirmation, and has to go on once it has marked a step. Its own
+    // mark is read first, to save an ordinary boot from looking at every step.
+    :confirmed =>
+      is_marked and not (@has_reached(edit device, :reverting) and @has_begun(edit device, :revert))
+    else => is_marked
+  }
 }
 
 fn Journal.has_reached(self, edit device: Device, status: Status) -> Bool fails Interrupted {

@@ -89,7 +89,7 @@ test "no cut and flip can make a request's seal pass for another, whole or mende
   }
 }
 
-test "the status is the last one that was marked" with Flash = Chip(small) {
+test "with no cut or flip, each mark takes an update to its next status" with Flash = Chip(small) {
   var device = Device.unknown()
   paths: List<List<Status>> = [
     [:refused],
@@ -107,6 +107,22 @@ test "the status is the last one that was marked" with Flash = Chip(small) {
       expect journal.status(edit device) == status
     }
   }
+}
+
+test "a cut mark that a flip completes doesn't outrank the way that the machine went instead"
+    with Flash = Chip(small) {
+  var device = Device.unknown()
+  journal = start_next()
+  (completed, instead) = each(
+    (Status.reverted, Status.restoring),
+    (Status.confirmed, Status.reverted),
+    (Status.reverting, Status.confirmed),
+    (Status.installing, Status.refused),
+  )
+
+  journal.mark_status(edit device, instead)
+  journal.mark_status(edit device, completed)
+  expect journal.status(edit device) == instead
 }
 
 test "every step of the largest slot has a mark of its own" with Flash = Chip(small) {

@@ -51,6 +51,7 @@ spec fn has_two_zeros(byte: u8) -> Bool {
   byte is not (0xff | 0xfe | 0xfd | 0xfb | 0xf7 | 0xef | 0xdf | 0xbf | 0x7f)
 }
 
+// This spells out what `by_rank` and `Journal.shows` have to come to, and uses neither.
 spec fn status_in(bytes: flash.Buffer) -> Status {
   is_reverting = has_mark(bytes, place_of(:reverting))
   if has_mark(bytes, place_of(:stranded)) { return :stranded }
