@@ -70,31 +70,33 @@ fn Update.install(edit self, edit device: Device, edit buffer: Buffer) -> Image?
       and found == trial
   }
 
-  is_resumed = @status == :installing
-  if @status == :staged {
-    staged = find_sized(edit device, @layout, :spare, @request.new_sectors, edit buffer)
-    @move_to(edit device, if staged is none { :refused } else { :installing })
+  match @status {
+    :staged => {
+      staged = find_sized(edit device, @layout, :spare, @request.new_sectors, edit buffer)
+      @move_to(edit device, if staged is none { :refused } else { :installing })
+      if staged is none { return none }
+      @finish_swap(edit device, :install, edit buffer)
+    }
+    :installing => @resume_install(edit device, edit buffer)
+    else => return none
   }
 
-  if @status != :installing { return none }
-  @finish_swap(edit device, :install, edit buffer)
-  if is_resumed and @request.old_sectors == 0 { @repair_first_install(edit device, edit buffer) }
   installed = find_sized(edit device, @layout, :running, @request.new_sectors, edit buffer)
 
-  // This comes last, because a cut from here on uses up the trial.
+  // This comes last, because a cut from here on uses up the trial. A damaged image gets the mark
+  // too, though it isn't started, since `revert` only swaps out an update that's on trial.
   spec swapped = device.contents
   @move_to(edit device, :on_trial)
   proof journals_are_in_no_slot(@layout, @journal.sector(), swapped, device.contents)
   installed
 }
 
-// A flip in a mark that was cut can make a swap skip a step, which spoils one image. With no old
-// firmware there's no other to fall back on, but nor has anything overwritten the spare slot.
-fn Update.repair_first_install(self, edit device: Device, edit buffer: Buffer) fails Interrupted {
-  proved require @status == :installing and @request.old_sectors == 0
-  proved require if device.is_accurate {
-    @is_on(device.contents) and @swap(:install).is_finished(@journal, device.contents)
-  }
+// Carries on with an install that was cut. A flip in a mark that was cut can make the swap skip a
+// step, which spoils one image. With no old firmware there's no other to fall back on, but nor has
+// anything overwritten the spare slot, so the update is copied from there.
+fn Update.resume_install(self, edit device: Device, edit buffer: Buffer) fails Interrupted {
+  proved require @status == :installing
+  proved require if device.is_accurate { @is_on(device.contents) }
 
   claim if device.is_accurate {
     old device.is_accurate
@@ -108,12 +110,11 @@ fn Update.repair_first_install(self, edit device: Device, edit buffer: Buffer) f
   claim find_sized(slot: :running) never called
   claim before Flash.erase(sector) { scratch_sector <= sector < @layout.sector_count() }
 
-  if find_sized(edit device, @layout, :spare, @request.new_sectors, edit buffer) is none { return }
-  proof if device.is_accurate {
-    copying_needs_nothing_in_the_running_slot(self, device.contents)
+  @finish_swap(edit device, :install, edit buffer)
+  if @request.old_sectors > 0 { return }
+  if find_sized(edit device, @layout, :spare, @request.new_sectors, edit buffer) is not none {
+    @copy_from_spare(edit device, edit buffer)
   }
-
-  swap.copy_to_running(edit device, @layout, @request.new_sectors, edit buffer)
 }
 
 // Swaps out firmware that has had its trial, or that was damaged on its way in.
@@ -164,29 +165,32 @@ fn Update.revert(edit self, edit device: Device, edit buffer: Buffer) fails Inte
     @move_to(edit device, if needs_restoring { :restoring } else { :reverted })
   }
 
-  if @status == :restoring { @restore(edit device, edit buffer) }
+  if @status == :restoring {
+    @copy_from_spare(edit device, edit buffer)
+    @move_to(edit device, :stranded)
+  }
 }
 
-// Brings the update back from the spare slot, over old firmware that was damaged on its way in.
-fn Update.restore(edit self, edit device: Device, edit buffer: Buffer) fails Interrupted {
-  spec was = state_of(old device.contents, old @layout)
-
-  proved require @status == :restoring
-  proved require if device.is_accurate { @is_on(device.contents) }
-
-  claim if device.is_accurate {
-    old device.is_accurate and is_sound(device.contents, @layout)
+// Copies the update over the running slot, which holds no firmware that's worth keeping.
+fn Update.copy_from_spare(self, edit device: Device, edit buffer: Buffer) fails Interrupted {
+  proved require if device.is_accurate {
+    @is_on(device.contents) and (@status == :restoring or @spare_copy(device.contents) is not none)
   }
 
-  claim if device.is_accurate { was.may_boot_to(state_of(device.contents, @layout)) }
-  claim if device.is_accurate and succeeds { @is_on(device.contents) and @status == :stranded }
+  claim if device.is_accurate {
+    old device.is_accurate
+      and @is_on(device.contents)
+      and @state(device.contents) == @state(old device.contents)
+      and @spare_copy(device.contents) == @spare_copy(old device.contents)
+  }
+
+  claim if device.is_accurate and succeeds { @is_copied(device.contents) }
 
   proof if device.is_accurate {
     copying_needs_nothing_in_the_running_slot(self, device.contents)
   }
 
   swap.copy_to_running(edit device, @layout, @request.new_sectors, edit buffer)
-  @move_to(edit device, :stranded)
 }
 
 fn Update.finish_swap(self, edit device: Device, direction: Direction, edit buffer: Buffer)

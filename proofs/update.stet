@@ -79,12 +79,13 @@ spec fn Update.state(self, contents: Contents) -> State {
   State {
     status: @status,
     old_firmware: if is_old_lost { none } else { firmware_filling(@old_sectors(contents)) },
-    new_firmware: @original(contents) else firmware_filling(@new_sectors(contents)),
+    new_firmware: @spare_copy(contents) else firmware_filling(@new_sectors(contents)),
   }
 }
 
-// An install with no old firmware leaves the update in the spare slot too, unless it's damaged.
-spec fn Update.original(self, contents: Contents) -> [u8]? {
+// An install with no old firmware never overwrites the spare slot. This is the copy of the update
+// that's still there, unless it's damaged.
+spec fn Update.spare_copy(self, contents: Contents) -> [u8]? {
   if @status != :installing or @request.old_sectors > 0 { return none }
   firmware_filling(slot_sectors(contents, @layout, :spare, @request.new_sectors))
 }
@@ -153,7 +154,7 @@ spec fn Update.may_move_to(self, next: Status, contents: Contents) -> Bool {
   match (@status, next) {
     (:staged, :installing | :refused) | (:on_trial, :confirmed | :reverting) => true
     (:on_trial, :stranded) => is_old_damaged
-    (:installing, :on_trial) if @original(contents) is not none => @is_copied(contents)
+    (:installing, :on_trial) if @spare_copy(contents) is not none => @is_copied(contents)
     (:installing, :on_trial) => @swap(:install).is_finished(@journal, contents)
     (:reverting, :reverted) => @swap(:revert).is_finished(@journal, contents)
     (:reverting, :restoring) => @swap(:revert).is_finished(@journal, contents) and is_old_damaged
@@ -208,11 +209,13 @@ internal proof fn a_flip_moves_no_firmware(
 }
 
 proof fn copying_needs_nothing_in_the_running_slot(update: Update, was: Contents) {
-  require update.is_on(was) and (update.status == :restoring or update.original(was) is not none)
+  require update.is_on(was) and (update.status == :restoring or update.spare_copy(was) is not none)
 
   claim every now: Contents {
     if swap.changes_only_the_running_slot(update.layout, was, now) {
-      update.is_on(now) and update.state(now) == update.state(was)
+      update.is_on(now)
+        and update.state(now) == update.state(was)
+        and update.spare_copy(now) == update.spare_copy(was)
     }
   } by {
     // The update is in the spare slot, and there's no old firmware to lose.
