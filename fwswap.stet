@@ -13,7 +13,7 @@ pub module
 must only panic explicitly
 
 part clear, download, progress, spare, stage, update
-part proofs/clear, proofs/download, proofs/update
+part proofs/calls, proofs/clear, proofs/download, proofs/update
 
 import ./device { Bit, Contents, Device, changes_only, joined, slot_bytes, slot_sectors }
 import ./flash {
@@ -146,32 +146,14 @@ internal fn boot_on(edit device: Device, layout: Layout) -> Boot fails NoFirmwar
   }
 
   proof the_slots_hold_the_firmware(device.contents, layout)
-  running = image.find(edit device, layout, :running, edit buffer) else fail NoFirmware {}
+  running = firmware_to_start(edit device, layout, edit buffer)
   Boot { image: running, status: latest?.status else :idle }
 }
 
-spec fn has_only_read() -> Bool { not Flash.erase called and not Flash.write called }
-
-spec fn has_running_passed() -> Bool {
-  find_sized(slot: :running) returned some(_) or image.find(slot: :running) returned _
-}
-
-spec fn may_mark(next: Status) -> Bool {
-  next is not (:installing | :reverting | :restoring)
-    or (last image.check(_, _, slot, _, _) returned _ and slot == :spare)
-}
-
-spec fn may_swap(found: Status, swapping: Status) -> Bool {
-  not has_running_passed()
-    and (found == swapping or Journal.mark_status(status: swapping) returned _)
-}
-
-spec fn has_swap_begun() -> Bool {
-  Journal.status returned :installing
-    or Journal.status returned :reverting
-    or Journal.status returned :restoring
-    or Journal.mark_status(status: :installing) returned _
-    or Journal.mark_status(status: :reverting) returned _
+// A boot's last check has a name of its own, so that claims can say that nothing changes after it.
+fn firmware_to_start(edit device: Device, layout: Layout, edit buffer: Buffer) -> Image
+    fails NoFirmware | Interrupted {
+  image.find(edit device, layout, :running, edit buffer) else fail NoFirmware {}
 }
 
 // Keeps the firmware that's on trial, unless its image has been damaged. At any other time it does

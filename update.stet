@@ -30,6 +30,13 @@ fn read_update(edit device: Device, layout: Layout, latest: Journal?) -> Update?
   }
 }
 
+// Sectors may move if the update was `found` to be `swapping`, or has been marked so since, and
+// only until the running slot has passed its check.
+spec fn may_swap(found: Status, swapping: Status) -> Bool {
+  not has_running_passed()
+    and (found == swapping or Journal.mark_status(status: swapping) returned _)
+}
+
 // Returns the new firmware if this boot is its trial.
 fn Update.install(edit self, edit device: Device, edit buffer: Buffer) -> Image? fails Interrupted {
   spec was = state_of(old device.contents, old @layout)
@@ -273,9 +280,6 @@ fn find_sized(
   }
 
   proof only_its_own_sectors_matter(device.contents, layout, slot, sectors)
-  found = image.check(edit device, layout, slot, layout.slot_size(), edit buffer) catch Damage(_) {
-    return none
-  }
-
+  found = try image.find(edit device, layout, slot, edit buffer)
   if found.sectors() == sectors { found } else { none }
 }
