@@ -30,32 +30,35 @@ internal fn clear_spare_on(edit device: Device, layout: Layout) -> Size
   spec start = old device.contents
   spec was = state_of(start, layout)
 
-  proved require if device.is_accurate {
+  proved require if device.is_accurate() {
     is_sound(device.contents, layout)
       and not journal.forges_a_journal(device.debris, device.contents)
   }
 
   claim never uses Device.new
   claim if succeeds { Flash.erase.calls.size == result + 1 }
-  claim if device.is_accurate { old device.is_accurate and is_sound(device.contents, layout) }
-  claim if device.is_accurate and not fails Interrupted(_) { fails == was.is_busy() }
+  claim if device.is_accurate() {
+    old device.is_accurate() and is_sound(device.contents, layout)
+  }
+
+  claim if device.is_accurate() and not fails Interrupted(_) { fails == was.is_busy() }
   claim slot_bytes(device.contents, layout, :running) == slot_bytes(start, layout, :running)
 
   // Nothing is left to read, and just the sectors that held something are changed and counted.
-  claim if device.is_accurate and succeeds {
+  claim if device.is_accurate() and succeeds {
     is_all_clear(device.contents, layout)
       and result == used_sectors(start, layout, layout.slot_sectors)
   }
 
-  claim if device.is_accurate { changes_only_what_is_used(start, device.contents) }
+  claim if device.is_accurate() { changes_only_what_is_used(start, device.contents) }
 
   // Any download has an earlier journal, and so it's abandoned.
-  claim if device.is_accurate and succeeds {
+  claim if device.is_accurate() and succeeds {
     latest_in(device.contents) == journal.successor(latest_in(start))
   }
 
   // Either nothing has been given up or erased, or nothing is left to install or resume.
-  claim if device.is_accurate {
+  claim if device.is_accurate() {
     (now, filled) = (state_of(device.contents, layout), filled_bytes(device.contents, layout))
     (fails
         and now == was
@@ -66,7 +69,7 @@ internal fn clear_spare_on(edit device: Device, layout: Layout) -> Size
 
   // This comes first, so that no cut leaves a journal that counts on erased bytes.
   _ = give_up_spare(edit device, layout, kept: 0)
-  proof if device.is_accurate {
+  proof if device.is_accurate() {
     an_empty_journal_needs_no_spare_slot(layout, device.contents)
   }
 
@@ -79,11 +82,11 @@ fn erase_used_sectors(edit device: Device, layout: Layout) -> Size fails Interru
 
   claim changes_only_what_is_cleared(layout, start, device.contents)
   claim if succeeds { Flash.erase.calls.size == result }
-  claim if device.is_accurate {
-    old device.is_accurate and changes_only_what_is_used(start, device.contents)
+  claim if device.is_accurate() {
+    old device.is_accurate() and changes_only_what_is_used(start, device.contents)
   }
 
-  claim if device.is_accurate and succeeds {
+  claim if device.is_accurate() and succeeds {
     is_all_clear(device.contents, layout)
       and result == used_sectors(start, layout, layout.slot_sectors)
   }
@@ -94,8 +97,8 @@ fn erase_used_sectors(edit device: Device, layout: Layout) -> Size fails Interru
     invariant erases <= index + 1 and Flash.erase.calls.size == erases
     invariant changes_only_what_is_cleared(layout, start, device.contents)
     invariant is_untouched_after(index - 1, layout, start, device.contents)
-    invariant if device.is_accurate {
-      old device.is_accurate
+    invariant if device.is_accurate() {
+      old device.is_accurate()
         and changes_only_what_is_used(start, device.contents)
         and erases == used_sectors(start, layout, index)
         and is_blank(device.contents[scratch_sector].bytes)
@@ -105,7 +108,7 @@ fn erase_used_sectors(edit device: Device, layout: Layout) -> Size fails Interru
     if erase_unless_blank(edit device, layout.sector(:spare, index), edit buffer) { erases += 1 }
   }
 
-  proof if device.is_accurate { blank_sectors_are_all_clear(device.contents, layout) }
+  proof if device.is_accurate() { blank_sectors_are_all_clear(device.contents, layout) }
   erases
 }
 
@@ -119,9 +122,9 @@ fn erase_unless_blank(edit device: Device, sector: Size, edit buffer: Buffer) ->
 
   claim if succeeds { Flash.erase.calls.size == Int(result) }
   claim changes_only(sector, old device.contents, device.contents)
-  claim if device.is_accurate { old device.is_accurate }
-  claim if device.is_accurate and was_blank { device.contents == old device.contents }
-  claim if device.is_accurate and succeeds {
+  claim if device.is_accurate() { old device.is_accurate() }
+  claim if device.is_accurate() and was_blank { device.contents == old device.contents }
+  claim if device.is_accurate() and succeeds {
     result == not was_blank and is_blank(device.contents[sector].bytes)
   }
 

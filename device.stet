@@ -1,8 +1,9 @@
 // The installer's way to the Flash port, with a picture of the chip for claims to talk about.
 //
-// This file and `journal.forges_a_journal` are all that the proofs assume of the chip. The picture
-// is proof-only: it takes no memory, and code can't read it. So what's proved for a picture that
-// starts out true holds of a real call too, which starts with none.
+// All that the proofs assume of the chip is this file, and that neither `journal.forges_a_journal`
+// nor `journal.completes_a_forgery` ever happens. The picture is proof-only: it takes no memory,
+// and code can't read it. So what's proved for a picture that starts out true holds of a real call
+// too, which starts with none.
 
 part proofs/device
 
@@ -31,31 +32,38 @@ pub type Contents = [Sector; max_sectors]
 // fails to clear. Claims hold for every such value.
 pub data Debris { erase_leaves: Buffer, write_misses: Buffer }
 
-pub spec data Tally { count: Int }
+// A count that can't overflow, since a spec's numbers are exact.
+pub spec data Tally { count: Int } where count >= 0
 
 // It can't be copied, since the picture would miss whatever was written or erased through the copy.
 pub unique type Device {
   pub readonly contents: ProofOnly<Contents>,
   pub readonly debris: ProofOnly<Debris>,
-  // This turns false for good if a read disagrees with `contents`, as when a bit flips by itself.
-  pub readonly is_accurate: ProofOnly<Bool>,
-  // How many reads have disagreed.
+  // How many reads have disagreed with `contents`, as when a bit flips by itself.
   pub readonly wrong_reads: ProofOnly<Tally>,
 }
 
 pub fn Device.new(
   contents: ProofOnly<Contents>,
   debris: ProofOnly<Debris>,
-  is_accurate: ProofOnly<Bool>,
+  wrong_reads: ProofOnly<Tally>,
 ) -> Device {
-  Device { contents, debris, is_accurate, wrong_reads: proof_only(Tally { count: 0 }) }
+  Device { contents, debris, wrong_reads }
 }
 
+// No read has disagreed with the picture. Once this is false, it stays so.
+pub spec fn Device.is_accurate(self) -> Bool { @wrong_reads.count == 0 }
+
+// A real call's picture is made up, so it counts as wrong from the start.
 pub fn Device.unknown() -> Device {
-  claim not result.is_accurate
+  claim not result.is_accurate()
 
   spec debris = Debris { erase_leaves: [0; sector_size], write_misses: [0; sector_size] }
-  Device(proof_only([blank_sector(); max_sectors]), proof_only(debris), proof_only(false))
+  Device(
+    proof_only([blank_sector(); max_sectors]),
+    proof_only(debris),
+    proof_only(Tally { count: 1 }),
+  )
 }
 
 pub fn Device.read(edit self, sector: Size, offset: Size, edit out: [u8]) fails Interrupted {
@@ -66,11 +74,9 @@ pub fn Device.read(edit self, sector: Size, offset: Size, edit out: [u8]) fails 
 
   claim Flash.read.calls.size == 1 and Flash.read(sector, offset, _) called
   claim fails == Flash.read failed _
-  claim @is_accurate == (old @is_accurate and (fails or out == expected))
   claim @wrong_reads.count == (old @wrong_reads).count + Int(succeeds and out != expected)
 
   Flash.read(sector, offset, edit out)
-  @is_accurate = proof_only(@is_accurate and out == expected)
   @wrong_reads = proof_only(Tally { count: @wrong_reads.count + Int(out != expected) })
 }
 
@@ -79,7 +85,7 @@ pub fn Device.write(edit self, sector: Size, offset: Size, bytes: [u8]) fails In
   proved require sector < max_sectors
 
   // Nothing is written to flash that hasn't been properly erased.
-  proved require if @is_accurate { @contents[sector].is_writable(offset, offset + bytes.size) }
+  proved require if @is_accurate() { @contents[sector].is_writable(offset, offset + bytes.size) }
 
   claim Flash.write.calls.size == 1 and Flash.write(sector, offset, bytes) called
   claim fails == Flash.write failed _

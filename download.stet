@@ -33,31 +33,34 @@ internal fn Download.begin_on(edit device: Device, layout: Layout, kept: SectorC
   spec carried = slot_bytes(old device.contents, layout, :spare)[..kept * sector_size]
 
   require kept <= layout.slot_sectors
-  proved require if device.is_accurate {
+  proved require if device.is_accurate() {
     is_sound(device.contents, layout)
       and not journal.forges_a_journal(device.debris, device.contents)
   }
 
   claim never uses Device.new
-  claim if device.is_accurate { old device.is_accurate and is_sound(device.contents, layout) }
-  claim if device.is_accurate and not fails Interrupted(_) { fails == was.is_busy() }
+  claim if device.is_accurate() {
+    old device.is_accurate() and is_sound(device.contents, layout)
+  }
+
+  claim if device.is_accurate() and not fails Interrupted(_) { fails == was.is_busy() }
   claim if succeeds {
     result.layout == layout and result.written == kept * sector_size and not result.is_spoiled
   }
 
-  claim if device.is_accurate and succeeds {
+  claim if device.is_accurate() and succeeds {
     result.is_open(device.contents) and result.received(device.contents) == carried
   }
 
   // Any other download has an earlier journal, and so it's abandoned.
-  claim if device.is_accurate and succeeds {
+  claim if device.is_accurate() and succeeds {
     latest_in(device.contents) == journal.successor(latest_in(old device.contents))
   }
 
   claim device.contents[scratch_sector..] == (old device.contents)[scratch_sector..]
 
   // Either nothing has changed, or the running firmware and the kept sectors are all that count.
-  claim if device.is_accurate {
+  claim if device.is_accurate() {
     (now, filled) = (state_of(device.contents, layout), filled_bytes(device.contents, layout))
     (fails and now == was and filled == filled_bytes(old device.contents, layout))
       or (not was.is_busy()
@@ -97,48 +100,51 @@ internal fn Download.resume_on(
   spec filled = filled_bytes(old device.contents, layout)
   spec carried = saved_of(filled, header, layout)
 
-  proved require if device.is_accurate {
+  proved require if device.is_accurate() {
     is_sound(device.contents, layout)
       and not journal.forges_a_journal(device.debris, device.contents)
   }
 
   claim never uses Device.new
-  claim if device.is_accurate { old device.is_accurate and is_sound(device.contents, layout) }
-  claim if device.is_accurate and not fails Interrupted(_) {
+  claim if device.is_accurate() {
+    old device.is_accurate() and is_sound(device.contents, layout)
+  }
+
+  claim if device.is_accurate() and not fails Interrupted(_) {
     fails == (header_in(header, layout) is none or was.is_busy())
   }
 
   claim if succeeds { result.0.layout == layout and not result.0.is_spoiled }
 
   // It carries on after just the bytes that were saved of this image.
-  claim if device.is_accurate and succeeds {
+  claim if device.is_accurate() and succeeds {
     result.0.is_open(device.contents)
       and result.0.received(device.contents) == carried
       and result.1 == carried.size
   }
 
-  claim if device.is_accurate and succeeds {
+  claim if device.is_accurate() and succeeds {
     latest_in(device.contents) == journal.successor(latest_in(old device.contents))
   }
 
-  claim if device.is_accurate {
+  claim if device.is_accurate() {
     now = filled_bytes(device.contents, layout)
     now == carried or (fails and now == filled)
   }
 
   // A cut loses none of them.
-  claim if device.is_accurate and carried.size > 0 {
+  claim if device.is_accurate() and carried.size > 0 {
     progress_in(filled_bytes(device.contents, layout), layout) == progress_in(filled, layout)
   }
 
-  claim if device.is_accurate {
+  claim if device.is_accurate() {
     now = state_of(device.contents, layout)
     (fails and now == was) or (not was.is_busy() and now == idle_state(old device.contents, layout))
   }
 
   _ = image.parse_header(header, layout)  // A bad header is refused before the chip is touched.
   from = progress_on(edit device, layout, header[..header_size])?.saved else 0
-  prove if device.is_accurate {
+  prove if device.is_accurate() {
     carried == slot_bytes(device.contents, layout, :spare)[..from / sector_size * sector_size]
   }
 
@@ -177,13 +183,13 @@ internal fn Download.write_on(edit self, edit device: Device, chunk: [u8])
     fails Damage | DownloadError | Interrupted {
   spec earlier = (old self).received(old device.contents)
 
-  proved require if device.is_accurate { @is_open(device.contents) }
+  proved require if device.is_accurate() { @is_open(device.contents) }
 
   claim never uses Device.new
-  claim if device.is_accurate { old device.is_accurate and @is_open(device.contents) }
+  claim if device.is_accurate() { old device.is_accurate() and @is_open(device.contents) }
   claim @changes_only_its_own(old device.contents, device.contents)
   claim if succeeds { @received(device.contents) == earlier + chunk }
-  claim if device.is_accurate and not fails Interrupted(_) {
+  claim if device.is_accurate() and not fails Interrupted(_) {
     succeeds
       == (not old @is_spoiled
         and earlier.size + chunk.size <= @layout.slot_size()
@@ -192,7 +198,7 @@ internal fn Download.write_on(edit self, edit device: Device, chunk: [u8])
 
   // If a chunk that fits is refused, the download is abandoned for good, and nothing changes.
   claim if fails Damage(_) { earlier.size + chunk.size > @layout.slot_size() }
-  claim if device.is_accurate and fails DownloadError(_) {
+  claim if device.is_accurate() and fails DownloadError(_) {
     @is_spoiled and device.contents == old device.contents
   }
 
@@ -204,7 +210,7 @@ internal fn Download.write_on(edit self, edit device: Device, chunk: [u8])
 
   // Even after a cut, it has only saved what it was sent, and has lost one sector's work at most.
   claim if old @is_spoiled or (fails and not @is_spoiled) { device.contents == old device.contents }
-  claim if device.is_accurate and not old @is_spoiled {
+  claim if device.is_accurate() and not old @is_spoiled {
     filled = filled_bytes(device.contents, @layout)
     filled.is_prefix_of(earlier + chunk)
       and filled.size >= earlier.size / sector_size * sector_size
@@ -216,7 +222,7 @@ internal fn Download.write_on(edit self, edit device: Device, chunk: [u8])
       )
   }
 
-  proof if device.is_accurate { whole_sectors_are_filled(self, device.contents) }
+  proof if device.is_accurate() { whole_sectors_are_filled(self, device.contents) }
   @check_is_live(edit device)
   if chunk.size > @layout.slot_size() - @written { fail Damage.too_large }
 
@@ -234,8 +240,8 @@ internal fn Download.write_on(edit self, edit device: Device, chunk: [u8])
       old device.contents,
       device.contents,
     )
-    invariant if device.is_accurate {
-      old device.is_accurate
+    invariant if device.is_accurate() {
+      old device.is_accurate()
         and @is_latest(device.contents)
         and @can_go_on(device.contents)
         and @has_room(device.contents, rest.size)
@@ -247,14 +253,14 @@ internal fn Download.write_on(edit self, edit device: Device, chunk: [u8])
   }
 
   @is_spoiled = false
-  proof if device.is_accurate { whole_sectors_are_filled(self, device.contents) }
+  proof if device.is_accurate() { whole_sectors_are_filled(self, device.contents) }
 }
 
 // Says whether the next `size` bytes are still erased, as far as the end of a sector that an
 // earlier chunk began. Any others are erased just before they're written.
 fn Download.is_erased_ahead(self, edit device: Device, size: Size) -> Bool fails Interrupted {
-  claim if device.is_accurate { old device.is_accurate }
-  claim if device.is_accurate and succeeds { result == @has_room(device.contents, size) }
+  claim if device.is_accurate() { old device.is_accurate() }
+  claim if device.is_accurate() and succeeds { result == @has_room(device.contents, size) }
 
   start = @written % sector_size
   if start == 0 { return true }
@@ -265,8 +271,8 @@ fn Download.is_erased_ahead(self, edit device: Device, size: Size) -> Bool fails
   var piece = [u8(0); 64], offset = start
   while offset < end {
     invariant start <= offset <= end
-    invariant if device.is_accurate {
-      old device.is_accurate
+    invariant if device.is_accurate() {
+      old device.is_accurate()
         and every at in start..offset { device.contents[sector].bytes[at] == flash.erased }
     }
 
@@ -285,7 +291,7 @@ fn Download.write_in_one_sector(edit self, edit device: Device, piece: [u8]) fai
 
   require 0 < piece.size <= sector_size - @written % sector_size
   require @written + piece.size <= @layout.slot_size()
-  proved require if device.is_accurate {
+  proved require if device.is_accurate() {
     @is_latest(device.contents)
       and @can_go_on(device.contents)
       and @has_room(device.contents, piece.size)
@@ -293,23 +299,23 @@ fn Download.write_in_one_sector(edit self, edit device: Device, piece: [u8]) fai
 
   claim @changes_only_its_own(old device.contents, device.contents)
   claim is_untouched_after(index, @layout, old device.contents, device.contents)
-  claim if device.is_accurate { old device.is_accurate and @is_latest(device.contents) }
-  claim if device.is_accurate and succeeds { @can_go_on(device.contents) }
+  claim if device.is_accurate() { old device.is_accurate() and @is_latest(device.contents) }
+  claim if device.is_accurate() and succeeds { @can_go_on(device.contents) }
   claim if succeeds { @written == old @written + piece.size }
   claim if succeeds { @received(device.contents) == earlier + piece }
-  claim if device.is_accurate {
+  claim if device.is_accurate() {
     filled = filled_bytes(device.contents, @layout)
     filled.is_prefix_of(earlier + piece) and filled.size >= index * sector_size
   }
 
   sector = @layout.sector(:spare, @written / sector_size)
   offset = @written % sector_size
-  proof if device.is_accurate { the_next_sector_is_not_saved(self, device.contents) }
+  proof if device.is_accurate() { the_next_sector_is_not_saved(self, device.contents) }
   if offset == 0 { device.erase(sector) }
   device.write(sector, offset, piece)
   @written += piece.size
   prove @received(device.contents) == earlier + piece
-  proof if device.is_accurate { progress_marks_keep_it_latest(self, device.contents) }
+  proof if device.is_accurate() { progress_marks_keep_it_latest(self, device.contents) }
   if @written % sector_size == 0 { @journal.mark_filled(edit device, @written / sector_size) }
 }
 
@@ -350,17 +356,17 @@ internal fn Download.finish_on(self, edit device: Device) -> Image
   spec is_complete = not @is_spoiled and image_in(received) is not none
   spec has_every_byte = not @is_spoiled and image.is_all_there(received, @layout)
 
-  proved require if device.is_accurate { @is_open(device.contents) }
+  proved require if device.is_accurate() { @is_open(device.contents) }
 
   claim never uses Device.new
-  claim if device.is_accurate {
-    old device.is_accurate and is_sound(device.contents, @layout)
+  claim if device.is_accurate() {
+    old device.is_accurate() and is_sound(device.contents, @layout)
   }
 
   // It stages every complete image, and nothing else.
-  claim if device.is_accurate and not fails Interrupted(_) { succeeds == is_complete }
-  claim if device.is_accurate and succeeds { image_in(received) == result }
-  claim if device.is_accurate {
+  claim if device.is_accurate() and not fails Interrupted(_) { succeeds == is_complete }
+  claim if device.is_accurate() and succeeds { image_in(received) == result }
+  claim if device.is_accurate() {
     now = state_of(device.contents, @layout)
     (fails and now == was)
       or (is_complete
@@ -368,8 +374,8 @@ internal fn Download.finish_on(self, edit device: Device) -> Image
   }
 
   // The progress ends if the whole image was there, right or wrong. Otherwise nothing changes.
-  claim if device.is_accurate and not has_every_byte { device.contents == old device.contents }
-  claim if device.is_accurate and has_every_byte {
+  claim if device.is_accurate() and not has_every_byte { device.contents == old device.contents }
+  claim if device.is_accurate() and has_every_byte {
     filled = filled_bytes(device.contents, @layout)
     filled.size == 0
       or (fails Interrupted(_) and filled == filled_bytes(old device.contents, @layout))
@@ -379,7 +385,7 @@ internal fn Download.finish_on(self, edit device: Device) -> Image
 
   var buffer = [u8(0); sector_size]
   update = image.check(edit device, @layout, :spare, @written, edit buffer) catch Damage(damage) {
-    proof if device.is_accurate {
+    proof if device.is_accurate() {
       progress_marks_keep_it_latest(self, device.contents)
       an_open_download_is_idle(self, device.contents)
     }
@@ -391,7 +397,7 @@ internal fn Download.finish_on(self, edit device: Device) -> Image
 
   old_sectors = image.find(edit device, @layout, :running, edit buffer)?.sectors() else 0
   request = Request { new_sectors: update.sectors(), old_sectors }
-  proof if device.is_accurate {
+  proof if device.is_accurate() {
     journal.a_fresh_journal_is_empty(@journal, device.contents)
     a_request_stages_what_was_received(self, device.contents, request)
   }
@@ -402,8 +408,8 @@ internal fn Download.finish_on(self, edit device: Device) -> Image
 
 // Once another download has begun, the spare slot may hold its image or the old firmware.
 fn Download.check_is_live(self, edit device: Device) fails DownloadError | Interrupted {
-  claim if device.is_accurate { old device.is_accurate }
-  claim if device.is_accurate and not fails Interrupted(_) {
+  claim if device.is_accurate() { old device.is_accurate() }
+  claim if device.is_accurate() and not fails Interrupted(_) {
     succeeds == (not @is_spoiled and latest_in(device.contents) == @journal)
   }
 

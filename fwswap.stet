@@ -99,41 +99,43 @@ pub fn boot(layout: Layout) -> Boot fails NoFirmware | Interrupted uses Flash {
 internal fn boot_on(edit device: Device, layout: Layout) -> Boot fails NoFirmware | Interrupted {
   spec was = state_of(old device.contents, layout)
 
-  proved require if device.is_accurate { is_sound(device.contents, layout) }
+  proved require if device.is_accurate() { is_sound(device.contents, layout) }
 
   claim never uses Device.new
-  claim if device.is_accurate { old device.is_accurate and is_sound(device.contents, layout) }
+  claim if device.is_accurate() {
+    old device.is_accurate() and is_sound(device.contents, layout)
+  }
 
   // Wherever the power fails, neither firmware is lost, and the status only moves forward.
-  claim if device.is_accurate { was.may_boot_to(state_of(device.contents, layout)) }
+  claim if device.is_accurate() { was.may_boot_to(state_of(device.contents, layout)) }
 
   // If the power stays on, the running slot ends up with exactly the firmware that's due.
-  claim if device.is_accurate and not fails Interrupted(_) and was.due() is some(firmware) {
+  claim if device.is_accurate() and not fails Interrupted(_) and was.due() is some(firmware) {
     succeeds and firmware_in(slot_bytes(device.contents, layout, :running)) == firmware
   }
 
-  claim if device.is_accurate and succeeds {
+  claim if device.is_accurate() and succeeds {
     image_in(slot_bytes(device.contents, layout, :running)) == result.image
       and result.status == was.status_after_boot()
       and result.status == state_of(device.contents, layout).status
   }
 
   // Until an update is settled, a boot only gives up if neither firmware is whole.
-  claim if device.is_accurate and fails NoFirmware(_) {
+  claim if device.is_accurate() and fails NoFirmware(_) {
     was.status is :idle | :refused | :confirmed | :reverted | :stranded
       or (was.old_firmware is none and was.new_firmware is none)
   }
 
   // A damaged update is refused before anything moves.
-  claim if device.is_accurate and was.status == :staged and was.new_firmware is none {
+  claim if device.is_accurate() and was.status == :staged and was.new_firmware is none {
     device.contents[scratch_sector..] == (old device.contents)[scratch_sector..]
   }
 
   // A download's progress stays as it was.
-  claim if device.is_accurate and was.status == :idle { device.contents == old device.contents }
+  claim if device.is_accurate() and was.status == :idle { device.contents == old device.contents }
 
   // An ordinary boot changes nothing.
-  claim if device.is_accurate and was.status == was.status_after_boot() { has_only_read() }
+  claim if device.is_accurate() and was.status == was.status_after_boot() { has_only_read() }
 
   var buffer = [u8(0); sector_size], latest = latest_update(edit device, layout)
   if edit latest is some(update) {
@@ -180,22 +182,25 @@ internal fn confirm_on(edit device: Device, layout: Layout) fails Damage | Inter
   spec is_kept = was.status == :on_trial and is_complete
   spec done = if is_kept { State { ..was, status: :confirmed } } else { was }
 
-  proved require if device.is_accurate { is_sound(device.contents, layout) }
+  proved require if device.is_accurate() { is_sound(device.contents, layout) }
 
   claim never uses Device.new
-  claim if device.is_accurate { old device.is_accurate and is_sound(device.contents, layout) }
-  claim if device.is_accurate {
+  claim if device.is_accurate() {
+    old device.is_accurate() and is_sound(device.contents, layout)
+  }
+
+  claim if device.is_accurate() {
     now = state_of(device.contents, layout)
     now == done or (fails and now == was)
   }
 
-  claim if device.is_accurate and not is_kept { device.contents == old device.contents }
-  claim if device.is_accurate and not fails Interrupted(_) {
+  claim if device.is_accurate() and not is_kept { device.contents == old device.contents }
+  claim if device.is_accurate() and not fails Interrupted(_) {
     fails == (was.status == :on_trial and not is_complete)
   }
 
   // The old firmware is never given up for an image that's damaged.
-  claim if device.is_accurate and was.status == :on_trial {
+  claim if device.is_accurate() and was.status == :on_trial {
     state_of(device.contents, layout) == was
       or image_in(slot_bytes(device.contents, layout, :running)) is not none
   }

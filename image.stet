@@ -102,30 +102,30 @@ internal fn check(
   edit buffer: Buffer,
 ) -> Image fails Damage | Interrupted {
   spec bytes = slot_bytes(old device.contents, layout, slot)
+  spec before = (old device.wrong_reads).count
 
   require written <= layout.slot_size()
 
-  claim if device.is_accurate { old device.is_accurate }
+  claim device.wrong_reads.count >= before
 
-  // It accepts every complete image, and nothing else.
-  claim if device.is_accurate and succeeds { image_in(bytes[..written]) == result }
-  claim if device.is_accurate and fails Damage(_) { image_in(bytes[..written]) is none }
-  claim if device.is_accurate and fails Damage(damage) {
-    (damage == :wrong_checksum) == is_all_there(bytes[..written], layout)
+  // If it reads right, it accepts every complete image, and nothing else.
+  claim if device.wrong_reads.count == before and succeeds { image_in(bytes[..written]) == result }
+  claim if device.wrong_reads.count == before and fails Damage(damage) {
+    image_in(bytes[..written]) is none
+      and (damage == :wrong_checksum) == is_all_there(bytes[..written], layout)
   }
 
   // It takes more than one wrong read to make it refuse a complete image.
   claim if fails Damage(_) and image_in(bytes[..written]) is not none {
-    device.wrong_reads.count >= (old device.wrong_reads).count + 2
+    device.wrong_reads.count >= before + 2
   }
 
   var earlier: Damage? = none, readings = 0
   loop {
     decreases 3 - readings
-    invariant if device.is_accurate { old device.is_accurate }
+    invariant device.wrong_reads.count >= before
     invariant 0 <= readings < 3 and (earlier is none) == (readings == 0)
-    invariant image_in(bytes[..written]) is none
-      or device.wrong_reads.count >= (old device.wrong_reads).count + readings
+    invariant image_in(bytes[..written]) is none or device.wrong_reads.count >= before + readings
 
     readings += 1
     return check_once(edit device, layout, slot, written, edit buffer) catch Damage(damage) {
@@ -150,10 +150,6 @@ fn check_once(
   require written <= layout.slot_size()
 
   claim device.wrong_reads.count >= before
-  claim if device.is_accurate {
-    old device.is_accurate and device.wrong_reads.count == before
-  }
-
   claim if device.wrong_reads.count == before and succeeds { image_in(bytes[..written]) == result }
   claim if device.wrong_reads.count == before and fails Damage(damage) {
     image_in(bytes[..written]) is none
@@ -205,8 +201,8 @@ internal fn check_bytes(bytes: [u8], layout: Layout) fails Damage {
 // Checks a whole slot, for callers that don't need to know what's wrong with it.
 internal fn find(edit device: Device, layout: Layout, slot: Slot, edit buffer: Buffer) -> Image?
     fails Interrupted {
-  claim if device.is_accurate { old device.is_accurate }
-  claim if device.is_accurate and succeeds {
+  claim if device.is_accurate() { old device.is_accurate() }
+  claim if device.is_accurate() and succeeds {
     result == image_in(slot_bytes(device.contents, layout, slot))
   }
 

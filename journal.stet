@@ -158,8 +158,8 @@ pub spec fn Entries.with_steps(self, direction: Direction, steps: [Int]) -> Entr
 
 // Returns the journal of the latest update, if there's been one.
 pub fn Journal.latest(edit device: Device) -> Journal? fails Interrupted {
-  claim if device.is_accurate { old device.is_accurate }
-  claim if device.is_accurate and succeeds { result == latest_in(device.contents) }
+  claim if device.is_accurate() { old device.is_accurate() }
+  claim if device.is_accurate() and succeeds { result == latest_in(device.contents) }
 
   even = read_record(edit device, 0, generation_at)
   odd = read_record(edit device, 1, generation_at)
@@ -178,7 +178,7 @@ pub fn Journal.start(edit device: Device, latest: Journal?, filled: SectorCount 
     fails Interrupted {
   spec next = successor(latest)
 
-  proved require if device.is_accurate {
+  proved require if device.is_accurate() {
     journals_are_sound(device.contents)
       and latest == latest_in(device.contents)
       and not forges_a_journal(device.debris, device.contents)
@@ -188,7 +188,7 @@ pub fn Journal.start(edit device: Device, latest: Journal?, filled: SectorCount 
   claim if succeeds { result == next }
 
   // Either the latest journal still counts, or a new one with just those sectors in it does.
-  claim if device.is_accurate {
+  claim if device.is_accurate() {
     journals_are_sound(device.contents)
       and ((fails and latest_in(device.contents) == latest)
         or (latest_in(device.contents) == next
@@ -198,13 +198,13 @@ pub fn Journal.start(edit device: Device, latest: Journal?, filled: SectorCount 
 
   journal = Journal { generation: if latest is some(last) { last.generation +% 1 } else { 0 } }
   proof a_blank_sector_has_no_journal()
-  proof if device.is_accurate { starting_a_journal(device.contents) }
+  proof if device.is_accurate() { starting_a_journal(device.contents) }
   device.erase(journal.sector())
 
   // The generation comes last, so that the journal never counts without what it takes over.
   if filled > 0 { journal.mark_filled(edit device, filled) }
   spec prepared = device.contents[journal.sector()]
-  proof if device.is_accurate {
+  proof if device.is_accurate() {
     writing_a_generation(prepared, journal.generation, device.debris, is_cut: false)
     writing_a_generation(prepared, journal.generation, device.debris, is_cut: true)
   }
@@ -213,8 +213,8 @@ pub fn Journal.start(edit device: Device, latest: Journal?, filled: SectorCount 
   prove journal == next
   prove device.contents[journal.sector()]
     == with_record(prepared, generation_at, journal.generation, device.debris, false)
-  prove if device.is_accurate { next.entries(device.contents).generation == next.generation }
-  prove if device.is_accurate { next.is_fresh(device.contents) }
+  prove if device.is_accurate() { next.entries(device.contents).generation == next.generation }
+  prove if device.is_accurate() { next.is_fresh(device.contents) }
   journal
 }
 
@@ -223,11 +223,11 @@ pub fn Journal.sector(self) -> Size { Int(@generation % 2) }
 pub fn Journal.write_request(self, edit device: Device, request: Request) fails Interrupted {
   spec was = @entries(old device.contents)
 
-  proved require if device.is_accurate { @is_fresh(device.contents) }
+  proved require if device.is_accurate() { @is_fresh(device.contents) }
 
   claim changes_only(@sector(), old device.contents, device.contents)
-  claim if device.is_accurate { old device.is_accurate }
-  claim if device.is_accurate {
+  claim if device.is_accurate() { old device.is_accurate() }
+  claim if device.is_accurate() {
     @entries(device.contents) == Entries { ..was, request }
       or (fails and @entries(device.contents) == was)
   }
@@ -235,11 +235,11 @@ pub fn Journal.write_request(self, edit device: Device, request: Request) fails 
   value = request.pack()
 
   // A flip leaves at least one of its two places erased.
-  proof if device.is_accurate { a_request_has_room(device.contents[@sector()]) }
+  proof if device.is_accurate() { a_request_has_room(device.contents[@sector()]) }
   var found = [erased; record_size]
   device.read(@sector(), request_at, edit found)
   offset = if found == [erased; record_size] { request_at } else { spare_request_at }
-  proof if device.is_accurate {
+  proof if device.is_accurate() {
     writing_a_request(device.contents[@sector()], offset, request, value, device.debris)
   }
 
@@ -251,8 +251,8 @@ pub fn Journal.write_request(self, edit device: Device, request: Request) fails 
 pub inline fn Journal.request(self, edit device: Device, layout: Layout) -> Request?
     fails Interrupted {
   claim if succeeds and result is some(request) { request.fits(layout) }
-  claim if device.is_accurate { old device.is_accurate }
-  claim if device.is_accurate and succeeds {
+  claim if device.is_accurate() { old device.is_accurate() }
+  claim if device.is_accurate() and succeeds {
     result
       == if @entries(device.contents).request is some(request) and request.fits(layout) {
         some(request)
@@ -273,8 +273,8 @@ pub inline fn Journal.request(self, edit device: Device, layout: Layout) -> Requ
 fn Journal.mended_request(self, edit device: Device) -> u32? fails Interrupted {
   spec bytes = (old device.contents)[@sector()].bytes
 
-  claim if device.is_accurate { old device.is_accurate }
-  claim if device.is_accurate and succeeds { result == mended_request_in(bytes) }
+  claim if device.is_accurate() { old device.is_accurate() }
+  claim if device.is_accurate() and succeeds { result == mended_request_in(bytes) }
 
   if not @has_reached(edit device, :installing) { return none }
   read_mended_record(edit device, @sector(), request_at)
@@ -282,12 +282,12 @@ fn Journal.mended_request(self, edit device: Device) -> u32? fails Interrupted {
 
 // Returns the status of an update whose request has been written.
 pub fn Journal.status(self, edit device: Device) -> Status fails Interrupted {
-  claim if device.is_accurate { old device.is_accurate }
-  claim if device.is_accurate and succeeds { result == @entries(device.contents).status }
+  claim if device.is_accurate() { old device.is_accurate() }
+  claim if device.is_accurate() and succeeds { result == @entries(device.contents).status }
 
   for rank, status in by_rank {
-    invariant if device.is_accurate {
-      old device.is_accurate and not by_rank[..rank].has(@entries(device.contents).status)
+    invariant if device.is_accurate() {
+      old device.is_accurate() and not by_rank[..rank].has(@entries(device.contents).status)
     }
 
     if @shows(edit device, status) { return status }
@@ -317,8 +317,8 @@ fn Journal.shows(self, edit device: Device, status: Status) -> Bool fails Interr
 fn Journal.has_reached(self, edit device: Device, status: Status) -> Bool fails Interrupted {
   require status is not (:idle | :staged)
 
-  claim if device.is_accurate { old device.is_accurate }
-  claim if device.is_accurate and succeeds {
+  claim if device.is_accurate() { old device.is_accurate() }
+  claim if device.is_accurate() and succeeds {
     result == has_mark(device.contents[@sector()].bytes, place_of(status))
   }
 
@@ -329,17 +329,17 @@ fn Journal.has_reached(self, edit device: Device, status: Status) -> Bool fails 
 fn Journal.has_begun(self, edit device: Device, direction: Direction) -> Bool fails Interrupted {
   spec bytes = (old device.contents)[@sector()].bytes
 
-  claim if device.is_accurate { old device.is_accurate }
-  claim if device.is_accurate and succeeds { result == has_begun(bytes, direction) }
+  claim if device.is_accurate() { old device.is_accurate() }
+  claim if device.is_accurate() and succeeds { result == has_begun(bytes, direction) }
 
   for index in 0..max_slot_sectors {
-    invariant if device.is_accurate {
-      old device.is_accurate
+    invariant if device.is_accurate() {
+      old device.is_accurate()
         and every earlier in 0..index { not has_first_mark(bytes, direction, earlier) }
     }
 
     is_marked = @is_marked(edit device, step_offset(direction, index, :save))
-    prove if device.is_accurate { is_marked == has_first_mark(bytes, direction, index) }
+    prove if device.is_accurate() { is_marked == has_first_mark(bytes, direction, index) }
     if is_marked { return true }
   }
 
@@ -350,16 +350,16 @@ pub fn Journal.mark_status(self, edit device: Device, status: Status) fails Inte
   spec was = @entries(old device.contents)
 
   require status is not (:idle | :staged)
-  proved require if device.is_accurate { was.may_reach(status) and was.is_sturdy }
+  proved require if device.is_accurate() { was.may_reach(status) and was.is_sturdy }
 
   claim changes_only(@sector(), old device.contents, device.contents)
-  claim if device.is_accurate { old device.is_accurate }
-  claim if device.is_accurate {
+  claim if device.is_accurate() { old device.is_accurate() }
+  claim if device.is_accurate() {
     @entries(device.contents) == Entries { ..was, status }
       or (fails and @entries(device.contents) == was)
   }
 
-  proof if device.is_accurate { marking_a_status(device.contents[@sector()], status) }
+  proof if device.is_accurate() { marking_a_status(device.contents[@sector()], status) }
   @mark(edit device, status_offset(status))
 }
 
@@ -374,8 +374,8 @@ pub fn Journal.is_step_done(
 
   require index < max_slot_sectors
 
-  claim if device.is_accurate { old device.is_accurate }
-  claim if device.is_accurate and succeeds and steps[index] >= 0 {
+  claim if device.is_accurate() { old device.is_accurate() }
+  claim if device.is_accurate() and succeeds and steps[index] >= 0 {
     result == (Int(step) < steps[index])
   }
 
@@ -392,19 +392,19 @@ pub fn Journal.mark_step(
   spec was = @entries(old device.contents)
 
   require index < max_slot_sectors
-  proved require if device.is_accurate {
+  proved require if device.is_accurate() {
     was.is_swapping(direction) and was.steps(direction)[index] == Int(step) and was.is_sturdy
   }
 
   claim changes_only(@sector(), old device.contents, device.contents)
-  claim if device.is_accurate { old device.is_accurate }
-  claim if device.is_accurate {
+  claim if device.is_accurate() { old device.is_accurate() }
+  claim if device.is_accurate() {
     @entries(device.contents)
         == was.with_steps(direction, was.steps(direction).with_item_at(index, Int(step) + 1))
       or (fails and @entries(device.contents) == was)
   }
 
-  proof if device.is_accurate {
+  proof if device.is_accurate() {
     marking_a_step(device.contents[@sector()], direction, index, step)
   }
 
@@ -415,13 +415,13 @@ pub fn Journal.mark_step(
 pub fn Journal.filled_sectors(self, edit device: Device) -> SectorCount fails Interrupted {
   spec entries = @entries(old device.contents)
 
-  claim if device.is_accurate { old device.is_accurate }
-  claim if device.is_accurate and succeeds { result == entries.kept_sectors() }
+  claim if device.is_accurate() { old device.is_accurate() }
+  claim if device.is_accurate() and succeeds { result == entries.kept_sectors() }
 
   if @is_marked(edit device, discarded_at) { return 0 }
   for index in reverse 0..max_slot_sectors {
-    invariant if device.is_accurate {
-      old device.is_accurate and not entries.is_discarded and entries.filled_sectors <= index
+    invariant if device.is_accurate() {
+      old device.is_accurate() and not entries.is_discarded and entries.filled_sectors <= index
     }
 
     if @is_marked(edit device, filled_offset(index + 1)) { return index + 1 }
@@ -434,46 +434,46 @@ pub fn Journal.mark_filled(self, edit device: Device, sectors: SectorCount) fail
   spec was = @entries(old device.contents)
 
   require sectors > 0
-  proved require if device.is_accurate { was.is_sturdy and was.filled_sectors < sectors }
+  proved require if device.is_accurate() { was.is_sturdy and was.filled_sectors < sectors }
 
   claim changes_only(@sector(), old device.contents, device.contents)
-  claim if device.is_accurate {
-    old device.is_accurate and @adds_only_progress(old device.contents, device.contents)
+  claim if device.is_accurate() {
+    old device.is_accurate() and @adds_only_progress(old device.contents, device.contents)
   }
 
-  claim if device.is_accurate {
+  claim if device.is_accurate() {
     @entries(device.contents) == Entries { ..was, filled_sectors: sectors }
       or (fails and @entries(device.contents) == was)
   }
 
-  proof if device.is_accurate { marking_a_filled_sector(device.contents[@sector()], sectors) }
+  proof if device.is_accurate() { marking_a_filled_sector(device.contents[@sector()], sectors) }
   @mark(edit device, filled_offset(sectors))
 }
 
 pub fn Journal.mark_discarded(self, edit device: Device) fails Interrupted {
   spec was = @entries(old device.contents)
 
-  proved require if device.is_accurate { was.is_sturdy and not was.is_discarded }
+  proved require if device.is_accurate() { was.is_sturdy and not was.is_discarded }
 
   claim changes_only(@sector(), old device.contents, device.contents)
-  claim if device.is_accurate {
-    old device.is_accurate and @adds_only_progress(old device.contents, device.contents)
+  claim if device.is_accurate() {
+    old device.is_accurate() and @adds_only_progress(old device.contents, device.contents)
   }
 
-  claim if device.is_accurate {
+  claim if device.is_accurate() {
     @entries(device.contents) == Entries { ..was, is_discarded: true }
       or (fails and @entries(device.contents) == was)
   }
 
-  proof if device.is_accurate { marking_a_discard(device.contents[@sector()]) }
+  proof if device.is_accurate() { marking_a_discard(device.contents[@sector()]) }
   @mark(edit device, discarded_at)
 }
 
 fn Journal.is_marked(self, edit device: Device, offset: Size) -> Bool fails Interrupted {
   require offset + mark_size <= flash.sector_size
 
-  claim if device.is_accurate { old device.is_accurate }
-  claim if device.is_accurate and succeeds {
+  claim if device.is_accurate() { old device.is_accurate() }
+  claim if device.is_accurate() and succeeds {
     result == has_mark(device.contents[@sector()].bytes, offset)
   }
 
@@ -486,16 +486,16 @@ fn Journal.mark(self, edit device: Device, offset: Size) fails Interrupted {
   spec was = (old device.contents)[@sector()]
 
   require offset + mark_size <= flash.sector_size
-  proved require if device.is_accurate {
+  proved require if device.is_accurate() {
     not was.is_half_erased and is_sturdy_mark(was, offset) and not has_mark(was.bytes, offset)
   }
 
   claim changes_only(@sector(), old device.contents, device.contents)
-  claim if device.is_accurate {
-    old device.is_accurate and is_marking(was, device.contents[@sector()], offset)
+  claim if device.is_accurate() {
+    old device.is_accurate() and is_marking(was, device.contents[@sector()], offset)
   }
 
-  claim if device.is_accurate and succeeds { has_mark(device.contents[@sector()].bytes, offset) }
+  claim if device.is_accurate() and succeeds { has_mark(device.contents[@sector()].bytes, offset) }
 
   // A flip or an earlier cut may have cleared one bit, and that byte can't be written again.
   var mark = [erased; mark_size]
@@ -503,7 +503,7 @@ fn Journal.mark(self, edit device: Device, offset: Size) fails Interrupted {
   from = if mark[0] == erased { 0 } else { 1 }
   to = if mark[1] == erased { 2 } else { 1 }
   zeros = [u8(0); mark_size]
-  proof if device.is_accurate {
+  proof if device.is_accurate() {
     writing_a_mark(was, offset, from, zeros[from..to], is_cut: false)
     writing_a_mark(was, offset, from, torn(zeros[from..to], device.debris), is_cut: true)
   }

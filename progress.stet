@@ -20,9 +20,9 @@ pub fn progress(layout: Layout) -> Progress? fails Interrupted uses Flash {
 internal fn progress_on(edit device: Device, layout: Layout, header: [u8]?) -> Progress?
     fails Interrupted {
   claim never uses Device.new
-  claim if device.is_accurate { old device.is_accurate }
+  claim if device.is_accurate() { old device.is_accurate() }
   claim if succeeds and result is some(found) { found.saved <= layout.slot_size() }
-  claim if device.is_accurate and succeeds {
+  claim if device.is_accurate() and succeeds {
     result
       == if header is none or slot_bytes(device.contents, layout, :spare)[..header_size] == header {
         progress_in(filled_bytes(device.contents, layout), layout)
@@ -43,14 +43,14 @@ fn saved_image(edit device: Device, layout: Layout, wanted: [u8]?) -> Image? fai
   spec expected = if wanted is none or saved == wanted { header_in(saved, layout) } else { none }
 
   claim if succeeds and result is some(found) { found.size <= layout.slot_size() }
-  claim if device.is_accurate { old device.is_accurate }
-  claim if device.is_accurate and succeeds { result == expected }
+  claim if device.is_accurate() { old device.is_accurate() }
+  claim if device.is_accurate() and succeeds { result == expected }
 
   // A read may be wrong, so it takes two to give up on what's saved.
   var header = [u8(0); header_size]
   for reading in 0..2 {
-    invariant if device.is_accurate {
-      old device.is_accurate and (reading == 0 or expected is none)
+    invariant if device.is_accurate() {
+      old device.is_accurate() and (reading == 0 or expected is none)
     }
 
     device.read(layout.sector(:spare, 0), 0, edit header)
@@ -65,9 +65,9 @@ fn saved_image(edit device: Device, layout: Layout, wanted: [u8]?) -> Image? fai
 fn saved_size(edit device: Device, layout: Layout, unfinished: Image) -> Size fails Interrupted {
   proved require unfinished.size <= layout.slot_size()
 
-  claim if device.is_accurate { old device.is_accurate }
+  claim if device.is_accurate() { old device.is_accurate() }
   claim if succeeds { result <= unfinished.size }
-  claim if device.is_accurate and succeeds {
+  claim if device.is_accurate() and succeeds {
     result
       == min(filled_sectors(device.contents, layout), unfinished.size / sector_size) * sector_size
   }

@@ -1,6 +1,6 @@
 // This file is only here for its proofs.
 
-import ./device { Bit, Contents, Debris, Device, blank_sector, slot_bytes }
+import ./device { Bit, Contents, Debris, Device, Tally, blank_sector, slot_bytes }
 import ./flash { Flash, Interrupted, Layout, scratch_sector, sector_size }
 import ./fwswap { Boot, Download, NoFirmware, Progress }
 import ./fwswap { filled_bytes, is_sound, progress_in, saved_of, state_of }
@@ -23,9 +23,9 @@ pub type Machine {
   // byte that it says to send from.
   sent: ProofOnly<List<u8>> = proof_only([]),
 }
-  claim if @device.is_accurate { is_sound(@device.contents, @layout) }
+  claim if @device.is_accurate() { is_sound(@device.contents, @layout) }
   // The trusted firmware is always on the chip, and so is an update until its trial is over.
-  claim if @device.is_accurate {
+  claim if @device.is_accurate() {
     state = state_of(@device.contents, @layout)
     match state.status {
       :staged | :installing | :on_trial => state.old_firmware == @trusted
@@ -36,7 +36,7 @@ pub type Machine {
       :restoring | :refused | :stranded => false
     }
   }
-  claim if @device.is_accurate {
+  claim if @device.is_accurate() {
     status = state_of(@device.contents, @layout).status
     match @trial {
       :not_yet => true
@@ -44,15 +44,15 @@ pub type Machine {
       :over => status is not (:staged | :installing) and @download is none
     }
   }
-  claim if @device.is_accurate and @download is some(download) {
+  claim if @device.is_accurate() and @download is some(download) {
     download.layout == @layout
       and download.is_open(@device.contents)
       and (download.is_spoiled or download.received(@device.contents) == @sent)
   }
   // What's saved is what was sent, and only downloading or clearing changes it.
-  claim if @device.is_accurate { filled_bytes(@device.contents, @layout).is_prefix_of(@sent) }
+  claim if @device.is_accurate() { filled_bytes(@device.contents, @layout).is_prefix_of(@sent) }
   claim every method except [begin, resume, write, finish, clear] {
-    if @device.is_accurate {
+    if @device.is_accurate() {
       filled_bytes(@device.contents, @layout) == filled_bytes(old @device.contents, @layout)
     }
   }
@@ -71,15 +71,16 @@ pub fn Machine.new(
   proved require contents[0] == blank_sector() and contents[1] == blank_sector()
   proved require firmware_in(slot_bytes(contents, layout, :running)) == firmware
 
-  claim result.device.is_accurate and result.trusted == firmware
+  claim result.device.is_accurate() and result.trusted == firmware
 
   proof journal.a_blank_sector_has_no_journal()
-  Machine { layout, device: Device(contents, debris, proof_only(true)), trusted: firmware }
+  device = Device(contents, debris, proof_only(Tally { count: 0 }))
+  Machine { layout, device, trusted: firmware }
 }
 
 // Each cut can leave something different.
 pub fn Machine.plan_cut(edit self, debris: ProofOnly<Debris>) {
-  @device = Device(@device.contents, debris, @device.is_accurate)
+  @device = Device(@device.contents, debris, @device.wrong_reads)
 }
 
 pub fn Machine.flip(edit self, sector: Size, bit: Bit) {
@@ -90,17 +91,17 @@ pub fn Machine.flip(edit self, sector: Size, bit: Bit) {
   )
 
   // The status and both firmwares stay as they were, and each call's claims go by those.
-  claim if @device.is_accurate {
+  claim if @device.is_accurate() {
     state_of(@device.contents, @layout) == state_of(old @device.contents, @layout)
   }
 
   spec now = @device.contents.with_item_at(sector, @device.contents[sector].flipped(bit))
-  proof if @device.is_accurate {
+  proof if @device.is_accurate() {
     journal.a_flip_changes_no_journal(@device.contents, sector, bit)
     fwswap.a_flip_moves_no_firmware(@layout, sector, @device.contents, now)
   }
 
-  @device = Device(proof_only(now), @device.debris, @device.is_accurate)
+  @device = Device(proof_only(now), @device.debris, @device.wrong_reads)
 }
 
 // Flips a bit in one of the spare slot's sectors, in a byte that the download has yet to write.
@@ -109,19 +110,19 @@ pub fn Machine.flip_ahead(edit self, index: Size, bit: Bit) {
   proved require @sent.size <= index * sector_size + bit.at
 
   spec (was, sector) = (@device.contents, @layout.sector(:spare, index))
-  proof if @device.is_accurate and @download is some(download) {
+  proof if @device.is_accurate() and @download is some(download) {
     fwswap.what_is_ahead_is_not_needed(download, was, index, bit)
   }
 
   spec now = was.with_item_at(sector, was[sector].flipped(bit))
-  @device = Device(proof_only(now), @device.debris, @device.is_accurate)
+  @device = Device(proof_only(now), @device.debris, @device.wrong_reads)
 }
 
 pub fn Machine.boot(edit self) -> Boot {
   // Whatever cuts there have been, the machine runs every byte of the trusted firmware, or of an
   // update that hasn't been started before.
-  claim if @device.is_accurate { never fails NoFirmware(_) }
-  claim if @device.is_accurate and succeeds {
+  claim if @device.is_accurate() { never fails NoFirmware(_) }
+  claim if @device.is_accurate() and succeeds {
     running = slot_bytes(@device.contents, @layout, :running)[..result.image.size]
     if result.status == :on_trial {
       firmware_in(@sent) == running and old @trial == :not_yet and @trial == :running
@@ -139,21 +140,21 @@ pub fn Machine.boot(edit self) -> Boot {
 
 // Returns false if the power failed.
 pub fn Machine.confirm(edit self) -> Bool {
-  claim if @device.is_accurate { succeeds }
+  claim if @device.is_accurate() { succeeds }
 
   // The update is trusted from now on if it confirmed itself. Nothing else ever is.
-  claim if @device.is_accurate and succeeds and result and old @trial == :running {
+  claim if @device.is_accurate() and succeeds and result and old @trial == :running {
     firmware_in(@sent) == @trusted
   }
 
-  claim if @device.is_accurate and @trusted != old @trusted {
+  claim if @device.is_accurate() and @trusted != old @trusted {
     firmware_in(@sent) == @trusted and state_of(old @device.contents, @layout).status == :on_trial
   }
 
   proof fwswap.the_slots_hold_the_firmware(@device.contents, @layout)
 
   // A download is only open outside a trial, when `confirm` changes nothing.
-  proof if @device.is_accurate and @download is some(download) {
+  proof if @device.is_accurate() and @download is some(download) {
     fwswap.an_open_download_is_idle(download, @device.contents)
     prove state_of(@device.contents, @layout).status == :idle
   }
@@ -181,7 +182,7 @@ pub fn Machine.resume(edit self, header: [u8]) -> Size {
   proved require not journal.forges_a_journal(@device.debris, @device.contents)
 
   // It only carries on after bytes that were sent before, for an image with this very header.
-  claim if @device.is_accurate and succeeds {
+  claim if @device.is_accurate() and succeeds {
     result <= (old @sent).size
       and @sent == (old @sent)[..result]
       and (result == 0 or @sent[..24] == header[..24])
@@ -198,18 +199,18 @@ pub fn Machine.resume(edit self, header: [u8]) -> Size {
 
 pub fn Machine.progress(edit self) -> Progress? {
   // The bytes that it calls saved are on the chip, and are just those that were sent.
-  claim if @device.is_accurate and succeeds and result is some(found) {
+  claim if @device.is_accurate() and succeeds and result is some(found) {
     found.saved <= @sent.size
       and slot_bytes(@device.contents, @layout, :spare)[..found.saved] == @sent[..found.saved]
       and progress_in(@sent[..found.saved], @layout) == found
   }
 
   // Short of a cut, that's all of the image's whole sectors that were sent.
-  claim if @device.is_accurate and succeeds and @is_downloading() {
+  claim if @device.is_accurate() and succeeds and @is_downloading() {
     result == progress_in(@sent, @layout)
   }
 
-  proof if @device.is_accurate and @download is some(download) {
+  proof if @device.is_accurate() and @download is some(download) {
     fwswap.whole_sectors_are_filled(download, @device.contents)
   }
 
@@ -222,7 +223,7 @@ spec fn Machine.is_downloading(self) -> Bool {
 
 pub fn Machine.write(edit self, chunk: [u8]) {
   edit download = @download else return
-  proof if @device.is_accurate { fwswap.an_open_download_is_idle(download, @device.contents) }
+  proof if @device.is_accurate() { fwswap.an_open_download_is_idle(download, @device.contents) }
 
   // Part of a chunk that's cut may be saved.
   spec was_spoiled = download.is_spoiled
@@ -236,7 +237,7 @@ pub fn Machine.write(edit self, chunk: [u8]) {
 
 pub fn Machine.finish(edit self) {
   // What's staged only depends on the bytes that were sent, however many tries that took.
-  claim if @device.is_accurate and (old self).is_downloading() and not fails Interrupted(_) {
+  claim if @device.is_accurate() and (old self).is_downloading() and not fails Interrupted(_) {
     state = state_of(@device.contents, @layout)
     succeeds == (image_in(@sent) is not none)
       and (state.status == :staged) == succeeds
@@ -244,7 +245,7 @@ pub fn Machine.finish(edit self) {
   }
 
   download = @download.take() else return
-  proof if @device.is_accurate { fwswap.an_open_download_is_idle(download, @device.contents) }
+  proof if @device.is_accurate() { fwswap.an_open_download_is_idle(download, @device.contents) }
   _ = download.finish_on(edit @device)
 }
 
@@ -256,7 +257,7 @@ pub fn Machine.clear(edit self) {
 
   // Nothing is left to read. And only what's in `sent` is ever saved, staged or given a trial, so
   // nothing that was sent before can come back.
-  claim if @device.is_accurate and succeeds {
+  claim if @device.is_accurate() and succeeds {
     @sent.size == 0
       and state_of(@device.contents, @layout).status == :idle
       and fwswap.is_all_clear(@device.contents, @layout)

@@ -26,8 +26,8 @@ pub fn read_record(edit device: Device, sector: Size, offset: Size) -> u32? fail
   require offset + record_size <= flash.sector_size
   proved require sector < flash.scratch_sector
 
-  claim if device.is_accurate { old device.is_accurate }
-  claim if device.is_accurate and succeeds {
+  claim if device.is_accurate() { old device.is_accurate() }
+  claim if device.is_accurate() and succeeds {
     result == record_in(device.contents[sector].bytes, offset)
   }
 
@@ -44,8 +44,8 @@ pub fn read_mended_record(edit device: Device, sector: Size, offset: Size) -> u3
   require offset + record_size <= flash.sector_size
   proved require sector < flash.scratch_sector
 
-  claim if device.is_accurate { old device.is_accurate }
-  claim if device.is_accurate and succeeds {
+  claim if device.is_accurate() { old device.is_accurate() }
+  claim if device.is_accurate() and succeeds {
     result == mended_record_in(device.contents[sector].bytes, offset)
   }
 

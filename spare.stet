@@ -38,14 +38,17 @@ fn give_up_spare(edit device: Device, layout: Layout, kept: SectorCount) -> Jour
   spec carried = slot_bytes(old device.contents, layout, :spare)[..kept * sector_size]
 
   require kept <= layout.slot_sectors
-  proved require if device.is_accurate {
+  proved require if device.is_accurate() {
     is_sound(device.contents, layout)
       and not journal.forges_a_journal(device.debris, device.contents)
   }
 
-  claim if device.is_accurate { old device.is_accurate and is_sound(device.contents, layout) }
-  claim if device.is_accurate and not fails Interrupted(_) { fails == was.is_busy() }
-  claim if device.is_accurate and succeeds {
+  claim if device.is_accurate() {
+    old device.is_accurate() and is_sound(device.contents, layout)
+  }
+
+  claim if device.is_accurate() and not fails Interrupted(_) { fails == was.is_busy() }
+  claim if device.is_accurate() and succeeds {
     result == journal.successor(latest_in(old device.contents))
       and latest_in(device.contents) == result
       and result.is_fresh(device.contents)
@@ -55,7 +58,7 @@ fn give_up_spare(edit device: Device, layout: Layout, kept: SectorCount) -> Jour
   claim device.contents[scratch_sector..] == (old device.contents)[scratch_sector..]
 
   // Either nothing has changed, or the running firmware and the kept sectors are all that count.
-  claim if device.is_accurate {
+  claim if device.is_accurate() {
     (now, filled) = (state_of(device.contents, layout), filled_bytes(device.contents, layout))
     (fails and now == was and filled == filled_bytes(old device.contents, layout))
       or (not was.is_busy()
@@ -68,6 +71,6 @@ fn give_up_spare(edit device: Device, layout: Layout, kept: SectorCount) -> Jour
     fail DownloadError.busy
   }
 
-  proof if device.is_accurate { a_new_journal_moves_no_firmware(layout, device.contents) }
+  proof if device.is_accurate() { a_new_journal_moves_no_firmware(layout, device.contents) }
   Journal.start(edit device, latest, kept)
 }

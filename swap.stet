@@ -56,17 +56,17 @@ pub fn Swap.transfer(self, index: SectorCount, step: Step) -> Transfer? {
 // Carries on from the journal's last mark, or from the start if there's none.
 pub fn Swap.finish(self, edit device: Device, journal: Journal, edit buffer: Buffer)
     fails Interrupted {
-  proved require if device.is_accurate { @can_resume(journal, device.contents) }
+  proved require if device.is_accurate() { @can_resume(journal, device.contents) }
 
-  claim if device.is_accurate { old device.is_accurate }
+  claim if device.is_accurate() { old device.is_accurate() }
 
   // Wherever the power fails, both images are whole, and are where the marks say they are.
-  claim if device.is_accurate {
+  claim if device.is_accurate() {
     @loses_nothing(journal, old device.contents, device.contents)
   }
 
   // If it doesn't fail, each image is in the other's slot.
-  claim if device.is_accurate and succeeds { @is_finished(journal, device.contents) }
+  claim if device.is_accurate() and succeeds { @is_finished(journal, device.contents) }
 
   // The only copies that are made are the plan's, for steps that have no mark.
   claim before Transfer.run(transfer, _, _) {
@@ -87,8 +87,8 @@ pub fn Swap.finish(self, edit device: Device, journal: Journal, edit buffer: Buf
   // A sector that was skipped isn't compared again. If it had been damaged since, exchanging it now
   // would overwrite what a later one has left in the scratch sector.
   for index in @last_begun(edit device, journal)..@sectors() {
-    invariant if device.is_accurate {
-      old device.is_accurate
+    invariant if device.is_accurate() {
+      old device.is_accurate()
         and @loses_nothing(journal, old device.contents, device.contents)
         and @has_reached(journal, device.contents, index)
     }
@@ -96,21 +96,21 @@ pub fn Swap.finish(self, edit device: Device, journal: Journal, edit buffer: Buf
     @exchange(edit device, journal, index, edit buffer)
   }
 
-  proof if device.is_accurate { reaching_the_end_finishes(self, journal, device.contents) }
+  proof if device.is_accurate() { reaching_the_end_finishes(self, journal, device.contents) }
 }
 
 // Returns the last sector whose exchange has begun, or else the first one.
 fn Swap.last_begun(self, edit device: Device, journal: Journal) -> SectorCount fails Interrupted {
   spec marks = @marks(journal, old device.contents)
 
-  proved require if device.is_accurate { @can_resume(journal, device.contents) }
+  proved require if device.is_accurate() { @can_resume(journal, device.contents) }
 
-  claim if device.is_accurate { old device.is_accurate }
-  claim if device.is_accurate and succeeds { result == last_marked(marks, @sectors()) }
+  claim if device.is_accurate() { old device.is_accurate() }
+  claim if device.is_accurate() and succeeds { result == last_marked(marks, @sectors()) }
 
   for index in reverse 0..@sectors() {
-    invariant if device.is_accurate {
-      old device.is_accurate and every later in index..@sectors() { marks[later] == 0 }
+    invariant if device.is_accurate() {
+      old device.is_accurate() and every later in index..@sectors() { marks[later] == 0 }
     }
 
     if journal.is_step_done(edit device, @direction, index, :save) { return index }
@@ -128,23 +128,23 @@ fn Swap.exchange(
   edit buffer: Buffer,
 ) fails Interrupted {
   require index < @sectors()
-  proved require if device.is_accurate {
+  proved require if device.is_accurate() {
     @can_resume(journal, device.contents) and @has_reached(journal, device.contents, index)
   }
 
-  claim if device.is_accurate { old device.is_accurate }
-  claim if device.is_accurate {
+  claim if device.is_accurate() { old device.is_accurate() }
+  claim if device.is_accurate() {
     @loses_nothing(journal, old device.contents, device.contents)
   }
 
-  claim if device.is_accurate and succeeds { @has_reached(journal, device.contents, index + 1) }
+  claim if device.is_accurate() and succeeds { @has_reached(journal, device.contents, index + 1) }
 
   has_begun = journal.is_step_done(edit device, @direction, index, :save)
   if not has_begun and slots_agree(edit device, @layout, index, edit buffer) { return }
 
   for at, step in Step.all {
-    invariant if device.is_accurate {
-      old device.is_accurate
+    invariant if device.is_accurate() {
+      old device.is_accurate()
         and @loses_nothing(journal, old device.contents, device.contents)
         and @has_reached(journal, device.contents, index)
         and @marks(journal, device.contents)[index] >= at
@@ -164,28 +164,28 @@ fn Swap.take_step(
   edit buffer: Buffer,
 ) fails Interrupted {
   require index < @sectors()
-  proved require if device.is_accurate { @is_next(journal, device.contents, index, step) }
+  proved require if device.is_accurate() { @is_next(journal, device.contents, index, step) }
 
-  claim if device.is_accurate { old device.is_accurate }
-  claim if device.is_accurate {
+  claim if device.is_accurate() { old device.is_accurate() }
+  claim if device.is_accurate() {
     @loses_nothing(journal, old device.contents, device.contents)
   }
 
-  claim if device.is_accurate and succeeds {
+  claim if device.is_accurate() and succeeds {
     @has_reached(journal, device.contents, index)
       and @marks(journal, device.contents)[index] == Int(step) + 1
   }
 
   spec start = device.contents
   if @transfer(index, step) is some(transfer) {
-    proof if device.is_accurate {
+    proof if device.is_accurate() {
       a_step_overwrites_nothing_needed(self, journal, start, index, step, transfer)
     }
 
     transfer.run(edit device, edit buffer)
   }
 
-  proof if device.is_accurate {
+  proof if device.is_accurate() {
     a_copied_step_can_be_marked(self, journal, device.contents, index, step)
   }
 
@@ -202,17 +202,17 @@ pub fn copy_to_running(
 ) fails Interrupted {
   require sectors <= layout.slot_sectors
 
-  claim if device.is_accurate { old device.is_accurate }
+  claim if device.is_accurate() { old device.is_accurate() }
   claim changes_only_the_running_slot(layout, old device.contents, device.contents)
-  claim if device.is_accurate and succeeds {
+  claim if device.is_accurate() and succeeds {
     slot_sectors(device.contents, layout, :running, sectors)
       == slot_sectors(device.contents, layout, :spare, sectors)
   }
 
   for index in 0..sectors {
     invariant changes_only_the_running_slot(layout, old device.contents, device.contents)
-    invariant if device.is_accurate {
-      old device.is_accurate and every done in 0..index {
+    invariant if device.is_accurate() {
+      old device.is_accurate() and every done in 0..index {
         device.contents[layout.sector(:running, done)].bytes
           == device.contents[layout.sector(:spare, done)].bytes
       }
@@ -227,9 +227,9 @@ pub fn copy_to_running(
 fn Transfer.run(self, edit device: Device, edit buffer: Buffer) fails Interrupted {
   proved require @from < device.contents.size and @to < device.contents.size
 
-  claim if device.is_accurate { old device.is_accurate }
+  claim if device.is_accurate() { old device.is_accurate() }
   claim changes_only(@to, old device.contents, device.contents)
-  claim if device.is_accurate and succeeds {
+  claim if device.is_accurate() and succeeds {
     device.contents[@to].bytes == (old device.contents)[@from].bytes
   }
 
@@ -247,18 +247,18 @@ fn slots_agree(edit device: Device, layout: Layout, index: SectorCount, edit buf
 
   require index < layout.slot_sectors
 
-  claim if device.is_accurate { old device.is_accurate }
-  claim if device.is_accurate and succeeds { result == (running == spare) }
+  claim if device.is_accurate() { old device.is_accurate() }
+  claim if device.is_accurate() and succeeds { result == (running == spare) }
 
   for piece in 0..sector_size / piece_size {
-    invariant if device.is_accurate {
-      old device.is_accurate and running[..piece * piece_size] == spare[..piece * piece_size]
+    invariant if device.is_accurate() {
+      old device.is_accurate() and running[..piece * piece_size] == spare[..piece * piece_size]
     }
 
     offset = piece * piece_size
     device.read(layout.sector(:running, index), offset, edit buffer[..piece_size])
     device.read(layout.sector(:spare, index), offset, edit buffer[piece_size..2 * piece_size])
-    prove if device.is_accurate {
+    prove if device.is_accurate() {
       buffer[..piece_size] == running[offset..offset + piece_size]
         and buffer[piece_size..2 * piece_size] == spare[offset..offset + piece_size]
     }

@@ -7,8 +7,8 @@ data Update { layout: Layout, journal: Journal, request: Request, status: Status
   where request.fits(layout)
 
 fn latest_update(edit device: Device, layout: Layout) -> Update? fails Interrupted {
-  claim if device.is_accurate { old device.is_accurate }
-  claim if device.is_accurate and succeeds { result == update_in(device.contents, layout) }
+  claim if device.is_accurate() { old device.is_accurate() }
+  claim if device.is_accurate() and succeeds { result == update_in(device.contents, layout) }
 
   latest = Journal.latest(edit device)
   read_update(edit device, layout, latest)
@@ -16,10 +16,10 @@ fn latest_update(edit device: Device, layout: Layout) -> Update? fails Interrupt
 
 // Returns the update in the latest journal, if there's a journal and its download was finished.
 fn read_update(edit device: Device, layout: Layout, latest: Journal?) -> Update? fails Interrupted {
-  proved require if device.is_accurate { latest == latest_in(device.contents) }
+  proved require if device.is_accurate() { latest == latest_in(device.contents) }
 
-  claim if device.is_accurate { old device.is_accurate }
-  claim if device.is_accurate and succeeds { result == update_in(device.contents, layout) }
+  claim if device.is_accurate() { old device.is_accurate() }
+  claim if device.is_accurate() and succeeds { result == update_in(device.contents, layout) }
 
   found = try latest
   Update {
@@ -41,21 +41,21 @@ spec fn may_swap(found: Status, swapping: Status) -> Bool {
 fn Update.install(edit self, edit device: Device, edit buffer: Buffer) -> Image? fails Interrupted {
   spec was = state_of(old device.contents, old @layout)
 
-  proved require if device.is_accurate { @is_on(device.contents) }
+  proved require if device.is_accurate() { @is_on(device.contents) }
 
-  claim if device.is_accurate {
-    old device.is_accurate and is_sound(device.contents, @layout)
+  claim if device.is_accurate() {
+    old device.is_accurate() and is_sound(device.contents, @layout)
   }
 
-  claim if device.is_accurate { was.may_boot_to(state_of(device.contents, @layout)) }
-  claim if device.is_accurate and succeeds {
+  claim if device.is_accurate() { was.may_boot_to(state_of(device.contents, @layout)) }
+  claim if device.is_accurate() and succeeds {
     @is_on(device.contents)
       and @status == was.status_after_install()
       and (result is not none) == (was.status_after_boot() == :on_trial)
       and (result is none or result == image_in(slot_bytes(device.contents, @layout, :running)))
   }
 
-  claim if device.is_accurate and was.status == :staged and was.new_firmware is none {
+  claim if device.is_accurate() and was.status == :staged and was.new_firmware is none {
     changes_only(@journal.sector(), old device.contents, device.contents)
   }
 
@@ -103,15 +103,15 @@ fn Update.install(edit self, edit device: Device, edit buffer: Buffer) -> Image?
 // anything overwritten the spare slot, so the update is copied from there.
 fn Update.resume_install(self, edit device: Device, edit buffer: Buffer) fails Interrupted {
   proved require @status == :installing
-  proved require if device.is_accurate { @is_on(device.contents) }
+  proved require if device.is_accurate() { @is_on(device.contents) }
 
-  claim if device.is_accurate {
-    old device.is_accurate
+  claim if device.is_accurate() {
+    old device.is_accurate()
       and @is_on(device.contents)
       and @state(device.contents) == @state(old device.contents)
   }
 
-  claim if device.is_accurate and succeeds { @may_move_to(:on_trial, device.contents) }
+  claim if device.is_accurate() and succeeds { @may_move_to(:on_trial, device.contents) }
 
   // Without these, the rules on `boot` take minutes to prove.
   claim find_sized(slot: :running) never called
@@ -128,16 +128,16 @@ fn Update.resume_install(self, edit device: Device, edit buffer: Buffer) fails I
 fn Update.revert(edit self, edit device: Device, edit buffer: Buffer) fails Interrupted {
   spec was = state_of(old device.contents, old @layout)
 
-  proved require if device.is_accurate {
+  proved require if device.is_accurate() {
     @is_on(device.contents) and @status is not (:staged | :installing)
   }
 
-  claim if device.is_accurate {
-    old device.is_accurate and is_sound(device.contents, @layout)
+  claim if device.is_accurate() {
+    old device.is_accurate() and is_sound(device.contents, @layout)
   }
 
-  claim if device.is_accurate { was.may_boot_to(state_of(device.contents, @layout)) }
-  claim if device.is_accurate and succeeds {
+  claim if device.is_accurate() { was.may_boot_to(state_of(device.contents, @layout)) }
+  claim if device.is_accurate() and succeeds {
     @is_on(device.contents) and @status == was.status_after_boot()
   }
 
@@ -180,20 +180,20 @@ fn Update.revert(edit self, edit device: Device, edit buffer: Buffer) fails Inte
 
 // Copies the update over the running slot, which holds no firmware that's worth keeping.
 fn Update.copy_from_spare(self, edit device: Device, edit buffer: Buffer) fails Interrupted {
-  proved require if device.is_accurate {
+  proved require if device.is_accurate() {
     @is_on(device.contents) and (@status == :restoring or @spare_copy(device.contents) is not none)
   }
 
-  claim if device.is_accurate {
-    old device.is_accurate
+  claim if device.is_accurate() {
+    old device.is_accurate()
       and @is_on(device.contents)
       and @state(device.contents) == @state(old device.contents)
       and @spare_copy(device.contents) == @spare_copy(old device.contents)
   }
 
-  claim if device.is_accurate and succeeds { @is_copied(device.contents) }
+  claim if device.is_accurate() and succeeds { @is_copied(device.contents) }
 
-  proof if device.is_accurate {
+  proof if device.is_accurate() {
     copying_needs_nothing_in_the_running_slot(self, device.contents)
   }
 
@@ -203,19 +203,19 @@ fn Update.copy_from_spare(self, edit device: Device, edit buffer: Buffer) fails 
 fn Update.finish_swap(self, edit device: Device, direction: Direction, edit buffer: Buffer)
     fails Interrupted {
   proved require @status == if direction == :install { Status.installing } else { Status.reverting }
-  proved require if device.is_accurate { @is_on(device.contents) }
+  proved require if device.is_accurate() { @is_on(device.contents) }
 
-  claim if device.is_accurate {
-    old device.is_accurate
+  claim if device.is_accurate() {
+    old device.is_accurate()
       and @is_on(device.contents)
       and @state(device.contents) == @state(old device.contents)
   }
 
-  claim if device.is_accurate and succeeds {
+  claim if device.is_accurate() and succeeds {
     @swap(direction).is_finished(@journal, device.contents)
   }
 
-  claim if device.is_accurate
+  claim if device.is_accurate()
       and succeeds
       and @status == :installing
       and journal.has_no_marks(@journal.entries(old device.contents).install_steps) {
@@ -235,7 +235,7 @@ fn Update.move_to(edit self, edit device: Device, next: Status) fails Interrupte
   spec was = state_of(old device.contents, old @layout)
 
   require next is not (:idle | :staged)
-  proved require if device.is_accurate {
+  proved require if device.is_accurate() {
     @is_on(device.contents) and @may_move_to(next, device.contents)
   }
 
@@ -245,15 +245,15 @@ fn Update.move_to(edit self, edit device: Device, next: Status) fails Interrupte
     @status == next and Journal.mark_status(status: next) returned _
   }
 
-  claim if device.is_accurate { old device.is_accurate }
-  claim if device.is_accurate and succeeds { @is_on(device.contents) }
-  claim if device.is_accurate {
+  claim if device.is_accurate() { old device.is_accurate() }
+  claim if device.is_accurate() and succeeds { @is_on(device.contents) }
+  claim if device.is_accurate() {
     now = state_of(device.contents, @layout)
     is_sound(device.contents, @layout)
       and (now == State { ..was, status: next } or (fails and now == was))
   }
 
-  proof if device.is_accurate {
+  proof if device.is_accurate() {
     a_status_mark_moves_no_firmware(self, device.contents, @status)
     a_status_mark_moves_no_firmware(self, device.contents, next)
   }
@@ -272,8 +272,8 @@ fn find_sized(
 ) -> Image? fails Interrupted {
   proved require sectors <= layout.slot_sectors
 
-  claim if device.is_accurate { old device.is_accurate }
-  claim if device.is_accurate and succeeds {
+  claim if device.is_accurate() { old device.is_accurate() }
+  claim if device.is_accurate() and succeeds {
     (result is none)
         == (firmware_filling(slot_sectors(device.contents, layout, slot, sectors)) is none)
       and (result is none or result == image_in(slot_bytes(device.contents, layout, slot)))

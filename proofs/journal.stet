@@ -165,7 +165,8 @@ spec fn journals_take_turns(contents: Contents) -> Bool {
 }
 
 // A cut erase of the out-of-date journal would leave a valid record that wasn't there before. The
-// proofs assume that it doesn't. For random bytes, the odds are 1 in 2^96.
+// proofs assume that it doesn't. Random bytes make a whole seal once in 2^96 tries, and either of a
+// record's two will do, so the odds are 1 in 2^95.
 pub spec fn forges_a_journal(debris: Debris, contents: Contents) -> Bool {
   record_in(debris.erase_leaves, 0) is some(generation)
     and successor(latest_in(contents)).entries(contents).generation != generation
