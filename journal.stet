@@ -69,21 +69,6 @@ const milestones: [Status; 8] = [
   :stranded,
 ]
 
-// The status is the first of these that the journal shows. A status outranks those that lead to it.
-// But a mark that was cut may not count until a bit flips, after the machine has gone another way,
-// so that way has to outrank it too. An update that's refused gets no further than `installing`, so
-// that's all that `refused` has to outrank.
-const by_rank: [Status; 8] = [
-  :stranded,   // It ends a trial or a restore, and nothing follows it.
-  :restoring,  // It may follow a cut mark of `reverted`, and the running slot is then changing.
-  :reverted,   // It may follow a cut mark of `confirmed`, and the old firmware is then back.
-  :confirmed,  // It may follow a cut mark of `reverting`, when nothing has moved yet.
-  :refused,    // It may follow a cut mark of `installing`, when nothing has moved yet.
-  :reverting,  // It follows a trial.
-  :on_trial,   // It follows an install.
-  :installing,
-]
-
 // How many sectors each image takes. There are no old ones if the running slot had no firmware.
 pub data Request { new_sectors: SectorCount, old_sectors: SectorCount }
 
@@ -280,25 +265,37 @@ fn Journal.mended_request(self, edit device: Device) -> u32? fails Interrupted {
   read_mended_record(edit device, @sector(), request_at)
 }
 
-// Returns the status of an update whose request has been written.
+// Returns the status of an update whose request has been written. That's the first one below that
+// the journal shows, so each has to outrank those that lead to it. A mark that was cut may also
+// start to count after the machine has gone another way, if a bit flips, so that way outranks it.
 pub fn Journal.status(self, edit device: Device) -> Status fails Interrupted {
   claim if device.is_accurate() { old device.is_accurate() }
   claim if device.is_accurate() and succeeds { result == @entries(device.contents).status }
 
-  for rank, status in by_rank {
-    invariant if device.is_accurate() {
-      old device.is_accurate() and not by_rank[..rank].has(@entries(device.contents).status)
-    }
+  // This ends a trial or a restore, and nothing follows it.
+  if @shows(edit device, :stranded) { return :stranded }
 
-    if @shows(edit device, status) { return status }
-  }
+  // A restore may follow a cut mark of `reverted`, and has to finish changing the running slot.
+  if @shows(edit device, :restoring) { return :restoring }
 
+  // A revert may follow a cut mark of `confirmed`, and the old firmware is then back.
+  if @shows(edit device, :reverted) { return :reverted }
+
+  // A confirmation may follow a cut mark of `reverting`, and a refusal one of `installing`. Nothing
+  // has moved by then. No update gets both of these, so their own order doesn't matter.
+  if @shows(edit device, :confirmed) { return :confirmed }
+  if @shows(edit device, :refused) { return :refused }
+
+  // Each of these comes after the one below it.
+  if @shows(edit device, :reverting) { return :reverting }
+  if @shows(edit device, :on_trial) { return :on_trial }
+  if @shows(edit device, :installing) { return :installing }
   :staged
 }
 
 // A status's own mark shows it, unless a swap's steps say otherwise. They're more to be trusted,
 // since sectors have moved with them, and a flip may have changed a status mark that was cut.
-fn Journal.shows(self, edit device: Device, status: Status) -> Bool fails Interrupted {
+inline fn Journal.shows(self, edit device: Device, status: Status) -> Bool fails Interrupted {
   require status is not (:idle | :staged)
 
   is_marked = @has_reached(edit device, status)

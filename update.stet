@@ -15,7 +15,8 @@ fn latest_update(edit device: Device, layout: Layout) -> Update? fails Interrupt
 }
 
 // Returns the update in the latest journal, if there's a journal and its download was finished.
-fn read_update(edit device: Device, layout: Layout, latest: Journal?) -> Update? fails Interrupted {
+inline fn read_update(edit device: Device, layout: Layout, latest: Journal?) -> Update?
+    fails Interrupted {
   proved require if device.is_accurate() { latest == latest_in(device.contents) }
 
   claim if device.is_accurate() { old device.is_accurate() }

@@ -51,7 +51,8 @@ spec fn has_two_zeros(byte: u8) -> Bool {
   byte is not (0xff | 0xfe | 0xfd | 0xfb | 0xf7 | 0xef | 0xdf | 0xbf | 0x7f)
 }
 
-// This spells out what `by_rank` and `Journal.shows` have to come to, and uses neither.
+// `Journal.status` gives the reasons for this order. The two stay apart, so that one slip can't
+// change both.
 spec fn status_in(bytes: flash.Buffer) -> Status {
   is_reverting = has_mark(bytes, place_of(:reverting))
   if has_mark(bytes, place_of(:stranded)) { return :stranded }
