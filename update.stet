@@ -255,7 +255,6 @@ fn Update.move_to(edit self, edit device: Device, next: Status) fails Interrupte
   }
 
   proof if device.is_accurate() {
-    prove @is_on(device.contents)  // Without this, it takes the longer search.
     a_status_mark_moves_no_firmware(self, device.contents, @status)
     a_status_mark_moves_no_firmware(self, device.contents, next)
   }
