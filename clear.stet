@@ -73,6 +73,7 @@ internal fn clear_spare_on(edit device: Device, layout: Layout) -> Size
     an_empty_journal_needs_no_spare_slot(layout, device.contents)
   }
 
+  // The new journal has changed none of the sectors that are counted.
   proof the_same_sectors_are_used(layout, start, device.contents, layout.slot_sectors)
   erase_used_sectors(edit device, layout)
 }

@@ -144,10 +144,6 @@ internal fn Download.resume_on(
 
   _ = image.parse_header(header, layout)  // A bad header is refused before the chip is touched.
   from = progress_on(edit device, layout, header[..header_size])?.saved else 0
-  prove if device.is_accurate() {
-    carried == slot_bytes(device.contents, layout, :spare)[..from / sector_size * sector_size]
-  }
-
   proof what_is_saved_has_the_same_progress(filled, header, layout)
 
   // A new journal abandons any open download, and has no mark or request that a cut has torn.

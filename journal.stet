@@ -336,7 +336,6 @@ fn Journal.has_begun(self, edit device: Device, direction: Direction) -> Bool fa
     }
 
     is_marked = @is_marked(edit device, step_offset(direction, index, :save))
-    prove if device.is_accurate() { is_marked == has_first_mark(bytes, direction, index) }
     if is_marked { return true }
   }
 

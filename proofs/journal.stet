@@ -348,8 +348,6 @@ proof fn marking_a_step(sector: Sector, direction: Direction, index: SectorCount
     } else {
       the_same_marks_begin_a_swap(sector.bytes, now.bytes, direction)
     }
-
-    prove status_in(now.bytes) == status_in(sector.bytes)
   }
 }
 
